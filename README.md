@@ -1,0 +1,2 @@
+# mehndi
+A Stet package that bends bitmap ornaments along drawn paths, for planning henna designs.
