@@ -1,5 +1,9 @@
 // Why an input was refused. A call that fails changes nothing.
-pub type Problem = bad_size(width: Int, height: Int) | wrong_pixel_count(expected: Int, found: Int)
+pub type Problem =
+  | bad_size(width: Int, height: Int)
+  | wrong_pixel_count(expected: Int, found: Int)
+  | bad_point(index: Int)
+  | outline_too_short
 
 pub Problem is Shown {
   fn text(self) -> Text {
@@ -7,6 +11,8 @@ pub Problem is Shown {
       :bad_size(width, height) =>
         "a bitmap can't be {width} by {height} pixels: each side is from 1 to {max_side}"
       :wrong_pixel_count(expected, found) => "the bitmap needs {expected} pixels, and has {found}"
+      :bad_point(index) => "point {index} isn't within {max_distance} pixels of 0 on both axes"
+      :outline_too_short => "an outline needs at least three points"
     }
   }
 }
@@ -14,3 +20,7 @@ pub Problem is Shown {
 // The most pixels on a side of a bitmap. The painter finds its place in a motif with 32-bit
 // numbers, which is what limits it.
 pub const max_side = 32_768
+
+// The largest coordinate, in pixels. A guide line is laid out whole, even where it's off the
+// picture, so one stray point much farther away than this would fill the memory.
+pub const max_distance = 1_000_000.0
