@@ -1,0 +1,60 @@
+// Divides a stretch of a band into whole repeats. Lengths here are whole numbers of ticks, so that
+// the repeats add up exactly.
+
+pub const ticks_per_pixel = 256.0
+
+// The lengths that the pieces would have if nothing were stretched. The head and the tail are what
+// the stretch begins and ends with: an end piece, half of a corner piece, or nothing.
+pub data Lengths { head: Size, repeat: Size where it > 0, tail: Size }
+
+// Returns where each repeat begins, and then where the last one ends. The head lies before the
+// first cut and the tail after the last, so a single cut means that there's no repeat between them.
+pub fn cuts(length: Size, natural: Lengths) -> List<Int> {
+  require length > 0
+
+  spec room = length - natural.head - natural.tail
+  spec repeats = result.size - 1
+
+  claim repeats >= 0 and 0 <= result[0] and result[repeats] <= length
+
+  // There's no repeat only if the head and the tail leave next to no room for one.
+  claim (repeats == 0) == (2 * room <= natural.repeat and 2 * room <= natural.head + natural.tail)
+
+  // The repeats fill the room with nothing left over, and are all one length to within a tick.
+  claim if repeats > 0 {
+    result[0] == natural.head and result[repeats] == length - natural.tail
+  }
+
+  claim every i in 0..repeats {
+    room / repeats <= result[i + 1] - result[i] <= room / repeats + 1
+  }
+
+  // No other number of repeats would come closer to filling it at their natural length.
+  claim if repeats > 0 { 2 * (room - repeats * natural.repeat) < natural.repeat }
+  claim if repeats > 1 { 2 * (repeats * natural.repeat - room) <= natural.repeat }
+
+  caps = natural.head + natural.tail
+  between = length - caps
+  if 2 * between <= min(natural.repeat, caps) { return [length * natural.head / caps] }
+
+  count = max(1, (2 * between + natural.repeat) / (2 * natural.repeat))
+  even_cuts(natural.head, between, count)
+}
+
+fn even_cuts(start: Size, length: Size, count: Size) -> List<Int> {
+  require count > 0
+
+  claim result.size == count + 1 and result[0] == start and result[count] == start + length
+  claim every i in 0..count {
+    length / count <= result[i + 1] - result[i] <= length / count + 1
+  }
+
+  // The ticks that don't divide evenly go to the first parts, one each.
+  (part, spare) = (length / count, length % count)
+  List.filled_by(count + 1, i => start + i * part + min(i, spare))
+}
+
+// Any length takes at least a tick.
+pub fn to_ticks(pixels: F64) -> Size {
+  (pixels * ticks_per_pixel).ceil().to_int(0, 1 << 56) else panic("a length is finite")
+}
