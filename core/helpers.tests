@@ -9,3 +9,29 @@ pub fn path(numbers: [F64]) -> List<Point> { numbers.chunks(2).map(pair => vec2(
 pub fn scattered(edit rng: random.Rng, count: Size, side: F64) -> List<Point> {
   List.filled_by(count, _ => (vec2(rng.float(), rng.float()) * 1.2 - 0.1) * side)
 }
+
+pub fn heading(degrees: F64) -> Point {
+  vec2(degrees.to_radians().cos(), degrees.to_radians().sin())
+}
+
+// Two legs, of which the first heads right and the second is turned clockwise from that.
+pub fn elbow(vertex: Point, leg: F64, degrees: F64) -> List<Point> {
+  [vertex - vec2(leg, 0.0), vertex, vertex + heading(degrees) * leg]
+}
+
+pub fn ring(center: Point, radius: F64, count: Size) -> List<Point> {
+  List.filled_by(count, at => center + heading(360.0 * F64(at) / F64(count)) * radius)
+}
+
+// The line as a mouse would record it, with a point on a whole pixel for each pixel of the way.
+pub fn traced(line: [Point]) -> List<Point> {
+  var recorded = List<Point>()
+  for at in 1..line.size {
+    count = (line[at] - line[at - 1]).length().ceil().to_int_clamped(1, 100_000)
+    for k in 0..=count {
+      recorded.push(line[at - 1].mix(line[at], F64(k) / F64(count)).map(x => x.round()))
+    }
+  }
+
+  recorded
+}

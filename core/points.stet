@@ -15,3 +15,26 @@ pub fn check_all(points: [Point]) fails Problem {
 fn is_in_range(point: Point) -> Bool {
   point.x.abs() <= max_distance and point.y.abs() <= max_distance
 }
+
+// How far the points get from the first of them.
+pub fn extent(points: [Point]) -> F64 {
+  points.map(point => (point - points[0]).length()).max() else 0.0
+}
+
+// The angle between two directions, from 0 to pi.
+pub fn angle_between(a: Point, b: Point) -> F64 { a.cross(b).abs().atan2(a.dot(b)) }
+
+pub data Circle { center: Point, radius: F64 }
+
+pub fn Circle.has(self, point: Point) -> Bool {
+  (point - @center).length_squared() < @radius * @radius
+}
+
+// Where a straight line from a point inside the circle to one that isn't leaves it.
+pub fn Circle.exit(self, inside: Point, outside: Point) -> Point {
+  direction = (outside - inside).normalize_or_zero()
+  offset = inside - @center
+  ahead = offset.dot(direction)
+  slack = @radius * @radius - offset.length_squared()
+  inside + direction * ((ahead * ahead + slack).sqrt() - ahead)
+}

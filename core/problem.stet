@@ -4,6 +4,7 @@ pub type Problem =
   | wrong_pixel_count(expected: Int, found: Int)
   | bad_point(index: Int)
   | outline_too_short
+  | guide_too_short
 
 pub Problem is Shown {
   fn text(self) -> Text {
@@ -13,6 +14,7 @@ pub Problem is Shown {
       :wrong_pixel_count(expected, found) => "the bitmap needs {expected} pixels, and has {found}"
       :bad_point(index) => "point {index} isn't within {max_distance} pixels of 0 on both axes"
       :outline_too_short => "an outline needs at least three points"
+      :guide_too_short => "a guide line has to get at least a pixel away from its first point"
     }
   }
 }

@@ -1,0 +1,113 @@
+// A drawn line, and where its corners are.
+import ./points { Circle, Point }
+import ./problem { Problem }
+
+// A line through some points. No point is the same as the one before it, and the last point of a
+// closed line isn't its first.
+pub type Guide { pub readonly points: List<Point>, pub readonly is_closed: Bool }
+  where points.size >= 2
+
+pub fn Guide.open(drawn: [Point]) -> Guide fails Problem {
+  Guide { points: without_repeats(drawn), is_closed: false }
+}
+
+// A line whose last point is joined to its first, which it may repeat.
+pub fn Guide.closed(drawn: [Point]) -> Guide fails Problem {
+  var ring = without_repeats(drawn)
+  if ring.last() == ring.first() { _ = ring.pop() }
+  Guide { points: ring, is_closed: true }
+}
+
+fn without_repeats(drawn: [Point]) -> List<Point> fails Problem {
+  points.check_all(drawn)
+
+  // A tap of the pen has no direction for a band to follow.
+  if points.extent(drawn) < 1.0 { fail Problem.guide_too_short }
+  var distinct = copy drawn
+  distinct.dedup()
+  distinct
+}
+
+// A bend at exactly the chosen angle isn't sharper than it, whichever way its arithmetic rounds.
+const angle_tolerance = 1e-6
+
+// How far the line turns at a point, and the points around it that are part of the same bend. On a
+// closed line, those may be counted from before its start or past its end.
+data Bend { index: Int, turn: F64, outward: Point, first: Int, last: Int }
+
+fn Bend.is_sharper_than(self, angle: F64) -> Bool { @turn > angle + angle_tolerance }
+
+// Returns, in order, the index of each point where the line turns by more than `angle` radians.
+//
+// A pen records a corner as many small turns, and shakes between corners. So a turn is measured
+// between the places where the line comes within `reach` of the point and leaves again, and of the
+// points that are that close together, only one is a corner.
+pub fn Guide.corners(self, angle: F64, reach: F64) -> List<Int> {
+  var sharp = List<Bend>()
+  for index in 0..@points.size {
+    if @bend_at(index, reach) is some(bend) and bend.is_sharper_than(angle) { sharp.push(bend) }
+  }
+
+  sharp.sort_by(bend => -bend.turn)
+  var is_taken = List.filled(@points.size, false), found = List<Int>()
+  for bend in sharp {
+    if is_taken[bend.index] { continue }
+    at_tip = @bend_at(@tip(bend), reach) else bend
+    corner = if at_tip.is_sharper_than(angle) and not is_taken[at_tip.index] {
+      at_tip
+    } else {
+      bend
+    }
+
+    found.push(corner.index)
+    for index in corner.first..=corner.last { is_taken[index.floor_mod(@points.size)] = true }
+  }
+
+  found.sorted()
+}
+
+// There's no bend close to either end, where a pen hooks as it lands and lifts.
+fn Guide.bend_at(self, index: Int, reach: F64) -> Bend? {
+  near = Circle { center: @points[index], radius: reach }
+  (first, before) = try @leave(near, index, -1)
+  (last, after) = try @leave(near, index, 1)
+  (arriving, leaving) = (near.center - before, after - near.center)
+  turn = points.angle_between(arriving, leaving)
+  Bend { index, turn, outward: arriving - leaving, first, last }
+}
+
+// The point of a bend that sticks out farthest. Its turn doesn't show which that is, since where a
+// line doubles back, it turns as much at all the points near the tip.
+fn Guide.tip(self, bend: Bend) -> Int {
+  var tip = bend.index
+  for index in bend.first..=bend.last {
+    if (@point(index) - @point(tip)).dot(bend.outward) > 0.0 { tip = index }
+  }
+
+  tip.floor_mod(@points.size)
+}
+
+// Follows the line forward or back, and returns its last index in the circle and where it leaves.
+fn Guide.leave(self, circle: Circle, start: Int, step: Int) -> (Int, Point)? {
+  for taken in 0..@points.size - 1 {
+    index = start + taken * step
+    if not @is_closed and not 0 <= index + step < @points.size { return none }
+    next = @point(index + step)
+    if not circle.has(next) { return (index, circle.exit(@point(index), next)) }
+  }
+
+  none
+}
+
+fn Guide.point(self, index: Int) -> Point { @points[index.floor_mod(@points.size)] }
+
+// Cuts the line at its corners. Each stretch has the points at both of its ends, and a closed line
+// with no corner is one stretch that comes back to its start.
+pub fn Guide.stretches(self, corners: [Int]) -> List<List<Point>> {
+  var ends = copy corners
+  if not @is_closed or ends.is_empty() { ends.insert(0, 0) }
+  ends.push(if @is_closed { ends[0] + @points.size } else { @points.size - 1 })
+  List.filled_by(ends.size - 1, at => {
+    List.filled_by(ends[at + 1] - ends[at] + 1, offset => @point(ends[at] + offset))
+  })
+}
