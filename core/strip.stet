@@ -30,6 +30,7 @@ pub fn lay_out(guide: Guide, band: Band) -> List<Piece> {
 
   plan.add_stretch(spine, cap, cap)
   if guide.is_closed { plan.close() }
+  ribs.narrow(edit plan.ribs, plan.links)
   plan.finish()
 }
 
