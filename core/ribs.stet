@@ -2,17 +2,21 @@
 // next.
 import ./points { Point }
 
-// `across` points to the right of the way that the band is going.
+// `across` points to the right of the way that the band is going. It's a unit vector, except that a
+// miter's is longer.
 pub data Rib { center: Point, across: Point, half_width: F64 }
 
 pub fn Rib.left(self) -> Point { @center - @across * @half_width }
 pub fn Rib.right(self) -> Point { @center + @across * @half_width }
 
 // Joins two ribs, by their indexes.
-pub data Link { from: Int, to: Int }
+pub data Link { from: Int, to: Int, is_at_miter: Bool = false }
 
 // The inside of a bend keeps at least a fifth of its length, so the motif can still be made out.
 const reach_share = 0.8
+
+// The ribs of a corner piece are meant to all but meet, on its inside.
+pub const miter_reach_share = 0.999
 
 // How much a band's half width may change for each pixel along it.
 const taper = 0.3
@@ -23,8 +27,9 @@ pub fn narrow(edit ribs: [Rib], links: [Link]) {
   for link in links {
     (from, to) = (ribs[link.from], ribs[link.to])
     (from_limit, to_limit) = widest(from, to)
-    ribs[link.from].half_width = min(from.half_width, from_limit * reach_share)
-    ribs[link.to].half_width = min(to.half_width, to_limit * reach_share)
+    share = if link.is_at_miter { miter_reach_share } else { reach_share }
+    ribs[link.from].half_width = min(from.half_width, from_limit * share)
+    ribs[link.to].half_width = min(to.half_width, to_limit * share)
   }
 
   // The second lap carries a taper across the join of a closed band.

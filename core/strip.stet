@@ -2,11 +2,12 @@
 import vectors { vec2 }
 import ./fit
 import ./guide { Guide }
+import ./joint { Joint }
 import ./points { Point }
 import ./ribs { Link, Rib }
 import ./spine { Spine }
 
-pub type Part = border | end
+pub type Part = border | corner | end
 
 // One whole motif, bent into place.
 pub data Piece { part: Part, quads: List<Quad> }
@@ -15,32 +16,46 @@ pub data Piece { part: Part, quads: List<Quad> }
 // enters by. `in_motif` says what each shows, from (0, 0) at the motif's top left to (1, 1).
 pub data Quad { places: [Point; 4], in_motif: [Point; 4] }
 
-// An ornament's sizes, in pixels, before anything is stretched or narrowed.
-pub data Band { width: F64, repeat_length: F64, end_length: F64? }
+// An ornament's sizes in pixels, before anything is stretched or narrowed, and its angle in
+// radians.
+pub data Band { width: F64, repeat_length: F64, end_length: F64?, corner_angle: F64 }
 
 // Returns the pieces in order along the line.
 pub fn lay_out(guide: Guide, band: Band) -> List<Piece> {
+  corners = guide.corners(band.corner_angle, reach: band.width / 4.0)
+  is_loop = guide.is_closed and corners.is_empty()
+  spines = guide.stretches(corners).map(stretch => Spine.new(stretch, is_loop, band.width))
+
+  // Each joint comes after the spine that has the same index.
+  joints = List.filled_by(corners.size, at => {
+    Joint.between(spines[at], spines[(at + 1) % spines.size], band.width)
+  })
+
   var plan = Plan { band }
-  spine = Spine.new(guide.stretches([])[0], guide.is_closed, band.width)
-  cap: Cap = if not guide.is_closed and band.end_length is some(length) {
-    :end(length)
-  } else {
-    :nothing
+  for at, spine in spines {
+    before = joints.get(if guide.is_closed and at == 0 { joints.size - 1 } else { at - 1 })
+    after = joints.get(at)
+    plan.add_stretch(spine, cap_at(before, is_loop, band), cap_at(after, is_loop, band))
+    if after is some(joint) { plan.add_corner(joint, is_closing: at == spines.size - 1) }
   }
 
-  plan.add_stretch(spine, cap, cap)
-  if guide.is_closed { plan.close() }
+  if is_loop { plan.close_loop() }
   ribs.narrow(edit plan.ribs, plan.links)
   plan.finish()
 }
 
 // What a stretch begins or ends with, and how much of its length that takes.
-type Cap = nothing | end(F64)
+type Cap = nothing | end(F64) | half_corner(F64)
+
+fn cap_at(joint: Joint?, is_loop: Bool, band: Band) -> Cap {
+  if joint is some(found) { return :half_corner(found.setback()) }
+  if not is_loop and band.end_length is some(length) { :end(length) } else { :nothing }
+}
 
 fn Cap.ticks(self) -> Size {
   match self {
     :nothing => 0
-    :end(length) => fit.to_ticks(length)
+    :end(length) | :half_corner(length) => fit.to_ticks(length)
   }
 }
 
@@ -66,7 +81,7 @@ fn Plan.add_stretch(edit self, spine: Spine, head: Cap, tail: Cap) {
 
   cuts = fit.cuts(ticks, natural).map(cut => F64(cut) / F64(ticks) * spine.length())
 
-  @ribs.push(@rib_at(spine, 0.0))
+  @ribs.push(@rib_at(spine, if head is :half_corner(_) { cuts[0] } else { 0.0 }))
   if head is :end(_) { @add_bent(:end, spine, 0.0, cuts[0], is_mirrored: true) }
   for at in 1..cuts.size { @add_bent(:border, spine, cuts[at - 1], cuts[at]) }
   if tail is :end(_) { @add_bent(:end, spine, cuts[cuts.size - 1], spine.length()) }
@@ -110,8 +125,28 @@ fn Plan.link_to(edit self, rib: Rib, shown: [Point; 4]) {
   @in_motif.push(shown)
 }
 
-// The last rib of a closed band is a copy of its first, and this makes them one.
-fn Plan.close(edit self) {
+// Adds the piece between the last rib and the next stretch's first. That rib will be added next,
+// unless this corner closes the band.
+fn Plan.add_corner(edit self, joint: Joint, is_closing: Bool) {
+  first_link = @links.size
+  if joint.is_hairpin() {
+    (left_edge, right_edge) = joint.diamond()
+    @ribs.push(left_edge)
+    @link_to(right_edge, slice(0.0, 1.0))
+  } else {
+    miter = @ribs.size
+    (before, after) = joint.halves()
+    @ribs.push(joint.miter())
+    @links.push(Link { from: miter - 1, to: miter, is_at_miter: true })
+    @links.push(Link { from: miter, to: if is_closing { 0 } else { miter + 1 }, is_at_miter: true })
+    @in_motif.extend([before, after])
+  }
+
+  @runs.push(Run { part: :corner, first_link, end_link: @links.size })
+}
+
+// The last rib of a loop is a copy of its first, and this makes them one.
+fn Plan.close_loop(edit self) {
   _ = @ribs.pop()
   @links[@links.size - 1].to = 0
 }

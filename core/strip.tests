@@ -1,8 +1,10 @@
+import math { pi }
 import random
-import ./helpers { elbow, path, ring, scattered, traced }
+import ./helpers { elbow, heading, path, ring, scattered, traced }
 
-const plain = Band { width: 20.0, repeat_length: 30.0, end_length: none }
+const plain = Band { width: 20.0, repeat_length: 30.0, end_length: none, corner_angle: pi }
 const tipped = Band { ..plain, end_length: 10.0 }
+const cornered = Band { ..tipped, corner_angle: pi / 4.0 }
 
 fn parts(pieces: [Piece]) -> Text { pieces.map(piece => piece.part.name).join(" ") }
 
@@ -87,6 +89,61 @@ test "a band tapers into a tight bend, and has its full width away from it" {
   }
 }
 
+fn Piece.is_diamond(self) -> Bool { @part is :corner and @quads.size == 1 }
+
+// Where a corner of the motif has gone.
+fn Piece.place_of(self, x: F64, y: F64) -> Point {
+  for quad in @quads {
+    if quad.in_motif.find(vec2(x, y)) is some(at) { return quad.places[at] }
+  }
+
+  panic("the piece shows all of its motif")
+}
+
+test "a right angle gets the corner motif as it was drawn, mirrored for a left turn" {
+  side = each(1.0, -1.0)
+  pieces = lay_out(Guide.open(elbow(Point.zero(), 80.0, 90.0 * side)), cornered)
+  expect parts(pieces) == "end border border corner border border end"
+  for (x, y) in [(0.0, 0.0), (1.0, 0.0), (1.0, 1.0), (0.0, 1.0)] {
+    expect (pieces[3].place_of(x, y) - vec2(x - 0.5, (y - 0.5) * side) * 20.0).length() < 0.05
+  }
+}
+
+test "every bend that's sharper than the angle gets a corner piece, and the band keeps its width" {
+  for turn in -180..=180 {
+    pieces = lay_out(Guide.open(elbow(Point.zero(), 90.0, F64(turn))), cornered)
+    expect pieces.count(piece => piece.part is :corner) == Int(turn.abs() > 45)
+    expect all_quads(pieces).all(quad => quad.width() > 19.99 and not quad.is_folded())
+  }
+}
+
+test "a line that doubles back gets a diamond, and not a spike" {
+  turn = each(160.0, 180.0, -170.0)
+  pieces = lay_out(Guide.open(elbow(Point.zero(), 90.0, turn)), cornered)
+  diamond = pieces.first_where(piece => piece.is_diamond()) else panic("there's a diamond")
+  outward = (heading(0.0) - heading(turn)).normalize_or_zero()
+  expect (diamond.place_of(1.0, 0.0) - outward * 14.142).length() < 0.01
+}
+
+test "each side of a frame has its own number of repeats" {
+  frame = path([0.0, 0.0, 110.0, 0.0, 110.0, 50.0, 0.0, 50.0])
+  half = "border border border corner border corner"
+  expect parts(lay_out(Guide.closed(frame), cornered)) == "{half} {half}"
+}
+
+test "a frame that's smaller than its band is wide is four narrowed corners" {
+  pieces = lay_out(Guide.closed(path([0.0, 0.0, 12.0, 0.0, 12.0, 12.0, 0.0, 12.0])), cornered)
+  expect parts(pieces) == "corner corner corner corner"
+  expect pieces.all(piece => piece.first().width().is_near(12.0, 0.1))
+}
+
+test "a teardrop has one corner, and closes at it" {
+  pieces = lay_out(Guide.closed(ring(Point.zero(), 40.0, 80)[10..71] + path([56.6, 0.0])), cornered)
+  expect pieces.count(piece => piece.part is not :border) == 1
+  expect pieces[pieces.size - 1].part is :corner
+  expect are_joined(pieces[pieces.size - 1].last(), pieces[0].first())
+}
+
 // A scribble or a few straight lines, in a space that may be far smaller than the band is wide.
 fn any_guide(edit rng: random.Rng) -> Guide {
   corners = scattered(edit rng, rng.between(1, 8), 3.0 + 100.0 * rng.float().powi(2))
@@ -101,6 +158,7 @@ fn any_band(edit rng: random.Rng) -> Band {
     width: 1.0 + 40.0 * rng.float(),
     repeat_length: 1.0 + 60.0 * rng.float(),
     end_length: if rng.chance(0.5) { 1.0 + 40.0 * rng.float() } else { none },
+    corner_angle: pi * min(1.0, 1.2 * rng.float()),
   }
 }
 
@@ -109,9 +167,17 @@ test "on any line, motifs are whole, join without a crack and never fold" (seed:
   (guide, band) = (any_guide(edit rng), any_band(edit rng))
   pieces = lay_out(guide, band)
   quads = all_quads(pieces)
-  expect pieces.all(piece => piece.is_whole())
+  expect pieces.all(piece => piece.part is :corner or piece.is_whole())
   expect quads.all(quad => quad.places.all(point => point.is_finite()) and not quad.is_folded())
-  for at in 1..quads.size + Int(guide.is_closed) {
-    expect are_joined(quads[at - 1], quads[at % quads.size])
+  for piece in pieces {
+    for at in 1..piece.quads.size { expect are_joined(piece.quads[at - 1], piece.quads[at]) }
   }
+
+  for at in 1..pieces.size + Int(guide.is_closed) {
+    (before, after) = (pieces[at - 1], pieces[at % pieces.size])
+    expect before.is_diamond() or after.is_diamond() or are_joined(before.last(), after.first())
+  }
+
+  corners = guide.corners(band.corner_angle, band.width / 4.0)
+  expect pieces.count(piece => piece.part is :corner) == corners.size
 }
