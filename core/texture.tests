@@ -1,0 +1,20 @@
+test "a cell holds four neighbors, and the edges repeat" {
+  expect pack(Bitmap.new(2, 2, [1, 2, 3, 4])).cells
+    == [0x04030201, 0x04040202, 0x04030403, 0x04040404]
+}
+
+test "the sizes halve down to one texel" {
+  textures = at_every_size(Bitmap.filled_by(11, 2, (_, _) => 0))
+  expect textures.map(each => (Int(each.width), Int(each.height)))
+    == [(11, 2), (6, 1), (3, 1), (2, 1), (1, 1)]
+}
+
+test "halving an odd size keeps a picture centered" {
+  expect halve(Bitmap.new(5, 1, [0, 0, 250, 0, 0])).pixels == [0, 150, 0]
+  expect halve(Bitmap.new(1, 3, [0, 240, 0])).pixels == [80, 80]
+}
+
+test "halving keeps a flat tone" {
+  (width, height, tone) = (each(1..8), each(1..8), each(u8(0), 77, 255))
+  expect halve(Bitmap.filled_by(width, height, (_, _) => tone)).pixels.all(level => level == tone)
+}
