@@ -42,7 +42,7 @@ fn Bend.is_sharper_than(self, angle: F64) -> Bool { @turn > angle + angle_tolera
 // A pen records a corner as many small turns, and shakes between corners. So a turn is measured
 // between the places where the line comes within `reach` of the point and leaves again, and of the
 // points that are that close together, only one is a corner.
-pub fn Guide.corners(self, angle: F64, reach: F64) -> List<Int> {
+internal fn Guide.corners(self, angle: F64, reach: F64) -> List<Int> {
   var sharp = List<Bend>()
   for index in 0..@points.size {
     if @bend_at(index, reach) is some(bend) and bend.is_sharper_than(angle) { sharp.push(bend) }
@@ -103,7 +103,7 @@ fn Guide.point(self, index: Int) -> Point { @points[index.floor_mod(@points.size
 
 // Cuts the line at its corners. Each stretch has the points at both of its ends, and a closed line
 // with no corner is one stretch that comes back to its start.
-pub fn Guide.stretches(self, corners: [Int]) -> List<List<Point>> {
+internal fn Guide.stretches(self, corners: [Int]) -> List<List<Point>> {
   var ends = copy corners
   if not @is_closed or ends.is_empty() { ends.insert(0, 0) }
   ends.push(if @is_closed { ends[0] + @points.size } else { @points.size - 1 })

@@ -5,6 +5,8 @@ pub type Problem =
   | bad_point(index: Int)
   | outline_too_short
   | guide_too_short
+  | bad_width
+  | bad_angle
 
 pub Problem is Shown {
   fn text(self) -> Text {
@@ -15,6 +17,8 @@ pub Problem is Shown {
       :bad_point(index) => "point {index} isn't within {max_distance} pixels of 0 on both axes"
       :outline_too_short => "an outline needs at least three points"
       :guide_too_short => "a guide line has to get at least a pixel away from its first point"
+      :bad_width => "a band's width has to be from 1 to {max_distance} pixels"
+      :bad_angle => "a corner angle has to be from 0 to 180 degrees"
     }
   }
 }

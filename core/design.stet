@@ -1,0 +1,32 @@
+import ./bitmap { Bitmap }
+import ./canvas { Canvas }
+import ./guide { Guide }
+import ./ornament { Ornament }
+import ./patch { Area }
+import ./tiles
+
+// A hand, and what's been drawn on it.
+pub type Design { canvas: Canvas }
+
+// In `skin`, 255 is the hand and 0 is outside it. The design has the same size.
+pub fn Design.new(take skin: Bitmap) -> Design { Design { canvas: Canvas.new(skin) } }
+
+// Paints a band along a line. The order in which bands are drawn makes no difference.
+pub fn Design.draw(edit self, line: Guide, style: Ornament) {
+  claim @skin() == (old self).skin()
+
+  bounds = Area { left: 0, top: 0, right: @canvas.hand.width, bottom: @canvas.hand.height }
+  tiles.paint(edit @canvas, style.patches(line, bounds))
+}
+
+pub fn Design.skin(self) -> read Bitmap { @canvas.hand }
+
+// Returns how much of each pixel is covered with paste.
+pub fn Design.paste(self) -> Bitmap {
+  claim result.width == @skin().width and result.height == @skin().height
+
+  // Nothing is painted outside the hand.
+  claim every at, level in result.pixels { level <= @skin().pixels[at] }
+
+  @canvas.picture()
+}

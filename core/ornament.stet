@@ -1,0 +1,69 @@
+// The artist's motifs, and how she wants them laid along a line.
+import ./bitmap { Bitmap }
+import ./guide { Guide }
+import ./patch { Area, Patch }
+import ./problem { Problem, max_distance }
+import ./strip { Band, Part, Piece }
+import ./texture { Texture }
+
+// Each motif is kept at every size. `end` is empty if there's no end motif.
+pub type Ornament { band: Band, border: List<Texture>, corner: List<Texture>, end: List<Texture> }
+
+// In each motif, 255 is paste and 0 is bare skin, and the height is scaled to the band's `width`.
+// - `border` is one repeat of a band that runs from left to right.
+// - `corner` is a square that the band enters on the left and leaves at the bottom. It goes
+//   wherever a line turns by more than `corner_degrees`, from 0 for every bend to 180 for none.
+// - `end` joins the band on its left, and has its tip on the right. Without one, the repeats run to
+//   the ends of a line.
+pub fn Ornament.new(
+  border: Bitmap,
+  corner: Bitmap,
+  width: F64,
+  end: Bitmap? = none,
+  corner_degrees: F64 = 50.0,
+) -> Ornament fails Problem {
+  if not 1.0 <= width <= max_distance { fail Problem.bad_width }
+  if not 0.0 <= corner_degrees <= 180.0 { fail Problem.bad_angle }
+
+  Ornament {
+    band: Band {
+      width,
+      repeat_length: natural_length(border, width),
+      end_length: end.map(motif => natural_length(motif, width)),
+      corner_angle: corner_degrees.to_radians(),
+    },
+    border: texture.at_every_size(border),
+    corner: texture.at_every_size(corner),
+    end: end.map(motif => texture.at_every_size(motif)) else [],
+  }
+}
+
+// A motif that would be shorter than a pixel, such as a plain line's cross section, is stretched to
+// one.
+fn natural_length(motif: Bitmap, band_width: F64) -> F64 {
+  max(band_width * F64(motif.width) / F64(motif.height), 1.0)
+}
+
+// Returns the motifs that `Design.draw` would paint, in order along the line, to count them or to
+// paint them some other way.
+pub fn Ornament.lay_out(self, line: Guide) -> List<Piece> { strip.lay_out(line, @band) }
+
+// Lays the ornament out, and puts its motifs on the quadrilaterals.
+internal fn Ornament.patches(self, line: Guide, bounds: Area) -> List<Patch> {
+  var patches = List<Patch>()
+  for piece in @lay_out(line) {
+    for quad in piece.quads {
+      if Patch.new(quad, @textures(piece.part), bounds) is some(patch) { patches.push(patch) }
+    }
+  }
+
+  patches
+}
+
+fn Ornament.textures(self, part: Part) -> [Texture] {
+  match part {
+    :border => @border
+    :corner => @corner
+    :end => @end
+  }
+}

@@ -1,0 +1,190 @@
+// Paints one textured quadrilateral into the samples of a tile.
+import arrays
+import vectors { Vec2, vec2 }
+import ./points { Point }
+import ./strip { Quad }
+import ./texture { Texture }
+
+pub const tile_side = 32
+
+// A pixel is looked at in sixteen places, which are worked on side by side as one vector.
+pub type Samples = [u8; 16]
+
+// No two of the places share a row or a column, so level and upright edges get every shade too.
+const sample_x: [F32; 16] = [
+  0.5, 1.5, 2.5, 3.5, 4.5, 5.5, 6.5, 7.5, 8.5, 9.5, 10.5, 11.5, 12.5, 13.5, 14.5, 15.5,
+]
+
+const sample_y: [F32; 16] = [
+  2.5, 7.5, 12.5, 1.5, 6.5, 11.5, 0.5, 5.5, 10.5, 15.5, 4.5, 9.5, 14.5, 3.5, 8.5, 13.5,
+]
+
+// A sample this close to an edge, in pixels, belongs to the quadrilaterals on both sides. Painting
+// it twice does no harm, and rounding then can't leave it to neither.
+const edge_slack: F32 = 1e-5
+
+// A length or an area that's smaller than this is only rounding.
+const negligible = 1e-6
+
+// With more texels than this to a pixel, the samples would step over some.
+const most_texels_per_pixel = 4.0
+
+// The pixels from `left` and `top` up to, but not including, `right` and `bottom`.
+pub data Area { left: Int, top: Int, right: Int, bottom: Int }
+
+// A point is on the inner side of an edge by `normal.dot(point) + offset` pixels.
+data Edge { normal: Point, offset: F64 }
+
+// Takes (s, t) in the unit square to `start + s * along + t * across + s * t * twist`. Unlike a
+// pair of triangles, that puts no kink in a motif's lines where one side is shorter than the other.
+data Bilinear { start: Vec2<F32>, along: Vec2<F32>, across: Vec2<F32>, twist: Vec2<F32> }
+
+fn Bilinear.through(corners: [Point; 4]) -> Bilinear {
+  [a, b, c, d] = corners
+  Bilinear {
+    start: a.to_f32(),
+    along: (b - a).to_f32(),
+    across: (d - a).to_f32(),
+    twist: (a - b + c - d).to_f32(),
+  }
+}
+
+// `shape` is measured from `origin`, so that F32s are precise enough anywhere in a large picture.
+pub type Patch {
+  pub readonly area: Area,
+  edges: [Edge; 4],
+  origin: Point,
+  shape: Bilinear,
+  texels: Bilinear,
+  texture: read Texture,
+}
+
+// Returns none if the quadrilateral, which has to be convex, covers nothing within `bounds`.
+pub fn Patch.new(quad: Quad, textures: [Texture], bounds: Area) -> Patch? {
+  from textures
+
+  [a, b, c, d] = quad.places
+  (low, high) = (a.min(b).min(c).min(d), a.max(b).max(c).max(d))
+  area = Area {
+    left: low.x.floor().to_int_clamped(bounds.left, bounds.right),
+    top: low.y.floor().to_int_clamped(bounds.top, bounds.bottom),
+    right: high.x.ceil().to_int_clamped(bounds.left, bounds.right),
+    bottom: high.y.ceil().to_int_clamped(bounds.top, bounds.bottom),
+  }
+
+  if area.left == area.right or area.top == area.bottom or (c - a).cross(d - b) < negligible {
+    return none
+  }
+
+  texture = textures[best_size(quad, textures)]
+  Patch {
+    area,
+    edges: [edge(a, b), edge(b, c), edge(c, d), edge(d, a)],
+    origin: a,
+    shape: Bilinear.through(arrays.map(quad.places, place => place - a)),
+    texels: Bilinear.through(in_texels(quad, texture)),
+    texture,
+  }
+}
+
+// An edge that has shrunk to a point has no direction, and keeps nothing out.
+fn edge(from: Point, to: Point) -> Edge {
+  length = (to - from).length()
+  normal = if length < negligible { Point.zero() } else { (to - from).perpendicular() / length }
+  Edge { normal, offset: -normal.dot(from) }
+}
+
+// The center of the top left texel is at (0, 0).
+fn in_texels(quad: Quad, texture: Texture) -> [Point; 4] {
+  arrays.map(quad.in_motif, point => point * vec2(F64(texture.width), F64(texture.height)) - 0.5)
+}
+
+fn best_size(quad: Quad, textures: [Texture]) -> Int {
+  (along, across) = midlines(quad.places)
+  found = textures.find_where(texture => {
+    (texels_along, texels_across) = midlines(in_texels(quad, texture))
+    texels_along <= along * most_texels_per_pixel
+      and texels_across <= across * most_texels_per_pixel
+  })
+
+  found else { textures.size - 1 }
+}
+
+// A quadrilateral's length and width, through its middle.
+fn midlines(corners: [Point; 4]) -> (F64, F64) {
+  [a, b, c, d] = corners
+  ((b + c - a - d).length() / 2.0, (c + d - a - b).length() / 2.0)
+}
+
+// Darkens each sample that the patch covers to the motif's tone there, unless it's darker already.
+// `tile` has the rows of the square whose top left pixel is at `left` and `top`.
+pub simd fn Patch.paint(self, edit tile: [Samples], left: Int, top: Int) {
+  require tile.size == tile_side * tile_side
+
+  for y in max(@area.top, top)..min(@area.bottom, top + tile_side) {
+    (first, end) = @columns(y, max(@area.left, left), min(@area.right, left + tile_side))
+    for x in first..end {
+      @paint_pixel(edit tile[(y - top) * tile_side + x - left], vec2(F64(x), F64(y)))
+    }
+  }
+}
+
+// Narrows a run of one row to the pixels that aren't wholly outside any edge.
+inline fn Patch.columns(self, y: Int, first: Int, end: Int) -> (Int, Int) {
+  var low = F64(first), high = F64(end)
+  for side in @edges {
+    // How far inside the edge the best corner of the row's pixel 0 is.
+    depth = side.offset + side.normal.y * F64(y) + max(side.normal.x, 0.0) + max(side.normal.y, 0.0)
+    if side.normal.x > negligible { low = max(low, -depth / side.normal.x) }
+    if side.normal.x < -negligible { high = min(high, 1.0 - depth / side.normal.x) }
+  }
+
+  (low.ceil().to_int_clamped(first, max(first, end)), high.to_int_clamped(first, max(first, end)))
+}
+
+inline fn Patch.paint_pixel(self, edit samples: Samples, corner: Point) {
+  depths = arrays.map(@edges, side => F32(side.normal.dot(corner) + side.offset) + edge_slack)
+  normals = arrays.map(@edges, side => side.normal.to_f32())
+  offset = (corner - @origin).to_f32()
+  var tones = [u32(0); 16]
+  for k in 0..16 {
+    place = vec2(sample_x[k], sample_y[k]) / 16.0
+    is_inside = (depths[0] + normals[0].dot(place) >= 0.0)
+      & (depths[1] + normals[1].dot(place) >= 0.0)
+      & (depths[2] + normals[2].dot(place) >= 0.0)
+      & (depths[3] + normals[3].dot(place) >= 0.0)
+    tone = blend(@texture, @texels.at(@shape.undo(offset + place)))
+    tones[k] = if is_inside { tone } else { 0 }
+  }
+
+  for k in 0..16 { samples[k] = max(samples[k], u8.wrap(tones[k])) }
+}
+
+inline fn Bilinear.at(self, unit: Vec2<F32>) -> Vec2<F32> {
+  @start + @along * unit.x + (@across + @twist * unit.x) * unit.y
+}
+
+// Returns the (s, t) that goes to a point, given as its offset from `start`. The line across at s
+// has to pass through the point, which is a quadratic in s. Each form of its root is used where it
+// doesn't subtract two numbers that are nearly equal.
+inline fn Bilinear.undo(self, offset: Vec2<F32>) -> Vec2<F32> {
+  a = @twist.cross(@along)
+  b = offset.cross(@twist) - @along.cross(@across)
+  c = offset.cross(@across)
+  root = (b * b - 4.0 * a * c).abs().sqrt()
+  s = (if b > 0.0 { b + root } else { 2.0 * c }) / (if b > 0.0 { -2.0 * a } else { root - b })
+  line = @across + @twist * s
+  vec2(s, (offset - @along * s).dot(line) / line.length_squared())
+}
+
+// Mixes the four texels around a point. The motif's edge texels go on for half a texel past their
+// centers. A sample that's outside the patch may be anywhere, or NaN, and its tone isn't used.
+inline fn blend(texture: Texture, point: Vec2<F32>) -> u32 {
+  x = u32((point.x * 256.0 + 0.5).to_int_clamped(0, (texture.width - 1) * 256))
+  y = u32((point.y * 256.0 + 0.5).to_int_clamped(0, (texture.height - 1) * 256))
+  cell = texture.cells[(y >> 8) * u32(texture.width) + (x >> 8)]
+
+  // The upper and lower pairs are mixed at once, in the two halves of one number.
+  pairs = (cell & 0x00ff00ff) * (256 - (x & 255)) + ((cell >> 8) & 0x00ff00ff) * (x & 255)
+  ((pairs & 0xffff) * (256 - (y & 255)) + (pairs >> 16) * (y & 255) + 0x8000) >> 16
+}
