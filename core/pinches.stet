@@ -1,0 +1,135 @@
+// Finds where painted lines face each other across a narrow gap.
+//
+// Two pixels of paste face each other if the circle that has them at the ends of a diameter holds
+// no other paste. That's true of the closest pixels of any two lines or dots. It isn't true of two
+// pixels along one line, or on the arms of a square crossing, whose circle takes in the crossing.
+import parallel
+import ./bitmap { Bitmap }
+
+// Whether a pixel counts as paste, or as skin: it does if it's at least half covered.
+pub fn is_covered(level: u8) -> Bool { level >= 128 }
+
+pub data Pixel { x: Int, y: Int }
+
+// `to` comes after `from` in reading order.
+pub data Pinch { from: Pixel, to: Pixel }
+
+pub fn Pinch.span_squared(self) -> Int {
+  (dx, dy) = (@to.x - @from.x, @to.y - @from.y)
+  dx * dx + dy * dy
+}
+
+// The bare width between the two pixels, each of which is a pixel wide itself.
+pub fn Pinch.gap(self) -> F64 { F64(@span_squared()).sqrt() - 1.0 }
+
+pub fn Pinch.middle(self) -> Pixel { @part_way(1, 2) }
+
+// The pixel that's closest to being `done / steps` of the way across.
+fn Pinch.part_way(self, done: Int, steps: Int) -> Pixel {
+  Pixel {
+    x: (2 * (@from.x * (steps - done) + @to.x * done) + steps - 1) / (2 * steps),
+    y: (2 * (@from.y * (steps - done) + @to.y * done) + steps - 1) / (2 * steps),
+  }
+}
+
+// Calls `visit` with the range of indexes that each row of the pinch's circle has in a picture.
+pub fn Pinch.each_run(self, width: Int, height: Int, visit: fn(Int, Int)) {
+  // The center may be between pixels, so these are all doubled.
+  (center_x, center_y, radius) = (@from.x + @to.x, @from.y + @to.y, @span_squared().isqrt())
+  for y in max((center_y - radius).ceil_div(2), 0)..min((center_y + radius) / 2 + 1, height) {
+    reach = (@span_squared() - (2 * y - center_y) * (2 * y - center_y)).isqrt()
+    first = max((center_x - reach).ceil_div(2), 0)
+    visit(y * width + first, y * width + min((center_x + reach) / 2 + 1, width))
+  }
+}
+
+// Returns every pinch whose gap is less than `least_gap` and is on the skin, in reading order.
+pub fn find(paste: [u8], skin: Bitmap, least_gap: F64) -> List<Pinch> {
+  require paste.size == skin.pixels.size
+
+  reach = (least_gap + 1.0).to_int_clamped(0, max(skin.width, skin.height))
+  search = Search { paste, skin, least_gap, reach }
+  parallel.filled_by(skin.height, y => search.row(y)).flatten()
+}
+
+// No pinch is longer than `reach` along either axis.
+type Search { paste: [u8], skin: read Bitmap, least_gap: F64, reach: Int }
+
+fn Search.has_paste(self, x: Int, y: Int) -> Bool {
+  0 <= x < @skin.width and 0 <= y < @skin.height and is_covered(@paste[y * @skin.width + x])
+}
+
+fn Search.row(self, y: Int) -> List<Pinch> {
+  var found = List<Pinch>(), blockers = List<Pixel>()
+  for x, level in @paste.chunk(y, @skin.width) {
+    if not is_covered(level) { continue }
+
+    // Every circle that goes on from here would hold one of these.
+    if @has_paste(x - 1, y) and @has_paste(x + 1, y) and @has_paste(x, y + 1) { continue }
+    @look_from(Pixel { x, y }, edit blockers, edit found)
+  }
+
+  found
+}
+
+// Scans the rows from a pixel down. Each pixel of paste that's met is a blocker, which rules out
+// all that's beyond it, so the scan covers little more than the bare skin next to the pixel.
+// `blockers` is scratch space for their offsets from it.
+fn Search.look_from(self, from: Pixel, edit blockers: List<Pixel>, edit found: List<Pinch>) {
+  blockers.clear()
+  for y in -1..=1 {
+    for x in -1..=1 {
+      if (x != 0 or y != 0) and @has_paste(from.x + x, from.y + y) { blockers.push(Pixel { x, y }) }
+    }
+  }
+
+  (left, right) = (-min(@reach, from.x), min(@reach, @skin.width - 1 - from.x))
+  for down in 0..=min(@reach, @skin.height - 1 - from.y) {
+    (low, high) = unblocked(blockers, down, left, right) else return
+    for across in (if down == 0 { 1 } else { low })..=high {
+      pinch = Pinch { from, to: Pixel { x: from.x + across, y: from.y + down } }
+      if not is_covered(@paste[pinch.to.y * @skin.width + pinch.to.x]) { continue }
+      if pinch.gap() < @least_gap and @is_bare(pinch) and @is_on_skin(pinch) { found.push(pinch) }
+      blockers.push(Pixel { x: across, y: down })
+    }
+  }
+}
+
+// Narrows a row's offsets to those whose circles hold no blocker. The circle to offset d holds
+// blocker b when d.b >= b.b, so what's left is convex. Returns none once the rows are past it.
+fn unblocked(blockers: [Pixel], down: Int, left: Int, right: Int) -> (Int, Int)? {
+  var low = left, high = right
+  for blocker in blockers {
+    slack = blocker.x * blocker.x + blocker.y * (blocker.y - down) - 1
+    if blocker.x > 0 {
+      high = min(high, slack.floor_div(blocker.x))
+    } else if blocker.x < 0 {
+      low = max(low, -slack.floor_div(-blocker.x))
+    } else if slack < 0 {
+      return none
+    }
+  }
+
+  // A sliver can pass between two pixels of one row, and still hold a pixel of the next.
+  if low > high + 1 { none } else { (low, high) }
+}
+
+fn Search.is_bare(self, pinch: Pinch) -> Bool {
+  var covered = 0
+  pinch.each_run(@skin.width, @skin.height, (start, end) => {
+    if covered <= 2 { covered += @paste[start..end].count(is_covered) }
+  })
+
+  covered == 2
+}
+
+// Lines on neighboring fingers are close in the picture, but the cone has room for both.
+fn Search.is_on_skin(self, pinch: Pinch) -> Bool {
+  steps = 2 * max((pinch.to.x - pinch.from.x).abs(), pinch.to.y - pinch.from.y)
+  for done in 1..steps {
+    pixel = pinch.part_way(done, steps)
+    if not is_covered(@skin.at(pixel.x, pixel.y)) { return false }
+  }
+
+  true
+}

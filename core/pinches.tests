@@ -1,0 +1,53 @@
+import random
+
+// A # is paste, a dot is bare skin, and a space is outside the hand.
+fn gaps(rows: [Str], least_gap: F64) -> List<F64> {
+  paste =
+    Bitmap.filled_by(rows[0].size, rows.size, (x, y) => if rows[y][x] == '#' { 255 } else { 0 })
+  skin =
+    Bitmap.filled_by(rows[0].size, rows.size, (x, y) => if rows[y][x] == ' ' { 0 } else { 255 })
+  find(paste.pixels, skin, least_gap).map(pinch => pinch.gap())
+}
+
+test "a gap that's just as wide as the cone needs is enough" {
+  expect gaps(["#...#", "#...#"], 3.0) == []
+  expect gaps(["#...#", "#...#"], 3.01) == [3.0, 3.0]
+  expect gaps(["#.#"], 0.0) == [] and gaps(["#.#"], 1e300) == [1.0]
+}
+
+test "lines that cross squarely aren't pinched" {
+  expect gaps(["..#..", "..#..", "#####", "..#..", "..#.."], 9.0) == []
+  expect gaps(["##...##", "###.###", ".#####.", "..###..", ".#####.", "###.###", "##...##"], 2.0)
+    == []
+}
+
+test "the gap between two fingers isn't a pinch" { expect gaps(["#. .#", "#...#"], 4.0) == [3.0] }
+
+// The plain way tries every pair of pixels against every third.
+fn plain_pinches(marked: [Pixel], least_gap: F64) -> List<Pinch> {
+  var found = List<Pinch>()
+  for index, a in marked {
+    for b in marked[index + 1..] {
+      distance = F64(a.x - b.x).hypot(F64(a.y - b.y))
+      if distance < 1.5 or distance - 1.0 >= least_gap { continue }
+      inside = marked.count(c => (c.x - a.x) * (c.x - b.x) + (c.y - a.y) * (c.y - b.y) <= 0)
+      if inside == 2 { found.push(Pinch { from: a, to: b }) }
+    }
+  }
+
+  found
+}
+
+test "the scan finds just the pairs that trying them all does" (seed: u32) {
+  var rng = random.new(seed), marked = List<Pixel>()
+  (width, height) = (rng.between(1, 16), rng.between(1, 16))
+  (density, least_gap) = (rng.float().powi(3), 20.0 * rng.float().powi(2))
+  paste = Bitmap.filled_by(width, height, (x, y) => {
+    if not rng.chance(density) { return 127 }
+    marked.push(Pixel { x, y })
+    128
+  })
+
+  skin = Bitmap.filled_by(width, height, (_, _) => 255)
+  expect find(paste.pixels, skin, least_gap) == plain_pinches(marked, least_gap)
+}
