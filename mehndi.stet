@@ -5,6 +5,7 @@
 pub module
 
 import ./core/bitmap
+import ./core/crowding
 import ./core/design
 import ./core/guide
 import ./core/hand
@@ -14,6 +15,7 @@ import ./core/problem
 import ./core/strip
 
 pub type Bitmap = bitmap.Bitmap
+pub type Crowding = crowding.Crowding
 pub type Design = design.Design
 pub type Guide = guide.Guide
 pub type Ornament = ornament.Ornament
@@ -23,6 +25,7 @@ pub type Point = points.Point
 pub type Problem = problem.Problem
 pub type Quad = strip.Quad
 pub type Side = bitmap.Side
+pub type Spot = crowding.Spot
 
 // Returns a picture of the skin inside an outline, whose last point is joined to its first.
 pub fn fill_outline(width: Int, height: Int, outline: [Point]) -> Bitmap fails Problem {

@@ -88,7 +88,82 @@ test "any two bands come out as the darker of them, and only on the hand" (seed:
   }
 }
 
-test "a width or an angle that makes no sense is refused" {
+// Paints a line 4 pixels wide and 50 long.
+fn draw_bar(edit design: Design, middle: Point, degrees: F64) {
+  half = heading(degrees) * 25.0
+  design.draw(Guide.open([middle - half, middle + half]), solid(255, 4.0))
+}
+
+test "parallel lines are marked all along if they're a pixel too close, and not with a pixel to spare" (
+  seed: u32,
+) {
+  var rng = random.new(seed), design = blank(70)
+  (degrees, gap) = (360.0 * rng.float(), 2.0 + 10.0 * rng.float())
+  center = vec2(rng.float(), rng.float()) + 35.0
+  for side in [-1.0, 1.0] {
+    draw_bar(edit design, center + heading(degrees + 90.0) * side * (gap / 2.0 + 2.0), degrees)
+  }
+
+  roomy = design.crowding(gap - 1.0)
+  expect roomy.spots.is_empty() and roomy.marks.pixels.all(level => level == 0)
+  crowded = design.crowding(gap + 1.0)
+  expect crowded.spots.size == 1 and crowded.spots[0].gap.is_near(gap, 1.0)
+  for along in -20..=20 {
+    point = center + heading(degrees) * F64(along)
+    expect crowded.marks.at(point.x.to_int_clamped(), point.y.to_int_clamped()) == 255
+  }
+}
+
+test "lines that cross squarely aren't marked, but the thin wedges of a shallow crossing are" {
+  degrees = F64(each(0..8)) * 11.0
+  for (crossing, wedges) in [(90.0, 0), (15.0, 2)] {
+    var design = blank(70)
+    draw_bar(edit design, vec2(35.2, 35.4), degrees)
+    draw_bar(edit design, vec2(35.2, 35.4), degrees + crossing)
+    expect design.crowding(6.0).spots.size == wedges
+  }
+}
+
+test "each crowded place has a spot, and the narrowest comes first" {
+  var design = blank(70)
+  for y in [10.0, 17.0, 40.0, 46.0, 60.0] { draw_bar(edit design, vec2(35.0, y), 0.0) }
+  found = design.crowding(5.0)
+  expect found.spots.map(spot => (spot.at.y, spot.gap)) == [(43.0, 2.0), (13.5, 3.0)]
+  expect [11, 12, 13, 14, 15].map(y => found.marks.at(35, y)) == [0, 255, 255, 255, 0]
+}
+
+test "dots within one band are marked if they nearly touch" {
+  dot = Bitmap.filled_by(40, 40, (x, y) => if vec2(F64(x) - 19.5, F64(y) - 19.5).length() < 16.0 {
+    255
+  } else {
+    0
+  })
+
+  var design = blank(70)
+  design.draw(Guide.open(path([5.0, 35.0, 65.0, 35.0])), Ornament.new(dot, dot, 15.0))
+  expect design.crowding(5.0).spots.size == 3 and design.crowding(1.5).spots.is_empty()
+}
+
+test "marks are only on bare skin, and each spot is on one" (seed: u32) {
+  var rng = random.new(seed)
+  var design = Design.new(fill_outline(37, 41, scattered(edit rng, 7, 40.0)))
+  (line, style) = any_band(edit rng)
+  design.draw(line, style)
+  least_gap = 12.0 * rng.float()
+  (found, paste) = (design.crowding(least_gap), design.paste())
+  for at, level in found.marks.pixels {
+    expect level == 0
+      or (level == 255 and paste.pixels[at] < 128 and design.skin().pixels[at] >= 128)
+  }
+
+  for spot in found.spots {
+    (x, y) = (spot.at.x.ceil().to_int_clamped() - 1, spot.at.y.ceil().to_int_clamped() - 1)
+    expect spot.gap < least_gap and found.marks.at(x, y) == 255
+  }
+}
+
+test "a width, an angle or a gap that makes no sense is refused" {
+  expect blank(1).crowding(each(-1.0, F64.nan(), F64.infinity())) fails :bad_gap
   expect Ornament.new(flat(0), flat(0), each(0.5, -3.0, 2e6, F64.nan())) fails :bad_width
   angle = each(-1.0, 181.0, F64.nan())
   expect Ornament.new(flat(0), flat(0), 9.0, corner_degrees: angle) fails :bad_angle

@@ -1,8 +1,10 @@
 import ./bitmap { Bitmap }
 import ./canvas { Canvas }
+import ./crowding { Crowding }
 import ./guide { Guide }
 import ./ornament { Ornament }
 import ./patch { Area }
+import ./problem { Problem }
 import ./tiles
 
 // A hand, and what's been drawn on it.
@@ -29,4 +31,11 @@ pub fn Design.paste(self) -> Bitmap {
   claim every at, level in result.pixels { level <= @skin().pixels[at] }
 
   @canvas.picture()
+}
+
+// Finds where the painted lines leave less than `least_gap` pixels of bare skin between them, to
+// within a pixel. A pixel counts as paste if it's at least half covered.
+pub fn Design.crowding(self, least_gap: F64) -> Crowding fails Problem {
+  if not (least_gap >= 0.0 and least_gap.is_finite()) { fail Problem.bad_gap }
+  crowding.find(@canvas.paste, @canvas.hand, least_gap)
 }

@@ -12,34 +12,38 @@ pub fn is_covered(level: u8) -> Bool { level >= 128 }
 pub data Pixel { x: Int, y: Int }
 
 // `to` comes after `from` in reading order.
-pub data Pinch { from: Pixel, to: Pixel }
+pub data Pair { from: Pixel, to: Pixel }
 
-pub fn Pinch.span_squared(self) -> Int {
+// A pair that face each other, and how many pixels of bare skin are between them.
+pub data Pinch { pair: Pair, gap: F64 }
+
+fn Pair.span_squared(self) -> Int {
   (dx, dy) = (@to.x - @from.x, @to.y - @from.y)
   dx * dx + dy * dy
 }
 
-// The bare width between the two pixels, each of which is a pixel wide itself.
-pub fn Pinch.gap(self) -> F64 { F64(@span_squared()).sqrt() - 1.0 }
-
-pub fn Pinch.middle(self) -> Pixel { @part_way(1, 2) }
+pub fn Pair.middle(self) -> Pixel { @part_way(1, 2) }
 
 // The pixel that's closest to being `done / steps` of the way across.
-fn Pinch.part_way(self, done: Int, steps: Int) -> Pixel {
+fn Pair.part_way(self, done: Int, steps: Int) -> Pixel {
   Pixel {
     x: (2 * (@from.x * (steps - done) + @to.x * done) + steps - 1) / (2 * steps),
     y: (2 * (@from.y * (steps - done) + @to.y * done) + steps - 1) / (2 * steps),
   }
 }
 
-// Calls `visit` with the range of indexes that each row of the pinch's circle has in a picture.
-pub fn Pinch.each_run(self, width: Int, height: Int, visit: fn(Int, Int)) {
+pub fn Pair.span(self) -> F64 { F64(@span_squared()).sqrt() }
+
+// Calls `visit` with the range of indexes that each row of a circle has in a picture. The circle is
+// centered between the two pixels.
+pub fn Pair.each_run(self, diameter_squared: Int, picture: Bitmap, visit: fn(Int, Int)) {
   // The center may be between pixels, so these are all doubled.
-  (center_x, center_y, radius) = (@from.x + @to.x, @from.y + @to.y, @span_squared().isqrt())
-  for y in max((center_y - radius).ceil_div(2), 0)..min((center_y + radius) / 2 + 1, height) {
-    reach = (@span_squared() - (2 * y - center_y) * (2 * y - center_y)).isqrt()
-    first = max((center_x - reach).ceil_div(2), 0)
-    visit(y * width + first, y * width + min((center_x + reach) / 2 + 1, width))
+  (center_x, center_y, radius) = (@from.x + @to.x, @from.y + @to.y, diameter_squared.isqrt())
+  top = max((center_y - radius).ceil_div(2), 0)
+  for y in top..min((center_y + radius) / 2 + 1, picture.height) {
+    reach = (diameter_squared - (2 * y - center_y) * (2 * y - center_y)).isqrt()
+    (first, end) = ((center_x - reach).ceil_div(2), (center_x + reach) / 2 + 1)
+    visit(y * picture.width + max(first, 0), y * picture.width + min(end, picture.width))
   }
 }
 
@@ -47,7 +51,7 @@ pub fn Pinch.each_run(self, width: Int, height: Int, visit: fn(Int, Int)) {
 pub fn find(paste: [u8], skin: Bitmap, least_gap: F64) -> List<Pinch> {
   require paste.size == skin.pixels.size
 
-  reach = (least_gap + 1.0).to_int_clamped(0, max(skin.width, skin.height))
+  reach = (least_gap + 2.0).to_int_clamped(0, max(skin.width, skin.height))
   search = Search { paste, skin, least_gap, reach }
   parallel.filled_by(skin.height, y => search.row(y)).flatten()
 }
@@ -87,10 +91,12 @@ fn Search.look_from(self, from: Pixel, edit blockers: List<Pixel>, edit found: L
   for down in 0..=min(@reach, @skin.height - 1 - from.y) {
     (low, high) = unblocked(blockers, down, left, right) else return
     for across in (if down == 0 { 1 } else { low })..=high {
-      pinch = Pinch { from, to: Pixel { x: from.x + across, y: from.y + down } }
-      if not is_covered(@paste[pinch.to.y * @skin.width + pinch.to.x]) { continue }
-      if pinch.gap() < @least_gap and @is_bare(pinch) and @is_on_skin(pinch) { found.push(pinch) }
+      pair = Pair { from, to: Pixel { x: from.x + across, y: from.y + down } }
+      if not is_covered(@paste[pair.to.y * @skin.width + pair.to.x]) { continue }
       blockers.push(Pixel { x: across, y: down })
+      if not @is_bare(pair) { continue }
+      gap = @gap(pair)
+      if gap < @least_gap and @is_on_skin(pair) { found.push(Pinch { pair, gap }) }
     }
   }
 }
@@ -114,20 +120,35 @@ fn unblocked(blockers: [Pixel], down: Int, left: Int, right: Int) -> (Int, Int)?
   if low > high + 1 { none } else { (low, high) }
 }
 
-fn Search.is_bare(self, pinch: Pinch) -> Bool {
+fn Search.is_bare(self, pair: Pair) -> Bool {
   var covered = 0
-  pinch.each_run(@skin.width, @skin.height, (start, end) => {
+  pair.each_run(pair.span_squared(), @skin, (start, end) => {
     if covered <= 2 { covered += @paste[start..end].count(is_covered) }
   })
 
   covered == 2
 }
 
+// The tones on both sides of each edge say where it is within a pixel, which the pixels' centers
+// alone would be out by.
+fn Search.gap(self, pair: Pair) -> F64 {
+  (dx, dy) = (pair.to.x - pair.from.x, pair.to.y - pair.from.y)
+  step = if dx.abs() > dy { dx.sign() } else { @skin.width }
+  overhang = @edge_from(pair.from, step) + @edge_from(pair.to, -step)
+  pair.span() - overhang * F64(max(dx.abs(), dy)) / pair.span()
+}
+
+// How far it is from a pixel of paste toward its bare neighbor before the cover falls to a half.
+fn Search.edge_from(self, pixel: Pixel, step: Int) -> F64 {
+  at = pixel.y * @skin.width + pixel.x
+  (F64(@paste[at]) - 127.5) / F64(@paste[at] - @paste[at + step])
+}
+
 // Lines on neighboring fingers are close in the picture, but the cone has room for both.
-fn Search.is_on_skin(self, pinch: Pinch) -> Bool {
-  steps = 2 * max((pinch.to.x - pinch.from.x).abs(), pinch.to.y - pinch.from.y)
+fn Search.is_on_skin(self, pair: Pair) -> Bool {
+  steps = 2 * max((pair.to.x - pair.from.x).abs(), pair.to.y - pair.from.y)
   for done in 1..steps {
-    pixel = pinch.part_way(done, steps)
+    pixel = pair.part_way(done, steps)
     if not is_covered(@skin.at(pixel.x, pixel.y)) { return false }
   }
 

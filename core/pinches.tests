@@ -6,13 +6,18 @@ fn gaps(rows: [Str], least_gap: F64) -> List<F64> {
     Bitmap.filled_by(rows[0].size, rows.size, (x, y) => if rows[y][x] == '#' { 255 } else { 0 })
   skin =
     Bitmap.filled_by(rows[0].size, rows.size, (x, y) => if rows[y][x] == ' ' { 0 } else { 255 })
-  find(paste.pixels, skin, least_gap).map(pinch => pinch.gap())
+  find(paste.pixels, skin, least_gap).map(pinch => pinch.gap)
 }
 
 test "a gap that's just as wide as the cone needs is enough" {
   expect gaps(["#...#", "#...#"], 3.0) == []
   expect gaps(["#...#", "#...#"], 3.01) == [3.0, 3.0]
   expect gaps(["#.#"], 0.0) == [] and gaps(["#.#"], 1e300) == [1.0]
+}
+
+test "a soft edge is placed within its pixel" {
+  paste: List<u8> = [255, 85, 0, 0, 255, 255]
+  expect find(paste, Bitmap.filled_by(6, 1, (_, _) => 255), 9.0).map(pinch => pinch.gap) == [2.75]
 }
 
 test "lines that cross squarely aren't pinched" {
@@ -24,14 +29,15 @@ test "lines that cross squarely aren't pinched" {
 test "the gap between two fingers isn't a pinch" { expect gaps(["#. .#", "#...#"], 4.0) == [3.0] }
 
 // The plain way tries every pair of pixels against every third.
-fn plain_pinches(marked: [Pixel], least_gap: F64) -> List<Pinch> {
-  var found = List<Pinch>()
+fn plain_pairs(marked: [Pixel], least_gap: F64) -> List<Pair> {
+  var found = List<Pair>()
   for index, a in marked {
     for b in marked[index + 1..] {
       distance = F64(a.x - b.x).hypot(F64(a.y - b.y))
-      if distance < 1.5 or distance - 1.0 >= least_gap { continue }
+      overhang = F64(max((a.x - b.x).abs(), (a.y - b.y).abs())) / distance
+      if distance < 1.5 or distance - overhang >= least_gap { continue }
       inside = marked.count(c => (c.x - a.x) * (c.x - b.x) + (c.y - a.y) * (c.y - b.y) <= 0)
-      if inside == 2 { found.push(Pinch { from: a, to: b }) }
+      if inside == 2 { found.push(Pair { from: a, to: b }) }
     }
   }
 
@@ -49,5 +55,6 @@ test "the scan finds just the pairs that trying them all does" (seed: u32) {
   })
 
   skin = Bitmap.filled_by(width, height, (_, _) => 255)
-  expect find(paste.pixels, skin, least_gap) == plain_pinches(marked, least_gap)
+  expect find(paste.pixels, skin, least_gap).map(pinch => pinch.pair)
+    == plain_pairs(marked, least_gap)
 }

@@ -7,6 +7,7 @@ pub type Problem =
   | guide_too_short
   | bad_width
   | bad_angle
+  | bad_gap
 
 pub Problem is Shown {
   fn text(self) -> Text {
@@ -19,6 +20,7 @@ pub Problem is Shown {
       :guide_too_short => "a guide line has to get at least a pixel away from its first point"
       :bad_width => "a band's width has to be from 1 to {max_distance} pixels"
       :bad_angle => "a corner angle has to be from 0 to 180 degrees"
+      :bad_gap => "the least gap has to be a finite number of pixels, and not negative"
     }
   }
 }
