@@ -132,6 +132,24 @@ test "each crowded place has a spot, and the narrowest comes first" {
   expect [11, 12, 13, 14, 15].map(y => found.marks.at(35, y)) == [0, 255, 255, 255, 0]
 }
 
+test "the cells of a net are marked if they're too small" {
+  var design = blank(70)
+  degrees = each(0.0, 20.0, 45.0)
+  for way in [degrees, degrees + 90.0] {
+    for offset in [-9.0, 0.0, 9.0] {
+      draw_bar(edit design, vec2(35.0, 35.0) + heading(way + 90.0) * offset, way)
+    }
+  }
+
+  found = design.crowding(6.0)
+  for turn in [45.0, 135.0, 225.0, 315.0] {
+    cell = vec2(35.0, 35.0) + heading(degrees + turn) * 6.4
+    expect found.marks.at(cell.x.to_int_clamped(), cell.y.to_int_clamped()) == 255
+  }
+
+  expect design.crowding(4.0).spots.is_empty()
+}
+
 test "dots within one band are marked if they nearly touch" {
   dot = Bitmap.filled_by(40, 40, (x, y) => if vec2(F64(x) - 19.5, F64(y) - 19.5).length() < 16.0 {
     255

@@ -1,7 +1,7 @@
 // Marks the places where lines are too close together to pipe.
-import vectors { vec2 }
 import ./bitmap { Bitmap }
 import ./pinches { Pair, Pixel }
+import ./pockets
 import ./points { Point }
 
 // `marks` is 255 on the bare skin of each gap that's too narrow, and 0 elsewhere. There's a spot
@@ -20,26 +20,29 @@ const marked: u8 = 255
 // A mark whose patch has no spot yet.
 const unlisted: u8 = 1
 
+// A pinch or a hole, and one of the pixels that it has marked.
+data Finding { spot: Spot, pixel: Pixel }
+
 pub fn find(paste: [u8], skin: Bitmap, least_gap: F64) -> Crowding {
-  var found = pinches.find(paste, skin, least_gap)
-  var marks = List.filled(paste.size, u8(0))
-  for pinch in found {
-    diameter = pinch.pair.span() + 2.0 * mark_margin
-    pinch.pair.each_run((diameter * diameter).to_int_clamped(), skin, (start, end) => {
-      for at in start..end {
-        is_bare_skin = pinches.is_covered(skin.pixels[at]) and not pinches.is_covered(paste[at])
-        marks[at] = if is_bare_skin { unlisted } else { 0 }
-      }
-    })
+  var marks = List.filled(paste.size, u8(0)), findings = List<Finding>()
+  for pinch in pinches.find(paste, skin, least_gap) {
+    mark_circle(edit marks, pinch.pair, paste, skin)
+    spot = Spot { at: pinch.pair.from.center().mix(pinch.pair.to.center(), 0.5), gap: pinch.gap }
+    findings.push(Finding { spot, pixel: pinch.pair.middle() })
   }
 
-  found.sort_by(pinch => pinch.gap)
+  for hole in pockets.small_holes(paste, skin, least_gap) {
+    for pixel in hole.pixels { marks[pixel.y * skin.width + pixel.x] = unlisted }
+    pixel = hole.middle()
+    findings.push(Finding { spot: Spot { at: pixel.center(), gap: hole.gap() }, pixel })
+  }
+
+  findings.sort_by(finding => finding.spot.gap)
   var spots = List<Spot>()
-  for pinch in found {
-    middle = pinch.pair.middle()
-    if marks[middle.y * skin.width + middle.x] != unlisted { continue }
-    spots.push(Spot { at: center_of(pinch.pair), gap: pinch.gap })
-    finish_patch(edit marks, skin.width, skin.height, middle)
+  for finding in findings {
+    if marks[finding.pixel.y * skin.width + finding.pixel.x] != unlisted { continue }
+    spots.push(finding.spot)
+    finish_patch(edit marks, skin.width, skin.height, finding.pixel)
   }
 
   // What's left are bits of circles that paste or the hand's edge cuts off from their gaps.
@@ -50,9 +53,14 @@ pub fn find(paste: [u8], skin: Bitmap, least_gap: F64) -> Crowding {
   Crowding { marks: bitmap.of_size(skin.width, skin.height, marks), spots }
 }
 
-fn center_of(pair: Pair) -> Point {
-  sum = vec2(F64(pair.from.x + pair.to.x), F64(pair.from.y + pair.to.y))
-  sum / 2.0 + 0.5
+fn mark_circle(edit marks: [u8], pair: Pair, paste: [u8], skin: Bitmap) {
+  diameter = pair.span() + 2.0 * mark_margin
+  pair.each_run((diameter * diameter).to_int_clamped(), skin, (start, end) => {
+    for at in start..end {
+      is_bare_skin = pinches.is_covered(skin.pixels[at]) & (not pinches.is_covered(paste[at]))
+      marks[at] = if is_bare_skin { unlisted } else { 0 }
+    }
+  })
 }
 
 // Turns a patch of unlisted marks into finished ones. Pixels that touch at a corner are connected.

@@ -1,5 +1,6 @@
 import random
 import vectors { vec2 }
+import ./bitmap { Bitmap }
 import ./points { Point }
 
 // Takes x and y in turn.
@@ -34,4 +35,12 @@ pub fn traced(line: [Point]) -> List<Point> {
   }
 
   recorded
+}
+
+// Returns the paste and the skin. A # is paste, a dot is bare skin, and a space is outside the
+// hand.
+pub fn sketch(rows: [Str]) -> (Bitmap, Bitmap) {
+  (width, height) = (rows[0].size, rows.size)
+  paste = Bitmap.filled_by(width, height, (x, y) => if rows[y][x] == '#' { 255 } else { 0 })
+  (paste, Bitmap.filled_by(width, height, (x, y) => if rows[y][x] == ' ' { 0 } else { 255 }))
 }

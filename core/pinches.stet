@@ -4,12 +4,16 @@
 // no other paste. That's true of the closest pixels of any two lines or dots. It isn't true of two
 // pixels along one line, or on the arms of a square crossing, whose circle takes in the crossing.
 import parallel
+import vectors { vec2 }
 import ./bitmap { Bitmap }
+import ./points { Point }
 
 // Whether a pixel counts as paste, or as skin: it does if it's at least half covered.
 pub fn is_covered(level: u8) -> Bool { level >= 128 }
 
 pub data Pixel { x: Int, y: Int }
+
+pub fn Pixel.center(self) -> Point { vec2(F64(@x), F64(@y)) + 0.5 }
 
 // `to` comes after `from` in reading order.
 pub data Pair { from: Pixel, to: Pixel }

@@ -1,11 +1,8 @@
 import random
+import ./helpers { sketch }
 
-// A # is paste, a dot is bare skin, and a space is outside the hand.
 fn gaps(rows: [Str], least_gap: F64) -> List<F64> {
-  paste =
-    Bitmap.filled_by(rows[0].size, rows.size, (x, y) => if rows[y][x] == '#' { 255 } else { 0 })
-  skin =
-    Bitmap.filled_by(rows[0].size, rows.size, (x, y) => if rows[y][x] == ' ' { 0 } else { 255 })
+  (paste, skin) = sketch(rows)
   find(paste.pixels, skin, least_gap).map(pinch => pinch.gap)
 }
 

@@ -1,0 +1,85 @@
+// Bare skin that paste closes in, on all sides or on three.
+import arrays
+import ./bitmap { Bitmap }
+import ./pinches { Pixel, is_covered }
+
+// Bare skin with paste all round it, such as a cell of a net. No two of its sides need face each
+// other, so it may have no pinch however small it is.
+pub data Hole { pixels: List<Pixel> }
+
+// The side of a square that has the same area.
+pub fn Hole.gap(self) -> F64 { F64(@pixels.size).sqrt() }
+
+// The hole's pixel that's nearest to its center.
+pub fn Hole.middle(self) -> Pixel {
+  count = @pixels.size
+  center = Pixel {
+    x: @pixels.sum(pixel => pixel.x) / count,
+    y: @pixels.sum(pixel => pixel.y) / count,
+  }
+
+  @pixels.min_by(pixel => (pixel.x - center.x).abs() + (pixel.y - center.y).abs())
+    else panic("a hole has a pixel")
+}
+
+// Where two lines merge, their soft edges leave specks of fewer pixels than this, which aren't
+// holes.
+const smallest_hole = 4
+
+type Seen = not_yet | in_hole | open
+
+// Returns each hole whose gap is less than `least_gap`.
+pub fn small_holes(paste: [u8], skin: Bitmap, least_gap: F64) -> List<Hole> {
+  require paste.size == skin.pixels.size
+
+  var seen = List.filled(paste.size, Seen.not_yet), found = List<Hole>(), hole = Hole { pixels: [] }
+  for y in 1..skin.height {
+    (above, row) = (paste.chunk(y - 1, skin.width), paste.chunk(y, skin.width))
+    for x in 1..skin.width {
+      // A hole's first pixel in reading order has paste above it and to its left.
+      is_start = is_covered(above[x]) & is_covered(row[x - 1]) & (not is_covered(row[x]))
+      if not is_start or seen[y * skin.width + x] is not :not_yet { continue }
+      hole.pixels.clear()
+      hole.pixels.push(Pixel { x, y })
+      if grow(edit hole, edit seen, paste, skin, least_gap) {
+        if hole.pixels.size >= smallest_hole { found.push(hole) }
+      } else {
+        for pixel in hole.pixels { seen[pixel.y * skin.width + pixel.x] = :open }
+      }
+    }
+  }
+
+  found
+}
+
+// Spreads a hole over the bare pixels that touch it. Returns false as soon as it's too large, or
+// reaches the hand's edge or skin that an earlier search found to be open.
+fn grow(edit hole: Hole, edit seen: [Seen], paste: [u8], skin: Bitmap, least_gap: F64) -> Bool {
+  seen[hole.pixels[0].y * skin.width + hole.pixels[0].x] = :in_hole
+  for next in 0..paste.size {
+    pixel = copy (hole.pixels.get(next) else break)
+    if hole.gap() >= least_gap or not is_inland(pixel, skin) { return false }
+    for neighbor in neighbors(pixel) {
+      at = neighbor.y * skin.width + neighbor.x
+      if seen[at] is :open { return false }
+      if seen[at] is :not_yet and not is_covered(paste[at]) {
+        seen[at] = :in_hole
+        hole.pixels.push(neighbor)
+      }
+    }
+  }
+
+  true
+}
+
+// Whether a pixel is on the skin, with all its neighbors in the picture.
+fn is_inland(pixel: Pixel, skin: Bitmap) -> Bool {
+  0 < pixel.x < skin.width - 1
+    and 0 < pixel.y < skin.height - 1
+    and is_covered(skin.at(pixel.x, pixel.y))
+}
+
+fn neighbors(pixel: Pixel) -> [Pixel; 8] {
+  steps = [(-1, -1), (0, -1), (1, -1), (-1, 0), (1, 0), (-1, 1), (0, 1), (1, 1)]
+  arrays.map(steps, ((x, y)) => Pixel { x: pixel.x + x, y: pixel.y + y })
+}
