@@ -88,9 +88,9 @@ test "any two bands come out as the darker of them, and only on the hand" (seed:
   }
 }
 
-// Paints a line 4 pixels wide and 50 long.
-fn draw_bar(edit design: Design, middle: Point, degrees: F64) {
-  half = heading(degrees) * 25.0
+// Paints a line that's 4 pixels wide.
+fn draw_bar(edit design: Design, middle: Point, degrees: F64, length: F64 = 50.0) {
+  half = heading(degrees) * length / 2.0
   design.draw(Guide.open([middle - half, middle + half]), solid(255, 4.0))
 }
 
@@ -114,12 +114,12 @@ test "parallel lines are marked all along if they're a pixel too close, and not 
   }
 }
 
-test "lines that cross squarely aren't marked, but the thin wedges of a shallow crossing are" {
+test "a crossing is only marked if it's shallow enough to leave long, thin wedges" {
   degrees = F64(each(0..8)) * 11.0
-  for (crossing, wedges) in [(90.0, 0), (15.0, 2)] {
-    var design = blank(70)
-    draw_bar(edit design, vec2(35.2, 35.4), degrees)
-    draw_bar(edit design, vec2(35.2, 35.4), degrees + crossing)
+  for (crossing, wedges) in [(90.0, 0), (65.0, 0), (45.0, 0), (15.0, 2)] {
+    var design = blank(100)
+    draw_bar(edit design, vec2(50.2, 50.4), degrees, length: 100.0)
+    draw_bar(edit design, vec2(50.2, 50.4), degrees + crossing, length: 100.0)
     expect design.crowding(6.0).spots.size == wedges
   }
 }

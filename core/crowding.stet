@@ -15,20 +15,24 @@ pub data Spot { at: Point, gap: F64 }
 // gap, where no two pixels face each other, and is too little to cross even the thinnest line.
 const mark_margin = 0.9
 
+// Lines that join are meant to touch. So the notch between them is only crowded if it's too narrow
+// for longer than this many times the least gap, which it is if they meet at less than about 20°.
+const notch_depth = 2.0
+
 const marked: u8 = 255
 
 // A mark whose patch has no spot yet.
 const unlisted: u8 = 1
 
 // A pinch or a hole, and one of the pixels that it has marked.
-data Finding { spot: Spot, pixel: Pixel }
+data Finding { spot: Spot, pixel: Pixel, pair: Pair? = none }
 
 pub fn find(paste: [u8], skin: Bitmap, least_gap: F64) -> Crowding {
   var marks = List.filled(paste.size, u8(0)), findings = List<Finding>()
   for pinch in pinches.find(paste, skin, least_gap) {
     mark_circle(edit marks, pinch.pair, paste, skin)
-    spot = Spot { at: pinch.pair.from.center().mix(pinch.pair.to.center(), 0.5), gap: pinch.gap }
-    findings.push(Finding { spot, pixel: pinch.pair.middle() })
+    spot = Spot { at: pinch.pair.center(), gap: pinch.gap }
+    findings.push(Finding { spot, pixel: pinch.pair.middle(), pair: pinch.pair })
   }
 
   for hole in pockets.small_holes(paste, skin, least_gap) {
@@ -41,11 +45,15 @@ pub fn find(paste: [u8], skin: Bitmap, least_gap: F64) -> Crowding {
   var spots = List<Spot>()
   for finding in findings {
     if marks[finding.pixel.y * skin.width + finding.pixel.x] != unlisted { continue }
+    if finding.pair is some(pair) and pockets.is_notch(pair, paste, skin, notch_depth * least_gap) {
+      continue
+    }
+
     spots.push(finding.spot)
     finish_patch(edit marks, skin.width, skin.height, finding.pixel)
   }
 
-  // What's left are bits of circles that paste or the hand's edge cuts off from their gaps.
+  // What's left is notches, and bits of circles that are cut off from their gaps.
   for edit mark in marks {
     mark = if mark == marked { marked } else { 0 }
   }

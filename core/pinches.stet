@@ -26,6 +26,8 @@ fn Pair.span_squared(self) -> Int {
   dx * dx + dy * dy
 }
 
+pub fn Pair.center(self) -> Point { @from.center().mix(@to.center(), 0.5) }
+
 pub fn Pair.middle(self) -> Pixel { @part_way(1, 2) }
 
 // The pixel that's closest to being `done / steps` of the way across.

@@ -1,7 +1,7 @@
 // Bare skin that paste closes in, on all sides or on three.
 import arrays
 import ./bitmap { Bitmap }
-import ./pinches { Pixel, is_covered }
+import ./pinches { Pair, Pixel, is_covered }
 
 // Bare skin with paste all round it, such as a cell of a net. No two of its sides need face each
 // other, so it may have no pinch however small it is.
@@ -82,4 +82,37 @@ fn is_inland(pixel: Pixel, skin: Bitmap) -> Bool {
 fn neighbors(pixel: Pixel) -> [Pixel; 8] {
   steps = [(-1, -1), (0, -1), (1, -1), (-1, 0), (1, 0), (-1, 1), (0, 1), (1, 1)]
   arrays.map(steps, ((x, y)) => Pixel { x: pixel.x + x, y: pixel.y + y })
+}
+
+// How far a notch may spread past the sides of its pinch, in pixels, for the stair steps of its
+// walls.
+const notch_slack = 2.0
+
+// Whether a pinch is only the tip of the notch where two lines join, as a leaf does its stem: the
+// gap closes within `depth` pixels on one side, and goes on or opens out on the other.
+pub fn is_notch(pair: Pair, paste: [u8], skin: Bitmap, depth: F64) -> Bool {
+  require paste.size == skin.pixels.size
+
+  is_dead_end(pair, 1.0, paste, skin, depth) != is_dead_end(pair, -1.0, paste, skin, depth)
+}
+
+// Spreads over the bare skin on one side of a pinch, to see if it ends without getting any wider.
+fn is_dead_end(pair: Pair, side: F64, paste: [u8], skin: Bitmap, depth: F64) -> Bool {
+  across = (pair.to.center() - pair.from.center()) / pair.span()
+  var reached = Set.of([pair.middle()]), waiting: List<Pixel> = [pair.middle()]
+  while waiting.pop() is some(pixel) {
+    if not is_inland(pixel, skin) { return false }
+    for neighbor in neighbors(pixel) {
+      offset = neighbor.center() - pair.center()
+      ahead = side * across.cross(offset)
+      if ahead < -0.5 or is_covered(paste[neighbor.y * skin.width + neighbor.x]) { continue }
+      if ahead > depth or across.dot(offset).abs() > pair.span() / 2.0 + notch_slack {
+        return false
+      }
+
+      if reached.add(neighbor) { waiting.push(neighbor) }
+    }
+  }
+
+  true
 }

@@ -59,8 +59,8 @@ pub fn petals(width: F64) -> Ornament {
 pub fn vine(width: F64) -> Ornament {
   border = motif(1.3, at => {
     stem = edge(at.y - 0.5 - 0.16 * (at.x / 1.3 * tau).sin())
-    upper = leaf(at, vec2(0.16, 0.56), vec2(0.62, 0.03), 0.12)
-    min(stem, min(upper, leaf(at, vec2(0.81, 0.44), vec2(1.27, 0.97), 0.12)))
+    upper = leaf(at, vec2(0.12, 0.62), vec2(0.62, 0.03), 0.12)
+    min(stem, min(upper, leaf(at, vec2(0.77, 0.38), vec2(1.27, 0.97), 0.12)))
   })
 
   corner = motif(
