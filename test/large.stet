@@ -1,0 +1,61 @@
+// Runs full-sized work through the optimized package, checks it, and prints how long it took.
+import mehndi { Bitmap, Design, Guide, Ornament, Point }
+import random
+import vectors { vec2 }
+import ../demo/bride
+import ../demo/motifs
+
+// About 600 dots to the inch.
+const pixels_per_mm = 24.0
+
+fn timed<T>(job: Str, work: fn() -> T fails mehndi.Problem) -> T {
+  start = Clock.monotonic()
+  answer = work()
+  Console.print("{job}: {(Clock.monotonic() - start).ms()} ms")
+  answer
+}
+
+fn check(is_true: Bool, rule: Str) {
+  if not is_true { panic("broken: {rule}") }
+}
+
+fn check_on_hand(design: Design) {
+  (paste, skin) = (design.paste().pixels, design.skin().pixels)
+  check(paste.has(255), "something is painted")
+  for at, level in paste {
+    check(level <= skin[at], "nothing is painted outside the hand")
+  }
+}
+
+// A pen that wanders over the picture for a long time, crossing its own line again and again.
+fn scribble(count: Size, center: Point) -> List<Point> {
+  var rng = random.new(1), at = center, angle = 0.0
+  List.filled_by(count, _ => {
+    angle += rng.normal() * if rng.chance(0.002) { 2.0 } else { 0.03 }
+    at = (at + vec2(angle.cos(), angle.sin()) * 2.0).mix(center, 0.0008)
+    at
+  })
+}
+
+fn main() {
+  var design = timed("draw the demo's design", () => bride.design(pixels_per_mm))
+  check_on_hand(design)
+  least_gap = bride.cone_gap_mm * pixels_per_mm
+  few = timed("find its crowding", () => design.crowding(least_gap))
+  check(few.spots.size < 30, "a roomy design has few spots")
+  _ = timed("find its crowding for a 5 mm gap", () => design.crowding(5.0 * pixels_per_mm))
+
+  center = vec2(75.0, 130.0) * pixels_per_mm
+  (line, vine) = (Guide.closed(scribble(200_000, center)), motifs.vine(3.0 * pixels_per_mm))
+  timed("draw a scribble of 200,000 points", () => design.draw(line, vine))
+  check_on_hand(design)
+  many = timed("find its crowding", () => design.crowding(least_gap))
+  check(many.spots.size > 1000, "a tangle has many spots")
+
+  // The longest and widest band that's allowed covers the hand exactly.
+  solid = Bitmap.new(1, 1, [255])
+  (across, widest) =
+    (Guide.open([vec2(-1e6, -1e6), vec2(1e6, 1e6)]), Ornament.new(solid, solid, 1e6))
+  timed("cover the hand", () => design.draw(across, widest))
+  check(design.paste() == design.skin(), "a solid band has no cracks")
+}
