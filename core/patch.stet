@@ -1,7 +1,9 @@
 // Paints one textured quadrilateral into the samples of a tile.
 import arrays
 import vectors { Vec2, vec2 }
+import cpu/simd
 import ./points { Point }
+import ./problem { max_side }
 import ./strip { Quad }
 import ./texture { Texture }
 
@@ -121,6 +123,7 @@ fn midlines(corners: [Point; 4]) -> (F64, F64) {
 pub simd fn Patch.paint(self, edit tile: [Samples], left: Int, top: Int) {
   require tile.size == tile_side * tile_side
 
+  simd.enable_gathers()
   for y in max(@area.top, top)..min(@area.bottom, top + tile_side) {
     (first, end) = @columns(y, max(@area.left, left), min(@area.right, left + tile_side))
     for x in first..end {
@@ -142,23 +145,39 @@ inline fn Patch.columns(self, y: Int, first: Int, end: Int) -> (Int, Int) {
   (low.ceil().to_int_clamped(first, max(first, end)), high.to_int_clamped(first, max(first, end)))
 }
 
+// Each loop here becomes a few vector instructions, which they wouldn't if they were merged.
 inline fn Patch.paint_pixel(self, edit samples: Samples, corner: Point) {
-  depths = arrays.map(@edges, side => F32(side.normal.dot(corner) + side.offset) + edge_slack)
-  normals = arrays.map(@edges, side => side.normal.to_f32())
-  offset = (corner - @origin).to_f32()
-  var tones = [u32(0); 16]
-  for k in 0..16 {
-    place = vec2(sample_x[k], sample_y[k]) / 16.0
-    is_inside = (depths[0] + normals[0].dot(place) >= 0.0)
-      & (depths[1] + normals[1].dot(place) >= 0.0)
-      & (depths[2] + normals[2].dot(place) >= 0.0)
-      & (depths[3] + normals[3].dot(place) >= 0.0)
-    tone = blend(@texture, @texels.at(@shape.undo(offset + place)))
-    tones[k] = if is_inside { tone } else { 0 }
+  var inside = [u32(255); 16]
+  for side in @edges {
+    (normal, depth) =
+      (side.normal.to_f32(), F32(side.normal.dot(corner) + side.offset) + edge_slack)
+    for k in 0..16 {
+      inside[k] = if depth + normal.dot(sample_at(k)) >= 0.0 { inside[k] } else { 0 }
+    }
   }
 
-  for k in 0..16 { samples[k] = max(samples[k], u8.wrap(tones[k])) }
+  offset = (corner - @origin).to_f32()
+  last = vec2(F32(@texture.width - 1), F32(@texture.height - 1))
+  var xs = [u32(0); 16], ys = [u32(0); 16]
+  for k in 0..16 {
+    texel = @texels.at(@shape.undo(offset + sample_at(k)))
+    (xs[k], ys[k]) = (to_fixed_point(texel.x, last.x), to_fixed_point(texel.y, last.y))
+  }
+
+  var indexes = [u32(0); 16], cells = [u32(0); 16], tones = [u32(0); 16]
+  for k in 0..16 {
+    indexes[k] = (ys[k] >> 8) *% u32(@texture.width) +% (xs[k] >> 8)
+  }
+
+  for k in 0..16 { cells[k] = @texture.cells[indexes[k]] }
+  for k in 0..16 {
+    tones[k] = blend(cells[k], xs[k] & 255, ys[k] & 255) & inside[k]
+  }
+
+  for k in 0..16 { samples[k] = max(samples[k], u8(tones[k])) }
 }
+
+inline fn sample_at(k: Int) -> Vec2<F32> { vec2(sample_x[k], sample_y[k]) * 0.0625 }
 
 inline fn Bilinear.at(self, unit: Vec2<F32>) -> Vec2<F32> {
   @start + @along * unit.x + (@across + @twist * unit.x) * unit.y
@@ -177,14 +196,18 @@ inline fn Bilinear.undo(self, offset: Vec2<F32>) -> Vec2<F32> {
   vec2(s, (offset - @along * s).dot(line) / line.length_squared())
 }
 
-// Mixes the four texels around a point. The motif's edge texels go on for half a texel past their
-// centers. A sample that's outside the patch may be anywhere, or NaN, and its tone isn't used.
-inline fn blend(texture: Texture, point: Vec2<F32>) -> u32 {
-  x = u32((point.x * 256.0 + 0.5).to_int_clamped(0, (texture.width - 1) * 256))
-  y = u32((point.y * 256.0 + 0.5).to_int_clamped(0, (texture.height - 1) * 256))
-  cell = texture.cells[(y >> 8) * u32(texture.width) + (x >> 8)]
+// Returns a place in the texture in 256ths of a texel. The edge texels go on past their centers. A
+// sample that's outside the patch may be anywhere, or NaN, and its tone isn't used.
+inline fn to_fixed_point(texel: F32, last: F32) -> u32 {
+  within = if texel < last { texel } else { last }
+  u32((within * 256.0 + 0.5).to_int_clamped(0, max_side * 256))
+}
+
+// Mixes a cell's four texels, for a point that's some 256ths of the way right and down.
+inline fn blend(cell: u32, right: u32, down: u32) -> u32 {
+  require right < 256, down < 256
 
   // The upper and lower pairs are mixed at once, in the two halves of one number.
-  pairs = (cell & 0x00ff00ff) * (256 - (x & 255)) + ((cell >> 8) & 0x00ff00ff) * (x & 255)
-  ((pairs & 0xffff) * (256 - (y & 255)) + (pairs >> 16) * (y & 255) + 0x8000) >> 16
+  pairs = (cell & 0x00ff00ff) *% (256 - right) +% ((cell >> 8) & 0x00ff00ff) *% right
+  ((pairs & 0xffff) * (256 - down) + (pairs >> 16) * down + 0x8000) >> 16
 }
