@@ -124,10 +124,14 @@ pub simd fn Patch.paint(self, edit tile: [Samples], left: Int, top: Int) {
   require tile.size == tile_side * tile_side
 
   simd.enable_gathers()
+  var places = [TexelPlaces { x: [0; 16], y: [0; 16] }; tile_side]
   for y in max(@area.top, top)..min(@area.bottom, top + tile_side) {
     (first, end) = @columns(y, max(@area.left, left), min(@area.right, left + tile_side))
+
+    // One pixel's steps each wait for the last. In two short loops, several pixels overlap.
+    for x in first..end { @locate(edit places[x - left], vec2(F64(x), F64(y))) }
     for x in first..end {
-      @paint_pixel(edit tile[(y - top) * tile_side + x - left], vec2(F64(x), F64(y)))
+      @shade(edit tile[(y - top) * tile_side + x - left], places[x - left], vec2(F64(x), F64(y)))
     }
   }
 }
@@ -145,17 +149,10 @@ inline fn Patch.columns(self, y: Int, first: Int, end: Int) -> (Int, Int) {
   (low.ceil().to_int_clamped(first, max(first, end)), high.to_int_clamped(first, max(first, end)))
 }
 
-// Each loop here becomes a few vector instructions, which they wouldn't if they were merged.
-inline fn Patch.paint_pixel(self, edit samples: Samples, corner: Point) {
-  var inside = [u32(255); 16]
-  for side in @edges {
-    (normal, depth) =
-      (side.normal.to_f32(), F32(side.normal.dot(corner) + side.offset) + edge_slack)
-    for k in 0..16 {
-      inside[k] = if depth + normal.dot(sample_at(k)) >= 0.0 { inside[k] } else { 0 }
-    }
-  }
+// Where each sample of a pixel is in the texture, in 256ths of a texel.
+data TexelPlaces { x: [u32; 16], y: [u32; 16] }
 
+inline fn Patch.locate(self, edit places: TexelPlaces, corner: Point) {
   offset = (corner - @origin).to_f32()
   last = vec2(F32(@texture.width - 1), F32(@texture.height - 1))
   var xs = [u32(0); 16], ys = [u32(0); 16]
@@ -164,14 +161,29 @@ inline fn Patch.paint_pixel(self, edit samples: Samples, corner: Point) {
     (xs[k], ys[k]) = (to_fixed_point(texel.x, last.x), to_fixed_point(texel.y, last.y))
   }
 
+  places = TexelPlaces { x: xs, y: ys }
+}
+
+// Each loop here becomes a few vector instructions, which they wouldn't if they were merged.
+inline fn Patch.shade(self, edit samples: Samples, places: TexelPlaces, corner: Point) {
+  var inside = [u32(255); 16]
+  for side in @edges {
+    normal = side.normal.to_f32()
+    depth = F32(side.normal.dot(corner) + side.offset) + edge_slack
+    for k in 0..16 {
+      inside[k] = if depth + normal.dot(sample_at(k)) >= 0.0 { inside[k] } else { 0 }
+    }
+  }
+
+  // The index can't wrap, since a texture has at most 2^30 cells.
   var indexes = [u32(0); 16], cells = [u32(0); 16], tones = [u32(0); 16]
   for k in 0..16 {
-    indexes[k] = (ys[k] >> 8) *% u32(@texture.width) +% (xs[k] >> 8)
+    indexes[k] = (places.y[k] >> 8) *% u32(@texture.width) +% (places.x[k] >> 8)
   }
 
   for k in 0..16 { cells[k] = @texture.cells[indexes[k]] }
   for k in 0..16 {
-    tones[k] = blend(cells[k], xs[k] & 255, ys[k] & 255) & inside[k]
+    tones[k] = blend(cells[k], places.x[k] & 255, places.y[k] & 255) & inside[k]
   }
 
   for k in 0..16 { samples[k] = max(samples[k], u8(tones[k])) }
@@ -196,7 +208,7 @@ inline fn Bilinear.undo(self, offset: Vec2<F32>) -> Vec2<F32> {
   vec2(s, (offset - @along * s).dot(line) / line.length_squared())
 }
 
-// Returns a place in the texture in 256ths of a texel. The edge texels go on past their centers. A
+// The edge texels go on past their centers. A
 // sample that's outside the patch may be anywhere, or NaN, and its tone isn't used.
 inline fn to_fixed_point(texel: F32, last: F32) -> u32 {
   within = if texel < last { texel } else { last }
