@@ -186,3 +186,55 @@ test "a width, an angle or a gap that makes no sense is refused" {
   angle = each(-1.0, 181.0, F64.nan())
   expect Ornament.new(flat(0), flat(0), 9.0, corner_degrees: angle) fails :bad_angle
 }
+
+// Few choices of each, so that points repeat, lines double back exactly, and sizes are far apart.
+table Coordinate | pixels: F64 {
+  zero           | 0.0
+  next_to_zero   | 1e-200
+  speck          | 1e-9
+  one            | 1.0
+  near           | 4.0
+  middle         | 8.0
+  off_picture    | -40.0
+}
+
+table Width | pixels: F64 {
+  hairline  | 1.0
+  narrow    | 4.0
+  wide      | 16.0
+  widest    | 1e6
+}
+
+table Angle  | degrees: F64 {
+  every_bend | 0.0
+  square     | 90.0
+  no_bend    | 180.0
+}
+
+type Places = List<(Coordinate, Coordinate)> where it.size <= 8
+
+test "an odd line is drawn or refused, and is never darker than its motifs" (
+  places: Places,
+  width: Width,
+  angle: Angle,
+  is_closed: Bool,
+) {
+  line = places.map(((x, y)) => vec2(x.pixels, y.pixels))
+  guide = (if is_closed { Guide.closed(line) } else { Guide.open(line) }) catch :guide_too_short {
+    expect line.all(point => (point - line[0]).length() < 1.0)
+    return
+  }
+
+  style = Ornament.new(flat(100), flat(100), width.pixels, flat(100), angle.degrees)
+  pieces = style.lay_out(guide)
+  expect pieces.size > 0
+  expect pieces.all(piece => piece.quads.all(quad => quad.places.all(place => place.is_finite())))
+  expect drawn(blank(10), guide, style).pixels.all(level => level <= 100)
+}
+
+test "the longest end motif on the widest band is squeezed into the longest line" {
+  end = Bitmap.filled_by(32_768, 1, (_, _) => 255)
+  pieces =
+    Ornament.new(flat(0), flat(0), 1e6, end).lay_out(Guide.open(path([-1e6, -1e6, 1e6, 1e6])))
+  expect pieces.map(piece => piece.part) == [:end, :end]
+}

@@ -35,7 +35,7 @@ pub fn cuts(length: Size, natural: Lengths) -> List<Int> {
 
   caps = natural.head + natural.tail
   between = length - caps
-  if 2 * between <= min(natural.repeat, caps) { return [length * natural.head / caps] }
+  if 2 * between <= min(natural.repeat, caps) { return [Int(i128(length) * natural.head / caps)] }
 
   count = max(1, (2 * between + natural.repeat) / (2 * natural.repeat))
   even_cuts(natural.head, between, count)
