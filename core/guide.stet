@@ -4,18 +4,22 @@ import ./problem { Problem }
 
 // A line through some points. No point is the same as the one before it, and the last point of a
 // closed line isn't its first.
-pub type Guide { pub readonly points: List<Point>, pub readonly is_closed: Bool }
-  where points.size >= 2
+pub type Guide {
+  pub readonly points: List<Point>,
+  pub readonly is_closed: Bool,
+  distances: List<F64>,
+} where points.size >= 2, distances.size == points.size
 
 pub fn Guide.open(drawn: [Point]) -> Guide fails Problem {
-  Guide { points: without_repeats(drawn), is_closed: false }
+  line = without_repeats(drawn)
+  Guide { points: line, is_closed: false, distances: points.distances_along(line) }
 }
 
 // A line whose last point is joined to its first, which it may repeat.
 pub fn Guide.closed(drawn: [Point]) -> Guide fails Problem {
   var ring = without_repeats(drawn)
   if ring.last() == ring.first() { _ = ring.pop() }
-  Guide { points: ring, is_closed: true }
+  Guide { points: ring, is_closed: true, distances: points.distances_along(ring) }
 }
 
 fn without_repeats(drawn: [Point]) -> List<Point> fails Problem {
@@ -30,6 +34,9 @@ fn without_repeats(drawn: [Point]) -> List<Point> fails Problem {
 
 // A bend at exactly the chosen angle isn't sharper than it, whichever way its arithmetic rounds.
 const angle_tolerance = 1e-6
+
+// More, in pixels, than rounding adds to a distance along a line.
+const rounding_margin = 1e-3
 
 // How far the line turns at a point, and the points around it that are part of the same bend. On a
 // closed line, those may be counted from before its start or past its end.
@@ -89,14 +96,38 @@ fn Guide.tip(self, bend: Bend) -> Int {
 
 // Follows the line forward or back, and returns its last index in the circle and where it leaves.
 fn Guide.leave(self, circle: Circle, start: Int, step: Int) -> (Int, Point)? {
-  for taken in 0..@points.size - 1 {
+  last = @points.size - 1
+  most = if @is_closed { last } else if step > 0 { last - start } else { start }
+  var taken = 0
+  while taken < most {
+    decreases most - taken
+
     index = start + taken * step
-    if not @is_closed and not 0 <= index + step < @points.size { return none }
     next = @point(index + step)
     if not circle.has(next) { return (index, circle.exit(@point(index), next)) }
+
+    // The line can't leave before it has gone as far as the circle's edge is, which saves looking
+    // at most of the points where they're dense.
+    room = circle.radius - (next - circle.center).length()
+    taken += 1 + @steps_within(index + step, step, room)
   }
 
   none
+}
+
+// Some number of steps from a point that together are shorter than `room`. They stop at the ends of
+// the list, even on a closed line.
+fn Guide.steps_within(self, start: Int, step: Int, room: F64) -> Size {
+  from = start.floor_mod(@points.size)
+  var steps = 0, stride = 1
+  while @distances.get(from + stride * step) is some(distance)
+      and (distance - @distances[from]).abs() < room - rounding_margin {
+    decreases @points.size - stride
+
+    (steps, stride) = (stride, 2 * stride)
+  }
+
+  steps
 }
 
 fn Guide.point(self, index: Int) -> Point { @points[index.floor_mod(@points.size)] }

@@ -1,5 +1,6 @@
+import random
 import vectors { vec2 }
-import ./helpers { elbow, path, ring, traced }
+import ./helpers { elbow, path, ring, scattered, traced }
 
 fn corner_points(guide: Guide, degrees: F64) -> List<Point> {
   guide.corners(degrees.to_radians(), 6.0).map(index => guide.points[index])
@@ -33,6 +34,22 @@ test "a closed line has the same corners wherever it starts" {
   start = each(0, 1, 10, 20, 82)
   found = corner_points(Guide.closed(line[start..] + line[..start]), 50.0)
   expect found.size == 4 and square.all(point => found.has(point))
+}
+
+test "skipping points finds the same way out of a circle as looking at each" (seed: u32) {
+  var rng = random.new(seed)
+  line = traced(path([0.0, 0.0, 3.0, 0.0]) + scattered(edit rng, 5, 30.0))
+  guide = if rng.chance(0.5) { Guide.closed(line) } else { Guide.open(line) }
+  (count, step) = (guide.points.size, if rng.chance(0.5) { 1 } else { -1 })
+  start = rng.below(count)
+  circle = Circle { center: guide.points[start], radius: 30.0 * rng.float() + 0.25 }
+  ahead = List.filled_by(count - 1, taken => start + (taken + 1) * step)
+  outside = ahead.find_where(index => {
+    (guide.is_closed or 0 <= index < count) and not circle.has(guide.point(index))
+  })
+
+  expect guide.leave(circle, start, step).map(found => found.0)
+    == outside.map(taken => start + taken * step)
 }
 
 test "stretches run from corner to corner" {

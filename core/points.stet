@@ -21,6 +21,16 @@ pub fn extent(points: [Point]) -> F64 {
   points.map(point => (point - points[0]).length()).max() else 0.0
 }
 
+// How far each point is from the first, along the line through them.
+pub fn distances_along(line: [Point]) -> List<F64> {
+  var distances = List.filled(line.size, 0.0)
+  for at in 1..line.size {
+    distances[at] = distances[at - 1] + (line[at] - line[at - 1]).length()
+  }
+
+  distances
+}
+
 // The angle between two directions, from 0 to pi.
 pub fn angle_between(a: Point, b: Point) -> F64 { a.cross(b).abs().atan2(a.dot(b)) }
 

@@ -15,13 +15,7 @@ pub fn Spine.new(stretch: [Point], is_loop: Bool, band_width: F64) -> Spine {
   // Averaging over much of a short stretch would shrink it.
   radius = (band_width / 4.0 / step).round().to_int_clamped(0, paced.size / 12)
   smooth = if is_loop { smooth_loop(paced, radius) } else { smooth_line(paced, radius) }
-
-  var distances = List.filled(smooth.size, 0.0)
-  for at in 1..smooth.size {
-    distances[at] = distances[at - 1] + (smooth[at] - smooth[at - 1]).length()
-  }
-
-  Spine { points: smooth, distances, is_loop, band_width }
+  Spine { points: smooth, distances: points.distances_along(smooth), is_loop, band_width }
 }
 
 // Walks along a line with a pair of dividers. A pen that rests or shakes in one place then adds
