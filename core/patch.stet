@@ -1,5 +1,4 @@
 // Paints one textured quadrilateral into the samples of a tile.
-import arrays
 import vectors { Vec2, vec2 }
 import cpu/simd
 import ./points { Point }
@@ -83,7 +82,7 @@ pub fn Patch.new(quad: Quad, textures: [Texture], bounds: Area) -> Patch? {
     area,
     edges: [edge(a, b), edge(b, c), edge(c, d), edge(d, a)],
     origin: a,
-    shape: Bilinear.through(arrays.map(quad.places, place => place - a)),
+    shape: Bilinear.through([Point.zero(), b - a, c - a, d - a]),
     texels: Bilinear.through(in_texels(quad, texture)),
     texture,
   }
@@ -98,7 +97,9 @@ fn edge(from: Point, to: Point) -> Edge {
 
 // The center of the top left texel is at (0, 0).
 fn in_texels(quad: Quad, texture: Texture) -> [Point; 4] {
-  arrays.map(quad.in_motif, point => point * vec2(F64(texture.width), F64(texture.height)) - 0.5)
+  [a, b, c, d] = quad.in_motif
+  size = vec2(F64(texture.width), F64(texture.height))
+  [a * size - 0.5, b * size - 0.5, c * size - 0.5, d * size - 0.5]
 }
 
 fn best_size(quad: Quad, textures: [Texture]) -> Int {

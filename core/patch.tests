@@ -1,4 +1,3 @@
-import arrays
 import random
 import ./bitmap { Bitmap }
 import ./helpers { heading }
@@ -64,10 +63,11 @@ test "each sample of any convex quadrilateral shows the right place in the motif
   var rng = random.new(seed)
   center = vec2(rng.float(), rng.float()) * 8.0
   start = 360.0 * rng.float()
-  var places = arrays.map(
-    [0.0, 90.0, 180.0, 270.0],
-    angle => center + heading(start + angle + 89.0 * rng.float()) * 6.0,
-  )
+  var places = [center; 4]
+  for at in 0..4 {
+    places[at] += heading(start + 90.0 * F64(at) + 89.0 * rng.float()) * 6.0
+  }
+
   if rng.chance(0.3) {
     at = rng.below(4)
     places[at] = places[(at + 1) % 4]

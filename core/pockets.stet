@@ -1,5 +1,4 @@
 // Bare skin that paste closes in, on all sides or on three.
-import arrays
 import ./bitmap { Bitmap }
 import ./pinches { Pair, Pixel, is_covered }
 
@@ -81,7 +80,12 @@ fn is_inland(pixel: Pixel, skin: Bitmap) -> Bool {
 
 fn neighbors(pixel: Pixel) -> [Pixel; 8] {
   steps = [(-1, -1), (0, -1), (1, -1), (-1, 0), (1, 0), (-1, 1), (0, 1), (1, 1)]
-  arrays.map(steps, ((x, y)) => Pixel { x: pixel.x + x, y: pixel.y + y })
+  var around = [pixel; 8]
+  for at, step in steps {
+    around[at] = Pixel { x: pixel.x + step.0, y: pixel.y + step.1 }
+  }
+
+  around
 }
 
 // How far a notch may spread past the sides of its pinch, in pixels, for the stair steps of its
