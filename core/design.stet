@@ -11,7 +11,11 @@ import ./tiles
 pub type Design { canvas: Canvas }
 
 // In `skin`, 255 is the hand and 0 is outside it. The design has the same size.
-pub fn Design.new(take skin: Bitmap) -> Design { Design { canvas: Canvas.new(skin) } }
+pub fn Design.new(take skin: Bitmap) -> Design {
+  claim result.skin() == old skin
+
+  Design { canvas: Canvas.new(skin) }
+}
 
 // Paints a band along a line. The order in which bands are drawn makes no difference.
 pub fn Design.draw(edit self, line: Guide, style: Ornament) {
