@@ -1,2 +1,75 @@
 # mehndi
-A Stet package that bends bitmap ornaments along drawn paths, for planning henna designs.
+A Stet package for planning henna designs. Give it the outline of a hand, some guide lines and your own bitmap motifs. It fits whole repeats between each line's corners, bends them along it, narrows them where they would fold, and paints them with smooth edges. Then it marks where the painted lines are too close together for a paste cone.
+
+## Using it
+Add it with `stet add PATH/TO/THIS/FOLDER art/mehndi`. All lengths are in pixels, with y going down.
+
+```stet
+import art/mehndi { Bitmap, Design, Guide, Ornament }
+import vectors { vec2 }
+
+fn main() {
+  palm = [vec2(20.0, 20.0), vec2(380.0, 20.0), vec2(340.0, 380.0), vec2(60.0, 380.0)]
+  var design = Design.new(mehndi.fill_outline(400, 400, palm))
+
+  // 255 is paste and 0 is bare skin. For a scan, use Bitmap.new(width, height, pixels).
+  bead = Bitmap.filled_by(32, 32, (x, y) => {
+    if vec2(F64(x) - 15.5, F64(y) - 15.5).length() < 13.0 { 255 } else { 0 }
+  })
+
+  tile = Bitmap.new(1, 1, [255])
+  beads = Ornament.new(border: bead, corner: tile, width: 20.0, corner_degrees: 45.0)
+  frame = Guide.closed([vec2(100.0, 100.0), vec2(300.0, 100.0), vec2(300.0, 300.0), vec2(100.0, 300.0)])
+  design.draw(frame, beads)
+
+  paste = design.paste()
+  crowding = design.crowding(least_gap: 3.0)
+  Console.print("{paste.width} by {paste.height}, with {crowding.spots.size} crowded places")
+}
+```
+That prints `400 by 400, with 8 crowded places`, which are where a bead nearly touches a corner tile.
+
+| Call | What it does |
+|-|-|
+| `fill_outline(width, height, outline)` | Makes a bitmap of the skin inside an outline. |
+| `Design.new(skin)` | Starts a design on that bitmap, or on a mask of your own. |
+| `Guide.open(points)`, `Guide.closed(points)` | Takes a line, as a few vertices or as a pen's or a mouse's raw points. |
+| `Ornament.new(border, corner, width, end, corner_degrees)` | Prepares motifs for any number of lines. The last two are optional, and the angle is 50° by default. |
+| `design.draw(guide, ornament)` | Paints a band. |
+| `design.paste()` | Returns the design, as how much of each pixel is covered. |
+| `design.crowding(least_gap)` | Returns a bitmap of `marks`, and a list of `spots` with each one's place and gap, narrowest first. |
+| `ornament.lay_out(guide)` | Returns the pieces and their textured quadrilaterals, without painting them. |
+
+Bad input fails with a `Problem`. A bitmap has 1 to 32,768 pixels on a side, coordinates are within a million pixels of 0, and a band is 1 to a million pixels wide. The package reads and writes no files.
+
+### Drawing motifs
+A motif's height is scaled to the band's width. Its top is on the left of the line's direction, which is the outside of a clockwise ring.
+- A **border** is one repeat of a band that runs from left to right.
+- A **corner** is a square that the band enters on the left and leaves at the bottom. It's skewed for other angles than 90°, and mirrored for a left turn.
+- An **end** joins the band on its left and has its tip on the right. It's mirrored at a line's start.
+
+Use enough pixels that the thinnest line and the cone's gap are each at least three wide. The demo has ten to a millimeter.
+
+## The demo
+`stet build demo/main.stet -o tmp/demo && tmp/demo` plans a bride's hand. It saves design.png, and crowded.png with the tight places in blue. demo/bride.stet has the guide lines, and demo/motifs.stet the motifs.
+
+## Speed
+test/large.stet times these on 3,960 by 5,640 pixels, which is a hand at 600 dots to the inch. On four cores of a Xeon, in about 110 MB:
+
+| Work | Drawing | Finding crowding |
+|-|-:|-:|
+| The demo's design | 0.2 s | 0.1 s |
+| A scribble of 200,000 points, in a band 3 mm wide | 0.6 s | 0.3 s |
+
+## What's proved
+- Nothing is painted outside the hand: no pixel of a design has more paste than its bitmap of the skin has skin. Making that bitmap from an outline is only tested.
+- When paste is laid on paste, each pixel becomes the darker of the two, and the others stay as they were. Working out what a band lays is only tested, and so is a band that crosses itself.
+- A stretch's length is cut into a whole number of repeats, which fill the room between its corner or end pieces exactly and are equal to within 1/256 of a pixel. The number is the nearest to what would fit unstretched, and is 0 only where those pieces leave next to no room. Measuring the stretch and putting the motifs at the cuts are only tested.
+
+## What's only tested
+- Bends that are sharper than the angle get a corner piece, at every whole degree and on lines traced with a mouse.
+- Motifs are whole, closed bands join, and no quadrilateral folds, on generated scribbles.
+- The painter, the outline filler and the search for narrow gaps agree with slow, plain versions.
+- Gaps are measured to within a pixel, between lines at any slant and between dots.
+
+Indexes and integer arithmetic are checked at run time, where they aren't proved.
