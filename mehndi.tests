@@ -1,6 +1,6 @@
 import random
 import vectors { vec2 }
-import ./core/helpers { elbow, heading, path, ring, scattered }
+import ./core/helpers { elbow, heading, path, ring, rounded, scattered, traced }
 
 fn flat(tone: u8) -> Bitmap { Bitmap.new(1, 1, [tone]) }
 
@@ -86,6 +86,58 @@ test "any two bands come out as the darker of them, and only on the hand" (seed:
   for at, level in both.pixels {
     expect level == max(one.pixels[at], other.pixels[at]) and level <= skin.pixels[at]
   }
+}
+
+// Lays out a solid band whose repeats are one and a half times as long as it's wide.
+fn piped(line: Guide, width: F64, degrees: F64) -> List<Piece> {
+  border = Bitmap.filled_by(3, 2, (_, _) => 255)
+  Ornament.new(border, flat(255), width, corner_degrees: degrees).lay_out(line)
+}
+
+fn repeats(pieces: [Piece]) -> Int { pieces.count(piece => piece.part is :border) }
+
+// The middle of each corner piece's miter, or of its diamond.
+fn corners(pieces: [Piece]) -> List<Point> {
+  pieces.filter(piece => piece.part is :corner).map(piece => {
+    places = piece.quads[0].places
+    places[2].mix(places[if piece.quads.size == 1 { 0 } else { 1 }], 0.5)
+  })
+}
+
+fn is_as_wide_as(pieces: [Piece], width: F64) -> Bool {
+  pieces.all(piece => piece.quads.all(quad => {
+    [a, b, c, d] = quad.places
+    (d - a).length() >= width and (c - b).length() >= width
+  }))
+}
+
+test "a thin band is even along a straight line that's traced with a mouse" {
+  line = rounded(List.filled_by(251, k => vec2(0.8, 0.6) * F64(k) + 20.0))
+  pieces = piped(Guide.open(line), 4.0, 50.0)
+  expect corners(pieces).size == 0
+  expect repeats(pieces) is 41..=43 and is_as_wide_as(pieces, 3.6)
+}
+
+test "a band is even round a ring that's traced with a mouse" {
+  (width, degrees, fewest, most) =
+    each((5.0, 50.0, 82, 86), (10.0, 30.0, 41, 43), (20.0, 50.0, 21, 21))
+  pieces = piped(Guide.closed(rounded(ring(vec2(150.0, 150.0), 100.0, 720))), width, degrees)
+  expect corners(pieces).size == 0
+  expect fewest <= repeats(pieces) <= most and is_as_wide_as(pieces, 0.9 * width)
+}
+
+test "a thin band has four corners on a square that's traced with a mouse" {
+  square = path([100.0, 20.0, 180.0, 80.0, 120.0, 160.0, 40.0, 100.0])
+  found = corners(piped(Guide.closed(traced(square + square[..1])), 4.0, 50.0))
+  expect found.size == 4
+  expect square.all(vertex => found.any(corner => (corner - vertex).length() <= 2.0))
+}
+
+test "a thin band has a corner at an exact right angle, unless that's the chosen angle" {
+  line = Guide.open(path([20.0, 20.0, 120.0, 20.0, 120.0, 120.0]))
+  leg = List.filled(16, Part.border)
+  expect piped(line, 4.0, 50.0).map(piece => piece.part) == leg + [Part.corner] + leg
+  expect corners(piped(line, 4.0, 90.0)).size == 0
 }
 
 // Paints a line that's 4 pixels wide.

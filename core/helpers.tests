@@ -24,6 +24,8 @@ pub fn ring(center: Point, radius: F64, count: Size) -> List<Point> {
   List.filled_by(count, at => center + heading(360.0 * F64(at) / F64(count)) * radius)
 }
 
+pub fn rounded(line: [Point]) -> List<Point> { line.map(point => point.map(x => x.round())) }
+
 // The line as a mouse would record it, with a point on a whole pixel for each pixel of the way.
 pub fn traced(line: [Point]) -> List<Point> {
   var recorded = List<Point>()
