@@ -171,6 +171,14 @@ test "a thin band follows small shapes that have no mouse's steps" {
   expect middles.any(middle => (middle - vec2(120.0, 20.0)).length() < 0.75)
 }
 
+test "a traced zigzag keeps all its corners down to legs of 6 pixels, and a tiny one has none" {
+  (height, expected) = each((5.0, 18), (1.0, 0))
+  zigzag = List.filled_by(20, k => vec2(F64(k), F64(k % 2)) * height)
+  expect corners(piped(Guide.open(traced(zigzag)), each(1.0, 4.0, 12.0), 50.0)).size == expected
+  stairs = List.filled_by(20, k => vec2(F64(k / 2), F64((k + 1) / 2)) * 6.0)
+  expect corners(piped(Guide.open(traced(stairs)), 2.0, 50.0)).size == 18
+}
+
 // Designs that have been drawn with wide bands mustn't shift. The sums are of what was laid out
 // before thin bands made any allowance for a mouse.
 test "a band that's 24 pixels wide is laid out as it always was on a traced line" {

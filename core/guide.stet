@@ -32,6 +32,26 @@ fn without_repeats(drawn: [Point]) -> List<Point> fails Problem {
   distinct
 }
 
+// Whole pixels that are at least this far apart are taken to be vertices, and not a mouse's steps.
+const shortest_exact_leg = 12.0
+
+// Whether the line has a stair step anywhere, as one that's been rounded to whole pixels does.
+internal fn Guide.has_mouse_steps(self) -> Bool {
+  skipped = Int(not @is_closed)
+  for index in skipped..@points.size - skipped {
+    (arriving, leaving) = (@point(index) - @point(index - 1), @point(index + 1) - @point(index))
+    if is_stair_step(arriving, leaving) { return true }
+  }
+
+  false
+}
+
+fn is_stair_step(arriving: Point, leaving: Point) -> Bool {
+  [arriving, leaving].all(leg => leg == leg.map(x => x.round()))
+    and min(arriving.length(), leaving.length()) < shortest_exact_leg
+    and points.angle_between(arriving, leaving) > 0.0
+}
+
 // A bend at exactly the chosen angle isn't sharper than it, whichever way its arithmetic rounds.
 const angle_tolerance = 1e-6
 

@@ -36,6 +36,19 @@ test "a closed line has the same corners wherever it starts" {
   expect found.size == 4 and square.all(point => found.has(point))
 }
 
+test "a line has a mouse's steps if it turns between whole pixels that are close together" {
+  stairs = traced(path([0.0, 0.0, 30.0, 7.0]))
+  expect Guide.open(stairs).has_mouse_steps()
+  expect Guide.open(stairs.map(point => point + 0.5) + path([40.1, 9.3])).has_mouse_steps()
+  expect Guide.open(path([0.0, 0.0, 50.0, 0.0, 50.0, 11.0])).has_mouse_steps()
+  expect not Guide.open(path([0.0, 0.0, 50.0, 0.0, 50.0, 12.0])).has_mouse_steps()
+  expect not Guide.open(traced(path([0.0, 0.0, 9.0, 0.0])) + path([9.0, 1.5])).has_mouse_steps()
+
+  // The only short leg is the one that closes it.
+  wedge = path([0.0, 0.0, 50.0, 0.0, 0.0, 1.0])
+  expect Guide.closed(wedge).has_mouse_steps() and not Guide.open(wedge).has_mouse_steps()
+}
+
 test "skipping points finds the same way out of a circle as looking at each" (seed: u32) {
   var rng = random.new(seed)
   line = traced(path([0.0, 0.0, 3.0, 0.0]) + scattered(edit rng, 5, 30.0))

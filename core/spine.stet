@@ -3,19 +3,43 @@ import ./points { Circle, Point }
 
 // `distances` says how far along the spine each point is. A loop ends where it began, and is as
 // smooth there as anywhere else.
-pub type Spine { points: List<Point>, distances: List<F64>, is_loop: Bool, band_width: F64 }
+pub type Spine { points: List<Point>, distances: List<F64>, is_loop: Bool, heading_reach: F64 }
   where points.size >= 2, distances.size == points.size
 
 // Follows a stretch of a guide line, without the wobbles that are small beside the band's width.
-// Unless it's a loop, it keeps the stretch's two ends exactly.
-pub fn Spine.new(stretch: [Point], is_loop: Bool, band_width: F64) -> Spine {
-  step = min(max(band_width / 16.0, 0.5), points.extent(stretch) / 4.0)
+// Unless it's a loop, it keeps the stretch's two ends exactly. If a mouse's steps are too big for
+// the band to hide, `step_reach` says how far each side of a point to smooth them over.
+pub fn Spine.new(
+  stretch: [Point],
+  is_loop: Bool,
+  band_width: F64,
+  step_reach: F64? = none,
+) -> Spine {
+  reach = step_reach else (band_width / 4.0)
+  step = min(max(reach / 4.0, 0.5), points.extent(stretch) / 4.0)
   paced = pace(stretch, step)
 
-  // Averaging over much of a short stretch would shrink it.
-  radius = (band_width / 4.0 / step).round().to_int_clamped(0, paced.size / 12)
+  // Averaging over much of a short stretch would shrink its curls. But steps need the whole reach
+  // however short it is, so they get that unless it's curled.
+  needs_whole_reach = step_reach is not none and not is_curled(paced, step)
+  most = if needs_whole_reach { paced.size } else { paced.size / 12 }
+  radius = (reach / step).round().to_int_clamped(0, most)
   smooth = if is_loop { smooth_loop(paced, radius) } else { smooth_line(paced, radius) }
-  Spine { points: smooth, distances: points.distances_along(smooth), is_loop, band_width }
+  distances = points.distances_along(smooth)
+
+  // A heading is taken over a band's width, so that it swings round a gentle bend and doesn't
+  // crease at it.
+  wanted = max(band_width / 2.0, reach)
+  length = distances[distances.size - 1]
+  heading_reach = if needs_whole_reach { wanted } else { min(wanted, length / 6.0) }
+  Spine { points: smooth, distances, is_loop, heading_reach }
+}
+
+// Whether a line's ends are as close together as if it went a little over half way round a circle.
+// Stair steps alone never bring them that close.
+fn is_curled(paced: [Point], step: F64) -> Bool {
+  last = paced.size - 1
+  (paced[last] - paced[0]).length() < 0.6 * step * F64(last)
 }
 
 // Walks along a line with a pair of dividers. A pen that rests or shakes in one place then adds
@@ -70,9 +94,7 @@ pub fn Spine.point(self, distance: F64) -> Point {
   @points[next - 1].mix(@points[next], (along - from) / (to - from))
 }
 
-// Which way the spine is going, as a unit vector, or zero where it doubles back exactly. It's taken
-// over a band's width, so that a band swings round a gentle bend and doesn't crease at it.
+// Which way the spine is going, as a unit vector, or zero where it doubles back exactly.
 pub fn Spine.heading(self, distance: F64) -> Point {
-  reach = min(@band_width / 2.0, @length() / 6.0)
-  (@point(distance + reach) - @point(distance - reach)).normalize_or_zero()
+  (@point(distance + @heading_reach) - @point(distance - @heading_reach)).normalize_or_zero()
 }

@@ -20,11 +20,23 @@ pub data Quad { places: [Point; 4], in_motif: [Point; 4] }
 // radians.
 pub data Band { width: F64, repeat_length: F64, end_length: F64?, corner_angle: F64 }
 
+// Over this many pixels each side, rounding to whole pixels turns a line by less than 28°, even on
+// a radius of 100. Any farther, and a point on a leg of 12 pixels would see the bends at both ends.
+const mouse_reach = 6.0
+
+// How far each side of a point a band has to look along a line, if that's farther than the usual
+// quarter of its width. A line with no steps to hide keeps its finest curls.
+fn reach_past_steps(guide: Guide, band: Band) -> F64? {
+  if band.width / 4.0 < mouse_reach and guide.has_mouse_steps() { mouse_reach } else { none }
+}
+
 // Returns the pieces in order along the line.
 pub fn lay_out(guide: Guide, band: Band) -> List<Piece> {
-  corners = guide.corners(band.corner_angle, reach: band.width / 4.0)
+  step_reach = reach_past_steps(guide, band)
+  corners = guide.corners(band.corner_angle, reach: step_reach else (band.width / 4.0))
   is_loop = guide.is_closed and corners.is_empty()
-  spines = guide.stretches(corners).map(stretch => Spine.new(stretch, is_loop, band.width))
+  spines =
+    guide.stretches(corners).map(stretch => Spine.new(stretch, is_loop, band.width, step_reach))
 
   // Each joint comes after the spine that has the same index.
   joints = List.filled_by(corners.size, at => {

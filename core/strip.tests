@@ -178,6 +178,7 @@ test "on any line, motifs are whole, join without a crack and never fold" (seed:
     expect before.is_diamond() or after.is_diamond() or are_joined(before.last(), after.first())
   }
 
-  corners = guide.corners(band.corner_angle, band.width / 4.0)
+  reach = max(band.width / 4.0, if guide.has_mouse_steps() { 6.0 } else { 0.0 })
+  corners = guide.corners(band.corner_angle, reach)
   expect pieces.count(piece => piece.part is :corner) == corners.size
 }
