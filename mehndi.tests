@@ -237,6 +237,17 @@ test "nor does rounding show in a band under 24 pixels wide, however short the l
   expect_rounding_is_hidden(edit rng, line, 1.0 + 23.0 * rng.float())
 }
 
+test "a tiny stroke that rounding has hooked keeps its width" {
+  line = each(
+    path([0.0, 1.0, 1.0, 1.0, 0.0, 2.0, 0.0, 3.0]),
+    path([1.0, 0.0, 0.0, 1.0, -1.0, 1.0, -1.0, 0.0]),
+    path([1.0, -2.0, 0.0, -2.0, 0.0, -1.0, 0.0, 0.0, 1.0, 0.0]),
+  )
+
+  width = each(3.0, 16.0)
+  expect is_as_wide_as(piped(Guide.open(line), width, 50.0), 0.9 * width)
+}
+
 test "a traced bend has one corner piece if it's clearly sharp, and none if it's clearly not" (
   seed: u32,
 ) {
