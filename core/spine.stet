@@ -16,8 +16,14 @@ pub fn Spine.new(
   step_reach: F64? = none,
 ) -> Spine {
   reach = step_reach else (band_width / 4.0)
-  step = min(max(reach / 4.0, 0.5), points.extent(stretch) / 4.0)
-  paced = pace(stretch, step)
+  extent = points.extent(stretch)
+  step = min(max(reach / 4.0, 0.5), extent / 4.0)
+
+  // A stroke that's shorter than the reach has no shape but its steps, which may even hook it. So
+  // it's laid straight, unless it comes most of the way back to its start.
+  ends = [stretch[0], stretch[stretch.size - 1]]
+  is_dash = step_reach is not none and extent < min(reach, 2.0 * points.extent(ends))
+  paced = if is_dash { pace(ends, step) } else { pace(stretch, step) }
 
   // Averaging over much of a short stretch would shrink its curls. But steps need the whole reach
   // however short it is, so they get that unless it's curled.
