@@ -52,8 +52,13 @@ fn main() {
   many = timed("find its crowding", () => design.crowding(least_gap))
   check(many.spots.size > 1000, "a tangle has many spots")
 
-  // The longest and widest band that's allowed covers the hand exactly.
   solid = Bitmap.new(1, 1, [255])
+  stepped = Guide.closed(line.points.map(point => point.map(x => x.round())))
+  piped = Ornament.new(solid, solid, 4.0)
+  timed("draw it on whole pixels, in a thin band", () => design.draw(stepped, piped))
+  check_on_hand(design)
+
+  // The longest and widest band that's allowed covers the hand exactly.
   (across, widest) =
     (Guide.open([vec2(-1e6, -1e6), vec2(1e6, 1e6)]), Ornament.new(solid, solid, 1e6))
   timed("cover the hand", () => design.draw(across, widest))
