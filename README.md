@@ -50,16 +50,22 @@ A motif's height is scaled to the band's width. Its top is on the left of the li
 
 Use enough pixels that the thinnest line and the cone's gap are each at least three wide. The demo has ten to a millimeter.
 
+### Lines drawn with a mouse
+A mouse's points are on whole pixels, so its lines have stair steps. On such a line, even the thinnest band looks 6 pixels each way, both to measure a bend and to smooth the line. That hides the steps, and sets a limit: **a zigzag whose legs are shorter than 6 pixels may lose its corners and be smoothed away.** A traced curl may also be taken for corners, if its radius is under about 12 pixels at 50°, or 30 pixels at 30°.
+
+A line counts as a mouse's if it turns anywhere between two moves of whole pixels, and one of them is shorter than 12. So pass a mouse's points as they came, without scaling or rotating them. On any other line, a band looks a quarter of its own width each way, and a thin one can follow much smaller shapes.
+
 ## The demo
 `stet build demo/main.stet -o tmp/demo && tmp/demo` plans a bride's hand. It saves design.png, and crowded.png with the tight places in blue. demo/bride.stet has the guide lines, and demo/motifs.stet the motifs.
 
 ## Speed
-test/large.stet times these on 3,960 by 5,640 pixels, which is a hand at 600 dots to the inch. On four cores of a Xeon, in about 110 MB:
+test/large.stet times these on 3,960 by 5,640 pixels, which is a hand at 600 dots to the inch. On four cores of a Xeon, in about 180 MB:
 
 | Work | Drawing | Finding crowding |
 |-|-:|-:|
 | The demo's design | 0.2 s | 0.1 s |
 | A scribble of 200,000 points, in a band 3 mm wide | 0.6 s | 0.3 s |
+| The same scribble on whole pixels, in a band 4 pixels wide | 0.2 s | not timed |
 
 ## What's proved
 - Nothing is painted outside the hand: no pixel of a design has more paste than its bitmap of the skin has skin. Making that bitmap from an outline is only tested.
@@ -67,7 +73,8 @@ test/large.stet times these on 3,960 by 5,640 pixels, which is a hand at 600 dot
 - A stretch's length is cut into a whole number of repeats, which fill the room between its corner or end pieces exactly and are equal to within 1/256 of a pixel. The number is the nearest to what would fit unstretched, and is 0 only where those pieces leave next to no room. Measuring the stretch and putting the motifs at the cuts are only tested.
 
 ## What's only tested
-- Bends that are sharper than the angle get a corner piece, at every whole degree and on lines traced with a mouse.
+- Bends that are sharper than the angle get a corner piece, at every whole degree. On a line that's traced with a mouse, a bend gets one if it's 25° sharper than the angle, and none if it's 25° gentler. Between those, rounding may decide.
+- Rounding a straight line or a wide curve to whole pixels makes no corner, and keeps a band's width and its number of repeats, on generated lines.
 - Motifs are whole, closed bands join, and no quadrilateral folds, on generated scribbles.
 - The painter, the outline filler and the search for narrow gaps agree with slow, plain versions.
 - Gaps are measured to within a pixel, between lines at any slant and between dots.
