@@ -1,11 +1,11 @@
-import ./bitmap { Bitmap }
+import ./bitmap { Bitmap, Side }
 import ./canvas { Canvas }
 import ./crowding { Crowding }
 import ./guide { Guide }
 import ./ornament { Ornament }
 import ./patch { Area }
 import ./problem { Problem }
-import ./tiles
+import ./tiles { Tile }
 
 // A hand, and what's been drawn on it.
 pub type Design { canvas: Canvas }
@@ -13,16 +13,35 @@ pub type Design { canvas: Canvas }
 // In `skin`, 255 is the hand and 0 is outside it. The design has the same size.
 pub fn Design.new(take skin: Bitmap) -> Design {
   claim result.skin() == old skin
+  claim every level in result.canvas.paste { level == 0 }
 
   Design { canvas: Canvas.new(skin) }
 }
 
 // Paints a band along a line. The order in which bands are drawn makes no difference.
 pub fn Design.draw(edit self, line: Guide, style: Ornament) {
-  claim @skin() == (old self).skin()
+  spec skin = (old self).skin()
+  spec before = old @canvas.paste
 
-  bounds = Area { left: 0, top: 0, right: @canvas.hand.width, bottom: @canvas.hand.height }
-  tiles.paint(edit @canvas, style.patches(line, bounds))
+  claim @skin() == skin
+
+  // Each pixel gets the darker of what it had and what the band puts on its skin. proved.stet has
+  // what follows from that for several bands.
+  claim if render(line, style, skin.width, skin.height) returns band {
+    every at, level in @canvas.paste {
+      level == max(Int(before[at]), tiles.paste_at(band, skin, at))
+    }
+  }
+
+  // Nothing is ever wiped away.
+  claim every at, level in @canvas.paste { level >= before[at] }
+
+  tiles.lay(edit @canvas, render(line, style, @canvas.hand.width, @canvas.hand.height))
+}
+
+// What a band covers of a picture. That can't depend on what's been drawn there.
+fn render(line: Guide, style: Ornament, width: Side, height: Side) -> List<Tile> {
+  tiles.render(style.patches(line, Area { left: 0, top: 0, right: width, bottom: height }), width)
 }
 
 pub fn Design.skin(self) -> read Bitmap { @canvas.hand }
@@ -30,6 +49,7 @@ pub fn Design.skin(self) -> read Bitmap { @canvas.hand }
 // Returns how much of each pixel is covered with paste.
 pub fn Design.paste(self) -> Bitmap {
   claim result.width == @skin().width and result.height == @skin().height
+  claim result.pixels == @canvas.paste
 
   // Nothing is painted outside the hand.
   claim every at, level in result.pixels { level <= @skin().pixels[at] }

@@ -1,32 +1,26 @@
 // Paints one band in small squares, which fit in a core's cache and are shared out among the cores.
 import parallel
+import ./bitmap { Bitmap, Side }
 import ./canvas { Canvas }
 import ./patch { Area, Patch, Samples, tile_side }
 
 // A patch that reaches a tile. The tiles are numbered in rows from the top left.
 data Visit { tile: Int, patch: Int }
 
-data Tile { left: Int, top: Int, levels: List<u8> }
+// How much a band covers each pixel of a square, in rows from the top left.
+pub type Tile { left: Size, top: Size, levels: List<u8> } where levels.size == tile_side * tile_side
 
 // All of a band's patches go into the same samples before those are averaged. If each were averaged
 // alone, two that share a pixel would each half cover it, and leave a pale seam.
-pub fn paint(edit canvas: Canvas, patches: [Patch]) {
-  (width, height) = (canvas.hand.width, canvas.hand.height)
+pub fn render(patches: [Patch], width: Side) -> List<Tile> {
   columns = width.ceil_div(tile_side)
   visits = visits_by_tile(patches, columns)
-  tiles = parallel.map(visits.chunks_by(visit => visit.tile).list(), group => {
+  parallel.map(visits.chunks_by(visit => visit.tile).list(), group => {
     (left, top) = (group[0].tile % columns * tile_side, group[0].tile / columns * tile_side)
     var samples = [[u8(0); 16]; tile_side * tile_side]
     for visit in group { patches[visit.patch].paint(edit samples, left, top) }
     Tile { left, top, levels: average(samples) }
   })
-
-  for tile in tiles {
-    run = min(tile_side, width - tile.left)
-    for y in 0..min(tile_side, height - tile.top) {
-      canvas.lay((tile.top + y) * width + tile.left, tile.levels[y * tile_side..][..run])
-    }
-  }
 }
 
 fn visits_by_tile(patches: [Patch], columns: Int) -> List<Visit> {
@@ -50,4 +44,55 @@ simd fn average(pixels: [Samples]) -> List<u8> {
     for tone in samples { total += tone }
     u8(total / 16)
   })
+}
+
+// What a tile puts on the pixel whose index is `at`. One that's partly skin gets that share.
+spec fn Tile.paste_at(self, skin: Bitmap, at: Int) -> Int {
+  (x, y) = (at % skin.width - @left, at / skin.width - @top)
+  if not (0 <= x < tile_side and 0 <= y < tile_side) { return 0 }
+  Int(@levels[y * tile_side + x]) * (skin.pixels.get(at) else 0) / 255
+}
+
+// The most that any of the tiles puts there.
+pub spec fn paste_at(tiles: [Tile], skin: Bitmap, at: Int) -> Int {
+  claim result >= 0
+
+  last = tiles.last() else return 0
+  max(paste_at(tiles[..tiles.size - 1], skin, at), last.paste_at(skin, at))
+}
+
+pub fn lay(edit canvas: Canvas, tiles: [Tile]) {
+  spec skin = old canvas.hand
+  spec before = old canvas.paste
+
+  claim canvas.hand == skin
+  claim every at, level in canvas.paste { level == max(Int(before[at]), paste_at(tiles, skin, at)) }
+
+  for done, tile in tiles {
+    invariant canvas.hand == skin
+    invariant every at, level in canvas.paste {
+      level == max(Int(before[at]), paste_at(tiles[..done], skin, at))
+    }
+
+    tile.lay(edit canvas)
+  }
+}
+
+fn Tile.lay(self, edit canvas: Canvas) {
+  spec skin = old canvas.hand
+  spec before = old canvas.paste
+
+  claim canvas.hand == skin
+  claim every at, level in canvas.paste { level == max(Int(before[at]), @paste_at(skin, at)) }
+
+  (width, height) = (canvas.hand.width, canvas.hand.height)
+  run = min(tile_side, width - @left)
+  for y in 0..min(tile_side, height - @top) {
+    invariant canvas.hand == skin
+    invariant every at, level in canvas.paste {
+      level == max(Int(before[at]), if at / width < @top + y { @paste_at(skin, at) } else { 0 })
+    }
+
+    canvas.lay((@top + y) * width + @left, @levels[y * tile_side..][..run])
+  }
 }
