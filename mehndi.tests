@@ -88,6 +88,62 @@ test "any two bands come out as the darker of them, and only on the hand" (seed:
   }
 }
 
+// Whether a point is in a quadrilateral, once its edges are moved outward by `slack`.
+fn covers(quad: Quad, point: Point, slack: F64) -> Bool {
+  [a, b, c, d] = quad.places
+  (c - a).cross(d - b) > 1e-7 and [(a, b), (b, c), (c, d), (d, a)].all(((from, to)) => {
+    (to - from).length() < 1e-5 or (to - from).cross(point - from) >= -slack * (to - from).length()
+  })
+}
+
+table tone_of(part: Part) -> u8 {
+  :border => 160
+  :corner => 240
+  :end    => 80
+}
+
+// The plain way to paint flat motifs. Each of sixteen points in a pixel gets the darkest tone of
+// the pieces that cover it.
+fn plain_paste(pieces: [Piece], skin: Bitmap, slack: F64) -> List<Int> {
+  var samples = List.filled(skin.pixels.size, [0; 16])
+  for piece in pieces {
+    for quad in piece.quads {
+      [a, b, c, d] = quad.places
+      (low, high) = (a.min(b).min(c).min(d), a.max(b).max(c).max(d) + 1.0)
+      for y in low.y.to_int_clamped(0, skin.height)..high.y.to_int_clamped(0, skin.height) {
+        for x in low.x.to_int_clamped(0, skin.width)..high.x.to_int_clamped(0, skin.width) {
+          for k, edit tone in samples[y * skin.width + x] {
+            point = vec2(F64(x), F64(y)) + (vec2(F64(k), F64((5 * k + 2) % 16)) + 0.5) / 16.0
+            if covers(quad, point, slack) { tone = max(tone, Int(tone_of(piece.part))) }
+          }
+        }
+      }
+    }
+  }
+
+  List.filled_by(samples.size, at => (samples[at].sum() + 8) / 16 * skin.pixels[at] / 255)
+}
+
+test "a band is painted just where it's laid out, and no darker where it crosses itself" (
+  seed: u32,
+) {
+  var rng = random.new(seed)
+  skin = Bitmap.filled_by(rng.between(25, 70), rng.between(25, 70), (_, _) => {
+    if rng.chance(0.8) { 255 } else { u8(rng.below(256)) }
+  })
+
+  (border, corner, end) = (flat(tone_of(:border)), flat(tone_of(:corner)), flat(tone_of(:end)))
+  style = Ornament.new(border, corner, 1.0 + 9.0 * rng.float(), end, 180.0 * rng.float())
+  line = Guide.open(path([-9.0, 30.0]) + scattered(edit rng, rng.between(1, 5), 64.0))
+  pieces = style.lay_out(line)
+
+  // A point that's on an edge may be painted or not.
+  (least, most) = (plain_paste(pieces, skin, -1e-4), plain_paste(pieces, skin, 1e-4))
+  for at, level in drawn(Design.new(skin), line, style).pixels {
+    expect least[at] <= level <= most[at]
+  }
+}
+
 // Lays out a solid band whose repeats are one and a half times as long as it's wide.
 fn piped(line: Guide, width: F64, degrees: F64) -> List<Piece> {
   border = Bitmap.filled_by(3, 2, (_, _) => 255)
