@@ -4,6 +4,8 @@
 
 pub module
 
+must terminate
+
 import ./core/bitmap
 import ./core/crowding
 import ./core/design

@@ -76,6 +76,8 @@ fn finish_patch(edit marks: [u8], width: Int, height: Int, start: Pixel) {
   var waiting: List<Pixel> = [start]
   marks[start.y * width + start.x] = marked
   while waiting.pop() is some(pixel) {
+    decreases waiting.size + marks.count_of(unlisted)
+
     for y in max(pixel.y - 1, 0)..min(pixel.y + 2, height) {
       for x in max(pixel.x - 1, 0)..min(pixel.x + 2, width) {
         if marks[y * width + x] == unlisted {

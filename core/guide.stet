@@ -138,10 +138,13 @@ fn Guide.leave(self, circle: Circle, start: Int, step: Int) -> (Int, Point)? {
 // Some number of steps from a point that together are shorter than `room`. They stop at the ends of
 // the list, even on a closed line.
 fn Guide.steps_within(self, start: Int, step: Int, room: F64) -> Size {
+  require step == 1 or step == -1
+
   from = start.floor_mod(@points.size)
   var steps = 0, stride = 1
   while @distances.get(from + stride * step) is some(distance)
       and (distance - @distances[from]).abs() < room - rounding_margin {
+    invariant stride >= 1
     decreases @points.size - stride
 
     (steps, stride) = (stride, 2 * stride)

@@ -105,6 +105,10 @@ fn is_dead_end(pair: Pair, side: F64, paste: [u8], skin: Bitmap, depth: F64) -> 
   across = (pair.to.center() - pair.from.center()) / pair.span()
   var reached = Set.of([pair.middle()]), waiting: List<Pixel> = [pair.middle()]
   while waiting.pop() is some(pixel) {
+    invariant every seen in reached { seen == pair.middle() or is_in_picture(seen, skin) }
+    decreases waiting.size + skin.pixels.size + 1 - reached.size
+
+    proof pixels_run_out(reached, pair.middle(), skin)
     if not is_inland(pixel, skin) { return false }
     for neighbor in neighbors(pixel) {
       offset = neighbor.center() - pair.center()
@@ -119,4 +123,21 @@ fn is_dead_end(pair: Pair, side: F64, paste: [u8], skin: Bitmap, depth: F64) -> 
   }
 
   true
+}
+
+spec fn is_in_picture(pixel: Pixel, picture: Bitmap) -> Bool {
+  0 <= pixel.x < picture.width and 0 <= pixel.y < picture.height
+}
+
+proof fn pixels_run_out(pixels: Set<Pixel>, start: Pixel, picture: Bitmap) {
+  require every pixel in pixels { pixel == start or is_in_picture(pixel, picture) }
+
+  claim pixels.size <= picture.pixels.size + 1
+
+  pigeonhole_in_range(
+    pixels.keys(),
+    pixel => if is_in_picture(pixel, picture) { pixel.y * picture.width + pixel.x } else { -1 },
+    -1,
+    picture.pixels.size,
+  )
 }

@@ -56,7 +56,14 @@ fn pace(line: [Point], step: F64) -> List<Point> {
   var paced: List<Point> = [line[0]], dividers = Circle { center: line[0], radius: step }
   for at in 1..line.size {
     var from = line[at - 1]
+
+    // Only a step that's lost in rounding could use these up, and it would go on for ever.
+    var spare_steps = (2.0 * (line[at] - from).length() / step + 2.0).to_int_clamped(0)
     while not dividers.has(line[at]) {
+      decreases spare_steps
+
+      if spare_steps == 0 { panic("the dividers move along the line") }
+      spare_steps -= 1
       from = dividers.exit(from, line[at])
       dividers.center = from
       paced.push(from)

@@ -34,3 +34,9 @@ test "a bend that isn't a corner is cut by less than a sixth of the band's width
   spine = Spine.new(elbow(Point.zero(), 50.0, each(30.0, 90.0, 180.0)), false, 24.0)
   expect spine.point(spine.length() / 2.0).length() < 4.0
 }
+
+test "the smallest steps aren't lost in rounding, even far from the origin" {
+  far = vec2(1e6, -1e6)
+  expect pace([far, far + vec2(-0.25, 0.0)], 0.0625).size == 5
+  expect pace([far, far + vec2(-3000.0, 4000.0)], 0.5).size == 10_001
+}
