@@ -19,10 +19,11 @@ const mark_margin = 0.9
 // for longer than this many times the least gap, which it is if they meet at less than about 20°.
 const notch_depth = 2.0
 
-const marked: u8 = 255
-
-// A mark whose patch has no spot yet.
-const unlisted: u8 = 1
+// A mark starts as a candidate. It's kept once its patch is known to be more than a notch, and
+// finished once that patch has its spot.
+const candidate: u8 = 1
+const kept: u8 = 2
+const finished: u8 = 255
 
 // A pinch or a hole, and one of the pixels that it has marked.
 data Finding { spot: Spot, pixel: Pixel, pair: Pair? = none }
@@ -36,26 +37,34 @@ pub fn find(paste: [u8], skin: Bitmap, least_gap: F64) -> Crowding {
   }
 
   for hole in pockets.small_holes(paste, skin, least_gap) {
-    for pixel in hole.pixels { marks[pixel.y * skin.width + pixel.x] = unlisted }
+    for pixel in hole.pixels { marks[pixel.y * skin.width + pixel.x] = candidate }
     pixel = hole.middle()
     findings.push(Finding { spot: Spot { at: pixel.center(), gap: hole.gap() }, pixel })
   }
 
   findings.sort_by(finding => finding.spot.gap)
-  var spots = List<Spot>()
-  for finding in findings {
-    if marks[finding.pixel.y * skin.width + finding.pixel.x] != unlisted { continue }
+
+  // A patch's widest pinch is the least likely to be a notch.
+  for finding in reverse findings {
+    if marks[finding.pixel.y * skin.width + finding.pixel.x] != candidate { continue }
     if finding.pair is some(pair) and pockets.is_notch(pair, paste, skin, notch_depth * least_gap) {
       continue
     }
 
+    change_patch(edit marks, skin, finding.pixel, from: candidate, to: kept)
+  }
+
+  // A patch that's kept may be narrowest in a notch, as a long wedge is.
+  var spots = List<Spot>()
+  for finding in findings {
+    if marks[finding.pixel.y * skin.width + finding.pixel.x] != kept { continue }
     spots.push(finding.spot)
-    finish_patch(edit marks, skin.width, skin.height, finding.pixel)
+    change_patch(edit marks, skin, finding.pixel, from: kept, to: finished)
   }
 
   // What's left is notches, and bits of circles that are cut off from their gaps.
   for edit mark in marks {
-    mark = if mark == marked { marked } else { 0 }
+    mark = if mark == finished { finished } else { 0 }
   }
 
   Crowding { marks: bitmap.of_size(skin.width, skin.height, marks), spots }
@@ -66,22 +75,25 @@ fn mark_circle(edit marks: [u8], pair: Pair, paste: [u8], skin: Bitmap) {
   pair.each_run((diameter * diameter).to_int_clamped(), skin, (start, end) => {
     for at in start..end {
       is_bare_skin = pinches.is_covered(skin.pixels[at]) & (not pinches.is_covered(paste[at]))
-      marks[at] = if is_bare_skin { unlisted } else { 0 }
+      marks[at] = if is_bare_skin { candidate } else { 0 }
     }
   })
 }
 
-// Turns a patch of unlisted marks into finished ones. Pixels that touch at a corner are connected.
-fn finish_patch(edit marks: [u8], width: Int, height: Int, start: Pixel) {
+// Changes a patch's marks from one stage to the next. Pixels that touch at a corner are connected.
+fn change_patch(edit marks: [u8], skin: Bitmap, start: Pixel, from: u8, to: u8) {
+  require from != to
+
+  (width, height) = (skin.width, skin.height)
   var waiting: List<Pixel> = [start]
-  marks[start.y * width + start.x] = marked
+  marks[start.y * width + start.x] = to
   while waiting.pop() is some(pixel) {
-    decreases waiting.size + marks.count_of(unlisted)
+    decreases waiting.size + marks.count_of(from)
 
     for y in max(pixel.y - 1, 0)..min(pixel.y + 2, height) {
       for x in max(pixel.x - 1, 0)..min(pixel.x + 2, width) {
-        if marks[y * width + x] == unlisted {
-          marks[y * width + x] = marked
+        if marks[y * width + x] == from {
+          marks[y * width + x] = to
           waiting.push(Pixel { x, y })
         }
       }

@@ -1,6 +1,6 @@
 import random
 import vectors { vec2 }
-import ./helpers { heading }
+import ./helpers { heading, scattered }
 
 test "two dots of any size are marked if they nearly touch, and only then" (seed: u32) {
   var rng = random.new(seed)
@@ -13,9 +13,81 @@ test "two dots of any size are marked if they nearly touch, and only then" (seed
     u8(((max(depths[0], depths[1]) + 0.5) * 255.0).to_int_clamped(0, 255))
   })
 
-  skin = Bitmap.filled_by(41, 41, (_, _) => 255)
+  skin = all_skin(41)
   expect find(paste.pixels, skin, gap - 1.0).spots.is_empty()
   found = find(paste.pixels, skin, gap + 1.0 + 20.0 * rng.float().powi(4))
   expect found.spots.size == 1 and found.spots[0].gap.is_near(gap, 1.0)
   expect found.marks.at(between.x.to_int_clamped(), between.y.to_int_clamped()) == 255
+}
+
+fn all_skin(side: Int) -> Bitmap { Bitmap.filled_by(side, side, (_, _) => 255) }
+
+// Paste everywhere but in a wedge of bare skin, which opens from its tip in the direction `way`.
+fn wedge(side: Int, tip: Point, way: F64, degrees: F64) -> Bitmap {
+  (left, right) = (heading(way - degrees / 2.0), heading(way + degrees / 2.0))
+  Bitmap.filled_by(side, side, (x, y) => {
+    offset = Pixel { x, y }.center() - tip
+    u8(((max(offset.cross(left), right.cross(offset)) + 0.5) * 255.0).to_int_clamped(0, 255))
+  })
+}
+
+test "the spot of a long, thin wedge is at its narrow end" {
+  tip = vec2(5.2, 5.4)
+  spots = find(wedge(80, tip, each(10.0, 30.0, 45.0, 72.0), 12.0).pixels, all_skin(80), 8.0).spots
+  expect spots.size == 1 and spots[0].gap < 2.0 and (spots[0].at - tip).length() < 10.0
+}
+
+// The plain way to find patches: each mark takes the lowest number that's next to it, until none
+// changes. A pixel with no mark has none.
+fn patch_numbers(marks: Bitmap) -> List<Int?> {
+  var numbers =
+    List.filled_by(marks.pixels.size, at => if marks.pixels[at] > 0 { at } else { none })
+  loop {
+    before = copy numbers
+    for at in 0..numbers.size {
+      if numbers[at] is none { continue }
+      (x, y) = (at % marks.width, at / marks.width)
+      for near_y in max(y - 1, 0)..min(y + 2, marks.height) {
+        for near_x in max(x - 1, 0)..min(x + 2, marks.width) {
+          if (numbers[at], numbers[near_y * marks.width + near_x]) is (some(own), some(near)) {
+            numbers[at] = min(own, near)
+          }
+        }
+      }
+    }
+
+    if numbers == before { return numbers }
+  }
+}
+
+// Straight lines that cross at any angles, and so leave notches, wedges and small cells.
+fn any_lattice(edit rng: random.Rng, side: Int) -> Bitmap {
+  through = scattered(edit rng, rng.between(2, 8), F64(side))
+  lines = through.map(point => (point, heading(180.0 * rng.float().powi(2))))
+  Bitmap.filled_by(side, side, (x, y) => {
+    distance = lines.map(((point, way)) => way.cross(Pixel { x, y }.center() - point).abs()).min()
+    u8(((2.0 - (distance else 2.0)) * 255.0).to_int_clamped(0, 255))
+  })
+}
+
+test "each patch of marks has one spot, and nothing in the patch is narrower" (seed: u32) {
+  var rng = random.new(seed)
+  side = 40
+  (paste, skin) = (any_lattice(edit rng, side).pixels, all_skin(side))
+  least_gap = 2.0 + 6.0 * rng.float()
+  found = find(paste, skin, least_gap)
+  numbers = patch_numbers(found.marks)
+  gaps = pinches.find(paste, skin, least_gap).map(pinch => (pinch.pair.middle(), pinch.gap))
+    + pockets.small_holes(paste, skin, least_gap).map(hole => (hole.pixels[0], hole.gap()))
+
+  var without_spot = Set.of(numbers.filter_map(number => number))
+  for spot in found.spots {
+    (x, y) = (spot.at.x.ceil().to_int_clamped() - 1, spot.at.y.ceil().to_int_clamped() - 1)
+    number = numbers[y * side + x] else panic("a spot is on a mark")
+    expect without_spot.swap_remove(number)
+    in_patch = gaps.filter(((pixel, _)) => numbers[pixel.y * side + pixel.x] == number)
+    expect in_patch.map(((_, gap)) => gap).min() == spot.gap
+  }
+
+  expect without_spot.size == 0
 }
