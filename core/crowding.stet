@@ -29,6 +29,8 @@ const finished: u8 = 255
 data Finding { spot: Spot, pixel: Pixel, pair: Pair? = none }
 
 pub fn find(paste: [u8], skin: Bitmap, least_gap: F64) -> Crowding {
+  require paste.size == skin.pixels.size
+
   var marks = List.filled(paste.size, u8(0)), findings = List<Finding>()
   for pinch in pinches.find(paste, skin, least_gap) {
     mark_circle(edit marks, pinch.pair, paste, skin)

@@ -37,6 +37,49 @@ test "the spot of a long, thin wedge is at its narrow end" {
   expect spots.size == 1 and spots[0].gap < 2.0 and (spots[0].at - tip).length() < 10.0
 }
 
+// The spots of a wedge that points any way, in a picture that's just large enough to judge it.
+fn wedge_spots(edit rng: random.Rng, degrees: F64, least_gap: F64) -> List<Spot> {
+  way = if rng.chance(0.3) { 45.0 * F64(rng.below(8)) } else { 360.0 * rng.float() }
+  side = (5.0 * least_gap).to_int_clamped() + 8
+  middle = vec2(rng.float(), rng.float()).map(x => x + F64(side / 2))
+  tip = middle - heading(way) * 2.5 * least_gap
+  find(wedge(side, tip, way, degrees).pixels, all_skin(side), least_gap).spots
+}
+
+// At 28.1°, a wedge is too narrow for just twice the least gap.
+test "the notch isn't marked where lines meet at 30° or more" (seed: u32) {
+  var rng = random.new(seed)
+  degrees = 30.0 + 150.0 * rng.float().powi(4)
+  expect wedge_spots(edit rng, degrees, 2.0 + 18.0 * rng.float().powi(2)).is_empty()
+}
+
+test "it's marked where they meet at 14° or less, for a least gap of 6 pixels or more" (seed: u32) {
+  var rng = random.new(seed)
+  degrees = 14.0 - 11.0 * rng.float().powi(2)
+  expect not wedge_spots(edit rng, degrees, 6.0 + 14.0 * rng.float().powi(2)).is_empty()
+}
+
+test "it's marked at 8° or less, for a least gap of 3 to 6 pixels" (seed: u32) {
+  var rng = random.new(seed)
+  expect not wedge_spots(edit rng, 8.0 - 3.0 * rng.float(), 3.0 + 3.0 * rng.float()).is_empty()
+}
+
+test "a slot is marked once it's deeper than twice the least gap, whichever way it opens" {
+  (least_gap, width, is_deep) = (each(4, 7), each(1, 3), each(false, true))
+  (is_upright, is_flipped) = (each(false, true), each(false, true))
+
+  // Its depth is between the middles of its first and last pixels.
+  depth = 2 * least_gap + Int(is_deep)
+  paste = Bitmap.filled_by(30, 30, (x, y) => {
+    (along, across) = if is_upright { (y, x) } else { (x, y) }
+    inward = (if is_flipped { 29 - along } else { along }) - 10
+    if inward < 0 or (inward <= depth and 14 <= across < 14 + width) { 0 } else { 255 }
+  })
+
+  gaps = find(paste.pixels, all_skin(30), F64(least_gap)).spots.map(spot => spot.gap)
+  expect gaps == List.filled(Int(is_deep), F64(width))
+}
+
 // The plain way to find patches: each mark takes the lowest number that's next to it, until none
 // changes. A pixel with no mark has none.
 fn patch_numbers(marks: Bitmap) -> List<Int?> {
