@@ -28,23 +28,21 @@ const finished: u8 = 255
 // A pinch or a hole, and one of the pixels that it has marked.
 data Finding { spot: Spot, pixel: Pixel, pair: Pair? = none }
 
+spec fn are_on_bare_skin(marks: [u8], paste: [u8], skin: Bitmap) -> Bool {
+  every at, mark in marks { mark == 0 or pinches.is_bare_skin(paste, skin, at) }
+}
+
 pub fn find(paste: [u8], skin: Bitmap, least_gap: F64) -> Crowding {
   require paste.size == skin.pixels.size
 
-  var marks = List.filled(paste.size, u8(0)), findings = List<Finding>()
-  for pinch in pinches.find(paste, skin, least_gap) {
-    mark_circle(edit marks, pinch.pair, paste, skin)
-    spot = Spot { at: pinch.pair.center(), gap: pinch.gap }
-    findings.push(Finding { spot, pixel: pinch.pair.middle(), pair: pinch.pair })
-  }
+  claim result.marks.width == skin.width and result.marks.height == skin.height
+  claim every mark in result.marks.pixels { mark == 0 or mark == 255 }
+  claim are_on_bare_skin(result.marks.pixels, paste, skin)
+  claim every spot in result.spots { spot.gap < least_gap }
+  claim every at in 1..result.spots.size { result.spots[at - 1].gap <= result.spots[at].gap }
 
-  for hole in pockets.small_holes(paste, skin, least_gap) {
-    for pixel in hole.pixels { marks[pixel.y * skin.width + pixel.x] = candidate }
-    pixel = hole.middle()
-    findings.push(Finding { spot: Spot { at: pixel.center(), gap: hole.gap() }, pixel })
-  }
-
-  findings.sort_by(finding => finding.spot.gap)
+  var marks = List.filled(paste.size, u8(0))
+  findings = mark_candidates(edit marks, paste, skin, least_gap)
 
   // A patch's widest pinch is the least likely to be a notch.
   for finding in reverse findings {
@@ -58,7 +56,13 @@ pub fn find(paste: [u8], skin: Bitmap, least_gap: F64) -> Crowding {
 
   // A patch that's kept may be narrowest in a notch, as a long wedge is.
   var spots = List<Spot>()
-  for finding in findings {
+  for done, finding in findings {
+    invariant every spot in spots {
+      every later in findings[done..] { spot.gap <= later.spot.gap }
+    }
+
+    invariant every at in 1..spots.size { spots[at - 1].gap <= spots[at].gap }
+
     if marks[finding.pixel.y * skin.width + finding.pixel.x] != kept { continue }
     spots.push(finding.spot)
     change_patch(edit marks, skin, finding.pixel, from: kept, to: finished)
@@ -72,7 +76,34 @@ pub fn find(paste: [u8], skin: Bitmap, least_gap: F64) -> Crowding {
   Crowding { marks: bitmap.of_size(skin.width, skin.height, marks), spots }
 }
 
+// Marks every pinch and small hole, and returns them with the narrowest first.
+fn mark_candidates(edit marks: [u8], paste: [u8], skin: Bitmap, least_gap: F64) -> List<Finding> {
+  claim if are_on_bare_skin(old marks, paste, skin) { are_on_bare_skin(marks, paste, skin) }
+  claim every finding in result { finding.spot.gap < least_gap }
+  claim every at, finding in result {
+    every later in result[at..] { finding.spot.gap <= later.spot.gap }
+  }
+
+  var findings = List<Finding>()
+  for pinch in pinches.find(paste, skin, least_gap) {
+    mark_circle(edit marks, pinch.pair, paste, skin)
+    spot = Spot { at: pinch.pair.center(), gap: pinch.gap }
+    findings.push(Finding { spot, pixel: pinch.pair.middle(), pair: pinch.pair })
+  }
+
+  for hole in pockets.small_holes(paste, skin, least_gap) {
+    for pixel in hole.pixels { marks[pixel.y * skin.width + pixel.x] = candidate }
+    pixel = hole.middle()
+    findings.push(Finding { spot: Spot { at: pixel.center(), gap: hole.gap() }, pixel })
+  }
+
+  findings.sort_by(finding => finding.spot.gap)
+  findings
+}
+
 fn mark_circle(edit marks: [u8], pair: Pair, paste: [u8], skin: Bitmap) {
+  claim if are_on_bare_skin(old marks, paste, skin) { are_on_bare_skin(marks, paste, skin) }
+
   diameter = pair.span() + 2.0 * mark_margin
   pair.each_run((diameter * diameter).to_int_clamped(), skin, (start, end) => {
     for at in start..end {
@@ -85,6 +116,11 @@ fn mark_circle(edit marks: [u8], pair: Pair, paste: [u8], skin: Bitmap) {
 // Changes a patch's marks from one stage to the next. Pixels that touch at a corner are connected.
 fn change_patch(edit marks: [u8], skin: Bitmap, start: Pixel, from: u8, to: u8) {
   require from != to
+
+  claim every at, mark in marks {
+    mark == (old marks)[at]
+      or (mark == to and ((old marks)[at] == from or at == start.y * skin.width + start.x))
+  }
 
   (width, height) = (skin.width, skin.height)
   var waiting: List<Pixel> = [start]

@@ -60,6 +60,22 @@ pub fn Design.paste(self) -> Bitmap {
 // Finds where the painted lines leave less than `least_gap` pixels of bare skin between them, to
 // within a pixel. A pixel counts as paste if it's at least half covered.
 pub fn Design.crowding(self, least_gap: F64) -> Crowding fails Problem {
+  claim succeeds == (0.0 <= least_gap < F64.infinity())
+
+  // A mark never hides paste or strays off the hand.
+  claim if succeeds {
+    every at, mark in result.marks.pixels {
+      mark == 0 or (mark == 255 and @canvas.paste[at] < 128 and @skin().pixels[at] >= 128)
+    }
+  }
+
+  // Each spot's gap is too narrow, and the narrowest comes first.
+  claim if succeeds {
+    every at, spot in result.spots {
+      spot.gap < least_gap and (at == 0 or result.spots[at - 1].gap <= spot.gap)
+    }
+  }
+
   if not (least_gap >= 0.0 and least_gap.is_finite()) { fail Problem.bad_gap }
   crowding.find(@canvas.paste, @canvas.hand, least_gap)
 }

@@ -11,6 +11,10 @@ import ./points { Point }
 // Whether a pixel counts as paste, or as skin: it does if it's at least half covered.
 pub fn is_covered(level: u8) -> Bool { level >= 128 }
 
+pub spec fn is_bare_skin(paste: [u8], skin: Bitmap, at: Int) -> Bool {
+  paste.get(at) is some(0..=127) and skin.pixels.get(at) is some(128..=255)
+}
+
 pub data Pixel { x: Int, y: Int }
 
 pub fn Pixel.center(self) -> Point { vec2(F64(@x), F64(@y)) + 0.5 }
@@ -57,6 +61,8 @@ pub fn Pair.each_run(self, diameter_squared: Int, picture: Bitmap, visit: fn(Int
 pub fn find(paste: [u8], skin: Bitmap, least_gap: F64) -> List<Pinch> {
   require paste.size == skin.pixels.size
 
+  claim every pinch in result { pinch.gap < least_gap }
+
   reach = (least_gap + 2.0).to_int_clamped(0, max(skin.width, skin.height))
   search = Search { paste, skin, least_gap, reach }
   parallel.filled_by(skin.height, y => search.row(y)).flatten()
@@ -70,6 +76,8 @@ fn Search.has_paste(self, x: Int, y: Int) -> Bool {
 }
 
 fn Search.row(self, y: Int) -> List<Pinch> {
+  claim every pinch in result { pinch.gap < @least_gap }
+
   var found = List<Pinch>(), blockers = List<Pixel>()
   for x, level in @paste.chunk(y, @skin.width) {
     if not is_covered(level) { continue }
@@ -86,6 +94,10 @@ fn Search.row(self, y: Int) -> List<Pinch> {
 // all that's beyond it, so the scan covers little more than the bare skin next to the pixel.
 // `blockers` is scratch space for their offsets from it.
 fn Search.look_from(self, from: Pixel, edit blockers: List<Pixel>, edit found: List<Pinch>) {
+  claim if (old found).all(pinch => pinch.gap < @least_gap) {
+    found.all(pinch => pinch.gap < @least_gap)
+  }
+
   blockers.clear()
   for y in -1..=1 {
     for x in -1..=1 {

@@ -9,6 +9,16 @@ pub data Hole { pixels: List<Pixel> }
 // The side of a square that has the same area.
 pub fn Hole.gap(self) -> F64 { F64(@pixels.size).sqrt() }
 
+spec fn Hole.has_no_paste(self, paste: [u8], skin: Bitmap) -> Bool {
+  every pixel in @pixels { paste.get(pixel.y * skin.width + pixel.x) is some(0..=127) }
+}
+
+pub spec fn Hole.is_bare_skin(self, paste: [u8], skin: Bitmap) -> Bool {
+  every pixel in @pixels {
+    pinches.is_bare_skin(paste, skin, pixel.y * skin.width + pixel.x)
+  }
+}
+
 // The hole's pixel that's nearest to its center.
 pub fn Hole.middle(self) -> Pixel {
   count = @pixels.size
@@ -30,6 +40,8 @@ type Seen = not_yet | in_hole | open
 // Returns each hole whose gap is less than `least_gap`.
 pub fn small_holes(paste: [u8], skin: Bitmap, least_gap: F64) -> List<Hole> {
   require paste.size == skin.pixels.size
+
+  claim every small in result { small.gap() < least_gap and small.is_bare_skin(paste, skin) }
 
   var seen = List.filled(paste.size, Seen.not_yet), found = List<Hole>(), hole = Hole { pixels: [] }
   for y in 1..skin.height {
@@ -54,10 +66,19 @@ pub fn small_holes(paste: [u8], skin: Bitmap, least_gap: F64) -> List<Hole> {
 // Spreads a hole over the bare pixels that touch it. Returns false as soon as it's too large, or
 // reaches the hand's edge or skin that an earlier search found to be open.
 fn grow(edit hole: Hole, edit seen: [Seen], paste: [u8], skin: Bitmap, least_gap: F64) -> Bool {
+  proved require paste.size == skin.pixels.size and hole.has_no_paste(paste, skin)
+
+  claim if result { hole.gap() < least_gap and hole.is_bare_skin(paste, skin) }
+
   seen[hole.pixels[0].y * skin.width + hole.pixels[0].x] = :in_hole
   for next in 0..paste.size {
-    pixel = copy (hole.pixels.get(next) else break)
-    if hole.gap() >= least_gap or not is_inland(pixel, skin) { return false }
+    invariant hole.has_no_paste(paste, skin)
+    invariant next <= hole.pixels.size
+      and every done in hole.pixels[..next] { is_inland(done, skin) }
+    invariant next < hole.pixels.size or hole.gap() < least_gap
+
+    pixel = copy (hole.pixels.get(next) else return true)
+    if not (hole.gap() < least_gap and is_inland(pixel, skin)) { return false }
     for neighbor in neighbors(pixel) {
       at = neighbor.y * skin.width + neighbor.x
       if seen[at] is :open { return false }
@@ -68,7 +89,7 @@ fn grow(edit hole: Hole, edit seen: [Seen], paste: [u8], skin: Bitmap, least_gap
     }
   }
 
-  true
+  false
 }
 
 // Whether a pixel is on the skin, with all its neighbors in the picture.
