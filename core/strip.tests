@@ -177,8 +177,84 @@ test "on any line, motifs are whole, join without a crack and never fold" (seed:
     (before, after) = (pieces[at - 1], pieces[at % pieces.size])
     expect before.is_diamond() or after.is_diamond() or are_joined(before.last(), after.first())
   }
+}
 
-  reach = max(band.width / 4.0, if guide.has_mouse_steps() { 6.0 } else { 0.0 })
-  corners = guide.corners(band.corner_angle, reach)
-  expect pieces.count(piece => piece.part is :corner) == corners.size
+// What follows, down to the next test, is written from the rules and calls nothing of the package.
+fn plain_reach(guide: Guide, band: Band) -> F64 {
+  line = guide.points + guide.points[..if guide.is_closed { 2 } else { 0 }]
+  for at in 2..line.size {
+    (a, b) = (line[at - 1] - line[at - 2], line[at] - line[at - 1])
+    are_whole = [a.x, a.y, b.x, b.y].all(x => x == x.floor())
+    turns = a.cross(b) != 0.0 or a.dot(b) < 0.0
+    if are_whole and turns and min(a.dot(a), b.dot(b)) < 144.0 { return max(band.width / 4.0, 6.0) }
+  }
+
+  band.width / 4.0
+}
+
+// Goes along the line from a point until it's `reach` away, and returns the direction to there.
+// Adds the index of each point that it passes to `passed`.
+fn plain_exit(guide: Guide, start: Int, step: Int, reach: F64, edit passed: List<Int>) -> Point? {
+  var inside = Point.zero()
+  for taken in 1..guide.points.size {
+    index = (start + taken * step).floor_mod(guide.points.size)
+    if not guide.is_closed and index != start + taken * step { return none }
+    var next = guide.points[index] - guide.points[start]
+    if next.dot(next) >= reach * reach {
+      for _ in 0..40 {
+        middle = inside.mix(next, 0.5)
+        if middle.dot(middle) < reach * reach { inside = middle } else { next = middle }
+      }
+
+      return next / reach
+    }
+
+    passed.push(index)
+    inside = next
+  }
+
+  none
+}
+
+// `near` has the indexes that are within reach. Close to an open line's end, the turn is 0.
+data PlainBend { turn: F64, near: List<Int> }
+
+fn plain_bend(guide: Guide, index: Int, reach: F64) -> PlainBend {
+  var near: List<Int> = [index]
+  back = plain_exit(guide, index, -1, reach, edit near) else return PlainBend { turn: 0.0, near }
+  ahead = plain_exit(guide, index, 1, reach, edit near) else return PlainBend { turn: 0.0, near }
+  PlainBend { turn: 2.0 * (ahead + back).length().atan2((ahead - back).length()), near }
+}
+
+// The middle of a corner piece's miter, or of its diamond.
+fn Piece.vertex(self) -> Point {
+  places = @first().places
+  places[2].mix(places[if @is_diamond() { 0 } else { 1 }], 0.5)
+}
+
+test "on any line, each sharp bend has one corner piece, and nothing else has any" (seed: u32) {
+  var rng = random.new(seed)
+  (guide, band) = (any_guide(edit rng), any_band(edit rng))
+  reach = plain_reach(guide, band)
+
+  // A line may pass a place twice, so a piece doesn't say which of its points it's at. `corners`
+  // proposes those, and they're checked against both the pieces and the rules.
+  proposed = guide.corners(band.corner_angle, reach)
+  pieces = lay_out(guide, band).filter(piece => piece.part is :corner)
+  expect pieces.size == proposed.size
+  for at, piece in pieces {
+    // A closed band starts just after its first corner.
+    index = proposed[(at + Int(guide.is_closed)) % proposed.size]
+    expect (piece.vertex() - guide.points[index]).length() < 1e-9
+  }
+
+  bends = List.filled_by(guide.points.size, index => plain_bend(guide, index, reach))
+  for index, bend in bends {
+    if proposed.has(index) {
+      expect bend.turn > band.corner_angle
+      expect proposed.count(other => bend.near.has(other) and bends[other].near.has(index)) == 1
+    } else if bend.turn > band.corner_angle + 2e-6 {
+      expect proposed.any(other => bend.near.has(other) or bends[other].near.has(index))
+    }
+  }
 }
