@@ -258,3 +258,101 @@ test "on any line, each sharp bend has one corner piece, and nothing else has an
     }
   }
 }
+
+// Where the middle of the band enters and leaves a quadrilateral.
+fn Quad.entry(self) -> Point { @places[0].mix(@places[3], 0.5) }
+fn Quad.exit(self) -> Point { @places[1].mix(@places[2], 0.5) }
+
+// The repeats between one corner piece and the next, for each stretch.
+fn repeats_by_stretch(pieces: [Piece]) -> List<List<Piece>> {
+  pieces
+    .split_where(piece => piece.part is :corner)
+    .map(stretch => stretch.filter(piece => piece.part is :border))
+}
+
+// The rule for how many repeats fill the room between two caps, which together are `caps` long.
+fn plain_count(room: F64, caps: F64, repeat: F64) -> Int {
+  if room <= repeat / 2.0 and room <= caps / 2.0 { return 0 }
+  (room / repeat).round().to_int_clamped(1)
+}
+
+// Each length is rounded up to one of these.
+const tick = 1.0 / 256.0
+
+fn is_right_count(count: Int, room: F64, caps: F64, band: Band, slack: F64) -> Bool {
+  plain_count(room - slack, caps + slack, band.repeat_length + tick)
+    <= count
+    <= plain_count(room + slack, caps, band.repeat_length)
+}
+
+// This takes the stretches' smoothed lines from the package. The next two tests don't.
+test "on any line, each stretch is cut equally into the nearest number of repeats" (seed: u32) {
+  var rng = random.new(seed)
+  (guide, band) = (any_guide(edit rng), any_band(edit rng))
+  reach = plain_reach(guide, band)
+  corners = guide.corners(band.corner_angle, reach)
+  is_loop = guide.is_closed and corners.is_empty()
+  step_reach = if reach > band.width / 4.0 { reach } else { none }
+  spines = guide.stretches(corners).map(line => Spine.new(line, is_loop, band.width, step_reach))
+  caps = List.filled_by(spines.size + 1, at => {
+    if is_loop { return 0.0 }
+    if not guide.is_closed and at % spines.size == 0 { return band.end_length else 0.0 }
+    (before, after) = (spines[(at - 1).floor_mod(spines.size)], spines[at % spines.size])
+    Joint.between(before, after, band.width).setback()
+  })
+
+  found = repeats_by_stretch(lay_out(guide, band))
+  for at, spine in spines {
+    (count, room) = (found[at].size, spine.length() - caps[at] - caps[at + 1])
+    expect is_right_count(count, room, caps[at] + caps[at + 1], band, 2.0 * tick)
+
+    // Repeats may differ by a tick, and the longer ones come first.
+    slack = (3.0 + F64(count) / 4.0) * tick
+    for k, piece in found[at] {
+      for (place, done) in [(piece.first().entry(), k), (piece.last().exit(), k + 1)] {
+        expect (place - spine.point(caps[at] + room * F64(done) / F64(count))).length() < slack
+      }
+    }
+  }
+}
+
+fn Piece.length(self) -> F64 { @quads.sum(quad => (quad.exit() - quad.entry()).length()) }
+
+test "each straight leg has the repeats that a ruler says, all of one length" (seed: u32) {
+  var rng = random.new(seed)
+  band = Band { ..any_band(edit rng), corner_angle: 0.1 }
+  end_length = band.end_length else 0.0
+  var line = path([0.0, 0.0]), caps: List<F64> = [end_length], way = 360.0 * rng.float()
+  for leg in 0..4 {
+    line.push(line[leg] + heading(way) * (12.0 + 200.0 * rng.float().powi(2)))
+    turn = 10.0 + 170.0 * rng.float()
+    way += if rng.chance(0.5) { turn } else { -turn }
+
+    // A miter reaches just past where the band's inner edges would meet.
+    share = if turn > 151.0 { 1.0 } else { max((turn / 2.0).to_radians().tan() / 0.999, 0.4) }
+    caps.push(if leg == 3 { end_length } else { share * band.width / 2.0 })
+  }
+
+  found = repeats_by_stretch(lay_out(Guide.open(line), band))
+  expect found.size == 4
+  for leg, repeats in found {
+    room = (line[leg + 1] - line[leg]).length() - caps[leg] - caps[leg + 1]
+    expect is_right_count(repeats.size, room, caps[leg] + caps[leg + 1], band, 2.0 * tick)
+    expect repeats.all(piece => piece.length().is_near(room / F64(repeats.size), 3.0 * tick))
+  }
+}
+
+test "round any oval, the repeats are the nearest number, and each is evenly stretched" (
+  seed: u32,
+) {
+  var rng = random.new(seed)
+  band = Band { ..any_band(edit rng), corner_angle: pi }
+  radii = vec2(rng.float(), rng.float()) * 40.0 + 40.0
+  pieces = lay_out(Guide.closed(ring(Point.zero(), 1.0, 200).map(point => point * radii)), band)
+  length = pieces.sum(piece => piece.length())
+  expect is_right_count(pieces.size, length, 0.0, band, 0.002 * length)
+  for quad in all_quads(pieces) {
+    share = (quad.in_motif[1].x - quad.in_motif[0].x) * length / F64(pieces.size)
+    expect (quad.exit() - quad.entry()).length().is_near(share, 0.005 * share + tick)
+  }
+}
