@@ -158,6 +158,8 @@ fn Guide.point(self, index: Int) -> Point { @points[index.floor_mod(@points.size
 // Cuts the line at its corners. Each stretch has the points at both of its ends, and a closed line
 // with no corner is one stretch that comes back to its start.
 internal fn Guide.stretches(self, corners: [Int]) -> List<List<Point>> {
+  claim result.size == if @is_closed { max(corners.size, 1) } else { corners.size + 1 }
+
   var ends = copy corners
   if not @is_closed or ends.is_empty() { ends.insert(0, 0) }
   ends.push(if @is_closed { ends[0] + @points.size } else { @points.size - 1 })

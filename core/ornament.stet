@@ -46,7 +46,11 @@ fn natural_length(motif: Bitmap, band_width: F64) -> F64 {
 
 // Returns the motifs that `Design.draw` would paint, in order along the line, to count them or to
 // paint them some other way.
-pub fn Ornament.lay_out(self, line: Guide) -> List<Piece> { strip.lay_out(line, @band) }
+pub fn Ornament.lay_out(self, line: Guide) -> List<Piece> {
+  claim strip.is_seamless(result, line.is_closed)
+
+  strip.lay_out(line, @band)
+}
 
 // Lays the ornament out, and puts its motifs on the quadrilaterals.
 internal fn Ornament.patches(self, line: Guide, bounds: Area) -> List<Patch> {

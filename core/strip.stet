@@ -16,6 +16,30 @@ pub data Piece { part: Part, quads: List<Quad> }
 // enters by. `in_motif` says what each shows, from (0, 0) at the motif's top left to (1, 1).
 pub data Quad { places: [Point; 4], in_motif: [Point; 4] }
 
+// Whether one quadrilateral begins on exactly the edge that another ends on.
+spec fn Quad.leads_to(self, next: Quad) -> Bool {
+  identical(@places[1], next.places[0]) and identical(@places[2], next.places[3])
+}
+
+// A hairpin's diamond lies over the ends of its two stretches, so it shares no edge with them.
+spec fn Piece.is_loose(self) -> Bool { @part is :corner and @quads.size == 1 }
+
+spec fn Piece.leads_to(self, next: Piece) -> Bool {
+  @is_loose()
+    or next.is_loose()
+    or (@quads.size > 0 and next.quads.size > 0 and @quads[@quads.size - 1].leads_to(next.quads[0]))
+}
+
+// There's no crack within a piece, between two pieces, or where a closed band comes back round.
+pub spec fn is_seamless(pieces: [Piece], is_closed: Bool) -> Bool {
+  pieces.size > 0
+    and every piece in pieces {
+      every at in 1..piece.quads.size { piece.quads[at - 1].leads_to(piece.quads[at]) }
+    }
+    and every at in 1..pieces.size { pieces[at - 1].leads_to(pieces[at]) }
+    and (not is_closed or pieces[pieces.size - 1].leads_to(pieces[0]))
+}
+
 // An ornament's sizes in pixels, before anything is stretched or narrowed, and its angle in
 // radians.
 pub data Band { width: F64, repeat_length: F64, end_length: F64?, corner_angle: F64 }
@@ -32,6 +56,8 @@ fn reach_past_steps(guide: Guide, band: Band) -> F64? {
 
 // Returns the pieces in order along the line.
 pub fn lay_out(guide: Guide, band: Band) -> List<Piece> {
+  claim is_seamless(result, guide.is_closed)
+
   step_reach = reach_past_steps(guide, band)
   corners = guide.corners(band.corner_angle, reach: step_reach else (band.width / 4.0))
   is_loop = guide.is_closed and corners.is_empty()
@@ -45,6 +71,11 @@ pub fn lay_out(guide: Guide, band: Band) -> List<Piece> {
 
   var plan = Plan { band }
   for at, spine in spines {
+    invariant plan.is_chain()
+    invariant at == 0 or plan.runs.size > 0
+    invariant if at < spines.size { plan.ends_at(plan.ribs.size) }
+    invariant if at == spines.size and guide.is_closed and not is_loop { plan.ends_at(0) }
+
     before = joints.get(if guide.is_closed and at == 0 { joints.size - 1 } else { at - 1 })
     after = joints.get(at)
     plan.add_stretch(spine, cap_at(before, is_loop, band), cap_at(after, is_loop, band))
@@ -83,7 +114,37 @@ type Plan {
 
 data Run { part: Part, first_link: Int, end_link: Int }
 
+spec fn Run.is_loose(self) -> Bool { @part is :corner and @end_link == @first_link + 1 }
+
+// The runs share out the links in order, and each link starts at the rib where the last one ended.
+spec fn Plan.is_chain(self) -> Bool {
+  every run in @runs {
+    0 <= run.first_link < run.end_link <= @links.size
+      and every at in run.first_link + 1..run.end_link { @links[at - 1].to == @links[at].from }
+  }
+    and every at in 1..@runs.size {
+      @runs[at - 1].end_link == @runs[at].first_link
+        and (@runs[at - 1].is_loose()
+          or @runs[at].is_loose()
+          or @links[@runs[at].first_link - 1].to == @links[@runs[at].first_link].from)
+    }
+    and (@runs.is_empty() or @runs[0].is_loose() or @links[@runs[0].first_link].from == 0)
+    and (@runs.is_empty() or @runs[@runs.size - 1].end_link == @links.size)
+}
+
+// Whether the next piece may start at a rib.
+spec fn Plan.ends_at(self, rib: Int) -> Bool {
+  run = @runs.last() else return rib == 0
+  run.is_loose() or (@links.last() is some(link) and link.to == rib)
+}
+
 fn Plan.add_stretch(edit self, spine: Spine, head: Cap, tail: Cap) {
+  proved require @is_chain() and @ends_at(@ribs.size)
+
+  claim @is_chain() and @ends_at(@ribs.size - 1)
+  claim @runs.size >= (old @runs).size
+  claim @runs.size > 0 or head is :half_corner(_) or tail is :half_corner(_)
+
   ticks = max(1, fit.to_ticks(spine.length()))
   natural = fit.Lengths {
     head: head.ticks(),
@@ -113,11 +174,22 @@ fn Plan.add_bent(
   stop: F64,
   is_mirrored: Bool = false,
 ) {
+  proved require @is_chain() and @ends_at(@ribs.size - 1)
+
+  claim @is_chain() and @ends_at(@ribs.size - 1)
+  claim @runs.size == (old @runs).size + 1
+
   // Quadrilaterals this short make a curve look round, even a small one in a wide band.
   longest = min(max(@band.width / 8.0, 1.0), max(spine.length() / 32.0, 0.25))
   count = ((stop - start) / longest).ceil().to_int_clamped(1)
   first_link = @links.size
   for k in 0..count {
+    invariant @runs == old @runs and @ribs.size == (old @ribs).size + k
+    invariant @links.size == first_link + k and @links[..first_link] == old @links
+    invariant every at in first_link..@links.size {
+      @links[at].to == (old @ribs).size + at - first_link and @links[at].from == @links[at].to - 1
+    }
+
     (from, to) = (F64(k) / F64(count), F64(k + 1) / F64(count))
     shown = if is_mirrored { slice(1.0 - from, 1.0 - to) } else { slice(from, to) }
     @link_to(@rib_at(spine, start + (stop - start) * to), shown)
@@ -140,6 +212,11 @@ fn Plan.link_to(edit self, rib: Rib, shown: [Point; 4]) {
 // Adds the piece between the last rib and the next stretch's first. That rib will be added next,
 // unless this corner closes the band.
 fn Plan.add_corner(edit self, joint: Joint, is_closing: Bool) {
+  proved require @is_chain() and @ends_at(@ribs.size - 1)
+
+  claim @is_chain() and @ends_at(if is_closing { 0 } else { @ribs.size })
+  claim @runs.size == (old @runs).size + 1
+
   first_link = @links.size
   if joint.is_hairpin() {
     (left_edge, right_edge) = joint.diamond()
@@ -159,11 +236,19 @@ fn Plan.add_corner(edit self, joint: Joint, is_closing: Bool) {
 
 // The last rib of a loop is a copy of its first, and this makes them one.
 fn Plan.close_loop(edit self) {
+  proved require @is_chain()
+
+  claim @is_chain() and @ends_at(0) and @runs == old @runs
+
   _ = @ribs.pop()
   @links[@links.size - 1].to = 0
 }
 
 fn Plan.finish(self) -> List<Piece> {
+  proved require @is_chain() and @runs.size > 0
+
+  claim is_seamless(result, @ends_at(0))
+
   @runs.map(run => {
     quads = List.filled_by(run.end_link - run.first_link, k => @quad(run.first_link + k))
     Piece { part: run.part, quads }
