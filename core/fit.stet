@@ -7,6 +7,14 @@ pub const ticks_per_pixel = 256.0
 // the stretch begins and ends with: an end piece, half of a corner piece, or nothing.
 pub data Lengths { head: Size, repeat: Size where it > 0, tail: Size }
 
+// How many repeats a stretch has. The claims on `cuts` say why that's the right number.
+pub spec fn repeat_count(length: Size, natural: Lengths) -> Int {
+  room = length - natural.head - natural.tail
+  if 2 * room <= natural.repeat and 2 * room <= natural.head + natural.tail { return 0 }
+  is_nearer_to_more = 2 * (room % natural.repeat) >= natural.repeat
+  max(room / natural.repeat + Int(is_nearer_to_more), 1)
+}
+
 // Returns where each repeat begins, and then where the last one ends. The head lies before the
 // first cut and the tail after the last, so a single cut means that there's no repeat between them.
 pub fn cuts(length: Size, natural: Lengths) -> List<Int> {
@@ -15,6 +23,7 @@ pub fn cuts(length: Size, natural: Lengths) -> List<Int> {
   spec room = length - natural.head - natural.tail
   spec repeats = result.size - 1
 
+  claim repeats == repeat_count(length, natural)
   claim repeats >= 0 and 0 <= result[0] and result[repeats] <= length
 
   // There's no repeat only if the head and the tail leave next to no room for one.

@@ -49,6 +49,12 @@ fn natural_length(motif: Bitmap, band_width: F64) -> F64 {
 pub fn Ornament.lay_out(self, line: Guide) -> List<Piece> {
   claim strip.is_seamless(result, line.is_closed)
 
+  // Each stretch has its ends, its number of repeats and its corner piece, and there's nothing
+  // else.
+  claim if strip.measure(line, @band) returns stretches {
+    result.map(piece => piece.part) == stretches.flat_map(stretch => stretch.parts())
+  }
+
   strip.lay_out(line, @band)
 }
 

@@ -57,6 +57,62 @@ fn reach_past_steps(guide: Guide, band: Band) -> F64? {
 // Returns the pieces in order along the line.
 pub fn lay_out(guide: Guide, band: Band) -> List<Piece> {
   claim is_seamless(result, guide.is_closed)
+  claim if measure(guide, band) returns measured {
+    result.map(piece => piece.part) == measured.flat_map(stretch => stretch.parts())
+  }
+
+  stretches = measure(guide, band)
+  is_loop = guide.is_closed and stretches[stretches.size - 1].corner is none
+  var plan = Plan { band }
+  for at, stretch in stretches {
+    invariant plan.is_chain()
+    invariant plan.parts() == stretches[..at].flat_map(done => done.parts())
+    invariant at == 0 or plan.runs.size > 0
+    invariant if at < stretches.size { plan.ends_at(plan.ribs.size) }
+    invariant if at == stretches.size and guide.is_closed and not is_loop { plan.ends_at(0) }
+
+    plan.add_stretch(stretch)
+    if stretch.corner is some(joint) {
+      plan.add_corner(joint, is_closing: at == stretches.size - 1)
+    }
+  }
+
+  if is_loop { plan.close_loop() }
+  ribs.narrow(edit plan.ribs, plan.links)
+  plan.finish()
+}
+
+// The band between two corners or ends. `ticks` is its length, and `corner` comes after it.
+pub type Stretch {
+  spine: Spine,
+  ticks: Size,
+  natural: fit.Lengths,
+  head: Cap,
+  tail: Cap,
+  corner: Joint?,
+}
+  claim if @head is :nothing and @tail is :nothing { @natural.head + @natural.tail == 0 }
+
+// The motifs that are bent along a stretch, in order.
+spec fn Stretch.bent_parts(self) -> [Part] {
+  repeats = range_list(0, fit.repeat_count(@ticks, @natural)).map(_ => Part.border)
+  @head.parts() + repeats + @tail.parts()
+}
+
+pub spec fn Stretch.parts(self) -> [Part] {
+  if @corner is none { @bent_parts() } else { @bent_parts() + [Part.corner] }
+}
+
+// Only the last stretch may do without a corner piece, and then no room is left for one.
+spec fn Stretch.has_its_corner(self, index: Int, count: Int) -> Bool {
+  leaves_room = @tail is :half_corner(_) or (index == 0 and @head is :half_corner(_))
+  @corner is not none or (index == count - 1 and not leaves_room)
+}
+
+// Cuts a line at its corners.
+pub fn measure(guide: Guide, band: Band) -> List<Stretch> {
+  claim result.size > 0
+  claim every at, stretch in result { stretch.has_its_corner(at, result.size) }
 
   step_reach = reach_past_steps(guide, band)
   corners = guide.corners(band.corner_angle, reach: step_reach else (band.width / 4.0))
@@ -69,22 +125,26 @@ pub fn lay_out(guide: Guide, band: Band) -> List<Piece> {
     Joint.between(spines[at], spines[(at + 1) % spines.size], band.width)
   })
 
-  var plan = Plan { band }
-  for at, spine in spines {
-    invariant plan.is_chain()
-    invariant at == 0 or plan.runs.size > 0
-    invariant if at < spines.size { plan.ends_at(plan.ribs.size) }
-    invariant if at == spines.size and guide.is_closed and not is_loop { plan.ends_at(0) }
+  spec count = spines.size
+  var stretches = List<Stretch>()
+  for at, spine in take spines {
+    invariant stretches.size == at
+    invariant every index, done in stretches { done.has_its_corner(index, count) }
 
     before = joints.get(if guide.is_closed and at == 0 { joints.size - 1 } else { at - 1 })
-    after = joints.get(at)
-    plan.add_stretch(spine, cap_at(before, is_loop, band), cap_at(after, is_loop, band))
-    if after is some(joint) { plan.add_corner(joint, is_closing: at == spines.size - 1) }
+    corner = joints.get(at)
+    (head, tail) = (cap_at(before, is_loop, band), cap_at(corner, is_loop, band))
+    ticks = max(1, fit.to_ticks(spine.length()))
+    natural = fit.Lengths {
+      head: head.ticks(),
+      repeat: fit.to_ticks(band.repeat_length),
+      tail: tail.ticks(),
+    }
+
+    stretches.push(Stretch { spine, ticks, natural, head, tail, corner })
   }
 
-  if is_loop { plan.close_loop() }
-  ribs.narrow(edit plan.ribs, plan.links)
-  plan.finish()
+  stretches
 }
 
 // What a stretch begins or ends with, and how much of its length that takes.
@@ -93,6 +153,10 @@ type Cap = nothing | end(F64) | half_corner(F64)
 fn cap_at(joint: Joint?, is_loop: Bool, band: Band) -> Cap {
   if joint is some(found) { return :half_corner(found.setback()) }
   if not is_loop and band.end_length is some(length) { :end(length) } else { :nothing }
+}
+
+spec fn Cap.parts(self) -> [Part] {
+  if self is :end(_) { [Part.end] } else { [] }
 }
 
 fn Cap.ticks(self) -> Size {
@@ -113,6 +177,8 @@ type Plan {
 }
 
 data Run { part: Part, first_link: Int, end_link: Int }
+
+spec fn Plan.parts(self) -> [Part] { @runs.map(run => run.part) }
 
 spec fn Run.is_loose(self) -> Bool { @part is :corner and @end_link == @first_link + 1 }
 
@@ -138,25 +204,25 @@ spec fn Plan.ends_at(self, rib: Int) -> Bool {
   run.is_loose() or (@links.last() is some(link) and link.to == rib)
 }
 
-fn Plan.add_stretch(edit self, spine: Spine, head: Cap, tail: Cap) {
+fn Plan.add_stretch(edit self, stretch: Stretch) {
   proved require @is_chain() and @ends_at(@ribs.size)
 
   claim @is_chain() and @ends_at(@ribs.size - 1)
-  claim @runs.size >= (old @runs).size
-  claim @runs.size > 0 or head is :half_corner(_) or tail is :half_corner(_)
+  claim @parts() == (old self).parts() + stretch.bent_parts()
+  claim @runs.size > 0 or stretch.head is :half_corner(_) or stretch.tail is :half_corner(_)
 
-  ticks = max(1, fit.to_ticks(spine.length()))
-  natural = fit.Lengths {
-    head: head.ticks(),
-    repeat: fit.to_ticks(@band.repeat_length),
-    tail: tail.ticks(),
-  }
-
+  Stretch { spine, ticks, natural, head, tail, .. } = stretch
   cuts = fit.cuts(ticks, natural).map(cut => F64(cut) / F64(ticks) * spine.length())
 
   @ribs.push(@rib_at(spine, if head is :half_corner(_) { cuts[0] } else { 0.0 }))
   if head is :end(_) { @add_bent(:end, spine, 0.0, cuts[0], is_mirrored: true) }
-  for at in 1..cuts.size { @add_bent(:border, spine, cuts[at - 1], cuts[at]) }
+  for at in 1..cuts.size {
+    invariant @parts()
+      == (old self).parts() + head.parts() + range_list(0, at - 1).map(_ => Part.border)
+
+    @add_bent(:border, spine, cuts[at - 1], cuts[at])
+  }
+
   if tail is :end(_) { @add_bent(:end, spine, cuts[cuts.size - 1], spine.length()) }
 }
 
@@ -177,7 +243,7 @@ fn Plan.add_bent(
   proved require @is_chain() and @ends_at(@ribs.size - 1)
 
   claim @is_chain() and @ends_at(@ribs.size - 1)
-  claim @runs.size == (old @runs).size + 1
+  claim @parts() == (old self).parts() + [part]
 
   // Quadrilaterals this short make a curve look round, even a small one in a wide band.
   longest = min(max(@band.width / 8.0, 1.0), max(spine.length() / 32.0, 0.25))
@@ -215,7 +281,7 @@ fn Plan.add_corner(edit self, joint: Joint, is_closing: Bool) {
   proved require @is_chain() and @ends_at(@ribs.size - 1)
 
   claim @is_chain() and @ends_at(if is_closing { 0 } else { @ribs.size })
-  claim @runs.size == (old @runs).size + 1
+  claim @parts() == (old self).parts() + [Part.corner]
 
   first_link = @links.size
   if joint.is_hairpin() {
@@ -248,6 +314,7 @@ fn Plan.finish(self) -> List<Piece> {
   proved require @is_chain() and @runs.size > 0
 
   claim is_seamless(result, @ends_at(0))
+  claim result.map(piece => piece.part) == @parts()
 
   @runs.map(run => {
     quads = List.filled_by(run.end_link - run.first_link, k => @quad(run.first_link + k))
