@@ -16,6 +16,37 @@ pub data Piece { part: Part, quads: List<Quad> }
 // enters by. `in_motif` says what each shows, from (0, 0) at the motif's top left to (1, 1).
 pub data Quad { places: [Point; 4], in_motif: [Point; 4] }
 
+// Whether some slices show all of a motif, each column of it once. Only an end may be mirrored.
+spec fn show_whole_motif(part: Part, slices: [[Point; 4]]) -> Bool {
+  count = F64(slices.size)
+  is_forward = every k, shown in slices {
+    identical(shown, slice(F64(k) / count, F64(k + 1) / count))
+  }
+
+  is_mirrored = every k, shown in slices {
+    identical(shown, slice(1.0 - F64(k) / count, 1.0 - F64(k + 1) / count))
+  }
+
+  slices.size > 0 and (is_forward or (part is :end and is_mirrored))
+}
+
+// Rounding loses nothing at a motif's edges.
+pub proof fn slices_reach_the_edges(slices: [[Point; 4]]) {
+  require show_whole_motif(:border, slices), slices.size <= 1 << 48
+
+  spec last = slices.size - 1
+
+  claim slices[0][0] == vec2(0.0, 0.0) and slices[0][3] == vec2(0.0, 1.0)
+  claim slices[last][1] == vec2(1.0, 0.0) and slices[last][2] == vec2(1.0, 1.0)
+}
+
+// No repeat or end piece is partial.
+pub spec fn are_whole(pieces: [Piece]) -> Bool {
+  every piece in pieces {
+    piece.part is :corner or show_whole_motif(piece.part, piece.quads.map(quad => quad.in_motif))
+  }
+}
+
 // Whether one quadrilateral begins on exactly the edge that another ends on.
 spec fn Quad.leads_to(self, next: Quad) -> Bool {
   identical(@places[1], next.places[0]) and identical(@places[2], next.places[3])
@@ -57,6 +88,7 @@ fn reach_past_steps(guide: Guide, band: Band) -> F64? {
 // Returns the pieces in order along the line.
 pub fn lay_out(guide: Guide, band: Band) -> List<Piece> {
   claim is_seamless(result, guide.is_closed)
+  claim are_whole(result)
   claim if measure(guide, band) returns measured {
     result.map(piece => piece.part) == measured.flat_map(stretch => stretch.parts())
   }
@@ -65,7 +97,7 @@ pub fn lay_out(guide: Guide, band: Band) -> List<Piece> {
   is_loop = guide.is_closed and stretches[stretches.size - 1].corner is none
   var plan = Plan { band }
   for at, stretch in stretches {
-    invariant plan.is_chain()
+    invariant plan.is_chain() and plan.is_whole()
     invariant plan.parts() == stretches[..at].flat_map(done => done.parts())
     invariant at == 0 or plan.runs.size > 0
     invariant if at < stretches.size { plan.ends_at(plan.ribs.size) }
@@ -180,6 +212,14 @@ data Run { part: Part, first_link: Int, end_link: Int }
 
 spec fn Plan.parts(self) -> [Part] { @runs.map(run => run.part) }
 
+spec fn Plan.is_whole(self) -> Bool {
+  @in_motif.size == @links.size and every run in @runs {
+    0 <= run.first_link <= run.end_link <= @in_motif.size
+      and (run.part is :corner
+        or show_whole_motif(run.part, @in_motif[run.first_link..run.end_link]))
+  }
+}
+
 spec fn Run.is_loose(self) -> Bool { @part is :corner and @end_link == @first_link + 1 }
 
 // The runs share out the links in order, and each link starts at the rib where the last one ended.
@@ -205,9 +245,9 @@ spec fn Plan.ends_at(self, rib: Int) -> Bool {
 }
 
 fn Plan.add_stretch(edit self, stretch: Stretch) {
-  proved require @is_chain() and @ends_at(@ribs.size)
+  proved require @is_chain() and @is_whole() and @ends_at(@ribs.size)
 
-  claim @is_chain() and @ends_at(@ribs.size - 1)
+  claim @is_chain() and @is_whole() and @ends_at(@ribs.size - 1)
   claim @parts() == (old self).parts() + stretch.bent_parts()
   claim @runs.size > 0 or stretch.head is :half_corner(_) or stretch.tail is :half_corner(_)
 
@@ -240,9 +280,10 @@ fn Plan.add_bent(
   stop: F64,
   is_mirrored: Bool = false,
 ) {
-  proved require @is_chain() and @ends_at(@ribs.size - 1)
+  proved require part is :end or not is_mirrored
+  proved require @is_chain() and @is_whole() and @ends_at(@ribs.size - 1)
 
-  claim @is_chain() and @ends_at(@ribs.size - 1)
+  claim @is_chain() and @is_whole() and @ends_at(@ribs.size - 1)
   claim @parts() == (old self).parts() + [part]
 
   // Quadrilaterals this short make a curve look round, even a small one in a wide band.
@@ -252,6 +293,15 @@ fn Plan.add_bent(
   for k in 0..count {
     invariant @runs == old @runs and @ribs.size == (old @ribs).size + k
     invariant @links.size == first_link + k and @links[..first_link] == old @links
+    invariant @in_motif.size == first_link + k and identical(@in_motif[..first_link], old @in_motif)
+    invariant every done in 0..k {
+      (left, right) = (F64(done) / F64(count), F64(done + 1) / F64(count))
+      identical(
+        @in_motif[first_link + done],
+        if is_mirrored { slice(1.0 - left, 1.0 - right) } else { slice(left, right) },
+      )
+    }
+
     invariant every at in first_link..@links.size {
       @links[at].to == (old @ribs).size + at - first_link and @links[at].from == @links[at].to - 1
     }
@@ -278,9 +328,9 @@ fn Plan.link_to(edit self, rib: Rib, shown: [Point; 4]) {
 // Adds the piece between the last rib and the next stretch's first. That rib will be added next,
 // unless this corner closes the band.
 fn Plan.add_corner(edit self, joint: Joint, is_closing: Bool) {
-  proved require @is_chain() and @ends_at(@ribs.size - 1)
+  proved require @is_chain() and @is_whole() and @ends_at(@ribs.size - 1)
 
-  claim @is_chain() and @ends_at(if is_closing { 0 } else { @ribs.size })
+  claim @is_chain() and @is_whole() and @ends_at(if is_closing { 0 } else { @ribs.size })
   claim @parts() == (old self).parts() + [Part.corner]
 
   first_link = @links.size
@@ -302,18 +352,19 @@ fn Plan.add_corner(edit self, joint: Joint, is_closing: Bool) {
 
 // The last rib of a loop is a copy of its first, and this makes them one.
 fn Plan.close_loop(edit self) {
-  proved require @is_chain()
+  proved require @is_chain() and @is_whole()
 
-  claim @is_chain() and @ends_at(0) and @runs == old @runs
+  claim @is_chain() and @is_whole() and @ends_at(0) and @runs == old @runs
 
   _ = @ribs.pop()
   @links[@links.size - 1].to = 0
 }
 
 fn Plan.finish(self) -> List<Piece> {
-  proved require @is_chain() and @runs.size > 0
+  proved require @is_chain() and @is_whole() and @runs.size > 0
 
   claim is_seamless(result, @ends_at(0))
+  claim are_whole(result)
   claim result.map(piece => piece.part) == @parts()
 
   @runs.map(run => {
