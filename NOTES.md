@@ -1,6 +1,8 @@
 # Notes
 
 ## Open questions
+- **Should every notch that's too narrow for twice the least gap be marked?** That would be every one under 28°. Today the pixels decide between 14° and 28°, or from 8° if the least gap is under 6 pixels. At 20°, from a fifth to five sixths are marked, depending on the gap. That's left, since "about 20°" was the rule.
+- **Should a long wedge come first among the spots?** A spot is where its patch is narrowest, which for a wedge is near its tip, with a gap of about a pixel. So it's listed ahead of parallel lines that are 2 pixels apart.
 - **How close to the angle must a traced bend be judged?** A thin band judges it just as a band 24 pixels wide does, and rounding can make it look up to about 20° sharper or gentler. So at 50°, a traced 60° bend is missed up to one time in fifty, and a 40° bend gets a corner piece about one time in twenty-five. Looking farther along the line would help, but would lose corners that are close together.
 - **Should a wide band keep its width on a very short traced line?** A band 24 pixels wide or more can narrow on one that's shorter than about one and a half times its width. That's left, since designs with such bands aren't to change.
 

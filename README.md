@@ -68,15 +68,22 @@ test/large.stet times these on 3,960 by 5,640 pixels, which is a hand at 600 dot
 | The same scribble on whole pixels, in a band 4 pixels wide | 0.2 s | not timed |
 
 ## What's proved
+Each of these holds for every call that returns.
 - Nothing is painted outside the hand: no pixel of a design has more paste than its bitmap of the skin has skin. Making that bitmap from an outline is only tested.
-- When paste is laid on paste, each pixel becomes the darker of the two, and the others stay as they were. Working out what a band lays is only tested, and so is a band that crosses itself.
-- A stretch's length is cut into a whole number of repeats, which fill the room between its corner or end pieces exactly and are equal to within 1/256 of a pixel. The number is the nearest to what would fit unstretched, and is 0 only where those pieces leave next to no room. Measuring the stretch and putting the motifs at the cuts are only tested.
+- After `draw`, each pixel is the darker of what it was and what the same band gives on a bare hand. So nothing is wiped away, and the order of two bands makes no difference. proved.stet states that in the calls that you make. What a band gives on a bare hand is only tested, including where it crosses itself.
+- Every repeat and end piece from `lay_out` shows all of its motif, once. What a corner piece shows is only tested.
+- In `lay_out`, a stretch has the number of repeats that's nearest to what would fit unstretched. That's at least 1, unless its corner or end pieces leave next to no room. The cuts between repeats fill the room exactly, and are equal to within 1/256 of a pixel. Finding the corners, measuring the stretch and its pieces, and putting the motifs at the cuts are only tested.
+- A band has no crack, and a closed one joins: each quadrilateral begins on exactly the edge where the last one ended. The exception is a hairpin's diamond, which lies over the ends of its two stretches.
+- `crowding` accepts just the gaps that are finite and not negative. Its marks are only on bare skin, each spot's gap is under the least gap, and the narrowest spot comes first. That it finds the crowded places, and measures them rightly, is only tested.
+- Every loop ends. For the one that paces along a line, that's checked on every call: it panics after twice the steps that it should need.
 
 ## What's only tested
-- Bends that are sharper than the angle get a corner piece, at every whole degree. On a line that's traced with a mouse, a bend gets one if it's 25° sharper than the angle, and none if it's 25° gentler. Between those, rounding may decide.
+- Bends that are sharper than the angle get a corner piece, at every whole degree. On generated scribbles, the corner pieces agree with a plain measure of each bend. On a line that's traced with a mouse, a bend gets one if it's 25° sharper than the angle, and none if it's 25° gentler. Between those, rounding may decide.
+- Repeats are equal and of the right number, as measured on generated straight legs and ovals. On scribbles, that's measured along the package's own smoothed line.
 - Rounding a straight line or a wide curve to whole pixels makes no corner, and keeps a band's width and its number of repeats, on generated lines.
-- Motifs are whole, closed bands join, and no quadrilateral folds, on generated scribbles.
-- The painter, the outline filler and the search for narrow gaps agree with slow, plain versions.
-- Gaps are measured to within a pixel, between lines at any slant and between dots.
+- No quadrilateral folds, on generated scribbles.
+- The painting of a quadrilateral and of a whole band, the outline filler and the search for narrow gaps agree with slow, plain versions.
+- Gaps are measured to within a pixel, between lines at any slant and between dots. Each patch of marks has one spot, where it's narrowest.
+- The notch where two lines join isn't marked at 30° or more. It's marked at 14° or less for a least gap of 6 to 20 pixels, and at 8° or less for one of 3 to 6. That's on generated wedges at any slant.
 
-Indexes and integer arithmetic are checked at run time, where they aren't proved.
+Indexes and integer arithmetic are checked at run time, where they aren't proved, so it isn't proved that no call panics.
