@@ -74,6 +74,7 @@ Each of these holds for every call that returns.
 - Every repeat and end piece from `lay_out` shows all of its motif, once. What a corner piece shows is only tested.
 - In `lay_out`, a stretch has the number of repeats that's nearest to what would fit unstretched. That's at least 1, unless its corner or end pieces leave next to no room. The cuts between repeats fill the room exactly, and are equal to within 1/256 of a pixel. Finding the corners, measuring the stretch and its pieces, and putting the motifs at the cuts are only tested.
 - A band has no crack, and a closed one joins: each quadrilateral begins on exactly the edge where the last one ended. The exception is a hairpin's diamond, which lies over the ends of its two stretches.
+- No quadrilateral folds: of its two edges across the band, neither reaches more than about a millionth of a pixel past the line of the other, unless both have shrunk to points. That supposes that the edges' places, directions and widths come out finite and in range, which is only tested.
 - `crowding` accepts just the gaps that are finite and not negative. Its marks are only on bare skin, each spot's gap is under the least gap, and the narrowest spot comes first. That it finds the crowded places, and measures them rightly, is only tested.
 - Every loop ends. For the one that paces along a line, that's checked on every call: it panics after twice the steps that it should need.
 
@@ -81,7 +82,7 @@ Each of these holds for every call that returns.
 - Bends that are sharper than the angle get a corner piece, at every whole degree. On generated scribbles, the corner pieces agree with a plain measure of each bend. On a line that's traced with a mouse, a bend gets one if it's 25° sharper than the angle, and none if it's 25° gentler. Between those, rounding may decide.
 - Repeats are equal and of the right number, as measured on generated straight legs and ovals. On scribbles, that's measured along the package's own smoothed line.
 - Rounding a straight line or a wide curve to whole pixels makes no corner, and keeps a band's width and its number of repeats, on generated lines.
-- No quadrilateral folds, on generated scribbles.
+- Quadrilaterals are finite and convex, on generated scribbles. A band keeps its width where a bend has room for it.
 - The painting of a quadrilateral and of a whole band, the outline filler and the search for narrow gaps agree with slow, plain versions.
 - Gaps are measured to within a pixel, between lines at any slant and between dots. Each patch of marks has one spot, where it's narrowest.
 - The notch where two lines join isn't marked at 30° or more. It's marked at 14° or less for a least gap of 6 to 20 pixels, and at 8° or less for one of 3 to 6. That's on generated wedges at any slant.

@@ -49,6 +49,7 @@ fn natural_length(motif: Bitmap, band_width: F64) -> F64 {
 pub fn Ornament.lay_out(self, line: Guide) -> List<Piece> {
   claim strip.is_seamless(result, line.is_closed)
   claim strip.are_whole(result)
+  claim strip.are_unfolded(result)
 
   // Each stretch has its ends, its number of repeats and its corner piece, and there's nothing
   // else.

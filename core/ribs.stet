@@ -21,22 +21,75 @@ pub const miter_reach_share = 0.999
 // How much a band's half width may change for each pixel along it.
 const taper = 0.3
 
+// These are wide enough for any line and band that the package accepts.
+spec fn Rib.is_in_range(self) -> Bool {
+  @center.x.abs() <= 2e6
+    and @center.y.abs() <= 2e6
+    and @across.x.abs() <= 4.0
+    and @across.y.abs() <= 4.0
+    and 0.0 <= @half_width <= 5e5
+}
+
+spec fn Rib.ahead(self, point: Point) -> F64 { (point - @center).cross(@across) }
+
+// Neither rib reaches past the line of the other, by more than rounding, unless both have shrunk to
+// points. So the quadrilateral between them doesn't fold.
+pub spec fn never_cross(from: Rib, to: Rib) -> Bool {
+  opaque
+
+  if not (from.is_in_range() and to.is_in_range()) { return true }
+  if from.half_width == 0.0 and to.half_width == 0.0 { return true }
+  from.ahead(to.left()) >= -1e-6
+    and from.ahead(to.right()) >= -1e-6
+    and to.ahead(from.left()) <= 1e-6
+    and to.ahead(from.right()) <= 1e-6
+}
+
+pub spec fn Link.is_unfolded(self, ribs: [Rib]) -> Bool {
+  0 <= @from < ribs.size and 0 <= @to < ribs.size and never_cross(ribs[@from], ribs[@to])
+}
+
 // Shortens ribs until no quadrilateral folds, and then the ribs near those, so that the band
 // tapers. Linked ribs come in order along the band, which may be closed.
 pub fn narrow(edit ribs: [Rib], links: [Link]) {
-  for link in links {
-    (from, to) = (ribs[link.from], ribs[link.to])
-    (from_limit, to_limit) = widest(from, to)
-    share = if link.is_at_miter { miter_reach_share } else { reach_share }
-    ribs[link.from].half_width = min(from.half_width, from_limit * share)
-    ribs[link.to].half_width = min(to.half_width, to_limit * share)
+  claim every link in links { link.is_unfolded(ribs) }
+
+  for at, link in links {
+    invariant every done in links[..at] { done.is_within_limits(ribs) }
+
+    (from_limit, to_limit) = widest(ribs[link.from], ribs[link.to])
+    shorten(edit ribs, link.from, from_limit * link.share())
+    shorten(edit ribs, link.to, to_limit * link.share())
   }
 
   // The second lap carries a taper across the join of a closed band.
   for _ in 0..2 {
-    for link in links { taper_from(edit ribs, link.from, link.to) }
-    for link in reverse links { taper_from(edit ribs, link.to, link.from) }
+    invariant every done in links { done.is_within_limits(ribs) }
+
+    for link in links {
+      invariant every done in links { done.is_within_limits(ribs) }
+
+      taper_from(edit ribs, link.from, link.to)
+    }
+
+    for link in reverse links {
+      invariant every done in links { done.is_within_limits(ribs) }
+
+      taper_from(edit ribs, link.to, link.from)
+    }
   }
+
+  prove every link in links { never_cross(ribs[link.from], ribs[link.to]) } by {
+    limits_keep_ribs_apart(ribs[link.from], ribs[link.to], link.share())
+  }
+}
+
+fn Link.share(self) -> F64 {
+  if @is_at_miter { miter_reach_share } else { reach_share }
+}
+
+fn shorten(edit ribs: [Rib], index: Int, limit: F64) {
+  ribs[index].half_width = min(ribs[index].half_width, limit)
 }
 
 // Returns the half width at which each of two ribs would touch the line of the other. While both
@@ -55,5 +108,37 @@ fn widest(from: Rib, to: Rib) -> (F64, F64) {
 
 fn taper_from(edit ribs: [Rib], neighbor: Int, index: Int) {
   distance = (ribs[index].center - ribs[neighbor].center).length()
-  ribs[index].half_width = min(ribs[index].half_width, ribs[neighbor].half_width + taper * distance)
+  shorten(edit ribs, index, ribs[neighbor].half_width + taper * distance)
+}
+
+// This is worded to hold of a NaN too.
+spec fn are_within_limits(from: Rib, to: Rib, share: F64) -> Bool {
+  (from_limit, to_limit) = widest(from, to)
+  not from.half_width > from_limit * share and not to.half_width > to_limit * share
+}
+
+spec fn Link.is_within_limits(self, ribs: [Rib]) -> Bool {
+  0 <= @from < ribs.size
+    and 0 <= @to < ribs.size
+    and are_within_limits(ribs[@from], ribs[@to], @share())
+}
+
+proof fn limits_keep_ribs_apart(from: Rib, to: Rib, share: F64) {
+  require share == reach_share or share == miter_reach_share, are_within_limits(from, to, share)
+
+  claim never_cross(from, to)
+
+  step = to.center - from.center
+  if from.is_in_range() and to.is_in_range() {
+    prove step.cross(to.across).abs() <= 1e8 and step.cross(from.across).abs() <= 1e8
+    if step.cross(to.across) > 0.0 and step.cross(from.across) > 0.0 {
+      prove 0.5 <= share <= 0.999
+      prove from.ahead(to.left()) >= -1e-6
+      prove from.ahead(to.right()) >= -1e-6
+      prove to.ahead(from.left()) <= 1e-6
+      prove to.ahead(from.right()) <= 1e-6
+    } else {
+      prove from.half_width == 0.0 and to.half_width == 0.0
+    }
+  }
 }

@@ -47,6 +47,21 @@ pub spec fn are_whole(pieces: [Piece]) -> Bool {
   }
 }
 
+spec fn Quad.is_unfolded(self) -> Bool {
+  any from: Rib {
+    any to: Rib {
+      identical(@places, [from.left(), to.left(), to.right(), from.right()])
+        and ribs.never_cross(from, to)
+    }
+  }
+}
+
+pub spec fn are_unfolded(pieces: [Piece]) -> Bool {
+  every piece in pieces {
+    every quad in piece.quads { quad.is_unfolded() }
+  }
+}
+
 // Whether one quadrilateral begins on exactly the edge that another ends on.
 spec fn Quad.leads_to(self, next: Quad) -> Bool {
   identical(@places[1], next.places[0]) and identical(@places[2], next.places[3])
@@ -89,6 +104,7 @@ fn reach_past_steps(guide: Guide, band: Band) -> F64? {
 pub fn lay_out(guide: Guide, band: Band) -> List<Piece> {
   claim is_seamless(result, guide.is_closed)
   claim are_whole(result)
+  claim are_unfolded(result)
   claim if measure(guide, band) returns measured {
     result.map(piece => piece.part) == measured.flat_map(stretch => stretch.parts())
   }
@@ -362,9 +378,11 @@ fn Plan.close_loop(edit self) {
 
 fn Plan.finish(self) -> List<Piece> {
   proved require @is_chain() and @is_whole() and @runs.size > 0
+  proved require every link in @links { link.is_unfolded(@ribs) }
 
   claim is_seamless(result, @ends_at(0))
   claim are_whole(result)
+  claim are_unfolded(result)
   claim result.map(piece => piece.part) == @parts()
 
   @runs.map(run => {
@@ -374,6 +392,8 @@ fn Plan.finish(self) -> List<Piece> {
 }
 
 fn Plan.quad(self, link: Int) -> Quad {
+  claim if @links[link].is_unfolded(@ribs) { result.is_unfolded() }
+
   (from, to) = (@ribs[@links[link].from], @ribs[@links[link].to])
   Quad { places: [from.left(), to.left(), to.right(), from.right()], in_motif: @in_motif[link] }
 }
