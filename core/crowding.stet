@@ -56,13 +56,7 @@ pub fn find(paste: [u8], skin: Bitmap, least_gap: F64) -> Crowding {
 
   // A patch that's kept may be narrowest in a notch, as a long wedge is.
   var spots = List<Spot>()
-  for done, finding in findings {
-    invariant every spot in spots {
-      every later in findings[done..] { spot.gap <= later.spot.gap }
-    }
-
-    invariant every at in 1..spots.size { spots[at - 1].gap <= spots[at].gap }
-
+  for finding in findings {
     if marks[finding.pixel.y * skin.width + finding.pixel.x] != kept { continue }
     spots.push(finding.spot)
     change_patch(edit marks, skin, finding.pixel, from: kept, to: finished)

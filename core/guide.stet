@@ -144,7 +144,6 @@ fn Guide.steps_within(self, start: Int, step: Int, room: F64) -> Size {
   var steps = 0, stride = 1
   while @distances.get(from + stride * step) is some(distance)
       and (distance - @distances[from]).abs() < room - rounding_margin {
-    invariant stride >= 1
     decreases @points.size - stride
 
     (steps, stride) = (stride, 2 * stride)

@@ -73,9 +73,6 @@ fn grow(edit hole: Hole, edit seen: [Seen], paste: [u8], skin: Bitmap, least_gap
   seen[hole.pixels[0].y * skin.width + hole.pixels[0].x] = :in_hole
   for next in 0..paste.size {
     invariant hole.has_no_paste(paste, skin)
-    invariant next <= hole.pixels.size
-      and every done in hole.pixels[..next] { is_inland(done, skin) }
-    invariant next < hole.pixels.size or hole.gap() < least_gap
 
     pixel = copy (hole.pixels.get(next) else return true)
     if not (hole.gap() < least_gap and is_inland(pixel, skin)) { return false }

@@ -66,17 +66,9 @@ pub fn narrow(edit ribs: [Rib], links: [Link]) {
   for _ in 0..2 {
     invariant every done in links { done.is_within_limits(ribs) }
 
-    for link in links {
-      invariant every done in links { done.is_within_limits(ribs) }
+    for link in links { taper_from(edit ribs, link.from, link.to) }
 
-      taper_from(edit ribs, link.from, link.to)
-    }
-
-    for link in reverse links {
-      invariant every done in links { done.is_within_limits(ribs) }
-
-      taper_from(edit ribs, link.to, link.from)
-    }
+    for link in reverse links { taper_from(edit ribs, link.to, link.from) }
   }
 
   prove every link in links { never_cross(ribs[link.from], ribs[link.to]) } by {

@@ -68,14 +68,7 @@ pub fn lay(edit canvas: Canvas, tiles: [Tile]) {
   claim canvas.hand == skin
   claim every at, level in canvas.paste { level == max(Int(before[at]), paste_at(tiles, skin, at)) }
 
-  for done, tile in tiles {
-    invariant canvas.hand == skin
-    invariant every at, level in canvas.paste {
-      level == max(Int(before[at]), paste_at(tiles[..done], skin, at))
-    }
-
-    tile.lay(edit canvas)
-  }
+  for tile in tiles { tile.lay(edit canvas) }
 }
 
 fn Tile.lay(self, edit canvas: Canvas) {
@@ -88,7 +81,6 @@ fn Tile.lay(self, edit canvas: Canvas) {
   (width, height) = (canvas.hand.width, canvas.hand.height)
   run = min(tile_side, width - @left)
   for y in 0..min(tile_side, height - @top) {
-    invariant canvas.hand == skin
     invariant every at, level in canvas.paste {
       level == max(Int(before[at]), if at / width < @top + y { @paste_at(skin, at) } else { 0 })
     }
