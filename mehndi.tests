@@ -390,6 +390,29 @@ test "the cells of a net are marked if they're too small" {
   expect design.crowding(4.0).spots.is_empty()
 }
 
+// Paints one cell of a net: two pairs of lines, each with `gap` pixels of bare skin between them.
+fn draw_cell(edit design: Design, middle: Point, ways: [F64; 2], gaps: [F64; 2]) {
+  for at, way in ways {
+    for side in [-1.0, 1.0] {
+      offset = heading(way + 90.0) * side * (gaps[at] / 2.0 + 2.0)
+      draw_bar(edit design, middle + offset, way, length: 200.0)
+    }
+  }
+}
+
+test "the cell between two rungs that are too close is marked, however long they are" {
+  var design = blank(50)
+  length = F64(each(24..29))
+  draw_cell(edit design, vec2(10.0 + length / 2.0, 25.0), [0.0, 90.0], [2.0, length])
+  expect design.crowding(6.0).marks.at(20, 25) == 255
+}
+
+test "the diamonds of a net are marked if its lines are too close" {
+  var design = blank(70)
+  draw_cell(edit design, vec2(35.2, 35.4), [10.0, 45.0], [each(9.5, 10.0, 10.5), 10.0])
+  expect design.crowding(12.0).marks.at(35, 35) == 255
+}
+
 test "dots within one band are marked if they nearly touch" {
   dot = Bitmap.filled_by(40, 40, (x, y) => if vec2(F64(x) - 19.5, F64(y) - 19.5).length() < 16.0 {
     255
