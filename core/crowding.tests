@@ -80,6 +80,54 @@ test "a slot is marked once it's deeper than twice the least gap, whichever way 
   expect gaps == List.filled(Int(is_deep), F64(width))
 }
 
+// Paste everywhere but in a cell at any slant. `outside` says how far past the cell's edge a point
+// is, given its offset from the middle of the picture.
+fn cell(edit rng: random.Rng, side: Int, outside: fn(Point) -> F64) -> Bitmap {
+  middle = vec2(rng.float(), rng.float()).map(x => x + F64(side / 2))
+  way = heading(if rng.chance(0.3) { 45.0 * F64(rng.below(8)) } else { 360.0 * rng.float() })
+  Bitmap.filled_by(side, side, (x, y) => {
+    offset = Pixel { x, y }.center() - middle
+    past = outside(vec2(way.dot(offset), way.cross(offset)))
+    u8(((past + 0.5) * 255.0).to_int_clamped(0, 255))
+  })
+}
+
+// A triangle, or a parallelogram that's up to `longest` between its ends. Its corners are 30° or
+// more, and the widest circle that fits in it is `width` across.
+fn any_polygon(edit rng: random.Rng, side: Int, width: F64, longest: F64) -> Bitmap {
+  corner = 30.0 + 60.0 * rng.float().powi(2)
+  first = heading(180.0 - corner)
+  if rng.chance(0.3) {
+    second = heading(210.0 + (120.0 - corner) * rng.float())
+    return cell(edit rng, side, at => max(at.x, max(at.dot(first), at.dot(second))) - width / 2.0)
+  }
+
+  length = if rng.chance(0.3) { width } else { width + (longest - width) * rng.float() }
+  cell(edit rng, side, at => max(at.x.abs() - width / 2.0, at.dot(first).abs() - length / 2.0))
+}
+
+// The cell between two arcs that cross.
+fn any_lens(edit rng: random.Rng, side: Int, width: F64, longest: F64) -> Bitmap {
+  length = width + (longest - width) * rng.float()
+  radius = (length * length + width * width) / (4.0 * width)
+  cell(edit rng, side, at => vec2(at.x, at.y.abs() + radius - width / 2.0).length() - radius)
+}
+
+test "a cell of any shape and length is marked if it's a pixel too narrow" (seed: u32) {
+  var rng = random.new(seed)
+  width = 2.5 + 7.0 * rng.float().powi(2)
+  least_gap = width + 1.0 + 3.0 * rng.float().powi(2)
+  side = (7.0 * least_gap).to_int_clamped()
+  paste = if rng.chance(0.3) {
+    any_lens(edit rng, side, width, 6.0 * least_gap)
+  } else {
+    any_polygon(edit rng, side, width, 5.0 * least_gap)
+  }
+
+  found = find(paste.pixels, all_skin(side), least_gap)
+  expect found.marks.at(side / 2, side / 2) == 255 and found.spots[0].gap < width + 1.0
+}
+
 // The plain way to find patches: each mark takes the lowest number that's next to it, until none
 // changes. A pixel with no mark has none.
 fn patch_numbers(marks: Bitmap) -> List<Int?> {
