@@ -85,10 +85,10 @@ fn mark_candidates(edit marks: [u8], paste: [u8], skin: Bitmap, least_gap: F64) 
     findings.push(Finding { spot, pixel: pinch.pair.middle(), pair: pinch.pair })
   }
 
-  for hole in pockets.small_holes(paste, skin, least_gap) {
+  for (hole, gap) in pockets.small_holes(paste, skin, least_gap) {
     for pixel in hole.pixels { marks[pixel.y * skin.width + pixel.x] = candidate }
     pixel = hole.middle()
-    findings.push(Finding { spot: Spot { at: pixel.center(), gap: hole.gap() }, pixel })
+    findings.push(Finding { spot: Spot { at: pixel.center(), gap }, pixel })
   }
 
   findings.sort_by(finding => finding.spot.gap)

@@ -169,7 +169,7 @@ test "each patch of marks has one spot, and nothing in the patch is narrower" (s
   found = find(paste, skin, least_gap)
   numbers = patch_numbers(found.marks)
   gaps = pinches.find(paste, skin, least_gap).map(pinch => (pinch.pair.middle(), pinch.gap))
-    + pockets.small_holes(paste, skin, least_gap).map(hole => (hole.pixels[0], hole.gap()))
+    + pockets.small_holes(paste, skin, least_gap).map(((hole, gap)) => (hole.pixels[0], gap))
 
   var without_spot = Set.of(numbers.filter_map(number => number))
   for spot in found.spots {

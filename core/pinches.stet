@@ -152,15 +152,13 @@ fn Search.is_bare(self, pair: Pair) -> Bool {
 fn Search.gap(self, pair: Pair) -> F64 {
   (dx, dy) = (pair.to.x - pair.from.x, pair.to.y - pair.from.y)
   step = if dx.abs() > dy { dx.sign() } else { @skin.width }
-  overhang = @edge_from(pair.from, step) + @edge_from(pair.to, -step)
+  (from, to) = (pair.from.y * @skin.width + pair.from.x, pair.to.y * @skin.width + pair.to.x)
+  overhang = edge_from(@paste[from], @paste[from + step]) + edge_from(@paste[to], @paste[to - step])
   pair.span() - overhang * F64(max(dx.abs(), dy)) / pair.span()
 }
 
 // How far it is from a pixel of paste toward its bare neighbor before the cover falls to a half.
-fn Search.edge_from(self, pixel: Pixel, step: Int) -> F64 {
-  at = pixel.y * @skin.width + pixel.x
-  (F64(@paste[at]) - 127.5) / F64(@paste[at] - @paste[at + step])
-}
+pub fn edge_from(level: u8, toward: u8) -> F64 { (F64(level) - 127.5) / F64(level - toward) }
 
 // Lines on neighboring fingers are close in the picture, but the cone has room for both.
 fn Search.is_on_skin(self, pair: Pair) -> Bool {

@@ -1,13 +1,12 @@
 // Bare skin that paste closes in, on all sides or on three.
+import vectors { vec2 }
 import ./bitmap { Bitmap }
 import ./pinches { Pair, Pixel, is_covered }
+import ./points { Point }
 
 // Bare skin with paste all round it, such as a cell of a net. No two of its sides need face each
 // other, so it may have no pinch however small it is.
 pub data Hole { pixels: List<Pixel> }
-
-// The side of a square that has the same area.
-pub fn Hole.gap(self) -> F64 { F64(@pixels.size).sqrt() }
 
 spec fn Hole.has_no_paste(self, paste: [u8], skin: Bitmap) -> Bool {
   every pixel in @pixels { paste.get(pixel.y * skin.width + pixel.x) is some(0..=127) }
@@ -31,19 +30,71 @@ pub fn Hole.middle(self) -> Pixel {
     else panic("a hole has a pixel")
 }
 
+// The width of the widest circle that fits in the hole, or the side of a square that has the same
+// area if that's less.
+fn Hole.gap(self, paste: [u8], skin: Bitmap) -> F64 {
+  side = F64(@pixels.size).sqrt()
+  shore = @shore(paste, skin)
+
+  // The search would be slow on a long ribbon, which has pinches to measure it.
+  if F64(shore.size) > 20.0 * side { return side }
+
+  // The shore's last nearest point is usually enough to rule the next center out.
+  middle = @middle().center()
+  var nearest = nearest_to(middle, shore), radius = (nearest - middle).length()
+  for pixel in @pixels {
+    if 2.0 * radius >= side { break }
+    for (x, y) in [(0.0, 0.0), (0.5, 0.0), (0.0, 0.5), (0.5, 0.5)] {
+      center = pixel.center() + vec2(x, y)
+      if (nearest - center).length_squared() <= radius * radius { continue }
+      nearest = nearest_to(center, shore)
+      radius = max(radius, (nearest - center).length())
+    }
+  }
+
+  min(2.0 * radius, side)
+}
+
+// Where the paste begins, between each pixel of the hole and each covered pixel beside it.
+fn Hole.shore(self, paste: [u8], skin: Bitmap) -> List<Point> {
+  var shore = List<Point>()
+  for pixel in @pixels {
+    at = pixel.y * skin.width + pixel.x
+    for (x, y) in [(-1, 0), (1, 0), (0, -1), (0, 1)] {
+      level = paste[at + y * skin.width + x]
+      if not is_covered(level) { continue }
+      distance = 1.0 - pinches.edge_from(level, toward: paste[at])
+      shore.push(pixel.center() + vec2(F64(x), F64(y)) * distance)
+    }
+  }
+
+  shore
+}
+
+fn nearest_to(center: Point, shore: [Point]) -> Point {
+  shore.min_by(point => (point - center).length_squared()) else panic("a hole has paste round it")
+}
+
 // Where two lines merge, their soft edges leave specks of fewer pixels than this, which aren't
 // holes.
 const smallest_hole = 4
 
+// In squares of the least gap. A larger cell that's too narrow is long enough to have a pinch in
+// the middle that's no notch.
+const largest_hole = 6.0
+
 type Seen = not_yet | in_hole | open
 
-// Returns each hole whose gap is less than `least_gap`.
-pub fn small_holes(paste: [u8], skin: Bitmap, least_gap: F64) -> List<Hole> {
+// Returns each hole whose gap is less than `least_gap`, with that gap.
+pub fn small_holes(paste: [u8], skin: Bitmap, least_gap: F64) -> List<(Hole, F64)> {
   require paste.size == skin.pixels.size
 
-  claim every small in result { small.gap() < least_gap and small.is_bare_skin(paste, skin) }
+  claim every (small, gap) in result { gap < least_gap and small.is_bare_skin(paste, skin) }
 
-  var seen = List.filled(paste.size, Seen.not_yet), found = List<Hole>(), hole = Hole { pixels: [] }
+  most_pixels = largest_hole * least_gap * least_gap
+  var seen = List.filled(paste.size, Seen.not_yet)
+  var found = List<(Hole, F64)>()
+  var hole = Hole { pixels: [] }
   for y in 1..skin.height {
     (above, row) = (paste.chunk(y - 1, skin.width), paste.chunk(y, skin.width))
     for x in 1..skin.width {
@@ -52,10 +103,11 @@ pub fn small_holes(paste: [u8], skin: Bitmap, least_gap: F64) -> List<Hole> {
       if not is_start or seen[y * skin.width + x] is not :not_yet { continue }
       hole.pixels.clear()
       hole.pixels.push(Pixel { x, y })
-      if grow(edit hole, edit seen, paste, skin, least_gap) {
-        if hole.pixels.size >= smallest_hole { found.push(hole) }
-      } else {
+      if not grow(edit hole, edit seen, paste, skin, most_pixels) {
         for pixel in hole.pixels { seen[pixel.y * skin.width + pixel.x] = :open }
+      } else if hole.pixels.size >= smallest_hole {
+        gap = hole.gap(paste, skin)
+        if gap < least_gap { found.push((hole, gap)) }
       }
     }
   }
@@ -65,17 +117,17 @@ pub fn small_holes(paste: [u8], skin: Bitmap, least_gap: F64) -> List<Hole> {
 
 // Spreads a hole over the bare pixels that touch it. Returns false as soon as it's too large, or
 // reaches the hand's edge or skin that an earlier search found to be open.
-fn grow(edit hole: Hole, edit seen: [Seen], paste: [u8], skin: Bitmap, least_gap: F64) -> Bool {
+fn grow(edit hole: Hole, edit seen: [Seen], paste: [u8], skin: Bitmap, most_pixels: F64) -> Bool {
   proved require paste.size == skin.pixels.size and hole.has_no_paste(paste, skin)
 
-  claim if result { hole.gap() < least_gap and hole.is_bare_skin(paste, skin) }
+  claim if result { hole.is_bare_skin(paste, skin) }
 
   seen[hole.pixels[0].y * skin.width + hole.pixels[0].x] = :in_hole
   for next in 0..paste.size {
     invariant hole.has_no_paste(paste, skin)
 
     pixel = copy (hole.pixels.get(next) else return true)
-    if not (hole.gap() < least_gap and is_inland(pixel, skin)) { return false }
+    if F64(hole.pixels.size) > most_pixels or not is_inland(pixel, skin) { return false }
     for neighbor in neighbors(pixel) {
       at = neighbor.y * skin.width + neighbor.x
       if seen[at] is :open { return false }
