@@ -390,6 +390,13 @@ test "the cells of a net are marked if they're too small" {
   expect design.crowding(4.0).spots.is_empty()
 }
 
+test "the ends of a small curl are marked if they nearly meet" {
+  var design = blank(40)
+  curl = List.filled_by(61, k => vec2(20.2, 20.4) + heading(15.0 + 5.5 * F64(k)) * 4.5)
+  design.draw(Guide.open(curl), solid(255, 3.0))
+  expect design.crowding(4.0).spots.size == 1
+}
+
 // Paints one cell of a net: two pairs of lines, each with `gap` pixels of bare skin between them.
 fn draw_cell(edit design: Design, middle: Point, ways: [F64; 2], gaps: [F64; 2]) {
   for at, way in ways {
