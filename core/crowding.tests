@@ -128,6 +128,23 @@ test "a cell of any shape and length is marked if it's a pixel too narrow" (seed
   expect found.marks.at(side / 2, side / 2) == 255 and found.spots[0].gap < width + 1.0
 }
 
+test "a neck is marked if it leads to a pocket that's 5 pixels wider" (seed: u32) {
+  var rng = random.new(seed)
+  neck = 1.5 + 4.0 * rng.float()
+  radius = (neck + 5.0) / 2.0 + 3.0 * rng.float().powi(3)
+
+  // Behind it is another such pocket, or open skin.
+  is_open = rng.chance(0.5)
+  paste = cell(edit rng, 40, at => {
+    pockets = vec2(at.x.abs() - radius - 0.5, at.y).length() - radius
+    joined = min(pockets, max(at.x.abs() - radius, at.y.abs() - neck / 2.0))
+    if is_open { min(joined, at.x + 1.5) } else { joined }
+  })
+
+  // The neck's lips are pointed, so pixels blunt them and may widen it by a little over a pixel.
+  expect find(paste.pixels, all_skin(40), neck + 1.5 + 3.0 * rng.float()).spots.size == 1
+}
+
 // The plain way to find patches: each mark takes the lowest number that's next to it, until none
 // changes. A pixel with no mark has none.
 fn patch_numbers(marks: Bitmap) -> List<Int?> {
