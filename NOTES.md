@@ -30,7 +30,7 @@
 - A band is laid out along all of its line, and then cut off at the hand's edge, so a motif there may show only in part. A pixel that's partly on the hand gets that share of its paste.
 - An outline's inside is whatever it winds round, in either direction.
 - Crowding is between painted lines, whether they belong to one motif, one band or two bands. The distance between guide lines isn't checked as such.
-- Lines that join are meant to touch. So the notch between them is marked only if it stays too narrow for more than twice the least gap, which is when they meet at less than about 20°.
+- Lines that join are meant to touch. So the notch between them is marked only if it stays too narrow for more than twice the least gap, which is when they meet at less than about 20°. A gap that leads to a pocket is no notch, if the pocket is about 3 pixels wider.
 - For crowding, a pixel is paste, or skin, if it's at least half covered. So a motif that's paler than that is never crowded.
 - A gap that's exactly the least gap isn't marked. Nor is one that leaves the skin, as between two fingers.
 - A cell with paste all round it, and at least four pixels, is marked if a circle of the least gap fits nowhere in it, or if it has less area than a square of the least gap. Its gap is the width of the widest circle that fits, or the side of a square of its own area if that's less.

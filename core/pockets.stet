@@ -162,6 +162,9 @@ fn neighbors(pixel: Pixel) -> [Pixel; 8] {
 // walls.
 const notch_slack = 2.0
 
+// How much wider than its pinch a circle in a notch may be, for the same reason.
+const circle_slack = 1.0
+
 // Whether a pinch is only the tip of the notch where two lines join, as a leaf does its stem: the
 // gap closes within `depth` pixels on one side, and goes on or opens out on the other.
 pub fn is_notch(pair: Pair, paste: [u8], skin: Bitmap, depth: F64) -> Bool {
@@ -192,7 +195,19 @@ fn is_dead_end(pair: Pair, side: F64, paste: [u8], skin: Bitmap, depth: F64) -> 
     }
   }
 
-  true
+  // A pinch that leads to a wider pocket is a neck.
+  not reached.any(pixel => has_room(pixel, pair.span() + circle_slack, paste, skin))
+}
+
+// Whether a circle round a pixel holds no paste.
+fn has_room(pixel: Pixel, diameter: F64, paste: [u8], skin: Bitmap) -> Bool {
+  var is_bare = true
+  center = Pair { from: pixel, to: pixel }
+  center.each_run((diameter * diameter).to_int_clamped(), skin, (start, end) => {
+    is_bare = is_bare and not paste[start..end].any(is_covered)
+  })
+
+  is_bare
 }
 
 spec fn is_in_picture(pixel: Pixel, picture: Bitmap) -> Bool {
