@@ -420,6 +420,13 @@ test "the diamonds of a net are marked if its lines are too close" {
   expect design.crowding(12.0).marks.at(35, 35) == 255
 }
 
+test "the diamonds of a net aren't marked if its lines have room" {
+  var design = blank(50)
+  degrees = 5.0 * F64(each(0..9))
+  draw_cell(edit design, vec2(25.2, 25.4), [degrees, degrees + 45.0], [5.0, 5.0])
+  expect design.crowding(4.0).spots.is_empty()
+}
+
 test "dots within one band are marked if they nearly touch" {
   dot = Bitmap.filled_by(40, 40, (x, y) => if vec2(F64(x) - 19.5, F64(y) - 19.5).length() < 16.0 {
     255
