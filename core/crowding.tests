@@ -145,6 +145,15 @@ test "a neck is marked if it leads to a pocket that's 5 pixels wider" (seed: u32
   expect find(paste.pixels, all_skin(40), neck + 1.5 + 3.0 * rng.float()).spots.size == 1
 }
 
+test "a cell with a pixel to spare isn't marked, if its corners are 30° or more" (seed: u32) {
+  var rng = random.new(seed)
+  least_gap = 3.0 + 7.0 * rng.float().powi(3)
+  width = least_gap + 1.0 + 4.0 * rng.float().powi(4)
+  side = (7.0 * width).to_int_clamped()
+  paste = any_polygon(edit rng, side, width, width * (1.0 + rng.float().powi(4)))
+  expect find(paste.pixels, all_skin(side), least_gap).spots.is_empty()
+}
+
 // The plain way to find patches: each mark takes the lowest number that's next to it, until none
 // changes. A pixel with no mark has none.
 fn patch_numbers(marks: Bitmap) -> List<Int?> {
