@@ -76,8 +76,8 @@ fn nearest_to(center: Point, shore: [Point]) -> Point {
 }
 
 // Where two lines merge, their soft edges leave specks of fewer pixels than this, which aren't
-// holes.
-const smallest_hole = 4
+// holes. No pinch fits in one either.
+const smallest_hole = 3
 
 // In squares of the least gap. A larger cell that's too narrow is long enough to have a pinch in
 // the middle that's no notch.
@@ -166,11 +166,12 @@ const notch_slack = 2.0
 const circle_slack = 1.0
 
 // Whether a pinch is only the tip of the notch where two lines join, as a leaf does its stem: the
-// gap closes within `depth` pixels on one side, and goes on or opens out on the other.
+// gap closes within `depth` pixels on one side. If it closes on both, it's in a cell, and
+// `small_holes` says whether that's too narrow.
 pub fn is_notch(pair: Pair, paste: [u8], skin: Bitmap, depth: F64) -> Bool {
   require paste.size == skin.pixels.size
 
-  is_dead_end(pair, 1.0, paste, skin, depth) != is_dead_end(pair, -1.0, paste, skin, depth)
+  is_dead_end(pair, 1.0, paste, skin, depth) or is_dead_end(pair, -1.0, paste, skin, depth)
 }
 
 // Spreads over the bare skin on one side of a pinch, to see if it ends without getting any wider.

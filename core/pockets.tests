@@ -11,7 +11,9 @@ test "a hole is small if it has less area than a square of the least gap" {
   expect hole_sizes(net, 2.5) == [6, 4] and hole_sizes(net, 1e300) == [6, 4]
 }
 
-test "a speck isn't a hole" { expect hole_sizes(["#####", "#...#", "#####"], 9.0) == [] }
+test "a speck isn't a hole" {
+  expect hole_sizes(["########", "#..#...#", "########"], 9.0) == [3]
+}
 
 test "a part of a larger hole isn't taken for a small one" {
   (arms, bowl) = (List.filled(4, "#.###.#"), List.filled(3, "#.....#"))
@@ -38,11 +40,11 @@ fn has_notch(rows: [Str], depth: F64) -> Bool {
   is_notch(Pair { from: Pixel { x: 0, y: 2 }, to: Pixel { x: 4, y: 2 } }, paste.pixels, skin, depth)
 }
 
-test "a notch closes on just one side, and soon" {
+test "a notch closes soon, on one side or both" {
   wedge = [".....", "#...#", "#...#", "#...#", "##.##", "##.##", "#####"]
   expect has_notch(wedge, 3.0) and not has_notch(wedge, 2.0)
   expect not has_notch([".....", "#...#", "#...#", "#...#", "....."], 9.0)
-  expect not has_notch(["#####", "#...#", "#...#", "#...#", "#####"], 9.0)
+  expect has_notch(["#####", "#...#", "#...#", "#...#", "#####"], 9.0)
 }
 
 test "a narrow way into a roomy pocket isn't a notch" {
