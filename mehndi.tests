@@ -354,6 +354,15 @@ test "parallel lines are marked all along if they're a pixel too close, and not 
   }
 }
 
+test "diagonal lines that all but touch are marked" {
+  var design = blank(70)
+  for side in [-1.0, 1.0] {
+    draw_bar(edit design, vec2(35.0, 35.0) + heading(135.0) * side * 2.6, 45.0)
+  }
+
+  expect design.paste().at(35, 35) < 20 and design.crowding(6.0).marks.at(35, 35) == 255
+}
+
 test "a crossing is only marked if it's shallow enough to leave long, thin wedges" {
   degrees = F64(each(0..8)) * 11.0
   for (crossing, wedges) in [(90.0, 0), (65.0, 0), (45.0, 0), (15.0, 2)] {
