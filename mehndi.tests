@@ -354,6 +354,18 @@ test "parallel lines are marked all along if they're a pixel too close, and not 
   }
 }
 
+test "a hairline between two lines is one crowded place, at any slant" (seed: u32) {
+  var rng = random.new(seed), design = blank(70)
+  (degrees, gap) = (any_degrees(edit rng), 1.1 + 0.9 * rng.float())
+  center = vec2(rng.float(), rng.float()) + 35.0
+  for side in [-1.0, 1.0] {
+    draw_bar(edit design, center + heading(degrees + 90.0) * side * (gap / 2.0 + 2.0), degrees)
+  }
+
+  spots = design.crowding(3.0 + 9.0 * rng.float()).spots
+  expect spots.size == 1 and spots[0].gap.is_near(gap, 1.0)
+}
+
 test "diagonal lines that all but touch are marked" {
   var design = blank(70)
   for side in [-1.0, 1.0] {
