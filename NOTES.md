@@ -31,6 +31,6 @@
 - An outline's inside is whatever it winds round, in either direction.
 - Crowding is between painted lines, whether they belong to one motif, one band or two bands. The distance between guide lines isn't checked as such.
 - Lines that join are meant to touch. So the notch between them is marked only if it stays too narrow for more than twice the least gap, which is when they meet at less than about 20°. A gap that leads to a pocket is no notch, if the pocket is about 3 pixels wider.
-- For crowding, a pixel is paste, or skin, if it's at least half covered. So a motif that's paler than that is never crowded.
+- For crowding, a pixel is paste, or skin, if it's at least half covered. So a motif that's paler than that is never crowded, and lines that are under 1.35 pixels apart may be taken to touch, all along or here and there. So the tip of a very thin wedge may get spots of its own.
 - A gap that's exactly the least gap isn't marked. Nor is one that leaves the skin, as between two fingers.
 - A cell with paste all round it, and at least three pixels, is marked if a circle of the least gap fits nowhere in it, or if it has less area than a square of the least gap. Its gap is the width of the widest circle that fits, or the side of a square of its own area if that's less.

@@ -354,9 +354,11 @@ test "parallel lines are marked all along if they're a pixel too close, and not 
   }
 }
 
+// A narrower gap may be split between two pixels that each have half their samples covered. Then
+// the lines count as touching.
 test "a hairline between two lines is one crowded place, at any slant" (seed: u32) {
   var rng = random.new(seed), design = blank(70)
-  (degrees, gap) = (any_degrees(edit rng), 1.1 + 0.9 * rng.float())
+  (degrees, gap) = (any_degrees(edit rng), 1.35 + 0.65 * rng.float().powi(3))
   center = vec2(rng.float(), rng.float()) + 35.0
   for side in [-1.0, 1.0] {
     draw_bar(edit design, center + heading(degrees + 90.0) * side * (gap / 2.0 + 2.0), degrees)

@@ -3,6 +3,7 @@
 // Two pixels of paste face each other if the circle that has them at the ends of a diameter holds
 // no other paste. That's true of the closest pixels of any two lines or dots. It isn't true of two
 // pixels along one line, or on the arms of a square crossing, whose circle takes in the crossing.
+// They also face each other across a hairline, which at a slant has no room for any such circle.
 import parallel
 import vectors { vec2 }
 import ./bitmap { Bitmap }
@@ -57,7 +58,7 @@ pub fn Pair.each_run(self, diameter_squared: Int, picture: Bitmap, visit: fn(Int
   }
 }
 
-// Returns every pinch whose gap is less than `least_gap` and is on the skin, in reading order.
+// Returns every pinch whose gap is less than `least_gap` and is on the skin.
 pub fn find(paste: [u8], skin: Bitmap, least_gap: F64) -> List<Pinch> {
   require paste.size == skin.pixels.size
 
@@ -84,7 +85,12 @@ fn Search.row(self, y: Int) -> List<Pinch> {
 
     // Every circle that goes on from here would hold one of these.
     if @has_paste(x - 1, y) and @has_paste(x + 1, y) and @has_paste(x, y + 1) { continue }
-    @look_from(Pixel { x, y }, edit blockers, edit found)
+    from = Pixel { x, y }
+    @look_from(from, edit blockers, edit found)
+    for (right, down) in [(1, 0), (0, 1)] {
+      pair = Pair { from, to: Pixel { x: x + 2 * right, y: y + 2 * down } }
+      if @is_hairline(from, right, down) and not @is_bare(pair) { @add_if_narrow(pair, edit found) }
+    }
   }
 
   found
@@ -112,11 +118,28 @@ fn Search.look_from(self, from: Pixel, edit blockers: List<Pixel>, edit found: L
       pair = Pair { from, to: Pixel { x: from.x + across, y: from.y + down } }
       if not is_covered(@paste[pair.to.y * @skin.width + pair.to.x]) { continue }
       blockers.push(Pixel { x: across, y: down })
-      if not @is_bare(pair) { continue }
-      gap = @gap(pair)
-      if gap < @least_gap and @is_on_skin(pair) { found.push(Pinch { pair, gap }) }
+      if @is_bare(pair) { @add_if_narrow(pair, edit found) }
     }
   }
+}
+
+fn Search.add_if_narrow(self, pair: Pair, edit found: List<Pinch>) {
+  gap = @gap(pair)
+  if gap < @least_gap and @is_on_skin(pair) { found.push(Pinch { pair, gap }) }
+}
+
+// Whether the next pixel to the right of some paste, or below it, is a gap between two walls that
+// goes on both ways. Each wall needs paste behind it and beside it, or a thin line would leak.
+inline fn Search.is_hairline(self, from: Pixel, right: Int, down: Int) -> Bool {
+  (x, y) = (from.x + right, from.y + down)
+  if @has_paste(x, y) or not @has_paste(x + right, y + down) { return false }
+  [1, -1].all(way => {
+    (wall_x, wall_y) = (x + way * right, y + way * down)
+    (next_x, next_y) = (x + way * down, y + way * right)
+    @has_paste(wall_x + way * right, wall_y + way * down)
+      and [1, -1].any(step => @has_paste(wall_x + step * down, wall_y + step * right))
+      and [0, 1, -1].any(step => not @has_paste(next_x + step * right, next_y + step * down))
+  })
 }
 
 // Narrows a row's offsets to those whose circles hold no blocker. The circle to offset d holds

@@ -23,6 +23,11 @@ test "lines that cross squarely aren't pinched" {
     == []
 }
 
+test "a slanted hairline is a pinch, but the crotch of two thin lines isn't" {
+  expect gaps(["#.###", "##.##", "###.#"], 9.0) == [1.0]
+  expect gaps(["##...##", ".##.##.", "..##...", "..###.."], 1.2) == []
+}
+
 test "the gap between two fingers isn't a pinch" { expect gaps(["#. .#", "#...#"], 4.0) == [3.0] }
 
 // The plain way tries every pair of pixels against every third.
@@ -34,11 +39,28 @@ fn plain_pairs(marked: [Pixel], least_gap: F64) -> List<Pair> {
       overhang = F64(max((a.x - b.x).abs(), (a.y - b.y).abs())) / distance
       if distance < 1.5 or distance - overhang >= least_gap { continue }
       inside = marked.count(c => (c.x - a.x) * (c.x - b.x) + (c.y - a.y) * (c.y - b.y) <= 0)
-      if inside == 2 { found.push(Pair { from: a, to: b }) }
+      if inside == 2 or (distance == 2.0 and are_across_hairline(marked, a, b)) {
+        found.push(Pair { from: a, to: b })
+      }
     }
   }
 
   found
+}
+
+// Their own row or column reads ##.## there. Those on each side of it have a bare pixel by the gap,
+// and between them they have paste by each of the pair.
+fn are_across_hairline(marked: [Pixel], a: Pixel, b: Pixel) -> Bool {
+  turned = if a.y == b.y {
+    marked.map(c => (c.x - a.x, c.y - a.y))
+  } else {
+    marked.map(c => (c.y - a.y, c.x - a.x))
+  }
+
+  turned.count(((x, y)) => y == 0 and x is -1 | 3) == 2
+    and not turned.has((1, 0))
+    and [-1, 1].all(row => turned.count(((x, y)) => y == row and x is 0..=2) < 3)
+    and [0, 2].all(x => turned.has((x, -1)) or turned.has((x, 1)))
 }
 
 test "the scan finds just the pairs that trying them all does" (seed: u32) {
@@ -52,6 +74,7 @@ test "the scan finds just the pairs that trying them all does" (seed: u32) {
   })
 
   skin = Bitmap.filled_by(width, height, (_, _) => 255)
-  expect find(paste.pixels, skin, least_gap).map(pinch => pinch.pair)
+  pairs = find(paste.pixels, skin, least_gap).map(pinch => pinch.pair)
+  expect pairs.sorted_by(pair => (pair.from.y, pair.from.x, pair.to.y, pair.to.x))
     == plain_pairs(marked, least_gap)
 }
