@@ -62,6 +62,13 @@ test "there's no crack at a corner" {
   }
 }
 
+test "the rails of a long border stay apart on a short line" {
+  rails = Bitmap.filled_by(1500, 150, (_, y) => if y / 15 % 2 == 0 { 255 } else { 0 })
+  paste =
+    drawn(blank(40), Guide.open(path([5.0, 20.0, 20.0, 20.0])), Ornament.new(rails, rails, 30.0))
+  expect [6, 9, 12, 15].map(y => paste.at(12, y)) == [255, 0, 255, 0]
+}
+
 test "a band that crosses itself is no darker there" {
   loop_line = Guide.open(path([2.0, 20.0, 50.0, 20.0, 50.0, 50.0, 20.0, 50.0, 20.0, 2.0]))
   paste = drawn(blank(60), loop_line, solid(100, 8.0))
