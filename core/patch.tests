@@ -35,6 +35,28 @@ test "fine stripes that are painted small come out as an even tone" {
   expect tile[..4].all(samples => samples == [128; 16])
 }
 
+test "however much a motif is squeezed one way, it stays sharp the other way" (seed: u32) {
+  var rng = random.new(seed)
+  (length, texels_per_pixel) = (rng.between(1, 200), rng.between(2, 6))
+  (side, is_turned) = (rng.between(1, 3), rng.chance(0.5))
+
+  // There are four stripes, each to be 4 pixels wide. Along them, every other texel is paler.
+  breadth = 16 * texels_per_pixel
+  (width, height) = if is_turned { (breadth, 2 * length) } else { (2 * length, breadth) }
+  motif = Bitmap.filled_by(width, height, (x, y) => {
+    (along, across) = if is_turned { (y, x) } else { (x, y) }
+    if across / (4 * texels_per_pixel) % 2 == 1 { 0 } else if along % 2 == 0 { 240 } else { 200 }
+  })
+
+  (right, bottom) = if is_turned { (16, side) } else { (side, 16) }
+  tile = painted(rectangle(0.0, 0.0, F64(right), F64(bottom)), motif)
+  for across in [1, 2, 5, 6, 9, 10, 13, 14] {
+    (palest, darkest) = if across / 4 % 2 == 1 { (0, 0) } else { (200, 240) }
+    samples = tile[if is_turned { across } else { across * tile_side }]
+    expect samples.all(tone => palest <= tone <= darkest)
+  }
+}
+
 test "a quadrilateral with no area paints nothing" {
   tile = painted(rectangle(1.0, 2.53125, 9.0, 2.53125), Bitmap.new(1, 1, [255]))
   expect tile.all(samples => samples == [0; 16])
