@@ -4,10 +4,10 @@ import ./guide { Guide }
 import ./patch { Area, Patch }
 import ./problem { Problem, max_distance }
 import ./strip { Band, Part, Piece }
-import ./texture { Texture }
+import ./texture { Sizes }
 
-// Each motif is kept at every size. `end` is empty if there's no end motif.
-pub type Ornament { band: Band, border: List<Texture>, corner: List<Texture>, end: List<Texture> }
+// `end` is empty if there's no end motif.
+pub type Ornament { band: Band, border: Sizes, corner: Sizes, end: Sizes }
 
 // In each motif, 255 is paste and 0 is bare skin, and the height is scaled to the band's `width`.
 // - `border` is one repeat of a band that runs from left to right.
@@ -34,7 +34,7 @@ pub fn Ornament.new(
     },
     border: texture.at_every_size(border),
     corner: texture.at_every_size(corner),
-    end: end.map(motif => texture.at_every_size(motif)) else [],
+    end: end.map(motif => texture.at_every_size(motif)) else Sizes { rows: [] },
   }
 }
 
@@ -65,14 +65,14 @@ internal fn Ornament.patches(self, line: Guide, bounds: Area) -> List<Patch> {
   var patches = List<Patch>()
   for piece in @lay_out(line) {
     for quad in piece.quads {
-      if Patch.new(quad, @textures(piece.part), bounds) is some(patch) { patches.push(patch) }
+      if Patch.new(quad, @sizes(piece.part), bounds) is some(patch) { patches.push(patch) }
     }
   }
 
   patches
 }
 
-fn Ornament.textures(self, part: Part) -> [Texture] {
+fn Ornament.sizes(self, part: Part) -> read Sizes {
   match part {
     :border => @border
     :corner => @corner

@@ -4,7 +4,7 @@ import cpu/simd
 import ./points { Point }
 import ./problem { max_side }
 import ./strip { Quad }
-import ./texture { Texture }
+import ./texture { Sizes, Texture }
 
 pub const tile_side = 32
 
@@ -61,8 +61,8 @@ pub type Patch {
 }
 
 // Returns none if the quadrilateral, which has to be convex, covers nothing within `bounds`.
-pub fn Patch.new(quad: Quad, textures: [Texture], bounds: Area) -> Patch? {
-  from textures
+pub fn Patch.new(quad: Quad, sizes: Sizes, bounds: Area) -> Patch? {
+  from sizes
 
   [a, b, c, d] = quad.places
   (low, high) = (a.min(b).min(c).min(d), a.max(b).max(c).max(d))
@@ -77,7 +77,7 @@ pub fn Patch.new(quad: Quad, textures: [Texture], bounds: Area) -> Patch? {
     return none
   }
 
-  texture = textures[best_size(quad, textures)]
+  texture = best_size(quad, sizes)
   Patch {
     area,
     edges: [edge(a, b), edge(b, c), edge(c, d), edge(d, a)],
@@ -102,21 +102,22 @@ fn in_texels(quad: Quad, texture: Texture) -> [Point; 4] {
   [a * size - 0.5, b * size - 0.5, c * size - 0.5, d * size - 0.5]
 }
 
-fn best_size(quad: Quad, textures: [Texture]) -> Int {
-  (along, across) = midlines(quad.places)
-  found = textures.find_where(texture => {
-    (texels_along, texels_across) = midlines(in_texels(quad, texture))
-    texels_along <= along * most_texels_per_pixel
-      and texels_across <= across * most_texels_per_pixel
-  })
+// The largest width and the largest height that aren't too fine for the quadrilateral.
+fn best_size(quad: Quad, sizes: Sizes) -> read Texture {
+  from sizes
 
-  found else { textures.size - 1 }
+  (along, across) = midlines(quad.places)
+  (shown_along, shown_across) = midlines(quad.in_motif)
+
+  // How much of the motif's width, and of its height, one pixel shows.
+  shown = (shown_along / along.length()).abs().max((shown_across / across.length()).abs())
+  sizes.within(most_texels_per_pixel / shown.x, most_texels_per_pixel / shown.y)
 }
 
-// A quadrilateral's length and width, through its middle.
-fn midlines(corners: [Point; 4]) -> (F64, F64) {
+// The lines through a quadrilateral's middle, along it and across it.
+fn midlines(corners: [Point; 4]) -> (Point, Point) {
   [a, b, c, d] = corners
-  ((b + c - a - d).length() / 2.0, (c + d - a - b).length() / 2.0)
+  ((b + c - a - d) / 2.0, (c + d - a - b) / 2.0)
 }
 
 // Darkens each sample that the patch covers to the motif's tone there, unless it's darker already.

@@ -9,9 +9,9 @@ fn painted(places: [Point; 4], motif: Bitmap) -> List<Samples> {
   painted_from(places, texture.at_every_size(motif))
 }
 
-fn painted_from(places: [Point; 4], textures: [Texture]) -> List<Samples> {
+fn painted_from(places: [Point; 4], sizes: Sizes) -> List<Samples> {
   var tile = List.filled(tile_side * tile_side, [u8(0); 16])
-  if Patch.new(Quad { places, in_motif: whole_motif }, textures, bounds) is some(patch) {
+  if Patch.new(Quad { places, in_motif: whole_motif }, sizes, bounds) is some(patch) {
     patch.paint(edit tile, 0, 0)
   }
 
@@ -96,7 +96,8 @@ test "each sample of any convex quadrilateral shows the right place in the motif
   }
 
   // A sliver would be painted from a smaller copy of the motif, so only the full size is offered.
-  tile = painted_from(places, texture.at_every_size(Bitmap.new(2, 2, [0, 80, 160, 240]))[..1])
+  full_size = texture.at_every_size(Bitmap.new(2, 2, [0, 80, 160, 240])).rows[0][0]
+  tile = painted_from(places, Sizes { rows: [[full_size]] })
   for y in 0..15 {
     for x in 0..15 {
       for k, tone in tile[y * tile_side + x] {

@@ -9,14 +9,36 @@ pub type Texture {
   pub readonly cells: List<u32>,
 } where cells.size == width * height
 
-// Returns the picture at its own size, at half of that, and so on down to one texel. Painting a
-// large scan from a smaller copy keeps its fine lines from breaking up.
-pub fn at_every_size(picture: Bitmap) -> List<Texture> {
-  var textures: List<Texture> = [pack(picture)], current = picture
-  while current.pixels.size > 1 {
-    decreases current.width + current.height
+// A picture at every size. Each row is half as high as the one before, and each texture in a row is
+// half as wide, down to one texel. So a motif that's squeezed one way stays sharp the other way.
+pub data Sizes { rows: List<List<Texture>> }
 
-    current = halve(current)
+// The largest texture within a width and a height, though never less than one texel each way.
+pub fn Sizes.within(self, width: F64, height: F64) -> read Texture {
+  found = @rows.find_where(textures => F64(textures[0].height) <= height)
+  row = @rows[found else { @rows.size - 1 }]
+  row[row.find_where(texture => F64(texture.width) <= width) else { row.size - 1 }]
+}
+
+// Painting a large scan from a smaller copy keeps its fine lines from breaking up.
+pub fn at_every_size(picture: Bitmap) -> Sizes {
+  var rows: List<List<Texture>> = [at_every_width(picture)], current = picture
+  while current.height > 1 {
+    decreases current.height
+
+    current = halve_height(current)
+    rows.push(at_every_width(current))
+  }
+
+  Sizes { rows }
+}
+
+fn at_every_width(picture: Bitmap) -> List<Texture> {
+  var textures: List<Texture> = [pack(picture)], current = picture
+  while current.width > 1 {
+    decreases current.width
+
+    current = halve_width(current)
     textures.push(pack(current))
   }
 
@@ -39,25 +61,44 @@ fn pack(picture: Bitmap) -> Texture {
   Texture { width: picture.width, height: picture.height, cells }
 }
 
-// Each new texel is the mean of the area that it covers, so an odd size doesn't shift the picture.
-fn halve(picture: Bitmap) -> Bitmap {
-  claim result.width == (picture.width + 1) / 2 and result.height == (picture.height + 1) / 2
+fn halve_width(picture: Bitmap) -> Bitmap {
+  claim result.width == (picture.width + 1) / 2
 
-  (width, height) = ((picture.width + 1) / 2, (picture.height + 1) / 2)
-  pixels = List.filled_by(width * height, at => {
-    (x, y) = (at % width, at / width)
-    var total = 0
-    for old_y in max(2 * y - 1, 0)..min(2 * y + 2, picture.height) {
-      for old_x in max(2 * x - 1, 0)..min(2 * x + 2, picture.width) {
-        share = overlap(old_x, picture.width, x, width) * overlap(old_y, picture.height, y, height)
-        total += share * picture.at(old_x, old_y)
-      }
+  width = (picture.width + 1) / 2
+  var pixels = List.filled(width * picture.height, u8(0))
+  for y in 0..picture.height {
+    row = picture.row(y)
+    for x in 0..width {
+      pixels[y * width + x] = halved(x, picture.width, old_x => row[old_x])
     }
+  }
 
-    u8((total + picture.pixels.size / 2) / picture.pixels.size)
-  })
+  bitmap.of_size(width, picture.height, pixels)
+}
 
-  bitmap.of_size(width, height, pixels)
+fn halve_height(picture: Bitmap) -> Bitmap {
+  claim result.height == (picture.height + 1) / 2
+
+  height = (picture.height + 1) / 2
+  var pixels = List.filled(picture.width * height, u8(0))
+  for y in 0..height {
+    for x in 0..picture.width {
+      pixels[y * picture.width + x] = halved(y, picture.height, old_y => picture.at(x, old_y))
+    }
+  }
+
+  bitmap.of_size(picture.width, height, pixels)
+}
+
+// One texel of a line that had `count` of them, and now has half as many. It's the mean of the part
+// that it covers, so an odd size doesn't shift the picture.
+inline fn halved(at: Int, count: Side, old_texel: fn(Int) -> u8) -> u8 {
+  var total = 0
+  for old_at in max(2 * at - 1, 0)..min(2 * at + 2, count) {
+    total += overlap(old_at, count, at, (count + 1) / 2) * old_texel(old_at)
+  }
+
+  u8((total + count / 2) / count)
 }
 
 // How much texel `a` of `a_count` overlaps texel `b` of `b_count`, where all of `b` is `a_count`.

@@ -3,11 +3,16 @@ test "a cell holds four neighbors, and the edges repeat" {
     == [0x04030201, 0x04040202, 0x04030403, 0x04040404]
 }
 
-test "the sizes halve down to one texel" {
-  textures = at_every_size(Bitmap.filled_by(11, 2, (_, _) => 0))
-  expect textures.map(each => (Int(each.width), Int(each.height)))
-    == [(11, 2), (6, 1), (3, 1), (2, 1), (1, 1)]
+test "the widths and the heights each halve down to one texel" {
+  sizes = at_every_size(Bitmap.filled_by(11, 3, (_, _) => 0)).rows
+  expect sizes.size == 3
+  for at, row in sizes {
+    expect row.map(each => Int(each.width)) == [11, 6, 3, 2, 1]
+    expect row.all(each => each.height == [3, 2, 1][at])
+  }
 }
+
+fn halve(picture: Bitmap) -> Bitmap { halve_height(halve_width(picture)) }
 
 test "halving an odd size keeps a picture centered" {
   expect halve(Bitmap.new(5, 1, [0, 0, 250, 0, 0])).pixels == [0, 150, 0]
