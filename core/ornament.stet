@@ -3,7 +3,7 @@ import ./bitmap { Bitmap }
 import ./guide { Guide }
 import ./patch { Area, Patch }
 import ./problem { Problem, max_distance }
-import ./strip { Band, Part, Piece }
+import ./strip { Band, Part, Piece, Plan }
 import ./texture { Sizes }
 
 // `end` is empty if there's no end motif.
@@ -49,7 +49,7 @@ fn natural_length(motif: Bitmap, band_width: F64) -> F64 {
 pub fn Ornament.lay_out(self, line: Guide) -> List<Piece> {
   claim strip.is_seamless(result, line.is_closed)
   claim strip.are_whole(result)
-  claim strip.are_unfolded(result)
+  claim if Plan.along(line, @band) returns plan { strip.are_unfolded(result, plan.ribs) }
 
   // Each stretch has its ends, its number of repeats and its corner piece, and there's nothing
   // else.

@@ -22,7 +22,7 @@ pub const miter_reach_share = 0.999
 const taper = 0.3
 
 // These are wide enough for any line and band that the package accepts.
-spec fn Rib.is_in_range(self) -> Bool {
+pub fn Rib.is_in_range(self) -> Bool {
   @center.x.abs() <= 2e6
     and @center.y.abs() <= 2e6
     and @across.x.abs() <= 4.0

@@ -47,18 +47,20 @@ pub spec fn are_whole(pieces: [Piece]) -> Bool {
   }
 }
 
-spec fn Quad.is_unfolded(self) -> Bool {
-  any from: Rib {
-    any to: Rib {
+// The ribs have to be the band's own. Any quadrilateral at all lies between two that are out of
+// range, and `never_cross` says nothing of those.
+spec fn Quad.is_unfolded(self, own_ribs: [Rib]) -> Bool {
+  any from in own_ribs {
+    any to in own_ribs {
       identical(@places, [from.left(), to.left(), to.right(), from.right()])
         and ribs.never_cross(from, to)
     }
   }
 }
 
-pub spec fn are_unfolded(pieces: [Piece]) -> Bool {
+pub spec fn are_unfolded(pieces: [Piece], own_ribs: [Rib]) -> Bool {
   every piece in pieces {
-    every quad in piece.quads { quad.is_unfolded() }
+    every quad in piece.quads { quad.is_unfolded(own_ribs) }
   }
 }
 
@@ -104,9 +106,20 @@ fn reach_past_steps(guide: Guide, band: Band) -> F64? {
 pub fn lay_out(guide: Guide, band: Band) -> List<Piece> {
   claim is_seamless(result, guide.is_closed)
   claim are_whole(result)
-  claim are_unfolded(result)
+  claim if Plan.along(guide, band) returns plan { are_unfolded(result, plan.ribs) }
   claim if measure(guide, band) returns measured {
     result.map(piece => piece.part) == measured.flat_map(stretch => stretch.parts())
+  }
+
+  Plan.along(guide, band).finish()
+}
+
+pub fn Plan.along(guide: Guide, band: Band) -> Plan {
+  claim result.is_chain() and result.is_whole() and result.runs.size > 0
+  claim if guide.is_closed { result.ends_at(0) }
+  claim every link in result.links { link.is_unfolded(result.ribs) }
+  claim if measure(guide, band) returns measured {
+    result.parts() == measured.flat_map(stretch => stretch.parts())
   }
 
   stretches = measure(guide, band)
@@ -127,7 +140,7 @@ pub fn lay_out(guide: Guide, band: Band) -> List<Piece> {
 
   if is_loop { plan.close_loop() }
   ribs.narrow(edit plan.ribs, plan.links)
-  plan.finish()
+  plan
 }
 
 // The band between two corners or ends. `ticks` is its length, and `corner` comes after it.
@@ -216,9 +229,9 @@ fn Cap.ticks(self) -> Size {
 
 // A strip that's being built. Neighboring pieces share a rib, so there's no crack between them.
 // There's an item of `in_motif` for each link, and each piece has a run of the links.
-type Plan {
+pub type Plan {
   band: Band,
-  ribs: List<Rib> = [],
+  pub readonly ribs: List<Rib> = [],
   links: List<Link> = [],
   in_motif: List<[Point; 4]> = [],
   runs: List<Run> = [],
@@ -382,7 +395,7 @@ fn Plan.finish(self) -> List<Piece> {
 
   claim is_seamless(result, @ends_at(0))
   claim are_whole(result)
-  claim are_unfolded(result)
+  claim are_unfolded(result, @ribs)
   claim result.map(piece => piece.part) == @parts()
 
   @runs.map(run => {
@@ -392,7 +405,7 @@ fn Plan.finish(self) -> List<Piece> {
 }
 
 fn Plan.quad(self, link: Int) -> Quad {
-  claim if @links[link].is_unfolded(@ribs) { result.is_unfolded() }
+  claim if @links[link].is_unfolded(@ribs) { result.is_unfolded(@ribs) }
 
   (from, to) = (@ribs[@links[link].from], @ribs[@links[link].to])
   Quad { places: [from.left(), to.left(), to.right(), from.right()], in_motif: @in_motif[link] }

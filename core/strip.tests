@@ -179,6 +179,23 @@ test "on any line, motifs are whole, join without a crack and never fold" (seed:
   }
 }
 
+// The claim that nothing folds supposes this.
+test "on any line, however far out and however wide its band, every rib is in range" (seed: u32) {
+  var rng = random.new(seed)
+  (guide, band) = (any_guide(edit rng), any_band(edit rng))
+  (scale, shift) = if rng.chance(0.5) { (1.0, 999_800.0) } else { (8000.0, 0.0) }
+  far = guide.points.map(point => point * scale + vec2(shift, -shift))
+  wide = Band {
+    ..band,
+    width: band.width * scale * (1.0 + 2.0 * rng.float()),
+    repeat_length: band.repeat_length * scale,
+  }
+
+  plan = Plan.along(if guide.is_closed { Guide.closed(far) } else { Guide.open(far) }, wide)
+  expect plan.ribs.all(rib => rib.is_in_range())
+  expect Plan.along(guide, band).ribs.all(rib => rib.is_in_range())
+}
+
 // What follows, down to the next test, is written from the rules and calls nothing of the package.
 fn plain_reach(guide: Guide, band: Band) -> F64 {
   line = guide.points + guide.points[..if guide.is_closed { 2 } else { 0 }]
