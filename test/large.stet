@@ -37,6 +37,25 @@ fn scribble(count: Size, center: Point) -> List<Point> {
   })
 }
 
+fn heading(degrees: F64) -> Point { vec2(degrees.to_radians().cos(), degrees.to_radians().sin()) }
+
+// Every gap between these lines is under 20 pixels, so a larger least gap has no more to find.
+fn check_time_for_any_gap(pattern: Str, lines: [Guide]) {
+  solid = Bitmap.new(1, 1, [255])
+  var design = Design.new(Bitmap.filled_by(1500, 1500, (_, _) => 255))
+  for line in lines { design.draw(line, Ornament.new(solid, solid, 4.0)) }
+
+  start = Clock.monotonic()
+  narrow = design.crowding(20.0)
+  middle = Clock.monotonic()
+  widest = timed("find crowding in {pattern}, for the largest gap", () => design.crowding(1e300))
+  check(widest.spots.size == narrow.spots.size, "each gap has a spot")
+  check(
+    Clock.monotonic() - middle < (middle - start) * 20 + 500ms,
+    "a large gap takes little longer",
+  )
+}
+
 fn main() {
   var design = timed("draw the demo's design", () => bride.design(pixels_per_mm))
   check_on_hand(design)
@@ -63,4 +82,10 @@ fn main() {
     (Guide.open([vec2(-1e6, -1e6), vec2(1e6, 1e6)]), Ornament.new(solid, solid, 1e6))
   timed("cover the hand", () => design.draw(across, widest))
   check(design.paste() == design.skin(), "a solid band has no cracks")
+
+  rings = List.filled_by(60, ring => {
+    Guide.closed(List.filled_by(720, k => heading(F64(k) / 2.0) * 12.0 * F64(ring + 1) + 750.0))
+  })
+
+  check_time_for_any_gap("rings", rings)
 }
