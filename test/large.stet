@@ -87,5 +87,14 @@ fn main() {
     Guide.closed(List.filled_by(720, k => heading(F64(k) / 2.0) * 12.0 * F64(ring + 1) + 750.0))
   })
 
+  for degrees in [0.0, 10.0, 45.0, 80.0, 90.0, 150.0] {
+    hatching = List.filled_by(81, k => {
+      middle = heading(degrees + 90.0) * 12.0 * F64(k - 40) + 750.0
+      Guide.open([middle - heading(degrees) * 500.0, middle + heading(degrees) * 500.0])
+    })
+
+    check_time_for_any_gap("hatching at {degrees}°", hatching)
+  }
+
   check_time_for_any_gap("rings", rings)
 }
