@@ -114,13 +114,28 @@ fn Search.look_from(self, from: Pixel, edit blockers: List<Pixel>, edit found: L
   (left, right) = (-min(@reach, from.x), min(@reach, @skin.width - 1 - from.x))
   for down in 0..=min(@reach, @skin.height - 1 - from.y) {
     (low, high) = unblocked(blockers, down, left, right) else return
-    for across in (if down == 0 { 1 } else { low })..=high {
-      pair = Pair { from, to: Pixel { x: from.x + across, y: from.y + down } }
-      if not is_covered(@paste[pair.to.y * @skin.width + pair.to.x]) { continue }
+    row = @paste.chunk(from.y + down, @skin.width)
+
+    // The first paste on each side of the pixel's column blocks the rest of the row.
+    on_left = if down == 0 { none } else { first_paste(row, from.x, min(high, -1), low, -1) }
+    on_right = first_paste(row, from.x, max(low, Int(down == 0)), high, 1)
+    for found_at in [on_left, on_right] {
+      across = found_at else continue
       blockers.push(Pixel { x: across, y: down })
+      pair = Pair { from, to: Pixel { x: from.x + across, y: from.y + down } }
       if @is_bare(pair) { @add_if_narrow(pair, edit found) }
     }
   }
+}
+
+// Steps along a row from `first` to `last`, which are offsets from `x`, and returns the offset of
+// the first paste.
+fn first_paste(row: [u8], x: Int, first: Int, last: Int, step: Int) -> Int? {
+  for taken in 0..=(last - first) * step {
+    if is_covered(row[x + first + taken * step]) { return first + taken * step }
+  }
+
+  none
 }
 
 fn Search.add_if_narrow(self, pair: Pair, edit found: List<Pinch>) {
