@@ -48,7 +48,9 @@ A motif's height is scaled to the band's width. Its top is on the left of the li
 - A **corner** is a square that the band enters on the left and leaves at the bottom. It's skewed for other angles than 90°, and mirrored for a left turn.
 - An **end** joins the band on its left and has its tip on the right. It's mirrored at a line's start.
 
-Use enough pixels that the thinnest line and the cone's gap are each at least three wide. The demo has ten to a millimeter.
+Use enough pixels that the thinnest line and the cone's gap are each at least three wide. The demo has ten to a millimeter. Where lines that are only a pixel wide cross or join, they're often marked as crowded when they aren't.
+
+An ornament takes about 16 bytes for each pixel of its motifs.
 
 ### Lines drawn with a mouse
 A mouse's points are on whole pixels, so its lines have stair steps. On such a line, even the thinnest band looks 6 pixels each way, both to measure a bend and to smooth the line. That hides the steps, and sets a limit: **a zigzag whose legs are shorter than 6 pixels may lose its corners and be smoothed away.** A traced curl may also be taken for corners, if its radius is under about 12 pixels at 50°, or 30 pixels at 30°.
@@ -71,8 +73,8 @@ test/large.stet times these on 3,960 by 5,640 pixels, which is a hand at 600 dot
 Each of these holds for every call that returns.
 - Nothing is painted outside the hand: no pixel of a design has more paste than its bitmap of the skin has skin. Making that bitmap from an outline is only tested.
 - After `draw`, each pixel is the darker of what it was and what the same band gives on a bare hand. So nothing is wiped away, and the order of two bands makes no difference. proved.stet states that in the calls that you make. What a band gives on a bare hand is only tested, including where it crosses itself.
-- Every repeat and end piece from `lay_out` shows all of its motif, once. What a corner piece shows is only tested.
-- In `lay_out`, a stretch has the number of repeats that's nearest to what would fit unstretched. That's at least 1, unless its corner or end pieces leave next to no room. The cuts between repeats fill the room exactly, and are equal to within 1/256 of a pixel. Finding the corners, measuring the stretch and its pieces, and putting the motifs at the cuts are only tested.
+- Every repeat and end piece from `lay_out` shows all of its motif, once, though it may be narrowed, even to nothing. How wide a band is, and what a corner piece shows, are only tested.
+- In `lay_out`, a stretch has the number of repeats that's nearest to what would fit unstretched, with each length rounded up to 1/256 of a pixel. That's at least 1, unless its corner or end pieces leave next to no room. The cuts between repeats fill the room exactly, and are equal to within 1/256 of a pixel. Finding the corners, measuring the stretch and its pieces, and putting the motifs at the cuts are only tested.
 - A band has no crack, and a closed one joins: each quadrilateral begins on exactly the edge where the last one ended. The exception is a hairpin's diamond, which lies over the ends of its two stretches.
 - No quadrilateral folds: of its two edges across the band, neither reaches more than about a millionth of a pixel past the line of the other, unless both have shrunk to points. That supposes that the edges' places, directions and widths come out finite and in range, which is only tested.
 - `crowding` accepts just the gaps that are finite and not negative. Its marks are only on bare skin, each spot's gap is under the least gap, and the narrowest spot comes first. That it finds the crowded places, and measures them rightly, is only tested.
@@ -83,8 +85,10 @@ Each of these holds for every call that returns.
 - Repeats are equal and of the right number, as measured on generated straight legs and ovals. On scribbles, that's measured along the package's own smoothed line.
 - Rounding a straight line or a wide curve to whole pixels makes no corner, and keeps a band's width and its number of repeats, on generated lines.
 - Quadrilaterals are finite and convex, on generated scribbles. A band keeps its width where a bend has room for it.
+- A motif that's squeezed one way stays sharp the other way.
 - The painting of a quadrilateral and of a whole band, the outline filler and the search for narrow gaps agree with slow, plain versions.
-- Gaps are measured to within a pixel, between lines at any slant and between dots. Each patch of marks has one spot, where it's narrowest.
+- Gaps are measured to within a pixel, between lines at any slant and between dots, down to a hairline of 1.35 pixels. Each patch of marks has one spot, where it's narrowest.
+- A closed cell is marked if it's a pixel too narrow, on generated triangles, parallelograms and lenses. A triangle or a parallelogram with a pixel to spare isn't, if its corners are 30° or more. The neck of a pocket is marked.
 - The notch where two lines join isn't marked at 30° or more. It's marked at 14° or less for a least gap of 6 to 20 pixels, and at 8° or less for one of 3 to 6. That's on generated wedges at any slant.
 
 Indexes and integer arithmetic are checked at run time, where they aren't proved, so it isn't proved that no call panics.
