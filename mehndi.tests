@@ -335,6 +335,34 @@ test "a traced bend has one corner piece if it's clearly sharp, and none if it's
   expect found.all(corner => (corner - vertex).length() < 5.0)
 }
 
+// A point at each degree, on a radius of 130 that grows by `growth` for each.
+fn spiral(degrees: Size, growth: F64 = 0.0) -> List<Point> {
+  List.filled_by(degrees + 1, k => heading(F64(k)) * (130.0 + growth * F64(k)) + 200.0)
+}
+
+fn closed_band(line: [Point]) -> List<Piece> { piped(Guide.closed(line), 40.0, 50.0) }
+
+fn corners_and_repeats(pieces: [Piece]) -> (Int, Int) { (corners(pieces).size, repeats(pieces)) }
+
+test "a ring that's drawn past its start is even, whether or not it misses it" {
+  wide = spiral(375, growth: 1.0 / 30.0)
+  pieces = closed_band(each(spiral(370), wide, rounded(wide)))
+  expect corners_and_repeats(pieces) == (0, 14) and is_as_wide_as(pieces, 36.0)
+}
+
+test "a ring that stops short of its start, or goes far past it, is joined back from its end" {
+  expect corners_and_repeats(closed_band(spiral(350))) == (0, 14)
+  expect corners_and_repeats(closed_band(spiral(450))) == (2, 16)
+}
+
+test "a square that's drawn past its start is the square, unless it's ended on its first point" {
+  square = path([50.0, 50.0, 250.0, 50.0, 250.0, 250.0, 50.0, 250.0])
+  past = square + path([50.0, 20.0])
+  expect closed_band(past) == closed_band(square)
+  expect corners_and_repeats(closed_band(past)) == (4, 12)
+  expect corners_and_repeats(closed_band(past + square[..1])) == (5, 12)
+}
+
 // Paints a line that's 4 pixels wide.
 fn draw_bar(edit design: Design, middle: Point, degrees: F64, length: F64 = 50.0) {
   half = heading(degrees) * length / 2.0
