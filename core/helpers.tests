@@ -39,6 +39,47 @@ pub fn traced(line: [Point]) -> List<Point> {
   recorded
 }
 
+// The line as a pen would record it, with points that are at most `spacing` apart.
+pub fn penned(line: [Point], spacing: F64) -> List<Point> {
+  var recorded: List<Point> = [line[0]]
+  for at in 1..line.size {
+    count = ((line[at] - line[at - 1]).length() / spacing).ceil().to_int_clamped(1)
+    for k in 1..count {
+      recorded.push(line[at - 1].mix(line[at], F64(k) / F64(count)))
+    }
+
+    recorded.push(line[at])
+  }
+
+  recorded
+}
+
+// How far from `from` to `to` is nearest to a point, as a share of the way that's at least `least`.
+pub fn nearest_share(from: Point, to: Point, point: Point, least: F64 = 0.0) -> F64 {
+  if from == to { return 1.0 }
+  ((point - from).dot(to - from) / (to - from).length_squared()).clamp(least, 1.0)
+}
+
+// The rule for a closed line, from its words. If the line has run past its start, this returns it
+// up to the place where it closes.
+pub fn plain_kept(line: [Point], width: F64) -> List<Point>? {
+  legs = List.filled_by(line.size - 1, at => (line[at + 1] - line[at]).length())
+  var to_skip = legs.sum() - min(3.0 * width, legs.sum() / 4.0), places = List<(Int, Point)>()
+  for at, leg in legs {
+    if leg > 0.0 and to_skip < leg {
+      share = nearest_share(line[at], line[at + 1], line[0], least: max(to_skip, 0.0) / leg)
+      places.push((at, line[at].mix(line[at + 1], share)))
+    }
+
+    to_skip -= leg
+  }
+
+  least = try places.map(((_, place)) => (place - line[0]).length()).min()
+  (at, nearest) = try places.last_where(((_, place)) => (place - line[0]).length() < least + 1e-9)
+  is_last = line[at + 1..].all(point => (point - nearest).length() < 1e-9)
+  if is_last or least > width / 2.0 { none } else { line[..at + 1] + [nearest] }
+}
+
 // Returns the paste and the skin. A # is paste, a dot is bare skin, and a space is outside the
 // hand.
 pub fn sketch(rows: [Str]) -> (Bitmap, Bitmap) {
