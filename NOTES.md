@@ -6,7 +6,6 @@
 - **How close to the angle must a traced bend be judged?** A thin band judges it just as a band 24 pixels wide does, and rounding can make it look up to about 20° sharper or gentler. So at 50°, a traced 60° bend is missed up to one time in fifty, and a 40° bend gets a corner piece about one time in twenty-five. Looking farther along the line would help, but would lose corners that are close together.
 - **Should a wide band keep its width on a very short traced line?** A band 24 pixels wide or more can narrow on one that's shorter than about one and a half times its width, and on a stroke of 10 pixels it can keep as little as a tenth. That's left, since designs with such bands aren't to change.
 - **Should a pen's hook at the end of a line be cut off?** It makes no corner, but the line doubles back there. So a hook of 5 pixels on a band 30 wide narrows the end piece to a spike, where one of 3 doesn't show.
-- **Should a closed line that's drawn on past its start be trimmed?** Its last point is joined back to its first, so an overshoot of more than the reach gives a ring two diamonds.
 - **Should a mouse's steps be hidden on a zoomed canvas too?** Only whole pixels count as steps. Scaled by 1.013, most straight traced lines get false corners in a band 3 or 4 pixels wide, and narrow to as little as a fifth. Looking 6 pixels each way on every line would mend that, but would lose small exact shapes.
 - **Should crowding allow for lines that are a pixel wide?** The search for a notch's end leaks through them, so most of their crossings at 45° or less are marked. Lines 2 pixels wide are judged rightly, and README.md asks for 3.
 
@@ -14,7 +13,7 @@
 1. Nothing is painted outside the hand.
 2. Where bands overlap, the design is no darker than the darker of them.
 3. Every stretch holds a whole number of motifs, and a closed band joins with no partial motif and no seam.
-4. A bend that's sharper than my angle gets a corner piece, and a gentler one doesn't. Nor do a mouse's steps.
+4. On the line that's kept, a bend that's sharper than my angle gets a corner piece, and a gentler one doesn't. Nor do a mouse's steps.
 5. A motif never folds over itself. It narrows instead.
 6. Lines that are too close for my cone are marked, and lines with enough room aren't.
 

@@ -52,6 +52,14 @@ Use enough pixels that the thinnest line and the cone's gap are each at least th
 
 An ornament takes about 16 bytes for each pixel of its motifs.
 
+### A closed line that's drawn past its start
+The end of a closed line is its last three band widths, or its last quarter if that's less. If the end comes within half a width of the first point, the line closes where it's nearest, and the rest is dropped. In a tie, that's the later place. If it's the last point, or the end doesn't come that close, the last point is joined straight back to the first. **So to keep a shape as it is, end it on its first point.**
+
+What the line misses its start by is spread over three widths on each side of the join, where the line moves by up to half of it. Corners are found before that, so the miss neither makes one nor takes one away, and a real corner at the start keeps its one piece. The band keeps nine tenths of the width that it would have had. These are the limits:
+- Closing the largest miss turns the line by 5°. Near the join, that can narrow the band further at a corner that's sharper than about 145°, or whose piece already fills its legs.
+- If the end passes the start at a slant, that's a real bend, and it gets a corner piece if it's sharp enough. So does a corner that the line goes round twice, once after its start and again before it closes.
+- A shape that's less than six widths round is skewed as a whole. If it's less than twice as long as its miss, it's joined straight back from where it's cut.
+
 ### Lines drawn with a mouse
 A mouse's points are on whole pixels, so its lines have stair steps. On such a line, even the thinnest band looks 6 pixels each way, both to measure a bend and to smooth the line. That hides the steps, and sets a limit: **a zigzag whose legs are shorter than 6 pixels may lose its corners and be smoothed away.** A traced curl may also be taken for corners, if its radius is under about 12 pixels at 50°, or 30 pixels at 30°.
 
@@ -82,6 +90,7 @@ Each of these holds for every call that returns.
 
 ## What's only tested
 - Bends that are sharper than the angle get a corner piece, at every whole degree. On generated scribbles, the corner pieces agree with a plain measure of each bend. On a line that's traced with a mouse, a bend gets one if it's 25° sharper than the angle, and none if it's 25° gentler. Between those, rounding may decide.
+- A closed line is cut where a plain version of the rule says, on generated scribbles. Generated rings and frames that miss their start get just the corner pieces that they should, keep nine tenths of their width, and move only near the join.
 - Repeats are equal and of the right number, as measured on generated straight legs and ovals. On scribbles, that's measured along the package's own smoothed line.
 - Rounding a straight line or a wide curve to whole pixels makes no corner, and keeps a band's width and its number of repeats, on generated lines.
 - Quadrilaterals are finite and convex, on generated scribbles. A band keeps its width where a bend has room for it.

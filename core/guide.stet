@@ -1,25 +1,34 @@
 // A drawn line, and where its corners are.
-import ./points { Circle, Point }
+import ./overrun { Miss }
+import ./points { Circle, Point, same_within }
 import ./problem { Problem }
 
 // A line through some points. No point is the same as the one before it, and the last point of a
-// closed line isn't its first.
+// closed line isn't its first. Only a line that's been cut by `without_overrun` has a `miss`.
 pub type Guide {
   pub readonly points: List<Point>,
   pub readonly is_closed: Bool,
   distances: List<F64>,
+  was_ended_on_start: Bool = false,
+  internal miss: Miss? = none,
 } where points.size >= 2, distances.size == points.size
 
 pub fn Guide.open(drawn: [Point]) -> Guide fails Problem {
-  line = without_repeats(drawn)
-  Guide { points: line, is_closed: false, distances: points.distances_along(line) }
+  Guide.through(without_repeats(drawn), is_closed: false)
 }
 
-// A line whose last point is joined to its first, which it may repeat.
+// A line whose last point is joined to its first. If it's drawn past its start, a band closes where
+// it passes, so repeat the first point to keep all of it.
 pub fn Guide.closed(drawn: [Point]) -> Guide fails Problem {
   var ring = without_repeats(drawn)
-  if ring.last() == ring.first() { _ = ring.pop() }
-  Guide { points: ring, is_closed: true, distances: points.distances_along(ring) }
+  was_ended_on_start = ring.last() == ring.first()
+  if was_ended_on_start { _ = ring.pop() }
+  Guide { ..Guide.through(ring, is_closed: true), was_ended_on_start }
+}
+
+fn Guide.through(take line: List<Point>, is_closed: Bool) -> Guide {
+  distances = points.distances_along(line)
+  Guide { points: line, is_closed, distances }
 }
 
 fn without_repeats(drawn: [Point]) -> List<Point> fails Problem {
@@ -30,6 +39,22 @@ fn without_repeats(drawn: [Point]) -> List<Point> fails Problem {
   var distinct = copy drawn
   distinct.dedup()
   distinct
+}
+
+// Drops what a closed line has past its start.
+internal fn Guide.without_overrun(self, band_width: F64) -> Guide {
+  if @was_ended_on_start { return self }
+  join = overrun.find_join(@points, @distances, band_width) else return self
+  kept = @points[..@distances.partition_point(distance => distance < join.along - same_within)]
+  offset = join.place - @points[0]
+
+  // A line that hardly comes back would collapse if its ends were drawn together.
+  if offset.length() > join.along / 2.0 {
+    return Guide.through(kept + [join.place], is_closed: true)
+  }
+
+  miss = if offset.length() < same_within { none } else { Miss.new(offset, join.along, band_width) }
+  Guide { ..Guide.through(kept, is_closed: true), miss }
 }
 
 // Whole pixels that are at least this far apart are taken to be vertices, and not a mouse's steps.
@@ -152,10 +177,16 @@ fn Guide.steps_within(self, start: Int, step: Int, room: F64) -> Size {
   steps
 }
 
-fn Guide.point(self, index: Int) -> Point { @points[index.floor_mod(@points.size)] }
+// Each lap of a line that misses its start begins where the last one ended. So the miss is part of
+// no bend, and every bend is measured as it was drawn.
+fn Guide.point(self, index: Int) -> Point {
+  if 0 <= index < @points.size { return @points[index] }
+  point = @points[index.floor_mod(@points.size)]
+  if @miss is some(miss) { point + miss.offset * F64(index.floor_div(@points.size)) } else { point }
+}
 
 // Cuts the line at its corners. Each stretch has the points at both of its ends, and a closed line
-// with no corner is one stretch that comes back to its start.
+// with no corner is one stretch that comes back to its start. Any miss is closed.
 internal fn Guide.stretches(self, corners: [Int]) -> List<List<Point>> {
   claim result.size == if @is_closed { max(corners.size, 1) } else { corners.size + 1 }
 
@@ -163,6 +194,7 @@ internal fn Guide.stretches(self, corners: [Int]) -> List<List<Point>> {
   if not @is_closed or ends.is_empty() { ends.insert(0, 0) }
   ends.push(if @is_closed { ends[0] + @points.size } else { @points.size - 1 })
   List.filled_by(ends.size - 1, at => {
-    List.filled_by(ends[at + 1] - ends[at] + 1, offset => @point(ends[at] + offset))
+    stretch = List.filled_by(ends[at + 1] - ends[at] + 1, offset => @point(ends[at] + offset))
+    if @miss is some(miss) { miss.close(stretch, start: @distances[ends[at]]) } else { stretch }
   })
 }

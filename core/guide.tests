@@ -72,6 +72,63 @@ test "stretches run from corner to corner" {
   expect Guide.closed(line + line[..1]).stretches([]) == [line + line[..1]]
 }
 
+// The line that's kept, with the place where it closes.
+fn kept_points(line: [Point], band_width: F64) -> List<Point> {
+  kept = Guide.closed(line).without_overrun(band_width)
+  if kept.miss is none { kept.points } else { kept.points + [kept.point(kept.points.size)] }
+}
+
+test "a line closes up to half a width from its start, and at the later place in a tie" {
+  frame = path([0.0, 0.0, 200.0, 0.0, 200.0, 200.0, -20.0, 200.0])
+  past = frame + path([-20.0, -10.0])
+  expect kept_points(past, 40.0) == frame + path([-20.0, 0.0]) and kept_points(past, 39.9) == past
+
+  round_the_corner = frame + path([-20.0, -20.0, 30.0, -20.0])
+  expect kept_points(round_the_corner, 40.0) == frame + path([-20.0, -20.0, 0.0, -20.0])
+  tied_with_the_end = frame + path([-20.0, -20.0, 0.0, -20.0])
+  expect Guide.closed(tied_with_the_end).without_overrun(40.0) == Guide.closed(tied_with_the_end)
+}
+
+test "a line that hardly comes back is cut, and joined straight to its start" {
+  expect Guide.closed(path([0.0, 0.0, 24.0, 0.0])).without_overrun(40.0)
+    == Guide.closed(path([0.0, 0.0, 18.0, 0.0]))
+}
+
+test "a closed line is cut where the plain rule says, and moves only near there" (seed: u32) {
+  var rng = random.new(seed)
+  var line = path([0.0, 0.0, 2.0, 0.0]) + scattered(edit rng, rng.between(1, 6), 60.0)
+  if rng.chance(0.5) { line = traced(line) }
+  if rng.chance(0.1) { line.push(line[0]) }
+  line.dedup()
+  width = 1.0 + 80.0 * rng.float()
+  found = Guide.closed(line).without_overrun(width)
+  expected = helpers.plain_kept(line, width) else {
+    expect found == Guide.closed(line)
+    return
+  }
+
+  join = expected[expected.size - 1]
+  miss = (join - line[0]).length()
+  if found.miss is none {
+    expect found.points.size >= expected.size - 2
+    for at, point in found.points { expect (point - expected[at]).length() < 1e-6 }
+    expect miss < 1e-6 or (found.points[found.points.size - 1] - join).length() < 1e-6
+    return
+  }
+
+  expect found.points == expected[..found.points.size]
+  expect (found.point(found.points.size) - join).length() < 1e-6
+  [moved] = found.stretches([]) else panic("a loop is one stretch")
+  expect (moved[moved.size - 1] - moved[0]).length() < 1e-6
+  distances = points.distances_along(expected)
+  for at, point in expected {
+    is_near_join = min(distances[at], distances[expected.size - 1] - distances[at]) < 3.0 * width
+    expect moved.any(
+      place => (place - point).length() <= 1e-6 + if is_near_join { miss } else { 0.0 }
+    )
+  }
+}
+
 test "a line that goes nowhere, or has a bad point, is refused" {
   expect Guide.open([]) fails :guide_too_short
   expect Guide.closed(path([5.0, 5.0, 5.0, 5.0, 5.5, 5.5])) fails :guide_too_short

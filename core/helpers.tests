@@ -61,7 +61,7 @@ pub fn nearest_share(from: Point, to: Point, point: Point, least: F64 = 0.0) -> 
 }
 
 // The rule for a closed line, from its words. If the line has run past its start, this returns it
-// up to the place where it closes.
+// up to the place where it closes. Distances that are within 1e-8 of each other tie.
 pub fn plain_kept(line: [Point], width: F64) -> List<Point>? {
   legs = List.filled_by(line.size - 1, at => (line[at + 1] - line[at]).length())
   var to_skip = legs.sum() - min(3.0 * width, legs.sum() / 4.0), places = List<(Int, Point)>()
@@ -74,8 +74,9 @@ pub fn plain_kept(line: [Point], width: F64) -> List<Point>? {
     to_skip -= leg
   }
 
+  places.push((legs.size - 1, line[legs.size]))
   least = try places.map(((_, place)) => (place - line[0]).length()).min()
-  (at, nearest) = try places.last_where(((_, place)) => (place - line[0]).length() < least + 1e-9)
+  (at, nearest) = try places.last_where(((_, place)) => (place - line[0]).length() <= least + 1e-8)
   is_last = line[at + 1..].all(point => (point - nearest).length() < 1e-9)
   if is_last or least > width / 2.0 { none } else { line[..at + 1] + [nearest] }
 }

@@ -16,6 +16,9 @@ fn is_in_range(point: Point) -> Bool {
   point.x.abs() <= max_distance and point.y.abs() <= max_distance
 }
 
+// Two lengths that differ by less than this many pixels are the same but for rounding.
+pub const same_within = 1e-8
+
 // How far the points get from the first of them.
 pub fn extent(points: [Point]) -> F64 {
   points.map(point => (point - points[0]).length()).max() else 0.0

@@ -102,6 +102,11 @@ fn reach_past_steps(guide: Guide, band: Band) -> F64? {
   if band.width / 4.0 < mouse_reach and guide.has_mouse_steps() { mouse_reach } else { none }
 }
 
+// The part of a line that the artist meant to draw.
+fn kept_line(drawn: Guide, band: Band) -> Guide {
+  if drawn.is_closed { drawn.without_overrun(band.width) } else { drawn }
+}
+
 // Returns the pieces in order along the line.
 pub fn lay_out(guide: Guide, band: Band) -> List<Piece> {
   claim is_seamless(result, guide.is_closed)
@@ -170,11 +175,12 @@ spec fn Stretch.has_its_corner(self, index: Int, count: Int) -> Bool {
   @corner is not none or (index == count - 1 and not leaves_room)
 }
 
-// Cuts a line at its corners.
-pub fn measure(guide: Guide, band: Band) -> List<Stretch> {
+// Cuts the line that's kept at its corners.
+pub fn measure(drawn: Guide, band: Band) -> List<Stretch> {
   claim result.size > 0
   claim every at, stretch in result { stretch.has_its_corner(at, result.size) }
 
+  guide = kept_line(drawn, band)
   step_reach = reach_past_steps(guide, band)
   corners = guide.corners(band.corner_angle, reach: step_reach else (band.width / 4.0))
   is_loop = guide.is_closed and corners.is_empty()

@@ -197,8 +197,11 @@ test "on any line, however far out and however wide its band, every rib is in ra
 }
 
 // What follows, down to the next test, is written from the rules and calls nothing of the package.
+fn plain_miss(guide: Guide) -> Point { guide.miss?.offset else Point.zero() }
+
 fn plain_reach(guide: Guide, band: Band) -> F64 {
-  line = guide.points + guide.points[..if guide.is_closed { 2 } else { 0 }]
+  again = guide.points[..if guide.is_closed { 2 } else { 0 }]
+  line = guide.points + again.map(point => point + plain_miss(guide))
   for at in 2..line.size {
     (a, b) = (line[at - 1] - line[at - 2], line[at] - line[at - 1])
     are_whole = [a.x, a.y, b.x, b.y].all(x => x == x.floor())
@@ -217,6 +220,7 @@ fn plain_exit(guide: Guide, start: Int, step: Int, reach: F64, edit passed: List
     index = (start + taken * step).floor_mod(guide.points.size)
     if not guide.is_closed and index != start + taken * step { return none }
     var next = guide.points[index] - guide.points[start]
+    if index != start + taken * step { next += plain_miss(guide) * F64(step) }
     if next.dot(next) >= reach * reach {
       for _ in 0..40 {
         middle = inside.mix(next, 0.5)
@@ -251,18 +255,19 @@ fn Piece.vertex(self) -> Point {
 
 test "on any line, each sharp bend has one corner piece, and nothing else has any" (seed: u32) {
   var rng = random.new(seed)
-  (guide, band) = (any_guide(edit rng), any_band(edit rng))
+  (drawn, band) = (any_guide(edit rng), any_band(edit rng))
+  guide = kept_line(drawn, band)
   reach = plain_reach(guide, band)
 
   // A line may pass a place twice, so a piece doesn't say which of its points it's at. `corners`
   // proposes those, and they're checked against both the pieces and the rules.
   proposed = guide.corners(band.corner_angle, reach)
-  pieces = lay_out(guide, band).filter(piece => piece.part is :corner)
+  pieces = lay_out(drawn, band).filter(piece => piece.part is :corner)
   expect pieces.size == proposed.size
   for at, piece in pieces {
     // A closed band starts just after its first corner.
     index = proposed[(at + Int(guide.is_closed)) % proposed.size]
-    expect (piece.vertex() - guide.points[index]).length() < 1e-9
+    expect (piece.vertex() - guide.points[index]).length() < 1e-9 + plain_miss(guide).length()
   }
 
   bends = List.filled_by(guide.points.size, index => plain_bend(guide, index, reach))
@@ -305,7 +310,8 @@ fn is_right_count(count: Int, room: F64, caps: F64, band: Band, slack: F64) -> B
 // This takes the stretches' smoothed lines from the package. The next two tests don't.
 test "on any line, each stretch is cut equally into the nearest number of repeats" (seed: u32) {
   var rng = random.new(seed)
-  (guide, band) = (any_guide(edit rng), any_band(edit rng))
+  (drawn, band) = (any_guide(edit rng), any_band(edit rng))
+  guide = kept_line(drawn, band)
   reach = plain_reach(guide, band)
   corners = guide.corners(band.corner_angle, reach)
   is_loop = guide.is_closed and corners.is_empty()
@@ -318,7 +324,7 @@ test "on any line, each stretch is cut equally into the nearest number of repeat
     Joint.between(before, after, band.width).setback()
   })
 
-  found = repeats_by_stretch(lay_out(guide, band))
+  found = repeats_by_stretch(lay_out(drawn, band))
   for at, spine in spines {
     (count, room) = (found[at].size, spine.length() - caps[at] - caps[at + 1])
     expect is_right_count(count, room, caps[at] + caps[at + 1], band, 2.0 * tick)
