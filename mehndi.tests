@@ -430,6 +430,17 @@ test "any ring that's drawn past its start is even, and stays where it was drawn
   expect_band_follows(pieces, kept, width, slack: if tool is :mouse { 1.5 } else { width / 40.0 })
 }
 
+test "a mouse's steps make no corner where a ring misses its start, wherever that is" {
+  miss = each(1.0, 5.0)
+  for start in 0..90 {
+    line = List.filled_by(1480, k => {
+      heading(F64(start) + F64(k) / 4.0) * (100.0 + miss * F64(k) / 1440.0)
+    })
+
+    expect corners(piped(Guide.closed(rounded(line)), 20.0, 30.0)).size == 0
+  }
+}
+
 test "a frame that misses its start has a corner piece at just the bends that are sharp enough" (
   seed: u32,
 ) {
