@@ -20,6 +20,7 @@
 ## Other rules
 - A bend's angle is how far the line turns (0° is straight on), measured over a *reach* on each side. That's a quarter of the band's width, and at least 6 pixels on a line with a mouse's steps. So a shaky pen makes no corners, and neither does a jog that's much smaller than that.
 - Rounding to whole pixels makes no corner on a straight line, or on a curve whose radius is 100 pixels or more, at any angle of 30° or more. There, a band 3 pixels wide or more keeps nine tenths of its width, and has as many repeats as on the exact line, to within 3% or one repeat. (Rounding also moves a line's ends, which on a short line can make two repeats' difference if each is under 1.5 pixels long.)
+- Where a mouse's line runs past its start, a bend within the reach of the join has to be up to 3° sharper to be a corner, since the miss is rounded too.
 - Between exact straight legs of 12 pixels or more, the allowance for a mouse changes no corner.
 - In a band under 24 pixels wide, a stroke with a mouse's steps that stays within 6 pixels of its start is laid straight, unless it comes at least half way back.
 - Each stretch takes the number of repeats that's nearest to what would fit, and they stretch or squeeze equally. Corner and end pieces keep their size, unless the room between them is at most half a repeat and at most half their own length. Then they share the stretch, with no repeat.

@@ -53,8 +53,7 @@ internal fn Guide.without_overrun(self, band_width: F64) -> Guide {
     return Guide.through(kept + [join.place], is_closed: true)
   }
 
-  miss = if offset.length() < same_within { none } else { Miss.new(offset, join.along, band_width) }
-  Guide { ..Guide.through(kept, is_closed: true), miss }
+  Guide { ..Guide.through(kept, is_closed: true), miss: Miss.new(offset, join.along, band_width) }
 }
 
 // Whole pixels that are at least this far apart are taken to be vertices, and not a mouse's steps.
@@ -80,6 +79,11 @@ fn is_stair_step(arriving: Point, leaving: Point) -> Bool {
 // A bend at exactly the chosen angle isn't sharper than it, whichever way its arithmetic rounds.
 const angle_tolerance = 1e-6
 
+// A mouse's miss is measured between two rounded places, which can put a step in the line at the
+// join, even if they're the same pixel. Discounting this many pixels keeps a bend there about as
+// true as one anywhere else.
+const step_at_join = 0.3
+
 // More, in pixels, than rounding adds to a distance along a line.
 const rounding_margin = 1e-3
 
@@ -95,16 +99,19 @@ fn Bend.is_sharper_than(self, angle: F64) -> Bool { @turn > angle + angle_tolera
 // between the places where the line comes within `reach` of the point and leaves again, and of the
 // points that are that close together, only one is a corner.
 internal fn Guide.corners(self, angle: F64, reach: F64) -> List<Int> {
+  join_error = if @miss is not none and @has_mouse_steps() { step_at_join / reach } else { 0.0 }
   var sharp = List<Bend>()
   for index in 0..@points.size {
-    if @bend_at(index, reach) is some(bend) and bend.is_sharper_than(angle) { sharp.push(bend) }
+    if @bend_at(index, reach, join_error) is some(bend) and bend.is_sharper_than(angle) {
+      sharp.push(bend)
+    }
   }
 
   sharp.sort_by(bend => -bend.turn)
   var is_taken = List.filled(@points.size, false), found = List<Int>()
   for bend in sharp {
     if is_taken[bend.index] { continue }
-    at_tip = @bend_at(@tip(bend), reach) else bend
+    at_tip = @bend_at(@tip(bend), reach, join_error) else bend
     corner = if at_tip.is_sharper_than(angle) and not is_taken[at_tip.index] {
       at_tip
     } else {
@@ -118,13 +125,15 @@ internal fn Guide.corners(self, angle: F64, reach: F64) -> List<Int> {
   found.sorted()
 }
 
-// There's no bend close to either end, where a pen hooks as it lands and lifts.
-fn Guide.bend_at(self, index: Int, reach: F64) -> Bend? {
+// There's no bend close to either end, where a pen hooks as it lands and lifts. One that
+// reaches across a closed line's join is taken to turn `join_error` radians less than it seems to.
+fn Guide.bend_at(self, index: Int, reach: F64, join_error: F64) -> Bend? {
   near = Circle { center: @points[index], radius: reach }
   (first, before) = try @leave(near, index, -1)
   (last, after) = try @leave(near, index, 1)
   (arriving, leaving) = (near.center - before, after - near.center)
-  turn = points.angle_between(arriving, leaving)
+  is_at_join = first <= 0 or last >= @points.size
+  turn = points.angle_between(arriving, leaving) - if is_at_join { join_error } else { 0.0 }
   Bend { index, turn, outward: arriving - leaving, first, last }
 }
 

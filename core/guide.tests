@@ -110,9 +110,9 @@ test "a closed line is cut where the plain rule says, and moves only near there"
   join = expected[expected.size - 1]
   miss = (join - line[0]).length()
   if found.miss is none {
-    expect found.points.size >= expected.size - 2
+    expect found.points.size >= expected.size - 1
     for at, point in found.points { expect (point - expected[at]).length() < 1e-6 }
-    expect miss < 1e-6 or (found.points[found.points.size - 1] - join).length() < 1e-6
+    expect (found.points[found.points.size - 1] - join).length() < 1e-6
     return
   }
 

@@ -32,17 +32,22 @@ pub fn find_join(line: [Point], distances: [F64], band_width: F64) -> Join? {
   if least <= band_width / 2.0 + same_within { nearest } else { none }
 }
 
-// A line comes round, after `lap` pixels, to a place that's `offset` from its first point. It may
-// move for `spread` pixels on each side of there.
+// A line comes round, after `lap` pixels, to a place that's `offset` from its first point, which
+// may be zero. It may move for `spread` pixels on each side of there.
 pub type Miss { pub readonly offset: Point, lap: F64, spread: F64 }
 
 pub fn Miss.new(offset: Point, lap: F64, band_width: F64) -> Miss {
-  Miss { offset, lap, spread: min(widths_near_join * band_width, lap / 2.0) }
+  Miss {
+    offset: if offset.length() < same_within { Point.zero() } else { offset },
+    lap,
+    spread: min(widths_near_join * band_width, lap / 2.0),
+  }
 }
 
 // Moves a stretch that begins `start` pixels along the line, so that the line's two ends meet half
 // way. The stretch may go on into a second lap, where it's `offset` from the first.
 pub fn Miss.close(self, stretch: [Point], start: F64) -> List<Point> {
+  if @offset == Point.zero() { return copy stretch }
   distances = points.distances_along(stretch).map(distance => start + distance)
   var moved: List<Point> = [stretch[0] + @shift(start)]
   for at in 1..stretch.size {

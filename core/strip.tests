@@ -199,17 +199,21 @@ test "on any line, however far out and however wide its band, every rib is in ra
 // What follows, down to the next test, is written from the rules and calls nothing of the package.
 fn plain_miss(guide: Guide) -> Point { guide.miss?.offset else Point.zero() }
 
-fn plain_reach(guide: Guide, band: Band) -> F64 {
+fn plain_has_steps(guide: Guide) -> Bool {
   again = guide.points[..if guide.is_closed { 2 } else { 0 }]
   line = guide.points + again.map(point => point + plain_miss(guide))
   for at in 2..line.size {
     (a, b) = (line[at - 1] - line[at - 2], line[at] - line[at - 1])
     are_whole = [a.x, a.y, b.x, b.y].all(x => x == x.floor())
     turns = a.cross(b) != 0.0 or a.dot(b) < 0.0
-    if are_whole and turns and min(a.dot(a), b.dot(b)) < 144.0 { return max(band.width / 4.0, 6.0) }
+    if are_whole and turns and min(a.dot(a), b.dot(b)) < 144.0 { return true }
   }
 
-  band.width / 4.0
+  false
+}
+
+fn plain_reach(guide: Guide, band: Band) -> F64 {
+  if plain_has_steps(guide) { max(band.width / 4.0, 6.0) } else { band.width / 4.0 }
 }
 
 // Goes along the line from a point until it's `reach` away, and returns the direction to there.
@@ -244,7 +248,9 @@ fn plain_bend(guide: Guide, index: Int, reach: F64) -> PlainBend {
   var near: List<Int> = [index]
   back = plain_exit(guide, index, -1, reach, edit near) else return PlainBend { turn: 0.0, near }
   ahead = plain_exit(guide, index, 1, reach, edit near) else return PlainBend { turn: 0.0, near }
-  PlainBend { turn: 2.0 * (ahead + back).length().atan2((ahead - back).length()), near }
+  turn = 2.0 * (ahead + back).length().atan2((ahead - back).length())
+  is_at_rounded_miss = guide.miss is not none and near.has(0) and plain_has_steps(guide)
+  PlainBend { turn: if is_at_rounded_miss { turn - 0.3 / reach } else { turn }, near }
 }
 
 // The middle of a corner piece's miter, or of its diamond.
