@@ -473,6 +473,33 @@ test "a frame that misses its start has a corner piece at just the bends that ar
   expect_band_follows(pieces, kept, width, slack: if is_sharp { 0.02 * width } else { width / 4.0 })
 }
 
+// Lays out an open line as `piped` does, with a square at each end.
+fn tipped(line: [Point], width: F64 = 30.0, degrees: F64 = 50.0) -> List<Piece> {
+  border = Bitmap.filled_by(3, 2, (_, _) => 255)
+  Ornament.new(border, flat(255), width, flat(255), degrees).lay_out(Guide.open(line))
+}
+
+fn parts(pieces: [Piece]) -> Text { pieces.map(piece => piece.part.name).join(" ") }
+
+test "a hook at either end of a line is dropped" {
+  hooked = path([50.0, 100.0, 350.0, 100.0, 346.0, 103.0])
+  pieces = tipped(hooked)
+  expect parts(pieces) == "end border border border border border end"
+  expect is_as_wide_as(pieces, 30.0) and pieces == tipped(hooked[..2])
+  expect tipped(hooked.reversed()) == tipped(hooked[..2].reversed())
+}
+
+test "a hook that's traced with a mouse is dropped" {
+  hook = path([349.0, 101.0, 348.0, 101.0, 348.0, 102.0, 347.0, 102.0, 346.0, 103.0])
+  pieces = tipped(List.filled_by(301, k => vec2(50.0 + F64(k), 100.0)) + hook)
+  expect parts(pieces) == "end border border border border border end"
+  expect is_as_wide_as(pieces, 27.0)
+}
+
+test "a long last leg is no hook" {
+  expect corners(tipped(path([50.0, 100.0, 350.0, 100.0, 310.0, 130.0]))).size == 1
+}
+
 // Paints a line that's 4 pixels wide.
 fn draw_bar(edit design: Design, middle: Point, degrees: F64, length: F64 = 50.0) {
   half = heading(degrees) * length / 2.0
