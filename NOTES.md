@@ -5,7 +5,6 @@
 - **Should a long wedge come first among the spots?** A spot is where its patch is narrowest, which for a wedge is near its tip, with a gap of about a pixel. So it's listed ahead of parallel lines that are 2 pixels apart.
 - **How close to the angle must a traced bend be judged?** A thin band judges it just as a band 24 pixels wide does, and rounding can make it look up to about 20° sharper or gentler. So at 50°, a traced 60° bend is missed up to one time in fifty, and a 40° bend gets a corner piece about one time in twenty-five. Looking farther along the line would help, but would lose corners that are close together.
 - **Should a wide band keep its width on a very short traced line?** A band 24 pixels wide or more can narrow on one that's shorter than about one and a half times its width, and on a stroke of 10 pixels it can keep as little as a tenth. That's left, since designs with such bands aren't to change.
-- **Should a pen's hook at the end of a line be cut off?** It makes no corner, but the line doubles back there. So a hook of 5 pixels on a band 30 wide narrows the end piece to a spike, where one of 3 doesn't show.
 - **Should a mouse's steps be hidden on a zoomed canvas too?** Only whole pixels count as steps. Scaled by 1.013, most straight traced lines get false corners in a band 3 or 4 pixels wide, and narrow to as little as a fifth. Looking 6 pixels each way on every line would mend that, but would lose small exact shapes.
 - **Should crowding allow for lines that are a pixel wide?** The search for a notch's end leaks through them, so most of their crossings at 45° or less are marked. Lines 2 pixels wide are judged rightly, and README.md asks for 3.
 
@@ -25,6 +24,7 @@
 - In a band under 24 pixels wide, a stroke with a mouse's steps that stays within 6 pixels of its start is laid straight, unless it comes at least half way back.
 - Each stretch takes the number of repeats that's nearest to what would fit, and they stretch or squeeze equally. Corner and end pieces keep their size, unless the room between them is at most half a repeat and at most half their own length. Then they share the stretch, with no repeat.
 - A motif's natural length is at least a pixel, and is rounded up to 1/256 of one. So a long row of tiny motifs may have up to 0.4% fewer than a ruler says.
+- A hook's turn is between the straight way to the line's end and the way that the rest arrives, over the reach or over a quarter of the line if that's less. Its length is along the line, but cuts across a mouse's stair steps.
 - End pieces lie within the line's length. With no end motif, the repeats run to the line's ends.
 - A bend of exactly the chosen angle isn't a corner. Nor is one within the reach of an open line's end, or of a sharper corner.
 - A corner piece is mitered up to a turn of 151°. Past that, it's the unbent motif as a diamond on the vertex, and the two stretches overlap as they run into it.

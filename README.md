@@ -60,6 +60,12 @@ What the line misses its start by is spread over three widths on each side of th
 - If the end passes the start at a slant, that's a real bend, and it gets a corner piece if it's sharp enough. So does a corner that the line goes round twice, once after its start and again before it closes.
 - A shape that's less than six widths round is skewed as a whole. If it's less than twice as long as its miss, it's joined straight back from where it's cut.
 
+### A hook at the end of an open line
+A pen flicks back as it lands and lifts. A first or last bit that turns away from the rest by more than a right angle is dropped, at any `corner_degrees`, and the band ends at the turn. It has to be shorter than a quarter of the line, and than the *reach*, which is a quarter of the band's width, and at least 6 pixels on a mouse's line. These are the limits:
+- A bit that's as long as the reach stays. If it never gets that far from the end, it's no corner either, and may narrow the band.
+- A rounded hook is judged and cut where it sticks out farthest. So a wide curl has to come further round than a sharp flick does.
+- One hook is dropped from each end, even if what's left ends in another.
+
 ### Lines drawn with a mouse
 A mouse's points are on whole pixels, so its lines have stair steps. On such a line, even the thinnest band looks 6 pixels each way, both to measure a bend and to smooth the line. That hides the steps, and sets a limit: **a zigzag whose legs are shorter than 6 pixels may lose its corners and be smoothed away.** A traced curl may also be taken for corners, if its radius is under about 12 pixels at 50°, or 30 pixels at 30°.
 
@@ -91,6 +97,7 @@ Each of these holds for every call that returns.
 ## What's only tested
 - Bends that are sharper than the angle get a corner piece, at every whole degree. On generated scribbles, the corner pieces agree with a plain measure of each bend. On a line that's traced with a mouse, a bend gets one if it's 25° sharper than the angle, and none if it's 25° gentler. Between those, rounding may decide.
 - A closed line is cut where a plain version of the rule says, on generated scribbles. Generated rings and frames that miss their start get just the corner pieces that they should, keep nine tenths of their width, and move only near the join.
+- A line with hooks is laid out exactly as it is without them, and a bit that's just too long or too gentle stays, on generated straight lines. A mouse's hook leaves nine tenths of the width, if it turns by 125° or more and is 2 pixels shorter than the reach.
 - Repeats are equal and of the right number, as measured on generated straight legs and ovals. On scribbles, that's measured along the package's own smoothed line.
 - Rounding a straight line or a wide curve to whole pixels makes no corner, and keeps a band's width and its number of repeats, on generated lines.
 - Quadrilaterals are finite and convex, on generated scribbles. A band keeps its width where a bend has room for it.

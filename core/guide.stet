@@ -1,4 +1,5 @@
 // A drawn line, and where its corners are.
+import math { pi }
 import ./overrun { Miss }
 import ./points { Circle, Point, same_within }
 import ./problem { Problem }
@@ -71,10 +72,12 @@ internal fn Guide.has_mouse_steps(self) -> Bool {
 }
 
 fn is_stair_step(arriving: Point, leaving: Point) -> Bool {
-  [arriving, leaving].all(leg => leg == leg.map(x => x.round()))
+  [arriving, leaving].all(is_whole_pixels)
     and min(arriving.length(), leaving.length()) < shortest_exact_leg
     and points.angle_between(arriving, leaving) > 0.0
 }
+
+fn is_whole_pixels(leg: Point) -> Bool { leg == leg.map(x => x.round()) }
 
 // A bend at exactly the chosen angle isn't sharper than it, whichever way its arithmetic rounds.
 const angle_tolerance = 1e-6
@@ -192,6 +195,72 @@ fn Guide.point(self, index: Int) -> Point {
   if 0 <= index < @points.size { return @points[index] }
   point = @points[index.floor_mod(@points.size)]
   if @miss is some(miss) { point + miss.offset * F64(index.floor_div(@points.size)) } else { point }
+}
+
+// Drops the flick that a pen may have left at each end of an open line, as it landed and lifted.
+internal fn Guide.without_hooks(self, reach: F64) -> Guide {
+  last = @points.size - 1
+  (from, to) = (@turn_of_hook(0, 1, reach) else 0, @turn_of_hook(last, -1, reach) else last)
+  Guide.through(@points[from..to + 1], is_closed: false)
+}
+
+// Returns the index where the longest hook at one end turns. `inward` is the step from that end.
+fn Guide.turn_of_hook(self, end: Int, inward: Int, reach: F64) -> Int? {
+  quarter = @distances[@points.size - 1] / 4.0
+  for taken in reverse 1..=@most_steps_in_hook(end, inward, reach, quarter) {
+    index = end + taken * inward
+
+    // The rest of a short line may not go as far as the reach.
+    near = Circle { center: @points[index], radius: min(reach, quarter) }
+    (inmost, rest) = @leave(near, index, inward) else continue
+    arriving = (near.center - rest).normalize_or_zero()
+    leaving = (@points[end] - near.center).normalize_or_zero()
+    bend = Bend {
+      index,
+      turn: points.angle_between(arriving, leaving),
+      outward: arriving - leaving,
+      first: min(inmost, end),
+      last: max(inmost, end),
+    }
+
+    // The points on each side of a tip seem to turn too, even on a leg that's too long for a hook.
+    if bend.is_sharper_than(pi / 2.0) and @is_at_tip(bend) { return index }
+  }
+
+  none
+}
+
+// Stair steps would make a mouse's hook longer than a pen's. So it's measured in strides of at
+// least this many pixels, which cut across them.
+const mouse_stride = 3.0
+
+// How many steps from an end are together shorter than both the reach and a quarter of the line.
+fn Guide.most_steps_in_hook(self, end: Int, inward: Int, reach: F64, quarter: F64) -> Int {
+  var steps = 0, measured = 0.0, measured_to = @points[end]
+  for taken in 1..@points.size {
+    index = end + taken * inward
+    stride = @points[index] - measured_to
+    length = measured + stride.length()
+    if length > reach - same_within { break }
+    if (@distances[index] - @distances[end]).abs() > quarter - same_within { break }
+    steps = taken
+    if is_whole_pixels(stride) and stride.length() < mouse_stride { continue }
+    (measured, measured_to) = (length, @points[index])
+  }
+
+  steps
+}
+
+// Whether no point of a bend sticks out farther than its own. Trying the nearest first rules most
+// bends out at once, where finding each one's `tip` would take time by the square of the points.
+fn Guide.is_at_tip(self, bend: Bend) -> Bool {
+  for offset in 1..=bend.last - bend.first {
+    for index in [max(bend.index - offset, bend.first), min(bend.index + offset, bend.last)] {
+      if (@points[index] - @points[bend.index]).dot(bend.outward) > 0.0 { return false }
+    }
+  }
+
+  true
 }
 
 // Cuts the line at its corners. Each stretch has the points at both of its ends, and a closed line

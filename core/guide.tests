@@ -129,6 +129,23 @@ test "a closed line is cut where the plain rule says, and moves only near there"
   }
 }
 
+test "a hook that's rounded or bent is dropped where it sticks out farthest" {
+  body = path([-50.0, 0.0, 0.0, 0.0])
+  curl = path([1.1, 0.4, 1.5, 1.5, 1.1, 2.6, 0.0, 3.0, -2.0, 3.0])
+  expect Guide.open(body + curl).without_hooks(7.5) == Guide.open(body + curl[..2])
+  expect Guide.open(body + path([-3.5, 1.0, -2.5, 1.5])).without_hooks(7.5) == Guide.open(body)
+}
+
+test "a bit that's longer than the reach is no hook, even if it stays within it" {
+  line = Guide.open(path([-50.0, 0.0, 0.0, 0.0, -4.0, 2.0, -4.0, 6.0]))
+  expect line.without_hooks(7.5) == line
+}
+
+test "only one hook is dropped from each end, so a fine zigzag isn't eaten away" {
+  zigzag = List.filled_by(30, k => vec2(2.0 * F64(k), 7.0 * F64(k % 2)))
+  expect Guide.open(zigzag).without_hooks(7.5).points == zigzag[1..29]
+}
+
 test "a line that goes nowhere, or has a bad point, is refused" {
   expect Guide.open([]) fails :guide_too_short
   expect Guide.closed(path([5.0, 5.0, 5.0, 5.0, 5.5, 5.5])) fails :guide_too_short
