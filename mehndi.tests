@@ -565,6 +565,15 @@ test "any hook that's traced with a mouse leaves an even band, which ends at the
   for at, end in ends_of(pieces) { expect (end - body[at]).length() < 2.5 }
 }
 
+test "neither a hook nor what's drawn past a start is painted" {
+  square = path([10.0, 20.0, 60.0, 20.0, 60.0, 60.0, 10.0, 60.0])
+  (past, hooked) = (square + path([10.0, 5.0]), square + path([12.0, 62.0]))
+  style = solid(255, 12.0)
+  expect drawn(blank(70), Guide.closed(past), style)
+    == drawn(blank(70), Guide.closed(square), style)
+  expect drawn(blank(70), Guide.open(hooked), style) == drawn(blank(70), Guide.open(square), style)
+}
+
 // Paints a line that's 4 pixels wide.
 fn draw_bar(edit design: Design, middle: Point, degrees: F64, length: F64 = 50.0) {
   half = heading(degrees) * length / 2.0

@@ -56,6 +56,22 @@ fn check_time_for_any_gap(pattern: Str, lines: [Guide]) {
   )
 }
 
+// In the widest band, a quarter of each line's 200,000 points have to be searched.
+fn check_time_to_trim() {
+  solid = Bitmap.new(1, 1, [255])
+  widest = Ornament.new(solid, solid, 1e6)
+  past = List.filled_by(200_000, k => heading(F64(k) / 500.0) * (1500.0 + F64(k) / 1e4))
+  back = List.filled_by(200_000, k => vec2(F64(min(k, 298_000 - k)) / 100.0, 0.0))
+  for (shape, line) in [
+    ("runs past its start", Guide.closed(past)),
+    ("turns back", Guide.open(back)),
+  ] {
+    start = Clock.monotonic()
+    _ = timed("lay out a dense line that {shape}", () => widest.lay_out(line))
+    check(Clock.monotonic() - start < 2s, "trimming a line is quick")
+  }
+}
+
 fn main() {
   var design = timed("draw the demo's design", () => bride.design(pixels_per_mm))
   check_on_hand(design)
@@ -82,6 +98,8 @@ fn main() {
     (Guide.open([vec2(-1e6, -1e6), vec2(1e6, 1e6)]), Ornament.new(solid, solid, 1e6))
   timed("cover the hand", () => design.draw(across, widest))
   check(design.paste() == design.skin(), "a solid band has no cracks")
+
+  check_time_to_trim()
 
   rings = List.filled_by(60, ring => {
     Guide.closed(List.filled_by(720, k => heading(F64(k) / 2.0) * 12.0 * F64(ring + 1) + 750.0))
