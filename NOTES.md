@@ -1,12 +1,7 @@
 # Notes
 
 ## Open questions
-- **Should every notch that's too narrow for twice the least gap be marked?** That would be every one under 28°. Today the pixels decide between 14° and 28°, or from 8° if the least gap is under 6 pixels. At 20°, from a fifth to five sixths are marked, depending on the gap. A least gap of more than 20 pixels misses more: at 50, a 14° notch is missed one time in ten and otherwise only half marked, and at 120 it's missed one time in four. That's left, since "about 20°" was the rule, and an exact limit needs another way to find gaps.
-- **Should a long wedge come first among the spots?** A spot is where its patch is narrowest, which for a wedge is near its tip, with a gap of about a pixel. So it's listed ahead of parallel lines that are 2 pixels apart.
-- **How close to the angle must a traced bend be judged?** A thin band judges it just as a band 24 pixels wide does, and rounding can make it look up to about 20° sharper or gentler. So at 50°, a traced 60° bend is missed up to one time in fifty, and a 40° bend gets a corner piece about one time in twenty-five. Looking farther along the line would help, but would lose corners that are close together.
-- **Should a wide band keep its width on a very short traced line?** A band 24 pixels wide or more can narrow on one that's shorter than about one and a half times its width, and on a stroke of 10 pixels it can keep as little as a tenth. That's left, since designs with such bands aren't to change.
-- **Should a mouse's steps be hidden on a zoomed canvas too?** Only whole pixels count as steps. Scaled by 1.013, most straight traced lines get false corners in a band 3 or 4 pixels wide, and narrow to as little as a fifth. Looking 6 pixels each way on every line would mend that, but would lose small exact shapes.
-- **Should crowding allow for lines that are a pixel wide?** The search for a notch's end leaks through them, so most of their crossings at 45° or less are marked. Lines 2 pixels wide are judged rightly, and README.md asks for 3.
+None.
 
 ## Rules that must always hold
 1. Nothing is painted outside the hand.
@@ -18,10 +13,12 @@
 
 ## Other rules
 - A bend's angle is how far the line turns (0° is straight on), measured over a *reach* on each side. That's a quarter of the band's width, and at least 6 pixels on a line with a mouse's steps. So a shaky pen makes no corners, and neither does a jog that's much smaller than that.
+- A traced bend that's within 25° of the angle may go either way. At 50°, a traced 60° bend is missed up to one time in fifty, and a 40° bend gets a corner piece about one time in twenty-five.
 - Rounding to whole pixels makes no corner on a straight line, or on a curve whose radius is 100 pixels or more, at any angle of 30° or more. There, a band 3 pixels wide or more keeps nine tenths of its width, and has as many repeats as on the exact line, to within 3% or one repeat. (Rounding also moves a line's ends, which on a short line can make two repeats' difference if each is under 1.5 pixels long.)
 - Where a mouse's line runs past its start, a bend within the reach of the join has to be up to 3° sharper to be a corner, since the miss is rounded too.
 - Between exact straight legs of 12 pixels or more, the allowance for a mouse changes no corner.
 - In a band under 24 pixels wide, a stroke with a mouse's steps that stays within 6 pixels of its start is laid straight, unless it comes at least half way back.
+- A band that's 24 pixels wide or more may narrow on a traced line that's shorter than about one and a half times its width. On a stroke of 10 pixels, it can keep as little as a tenth.
 - Each stretch takes the number of repeats that's nearest to what would fit, and they stretch or squeeze equally. Corner and end pieces keep their size, unless the room between them is at most half a repeat and at most half their own length. Then they share the stretch, with no repeat.
 - A motif's natural length is at least a pixel, and is rounded up to 1/256 of one. So a long row of tiny motifs may have up to 0.4% fewer than a ruler says.
 - A hook's turn is between the straight way to the line's end and the way that the rest arrives, over the reach or over a quarter of the line if that's less. Its length is along the line, but cuts across a mouse's stair steps.
@@ -35,7 +32,10 @@
 - A band is laid out along all of its line, and then cut off at the hand's edge, so a motif there may show only in part. A pixel that's partly on the hand gets that share of its paste.
 - An outline's inside is whatever it winds round, in either direction.
 - Crowding is between painted lines, whether they belong to one motif, one band or two bands. The distance between guide lines isn't checked as such.
-- Lines that join are meant to touch. So the notch between them is marked only if it stays too narrow for more than twice the least gap, which is when they meet at less than about 20°. A gap that leads to a pocket is no notch, if the pocket is about 3 pixels wider.
+- Lines that join are meant to touch. So the notch between them is marked only if it stays too narrow for more than twice the least gap, which is when they meet at less than 28°.
+- Pixels decide whether a notch between 14° and 28° is marked, or from 8° if the least gap is under 6 pixels. At 20°, from a fifth to five sixths are, depending on the gap. A least gap of more than 20 pixels misses more: at 50, a 14° notch is missed one time in ten and otherwise only half marked, and at 120 it's missed one time in four.
+- A gap that leads to a pocket is no notch, though it may pass for one if the pocket is less than 3 pixels wider than its neck.
+- A wedge's spot is listed by its narrowest gap, which is about a pixel, near its tip. So it comes ahead of parallel lines that are 2 pixels apart.
 - For crowding, a pixel is paste, or skin, if it's at least half covered. So a motif that's paler than that is never crowded, and lines that are under 1.35 pixels apart may be taken to touch, all along or here and there. So the tip of a very thin wedge may get spots of its own.
 - A gap that's exactly the least gap isn't marked. Nor is one that leaves the skin, as between two fingers.
 - A cell with paste all round it, and at least three pixels, is marked if a circle of the least gap fits nowhere in it, or if it has less area than a square of the least gap. Its gap is the width of the widest circle that fits, or the side of a square of its own area if that's less.

@@ -53,7 +53,7 @@ Use enough pixels that the thinnest line and the cone's gap are each at least th
 An ornament takes about 16 bytes for each pixel of its motifs.
 
 ### A closed line that's drawn past its start
-The end of a closed line is its last three band widths, or its last quarter if that's less. If the end comes within half a width of the first point, the line closes where it's nearest, and the rest is dropped. In a tie, that's the later place. If it's the last point, or the end doesn't come that close, the last point is joined straight back to the first. **So to keep a shape as it is, end it on its first point.**
+The end of a closed line is its last three band widths, or its last quarter if that's less. If the end comes within half a width of the first point, the line closes where it's nearest, and the rest is dropped. In a tie, that's the later place. If that place is the last point, or the end doesn't come that close, the last point is joined straight back to the first. **So to keep a shape as it is, end it on its first point.**
 
 What the line misses its start by is spread over three widths on each side of the join, where the line moves by up to half of it. Corners are found before that, so the miss neither makes one nor takes one away, and a real corner at the start keeps its one piece. The band keeps nine tenths of the width that it would have had. These are the limits:
 - Closing the largest miss turns the line by 5°. Near the join, that can narrow the band further at a corner that's sharper than about 145°, or whose piece already fills its legs.
@@ -69,7 +69,7 @@ A pen flicks back as it lands and lifts. A first or last bit that turns away fro
 ### Lines drawn with a mouse
 A mouse's points are on whole pixels, so its lines have stair steps. On such a line, even the thinnest band looks 6 pixels each way, both to measure a bend and to smooth the line. That hides the steps, and sets a limit: **a zigzag whose legs are shorter than 6 pixels may lose its corners and be smoothed away.** A traced curl may also be taken for corners, if its radius is under about 12 pixels at 50°, or 30 pixels at 30°.
 
-A line counts as a mouse's if it turns anywhere between two moves of whole pixels, and one of them is shorter than 12. So pass a mouse's points as they came, without scaling or rotating them. On any other line, a band looks a quarter of its own width each way, and a thin one can follow much smaller shapes.
+A line counts as a mouse's if it turns anywhere between two moves of whole pixels, and one of them is shorter than 12. So pass a mouse's points as they came, without scaling or rotating them, or a thin band will get false corners and narrow. On any other line, a band looks a quarter of its own width each way, and a thin one can follow much smaller shapes.
 
 ## The demo
 `stet build demo/main.stet -o tmp/demo && tmp/demo` plans a bride's hand. It saves design.png, and crowded.png with the tight places in blue. demo/bride.stet has the guide lines, and demo/motifs.stet the motifs.
@@ -88,7 +88,7 @@ Each of these holds for every call that returns.
 - Nothing is painted outside the hand: no pixel of a design has more paste than its bitmap of the skin has skin. Making that bitmap from an outline is only tested.
 - After `draw`, each pixel is the darker of what it was and what the same band gives on a bare hand. So nothing is wiped away, and the order of two bands makes no difference. proved.stet states that in the calls that you make. What a band gives on a bare hand is only tested, including where it crosses itself.
 - Every repeat and end piece from `lay_out` shows all of its motif, once, though it may be narrowed, even to nothing. How wide a band is, and what a corner piece shows, are only tested.
-- In `lay_out`, a stretch has the number of repeats that's nearest to what would fit unstretched, with each length rounded up to 1/256 of a pixel. That's at least 1, unless its corner or end pieces leave next to no room. The cuts between repeats fill the room exactly, and are equal to within 1/256 of a pixel. Finding the corners, measuring the stretch and its pieces, and putting the motifs at the cuts are only tested.
+- In `lay_out`, a stretch has the number of repeats that's nearest to what would fit unstretched, with each length rounded up to 1/256 of a pixel. That's at least 1, unless its corner or end pieces leave next to no room. The cuts between repeats fill the room exactly, and are equal to within 1/256 of a pixel. Which part of a line is kept, finding the corners, measuring the stretch and its pieces, and putting the motifs at the cuts are only tested.
 - A band has no crack, and a closed one joins: each quadrilateral begins on exactly the edge where the last one ended. The exception is a hairpin's diamond, which lies over the ends of its two stretches.
 - No quadrilateral folds: of its two edges across the band, neither reaches more than about a millionth of a pixel past the line of the other, unless both have shrunk to points. That supposes that the edges' places, directions and widths come out finite and in range, which is only tested.
 - `crowding` accepts just the gaps that are finite and not negative. Its marks are only on bare skin, each spot's gap is under the least gap, and the narrowest spot comes first. That it finds the crowded places, and measures them rightly, is only tested.
@@ -104,7 +104,7 @@ Each of these holds for every call that returns.
 - A motif that's squeezed one way stays sharp the other way.
 - The painting of a quadrilateral and of a whole band, the outline filler and the search for narrow gaps agree with slow, plain versions.
 - Gaps are measured to within a pixel, between lines at any slant and between dots, down to a hairline of 1.35 pixels. Each patch of marks has one spot, where it's narrowest.
-- A closed cell is marked if it's a pixel too narrow, on generated triangles, parallelograms and lenses. A triangle or a parallelogram with a pixel to spare isn't, if its corners are 30° or more. The neck of a pocket is marked.
+- A closed cell is marked if it's a pixel too narrow, on generated triangles, parallelograms and lenses. A triangle or a parallelogram with a pixel to spare isn't, if its corners are 30° or more. The neck of a pocket is marked, if the pocket is 5 pixels wider.
 - The notch where two lines join isn't marked at 30° or more. It's marked at 14° or less for a least gap of 6 to 20 pixels, and at 8° or less for one of 3 to 6. That's on generated wedges at any slant.
 
 Indexes and integer arithmetic are checked at run time, where they aren't proved, so it isn't proved that no call panics.
