@@ -1,15 +1,16 @@
 # Notes
 
 ## Open questions
-None.
+- Where a motif's edge fades out, "no pale seam" and "nothing shows through" pull apart, since the inner half of the fade is in the shape and is pale. With no clearance, a line from behind now runs into the fade by a pixel of the picture, or of the motif if that's larger. Beyond that it's hidden, so a scan that's blurred more widely keeps a pale rim. Is that the right depth?
 
 ## Rules that must always hold
 1. Nothing is painted outside the hand.
-2. Where bands overlap, the design is no darker than the darker of them.
+2. The order of drawing makes no difference, at any levels, and no pixel is darker than the darkest band there would make it alone.
 3. Every stretch holds a whole number of motifs, and a closed band joins with no partial motif and no seam.
 4. On the line that's kept, a bend that's sharper than my angle gets a corner piece, and a gentler one doesn't. Nor do a mouse's steps.
 5. A motif never folds over itself. It narrows instead.
 6. Lines that are too close for my cone are marked, and lines with enough room aren't.
+7. Nothing shows through a band that's in front, within its shape or its clearance.
 
 ## Other rules
 - A bend's angle is how far the line turns (0° is straight on), measured over a *reach* on each side. That's a quarter of the band's width, and at least 6 pixels on a line with a mouse's steps. So a shaky pen makes no corners, and neither does a jog that's much smaller than that.
@@ -31,7 +32,11 @@ None.
 - A guide line that never gets a pixel away from its first point is refused.
 - A band is laid out along all of its line, and then cut off at the hand's edge, so a motif there may show only in part. A pixel that's partly on the hand gets that share of its paste.
 - An outline's inside is whatever it winds round, in either direction.
-- Crowding is between painted lines, whether they belong to one motif, one band or two bands. The distance between guide lines isn't checked as such.
+- A band hides only lower levels, and does so even where it's hidden itself or off the hand. What it doesn't hide is unchanged, and no repeat moves.
+- Paste that's less than half covered isn't part of a shape, so it hides nothing, and the darker of it and what's behind shows.
+- Each motif's shape is found by itself. So a border's rails shut in the skin between them right up to an open end, or to a corner or end piece that doesn't close them.
+- A filled band takes in what its kept line winds round. Where smoothing moves the band off that line, it takes in the sliver between them too, so that nothing shows there.
+- Crowding is judged on what shows. It's between painted lines, whether they belong to one motif, one band or two bands. The distance between guide lines isn't checked as such.
 - Lines that join are meant to touch. So the notch between them is marked only if it stays too narrow for more than twice the least gap, which is when they meet at less than 28°.
 - Pixels decide whether a notch between 14° and 28° is marked, or from 8° if the least gap is under 6 pixels. At 20°, from a fifth to five sixths are, depending on the gap. A least gap of more than 20 pixels misses more: at 50, a 14° notch is missed one time in ten and otherwise only half marked, and at 120 it's missed one time in four.
 - A gap that leads to a pocket is no notch, though it may pass for one if the pocket is less than 3 pixels wider than its neck.
