@@ -2,6 +2,7 @@ import random
 import vectors { vec2 }
 import ./bitmap { Bitmap }
 import ./points { Point }
+import ./strip { Part }
 
 // Takes x and y in turn.
 pub fn path(numbers: [F64]) -> List<Point> { numbers.chunks(2).map(pair => vec2(pair[0], pair[1])) }
@@ -87,4 +88,31 @@ pub fn sketch(rows: [Str]) -> (Bitmap, Bitmap) {
   (width, height) = (rows[0].size, rows.size)
   paste = Bitmap.filled_by(width, height, (x, y) => if rows[y][x] == '#' { 255 } else { 0 })
   (paste, Bitmap.filled_by(width, height, (x, y) => if rows[y][x] == ' ' { 0 } else { 255 }))
+}
+
+// The rule for a motif's shape, from its words. Openness is spread until nothing changes.
+pub fn plain_shape(motif: Bitmap, part: Part) -> Bitmap {
+  (width, height) = (motif.width, motif.height)
+  var open = Set<(Int, Int)>()
+  loop {
+    known = open.size
+    for at, tone in motif.pixels {
+      (x, y) = (at % width, at / width)
+      is_on_outline = y == 0 or match part {
+        :border => y == height - 1
+        :end => y == height - 1 or x == width - 1
+        :corner => x == width - 1 or (x == 0 and y == height - 1)
+      }
+
+      is_reached = [(x - 1, y), (x + 1, y), (x, y - 1), (x, y + 1)].any(((column, row)) => {
+        open.has((if part is :border { column.floor_mod(width) } else { column }, row))
+      })
+
+      if tone < 128 and (is_on_outline or is_reached) { open.add((x, y)) }
+    }
+
+    if open.size == known { break }
+  }
+
+  Bitmap.filled_by(width, height, (x, y) => if open.has((x, y)) { 0 } else { 255 })
 }
