@@ -7,8 +7,20 @@ import ./patch { Area, Patch, Samples, tile_side }
 // A patch that reaches a tile. The tiles are numbered in rows from the top left.
 data Visit { tile: Int, patch: Int }
 
+pub const tile_area = tile_side * tile_side
+
+// A tile's top left pixel.
+pub data Place { left: Size, top: Size } where left % tile_side == 0, top % tile_side == 0
+
 // How much a band covers each pixel of a square, in rows from the top left.
-pub type Tile { left: Size, top: Size, levels: List<u8> } where levels.size == tile_side * tile_side
+pub data Tile { place: Place, levels: List<u8> } where levels.size == tile_area
+
+// Makes a tile by asking for the pixel at each x and y of the picture.
+pub fn Tile.filled_by(place: Place, pixel: fn(Int, Int) -> u8) -> Tile {
+  levels =
+    List.filled_by(tile_area, at => pixel(place.left + at % tile_side, place.top + at / tile_side))
+  Tile { place, levels }
+}
 
 // All of a band's patches go into the same samples before those are averaged. If each were averaged
 // alone, two that share a pixel would each half cover it, and leave a pale seam.
@@ -17,9 +29,9 @@ pub fn render(patches: [Patch], width: Side) -> List<Tile> {
   visits = visits_by_tile(patches, columns)
   parallel.map(visits.chunks_by(visit => visit.tile).list(), group => {
     (left, top) = (group[0].tile % columns * tile_side, group[0].tile / columns * tile_side)
-    var samples = [[u8(0); 16]; tile_side * tile_side]
+    var samples = [[u8(0); 16]; tile_area]
     for visit in group { patches[visit.patch].paint(edit samples, left, top) }
-    Tile { left, top, levels: average(samples) }
+    Tile { place: Place { left, top }, levels: average(samples) }
   })
 }
 
@@ -48,7 +60,7 @@ simd fn average(pixels: [Samples]) -> List<u8> {
 
 // What a tile puts on the pixel whose index is `at`. One that's partly skin gets that share.
 spec fn Tile.paste_at(self, skin: Bitmap, at: Int) -> Int {
-  (x, y) = (at % skin.width - @left, at / skin.width - @top)
+  (x, y) = (at % skin.width - @place.left, at / skin.width - @place.top)
   if not (0 <= x < tile_side and 0 <= y < tile_side) { return 0 }
   Int(@levels[y * tile_side + x]) * (skin.pixels.get(at) else 0) / 255
 }
@@ -79,12 +91,13 @@ fn Tile.lay(self, edit canvas: Canvas) {
   claim every at, level in canvas.paste { level == max(Int(before[at]), @paste_at(skin, at)) }
 
   (width, height) = (canvas.hand.width, canvas.hand.height)
-  run = min(tile_side, width - @left)
-  for y in 0..min(tile_side, height - @top) {
+  run = min(tile_side, width - @place.left)
+  for y in 0..min(tile_side, height - @place.top) {
     invariant every at, level in canvas.paste {
-      level == max(Int(before[at]), if at / width < @top + y { @paste_at(skin, at) } else { 0 })
+      level
+        == max(Int(before[at]), if at / width < @place.top + y { @paste_at(skin, at) } else { 0 })
     }
 
-    canvas.lay((@top + y) * width + @left, @levels[y * tile_side..][..run])
+    canvas.lay((@place.top + y) * width + @place.left, @levels[y * tile_side..][..run])
   }
 }
