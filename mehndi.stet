@@ -11,15 +11,20 @@ import ./core/crowding
 import ./core/design
 import ./core/guide
 import ./core/hand
+import ./core/layer
 import ./core/ornament
 import ./core/points
 import ./core/problem
 import ./core/strip
 
+pub type Level = layer.Level
+
+pub type BadLayer = layer.BadLayer
 pub type Bitmap = bitmap.Bitmap
 pub type Crowding = crowding.Crowding
 pub type Design = design.Design
 pub type Guide = guide.Guide
+pub type Layer = layer.Layer
 pub type Ornament = ornament.Ornament
 pub type Part = strip.Part
 pub type Piece = strip.Piece

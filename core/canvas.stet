@@ -41,7 +41,16 @@ pub fn Canvas.lay(edit self, start: Size, run: [u8]) {
   }
 }
 
-fn on_skin(level: u8, skin: u8) -> u8 {
+// Replaces a run of pixels. It may make them paler.
+pub fn Canvas.repaint(edit self, start: Size, run: [u8]) {
+  require start + run.size <= @paste.size
+
+  for offset, level in run {
+    @paste[start + offset] = min(level, @hand.pixels[start + offset])
+  }
+}
+
+pub fn on_skin(level: u8, skin: u8) -> u8 {
   claim result == Int(level) * Int(skin) / 255
   claim result <= level and result <= skin
 

@@ -7,7 +7,19 @@ import ./strip { Band, Part, Piece, Plan }
 import ./texture { Sizes }
 
 // `end` is empty if there's no end motif.
-pub type Ornament { band: Band, border: Sizes, corner: Sizes, end: Sizes }
+pub type Ornament { internal motifs: Frozen<Motifs>, border: Sizes, corner: Sizes, end: Sizes }
+
+// The motifs as they were given. They take a sixteenth of the memory that their Sizes do, so a
+// design can keep them for each band.
+pub data Motifs { band: Band, border: Bitmap, corner: Bitmap, end: Bitmap? }
+
+pub fn Motifs.of(self, part: Part) -> read Bitmap {
+  match part {
+    :border => @border
+    :corner => @corner
+    :end => @end else panic("there's no end piece without an end motif")
+  }
+}
 
 // In each motif, 255 is paste and 0 is bare skin, and the height is scaled to the band's `width`.
 // - `border` is one repeat of a band that runs from left to right.
@@ -25,13 +37,15 @@ pub fn Ornament.new(
   if not 1.0 <= width <= max_distance { fail Problem.bad_width }
   if not 0.0 <= corner_degrees <= 180.0 { fail Problem.bad_angle }
 
+  band = Band {
+    width,
+    repeat_length: natural_length(border, width),
+    end_length: end.map(motif => natural_length(motif, width)),
+    corner_angle: corner_degrees.to_radians(),
+  }
+
   Ornament {
-    band: Band {
-      width,
-      repeat_length: natural_length(border, width),
-      end_length: end.map(motif => natural_length(motif, width)),
-      corner_angle: corner_degrees.to_radians(),
-    },
+    motifs: Frozen.of(Motifs { band, border, corner, end }),
     border: texture.at_every_size(border),
     corner: texture.at_every_size(corner),
     end: end.map(motif => texture.at_every_size(motif)) else Sizes { rows: [] },
@@ -49,15 +63,15 @@ fn natural_length(motif: Bitmap, band_width: F64) -> F64 {
 pub fn Ornament.lay_out(self, line: Guide) -> List<Piece> {
   claim strip.is_seamless(result, line.is_closed)
   claim strip.are_whole(result)
-  claim if Plan.along(line, @band) returns plan { strip.are_unfolded(result, plan.ribs) }
+  claim if Plan.along(line, @motifs.band) returns plan { strip.are_unfolded(result, plan.ribs) }
 
   // Each stretch has its ends, its number of repeats and its corner piece, and there's nothing
   // else.
-  claim if strip.measure(line, @band) returns stretches {
+  claim if strip.measure(line, @motifs.band) returns stretches {
     result.map(piece => piece.part) == stretches.flat_map(stretch => stretch.parts())
   }
 
-  strip.lay_out(line, @band)
+  strip.lay_out(line, @motifs.band)
 }
 
 // Lays the ornament out, and puts its motifs on the quadrilaterals.

@@ -28,7 +28,7 @@ const edge_slack: F32 = 1e-5
 const negligible = 1e-6
 
 // With more texels than this to a pixel, the samples would step over some.
-const most_texels_per_pixel = 4.0
+pub const most_texels_per_pixel = 4.0
 
 // The pixels from `left` and `top` up to, but not including, `right` and `bottom`.
 pub data Area { left: Int, top: Int, right: Int, bottom: Int }

@@ -33,6 +33,20 @@ pub fn at_every_size(picture: Bitmap) -> Sizes {
   Sizes { rows }
 }
 
+// Halves a picture both ways, until it's no higher than `most_rows`.
+pub fn reduced(take picture: Bitmap, most_rows: Int) -> Bitmap {
+  require most_rows >= 1
+
+  var current = picture
+  while current.height > most_rows {
+    decreases current.height
+
+    current = halve_width(halve_height(current))
+  }
+
+  current
+}
+
 fn at_every_width(picture: Bitmap) -> List<Texture> {
   var textures: List<Texture> = [pack(picture)], current = picture
   while current.width > 1 {

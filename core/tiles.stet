@@ -28,11 +28,18 @@ pub fn render(patches: [Patch], width: Side) -> List<Tile> {
   columns = width.ceil_div(tile_side)
   visits = visits_by_tile(patches, columns)
   parallel.map(visits.chunks_by(visit => visit.tile).list(), group => {
-    (left, top) = (group[0].tile % columns * tile_side, group[0].tile / columns * tile_side)
+    place = place_of(group[0].tile, columns)
     var samples = [[u8(0); 16]; tile_area]
-    for visit in group { patches[visit.patch].paint(edit samples, left, top) }
-    Tile { place: Place { left, top }, levels: average(samples) }
+    for visit in group {
+      patches[visit.patch].paint(edit samples, place.left, place.top)
+    }
+
+    Tile { place, levels: average(samples) }
   })
+}
+
+fn place_of(tile: Int, columns: Int) -> Place {
+  Place { left: tile % columns * tile_side, top: tile / columns * tile_side }
 }
 
 fn visits_by_tile(patches: [Patch], columns: Int) -> List<Visit> {
@@ -99,5 +106,40 @@ fn Tile.lay(self, edit canvas: Canvas) {
     }
 
     canvas.lay((@place.top + y) * width + @place.left, @levels[y * tile_side..][..run])
+  }
+}
+
+// What the tile puts on the skin.
+pub fn Tile.on_skin(self, skin: Bitmap) -> Tile {
+  var levels = cut(skin.pixels, skin.width, @place).levels
+  for at, edit level in levels { level = canvas.on_skin(@levels[at], level) }
+  Tile { place: @place, levels }
+}
+
+// Copies a square of a picture. It's 0 past the picture's edges.
+fn cut(pixels: [u8], width: Side, place: Place) -> Tile {
+  var levels = List.filled(tile_area, u8(0))
+  run = min(tile_side, width - place.left)
+  for y in 0..min(tile_side, pixels.size / width - place.top) {
+    levels[y * tile_side..][..run].copy_from(pixels[(place.top + y) * width + place.left..][..run])
+  }
+
+  Tile { place, levels }
+}
+
+// Cuts all of the canvas into tiles.
+pub fn of_canvas(canvas: Canvas) -> List<Tile> {
+  columns = canvas.hand.width.ceil_div(tile_side)
+  parallel.filled_by(columns * canvas.hand.height.ceil_div(tile_side), at => {
+    cut(canvas.paste, canvas.hand.width, place_of(at, columns))
+  })
+}
+
+// Replaces a square of the canvas with the tile.
+pub fn Tile.repaint(self, edit canvas: Canvas) {
+  (width, height) = (canvas.hand.width, canvas.hand.height)
+  run = min(tile_side, width - @place.left)
+  for y in 0..min(tile_side, height - @place.top) {
+    canvas.repaint((@place.top + y) * width + @place.left, @levels[y * tile_side..][..run])
   }
 }

@@ -1,0 +1,97 @@
+// Tucking one band behind another, through the calls that a user makes.
+import mehndi { Bitmap, Design, Guide, Layer, Ornament }
+import ../core/helpers { path }
+
+data Band { line: Guide, style: Ornament, layer: Layer }
+
+fn flat(tone: u8) -> Bitmap { Bitmap.new(1, 1, [tone]) }
+
+fn motif(is_paste: fn(Int, Int) -> Bool) -> Bitmap {
+  Bitmap.filled_by(40, 40, (x, y) => if is_paste(x, y) { 255 } else { 0 })
+}
+
+fn rails() -> Bitmap { motif((_, y) => y < 4 or y >= 36) }
+
+fn straight(ends: [F64], border: Bitmap, width: F64, layer: Layer) -> Band {
+  Band { line: Guide.open(path(ends)), style: Ornament.new(border, border, width), layer }
+}
+
+fn post(layer: Layer = Layer()) -> Band {
+  straight([100.0, 0.0, 100.0, 200.0], flat(255), 10.0, layer)
+}
+
+fn bar(border: Bitmap, layer: Layer, y: F64 = 100.0) -> Band {
+  straight([0.0, y, 200.0, y], border, 40.0, layer)
+}
+
+fn drawn(bands: [Band], skin: Bitmap? = none) -> Design {
+  var design = Design.new(skin else Bitmap.new(200, 200, List.filled(40_000, u8(255))))
+  for band in bands { design.draw(band.line, band.style, band.layer) }
+  design
+}
+
+fn column(design: Design, x: Int = 100) -> List<u8> {
+  paste = design.paste()
+  List.filled_by(paste.height, y => paste.at(x, y))
+}
+
+// Where the paste starts and stops, in turn.
+fn cuts(tones: [u8]) -> List<Int> {
+  var found = List<Int>()
+  for at, tone in tones + [u8(0)] {
+    if (tone >= 128) == (found.size % 2 == 0) { found.push(at) }
+  }
+
+  found
+}
+
+test "bands on one level overlap, whichever level it is" {
+  layer = Layer(each(-100, 0, 100))
+  expect column(drawn([post(layer), bar(rails(), layer)])) == List.filled(200, u8(255))
+}
+
+test "a band is hidden between the rails of one in front, whichever is drawn first" {
+  bands = [post(Layer(-1)), bar(rails(), Layer())]
+  expect cuts(column(drawn(if each(true, false) { bands.list() } else { bands.reversed() })))
+    == [0, 84, 116, 200]
+}
+
+test "with no clearance, a line from behind joins the paste in front with no seam" {
+  design = drawn([post(), bar(rails(), Layer(1), y: 100.5)])
+  tones = column(design)
+  expect tones[..84].all(tone => tone >= 250) and tones[86..115].all(tone => tone == 0)
+  expect design.crowding(4.0).spots.is_empty()
+}
+
+test "nor is there a seam at the soft edge of a motif that's enlarged or reduced" {
+  rows = each(10, 40, 53, 400)
+
+  // The rails are from 5.3 to 14 pixels inside the band's edges, and fade over a pixel or a row.
+  soft = Bitmap.filled_by(1, rows, (_, y) => {
+    depth = 4.35 - (((F64(y) + 0.5) * 40.0 / F64(rows) - 20.0).abs() - 10.35).abs()
+    u8((127.5 + 255.0 * depth / max(40.0 / F64(rows), 1.0)).to_int_clamped(0, 255))
+  })
+
+  tones = column(drawn([post(), bar(soft, Layer(1), y: each(100.0, 100.4))]))
+  expect tones[..90].all(tone => tone >= 250) and tones[99..101] == [0, 0]
+}
+
+test "a closed box hides what's in it, and an open one doesn't" {
+  is_open = each(false, true)
+  box = motif((x, y) => {
+    is_hollow = 14 <= x <= 25 and (if is_open { 10 } else { 14 }) <= y <= 25
+    10 <= x <= 29 and 10 <= y <= 29 and not is_hollow
+  })
+
+  expected: List<Int> = if is_open { [0, 200] } else { [0, 94, 106, 200] }
+  expect cuts(column(drawn([post(), bar(box, Layer(1))]))) == expected
+}
+
+test "paste that's half covered hides a darker band, and anything paler doesn't" {
+  (tone, expected) = each((u8(128), u8(128)), (127, 255))
+  expect column(drawn([post(), bar(flat(tone), Layer(1))]))[80..120] == List.filled(40, expected)
+}
+
+test "a level that's out of range is refused" {
+  expect Layer.new(each(-101, 101, Int.max_value())) fails :bad_level
+}
