@@ -20,39 +20,43 @@ pub fn Sizes.within(self, width: F64, height: F64) -> read Texture {
   row[row.find_where(texture => F64(texture.width) <= width) else { row.size - 1 }]
 }
 
+// What a texel of a smaller copy takes from those that it covers. With the darkest, a fine line
+// never fades away.
+pub type Shrinking = mean | darkest
+
 // Painting a large scan from a smaller copy keeps its fine lines from breaking up.
-pub fn at_every_size(picture: Bitmap) -> Sizes {
-  var rows: List<List<Texture>> = [at_every_width(picture)], current = picture
+pub fn at_every_size(picture: Bitmap, how: Shrinking = :mean) -> Sizes {
+  var rows: List<List<Texture>> = [at_every_width(picture, how)], current = picture
   while current.height > 1 {
     decreases current.height
 
-    current = halve_height(current)
-    rows.push(at_every_width(current))
+    current = halve_height(current, how)
+    rows.push(at_every_width(current, how))
   }
 
   Sizes { rows }
 }
 
 // Halves a picture both ways, until it's no higher than `most_rows`.
-pub fn reduced(take picture: Bitmap, most_rows: Int) -> Bitmap {
+pub fn reduced(take picture: Bitmap, most_rows: Int, how: Shrinking) -> Bitmap {
   require most_rows >= 1
 
   var current = picture
   while current.height > most_rows {
     decreases current.height
 
-    current = halve_width(halve_height(current))
+    current = halve_width(halve_height(current, how), how)
   }
 
   current
 }
 
-fn at_every_width(picture: Bitmap) -> List<Texture> {
+fn at_every_width(picture: Bitmap, how: Shrinking) -> List<Texture> {
   var textures: List<Texture> = [pack(picture)], current = picture
   while current.width > 1 {
     decreases current.width
 
-    current = halve_width(current)
+    current = halve_width(current, how)
     textures.push(pack(current))
   }
 
@@ -75,7 +79,7 @@ fn pack(picture: Bitmap) -> Texture {
   Texture { width: picture.width, height: picture.height, cells }
 }
 
-fn halve_width(picture: Bitmap) -> Bitmap {
+fn halve_width(picture: Bitmap, how: Shrinking) -> Bitmap {
   claim result.width == (picture.width + 1) / 2
 
   width = (picture.width + 1) / 2
@@ -83,36 +87,41 @@ fn halve_width(picture: Bitmap) -> Bitmap {
   for y in 0..picture.height {
     row = picture.row(y)
     for x in 0..width {
-      pixels[y * width + x] = halved(x, picture.width, old_x => row[old_x])
+      pixels[y * width + x] = halved(x, picture.width, how, old_x => row[old_x])
     }
   }
 
   bitmap.of_size(width, picture.height, pixels)
 }
 
-fn halve_height(picture: Bitmap) -> Bitmap {
+fn halve_height(picture: Bitmap, how: Shrinking) -> Bitmap {
   claim result.height == (picture.height + 1) / 2
 
   height = (picture.height + 1) / 2
   var pixels = List.filled(picture.width * height, u8(0))
   for y in 0..height {
     for x in 0..picture.width {
-      pixels[y * picture.width + x] = halved(y, picture.height, old_y => picture.at(x, old_y))
+      pixels[y * picture.width + x] = halved(y, picture.height, how, old_y => picture.at(x, old_y))
     }
   }
 
   bitmap.of_size(picture.width, height, pixels)
 }
 
-// One texel of a line that had `count` of them, and now has half as many. It's the mean of the part
-// that it covers, so an odd size doesn't shift the picture.
-inline fn halved(at: Int, count: Side, old_texel: fn(Int) -> u8) -> u8 {
-  var total = 0
+// One texel of a line that had `count` of them, and now has half as many. It's made from just the
+// part that it covers, so an odd size doesn't shift the picture.
+inline fn halved(at: Int, count: Side, how: Shrinking, old_texel: fn(Int) -> u8) -> u8 {
+  var total = 0, darkest: u8 = 0
   for old_at in max(2 * at - 1, 0)..min(2 * at + 2, count) {
-    total += overlap(old_at, count, at, (count + 1) / 2) * old_texel(old_at)
+    (share, tone) = (overlap(old_at, count, at, (count + 1) / 2), old_texel(old_at))
+    total += share * tone
+    if 2 * share >= (count + 1) / 2 { darkest = max(darkest, tone) }
   }
 
-  u8((total + count / 2) / count)
+  match how {
+    :mean => u8((total + count / 2) / count)
+    :darkest => darkest
+  }
 }
 
 // How much texel `a` of `a_count` overlaps texel `b` of `b_count`, where all of `b` is `a_count`.

@@ -12,7 +12,7 @@ test "the widths and the heights each halve down to one texel" {
   }
 }
 
-fn halve(picture: Bitmap) -> Bitmap { halve_height(halve_width(picture)) }
+fn halve(picture: Bitmap) -> Bitmap { halve_height(halve_width(picture, :mean), :mean) }
 
 test "halving an odd size keeps a picture centered" {
   expect halve(Bitmap.new(5, 1, [0, 0, 250, 0, 0])).pixels == [0, 150, 0]
@@ -22,4 +22,12 @@ test "halving an odd size keeps a picture centered" {
 test "halving keeps a flat tone" {
   (width, height, tone) = (each(1..8), each(1..8), each(u8(0), 77, 255))
   expect halve(Bitmap.filled_by(width, height, (_, _) => tone)).pixels.all(level => level == tone)
+}
+
+test "a copy that takes the darkest keeps a single texel, about where it was" {
+  size = each(2..20)
+  dot = each(0..size)
+  half = halve_width(Bitmap.filled_by(size, 1, (x, _) => if x == dot { 255 } else { 0 }), :darkest)
+  expect half.at((2 * dot + 1) * half.width / (2 * size), 0) == 255
+  expect half.pixels.count(tone => tone > 0) <= 2
 }

@@ -3,6 +3,7 @@ import parallel
 import ./bitmap { Bitmap, Side }
 import ./canvas { Canvas }
 import ./patch { Area, Patch, Samples, tile_side }
+import ./pinches
 
 // A patch that reaches a tile. The tiles are numbered in rows from the top left.
 data Visit { tile: Int, patch: Int }
@@ -24,7 +25,8 @@ pub fn Tile.filled_by(place: Place, pixel: fn(Int, Int) -> u8) -> Tile {
 
 // All of a band's patches go into the same samples before those are averaged. If each were averaged
 // alone, two that share a pixel would each half cover it, and leave a pale seam.
-pub fn render(patches: [Patch], width: Side) -> List<Tile> {
+// If `is_hard`, each sample is taken to be either solid or bare.
+pub fn render(patches: [Patch], width: Size, is_hard: Bool = false) -> List<Tile> {
   columns = width.ceil_div(tile_side)
   visits = visits_by_tile(patches, columns)
   parallel.map(visits.chunks_by(visit => visit.tile).list(), group => {
@@ -34,6 +36,7 @@ pub fn render(patches: [Patch], width: Side) -> List<Tile> {
       patches[visit.patch].paint(edit samples, place.left, place.top)
     }
 
+    if is_hard { harden(edit samples) }
     Tile { place, levels: average(samples) }
   })
 }
@@ -55,6 +58,14 @@ fn visits_by_tile(patches: [Patch], columns: Int) -> List<Visit> {
 
   visits.sort_by_int(visit => visit.tile)
   visits
+}
+
+simd fn harden(edit pixels: [Samples]) {
+  for edit samples in pixels {
+    for edit tone in samples {
+      tone = if pinches.is_covered(tone) { 255 } else { 0 }
+    }
+  }
 }
 
 simd fn average(pixels: [Samples]) -> List<u8> {

@@ -92,6 +92,78 @@ test "paste that's half covered hides a darker band, and anything paler doesn't"
   expect column(drawn([post(), bar(flat(tone), Layer(1))]))[80..120] == List.filled(40, expected)
 }
 
-test "a level that's out of range is refused" {
-  expect Layer.new(each(-101, 101, Int.max_value())) fails :bad_level
+fn row(design: Design, y: Int) -> List<u8> { design.paste().row(y).list() }
+
+test "a clearance leaves a gap, which is judged like any other" {
+  design = drawn([post(), bar(rails(), Layer(1, 6.0))])
+  expect cuts(column(design)) == [0, 74, 80, 84, 116, 120, 126, 200]
+  expect design.crowding(4.0).spots.is_empty()
+  spots = design.crowding(8.0).spots.sorted_by(spot => spot.at.y)
+  expect spots.size == 2 and spots.all(spot => spot.gap.is_near(6.0, 0.1))
+  expect spots[0].at.y.is_near(77.0, 1.0) and spots[1].at.y.is_near(123.0, 1.0)
+}
+
+test "a clearance hides nothing on its own level or above" {
+  expect drawn([post(), bar(rails(), Layer(0, 6.0))]).paste()
+    == drawn([post(), bar(rails(), Layer())]).paste()
+
+  design = drawn([post(Layer(0, 6.0)), bar(rails(), Layer(-1, 6.0))])
+  expect column(design) == List.filled(200, u8(255))
+  expect cuts(row(design, 82)) == [0, 89, 95, 105, 111, 200]
+}
+
+test "a band that's hidden still hides those behind it, in any order of drawing" {
+  stem = bar(motif((_, y) => 18 <= y <= 21), Layer(1, 6.0))
+  expect cuts(column(drawn([post(), stem]))) == [0, 92, 98, 102, 108, 200]
+
+  bands = [post(), stem, straight([0.0, 115.0, 200.0, 115.0], flat(255), 10.0, Layer(2, 10.0))]
+  design = drawn(bands)
+  expect cuts(column(design)) == [0, 92, 98, 100, 110, 120, 130, 200]
+  for order in [[0, 2, 1], [1, 0, 2], [1, 2, 0], [2, 0, 1], [2, 1, 0]] {
+    expect drawn(order.map(at => bands[at])).paste() == design.paste()
+  }
+}
+
+test "lines that are hidden are never marked" {
+  var design = drawn([97.0, 103.0].map(y => straight([80.0, y, 120.0, y], flat(255), 4.0, Layer())))
+  expect design.crowding(4.0).spots.size == 1
+  front = bar(rails(), Layer(1, 6.0))
+  design.draw(front.line, front.style, front.layer)
+  expect design.paste() == drawn([front]).paste() and design.crowding(4.0).spots.is_empty()
+}
+
+fn draw_bar(edit design: Design, level: Int, clearance: F64) {
+  band = bar(flat(255), Layer(level, clearance), y: 30.0)
+  design.draw(band.line, band.style, band.layer)
+}
+
+test "a shape counts where it's off the hand, and a bad layer changes nothing" {
+  skin = Bitmap.filled_by(200, 200, (_, y) => if y <= 78 { 255 } else { 0 })
+  var design = drawn([post(), bar(rails(), Layer(1, 6.0))], skin)
+  before = design.paste()
+  expect cuts(column(design)) == [0, 74]
+
+  for level in [-101, 101, Int.max_value()] {
+    expect draw_bar(edit design, level, 0.0) fails :bad_level
+  }
+
+  for clearance in [-1.0, 201.0, F64.nan(), F64.infinity()] {
+    expect draw_bar(edit design, 1, clearance) fails :bad_clearance
+  }
+
+  expect design.paste() == before
+}
+
+test "a shape counts where it's off the picture, up to the largest clearance" {
+  (y, expected) = each((-210.0, [10, 200]), (410.0, [0, 190]), (-219.0, [1, 200]))
+  expect cuts(column(drawn([post(), bar(rails(), Layer(1, 200.0), y)]))) == expected
+}
+
+test "a hairline in a large scan keeps its clearance" {
+  line = each(300, 301, 317)
+  hairline = Bitmap.filled_by(1, 1000, (_, y) => if y == line { 255 } else { 0 })
+  found = cuts(column(drawn([post(), bar(hairline, Layer(1, 10.0))])))
+  middle = 80.0 + F64(line) * 0.04
+  expect found.size == 4
+  expect F64(found[1]).is_near(middle - 10.0, 1.0) and F64(found[2]).is_near(middle + 10.0, 1.0)
 }
