@@ -4,10 +4,12 @@ import parallel
 import vectors { vec2 }
 import ./bitmap { Bitmap, Side }
 import ./clearance
+import ./fill { Fill }
 import ./guide { Guide }
 import ./layer { Layer }
 import ./ornament { Motifs }
 import ./patch { Area, Patch, most_texels_per_pixel }
+import ./points { Point }
 import ./shape
 import ./strip { Part, Piece, Quad }
 import ./texture { Shrinking, Sizes }
@@ -22,25 +24,30 @@ fn Stroke.has_clearance(self) -> Bool { @layer.clearance > 0.0 }
 
 // A place may have two tiles, and then the darker counts.
 pub fn render(stroke: Stroke, width: Side, height: Side) -> List<Tile> {
-  pieces = strip.lay_out(stroke.line, stroke.motifs.band)
+  // A shape that's off the picture may have its clearance on it. So it's moved into a larger one.
+  margin = clearance.margin(stroke.layer.clearance)
+  bounds = Area { left: 0, top: 0, right: width + 2 * margin, bottom: height + 2 * margin }
+  shift = vec2(F64(margin), F64(margin))
+  var pieces = strip.lay_out(stroke.line, stroke.motifs.band)
+  for edit piece in pieces {
+    for edit quad in piece.quads {
+      quad.places = arrays.map(quad.places, place => place + shift)
+    }
+  }
+
   shapes = parallel.map(Part.all, part => {
     is_used = pieces.any(piece => piece.part == part)
     if is_used { shape_sizes(stroke, part) } else { Sizes { rows: [] } }
   })
 
-  // A shape that's off the picture may have its clearance on it.
-  margin = clearance.margin(stroke.layer.clearance)
-  bounds = Area { left: 0, top: 0, right: width + 2 * margin, bottom: height + 2 * margin }
-  own = tiles.render(
-    patches(pieces, shapes, F64(margin), bounds),
-    bounds.right,
-    stroke.has_clearance(),
-  )
-  if stroke.has_clearance() {
-    clearance.grow(own, stroke.layer.clearance, width, height)
-  } else {
-    own
-  }
+  patches = pieces.flat_map(piece => {
+    piece.quads.filter_map(quad => Patch.new(quad, shapes[Int(piece.part)], bounds))
+  })
+
+  fill = if stroke.line.is_filled { inside(stroke, pieces, shift, bounds) } else { none }
+  own = tiles.render(patches, bounds.right, is_hard: stroke.has_clearance(), fill: fill)
+  if not stroke.has_clearance() { return own }
+  clearance.grow(own, stroke.layer.clearance, width, height)
 }
 
 fn shape_sizes(stroke: Stroke, part: Part) -> Sizes {
@@ -54,21 +61,14 @@ fn shape_sizes(stroke: Stroke, part: Part) -> Sizes {
   texture.at_every_size(texture.reduced(full_size, most_rows, how), how)
 }
 
-// `shapes` has an item for each Part. The pieces are moved right and down by `margin`.
-fn patches(pieces: [Piece], shapes: [Sizes], margin: F64, bounds: Area) -> List<Patch> {
-  from shapes
+// A band follows its kept line only once that's been smoothed. What's behind would show in the
+// slivers between the two, so the band's own middle line is filled as well.
+fn inside(stroke: Stroke, shifted: [Piece], shift: Point, bounds: Area) -> Fill {
+  kept = strip.kept_line(stroke.line, stroke.motifs.band).stretches(corners: [])[0]
+  middle = shifted.flat_map(piece => {
+    is_diamond = piece.part is :corner and piece.quads.size == 1
+    piece.quads.map(quad => quad.places[0].mix(quad.places[if is_diamond { 2 } else { 3 }], 0.5))
+  })
 
-  var found = List<Patch>()
-  for piece in pieces {
-    for quad in piece.quads {
-      moved = Quad {
-        ..quad,
-        places: arrays.map(quad.places, place => place + vec2(margin, margin)),
-      }
-
-      if Patch.new(moved, shapes[Int(piece.part)], bounds) is some(patch) { found.push(patch) }
-    }
-  }
-
-  found
+  Fill.new([kept.map(point => point + shift), middle], bounds)
 }

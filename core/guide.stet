@@ -9,6 +9,7 @@ import ./problem { Problem }
 pub type Guide {
   pub readonly points: List<Point>,
   pub readonly is_closed: Bool,
+  pub readonly is_filled: Bool = false,
   distances: List<F64>,
   was_ended_on_start: Bool = false,
   internal miss: Miss? = none,
@@ -25,6 +26,11 @@ pub fn Guide.closed(drawn: [Point]) -> Guide fails Problem {
   was_ended_on_start = ring.last() == ring.first()
   if was_ended_on_start { _ = ring.pop() }
   Guide { ..Guide.through(ring, is_closed: true), was_ended_on_start }
+}
+
+// A closed line whose band also hides the lower levels in all that the line winds round.
+pub fn Guide.filled(drawn: [Point]) -> Guide fails Problem {
+  Guide { ..Guide.closed(drawn), is_filled: true }
 }
 
 fn Guide.through(take line: List<Point>, is_closed: Bool) -> Guide {

@@ -4,12 +4,12 @@ import ./points { Point }
 import ./problem { Problem }
 
 // Each row of pixels is measured along this many level lines, in this many steps to a pixel.
-const lines_per_row = 16
-const steps_per_pixel = 256
+pub const lines_per_row = 16
+pub const steps_per_pixel = 256
 
 // Where the outline crosses a line, in steps from the left, and whether it goes down (1) or up
 // (-1).
-data Crossing { at: Int, winding: Int }
+pub data Crossing { at: Int, winding: Int }
 
 // Returns how much of each pixel is inside the outline, whose last point is joined to its first.
 // It may run either way round, and a part that it goes round twice is inside.
@@ -29,7 +29,7 @@ pub fn fill_outline(width: Int, height: Int, outline: [Point]) -> Bitmap fails P
 
 // Each line's crossings are in order from the left. One that's off the picture is moved to its
 // edge.
-fn crossings_by_line(outline: [Point], width: Size, height: Size) -> List<List<Crossing>> {
+pub fn crossings_by_line(outline: [Point], width: Size, height: Size) -> List<List<Crossing>> {
   var lines = List.filled(height * lines_per_row, List<Crossing>())
   for index, from in outline {
     to = outline[(index + 1) % outline.size]

@@ -1,6 +1,6 @@
 import random
 import vectors { vec2 }
-import ./helpers { path, scattered }
+import ./helpers { is_inside, path, scattered }
 
 test "a pixel on the edge is covered in proportion" {
   mask = fill_outline(4, 3, path([0.5, 1.0, 3.0, 1.0, 3.0, 2.25, 0.5, 2.25]))
@@ -20,17 +20,6 @@ test "a bad outline is refused" {
   expect fill_outline(3, 3, path([0.0, 0.0, 3.0, 3.0])) fails :outline_too_short
   bad = each(F64.nan(), F64.infinity(), -1_000_001.0)
   expect fill_outline(3, 3, path([0.0, 0.0, 3.0, bad, 0.0, 3.0])) fails :bad_point(1)
-}
-
-// The plain way: adds up the angles that the outline's sides take up, as seen from the point.
-fn is_inside(outline: [Point], point: Point) -> Bool {
-  var angle = 0.0
-  for index, from in outline {
-    (a, b) = (from - point, outline[(index + 1) % outline.size] - point)
-    angle += a.cross(b).atan2(a.dot(b))
-  }
-
-  angle.abs() > 3.0
 }
 
 test "any outline is filled as a count of points inside it says" (seed: u32) {

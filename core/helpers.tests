@@ -116,3 +116,15 @@ pub fn plain_shape(motif: Bitmap, part: Part) -> Bitmap {
 
   Bitmap.filled_by(width, height, (x, y) => if open.has((x, y)) { 0 } else { 255 })
 }
+
+// Whether an outline winds round a point, by adding up the angles that its sides take up from
+// there.
+pub fn is_inside(outline: [Point], point: Point) -> Bool {
+  var angle = 0.0
+  for index, from in outline {
+    (a, b) = (from - point, outline[(index + 1) % outline.size] - point)
+    angle += a.cross(b).atan2(a.dot(b))
+  }
+
+  angle.abs() > 3.0
+}

@@ -12,11 +12,11 @@ pub const tile_side = 32
 pub type Samples = [u8; 16]
 
 // No two of the places share a row or a column, so level and upright edges get every shade too.
-const sample_x: [F32; 16] = [
+pub const sample_x: [F32; 16] = [
   0.5, 1.5, 2.5, 3.5, 4.5, 5.5, 6.5, 7.5, 8.5, 9.5, 10.5, 11.5, 12.5, 13.5, 14.5, 15.5,
 ]
 
-const sample_y: [F32; 16] = [
+pub const sample_y: [F32; 16] = [
   2.5, 7.5, 12.5, 1.5, 6.5, 11.5, 0.5, 5.5, 10.5, 15.5, 4.5, 9.5, 14.5, 3.5, 8.5, 13.5,
 ]
 
@@ -32,6 +32,18 @@ pub const most_texels_per_pixel = 4.0
 
 // The pixels from `left` and `top` up to, but not including, `right` and `bottom`.
 pub data Area { left: Int, top: Int, right: Int, bottom: Int }
+
+// The least part of the area that has all that's between some points.
+pub fn Area.around(self, places: [Point]) -> Area {
+  var low = places[0], high = places[0]
+  for place in places { (low, high) = (low.min(place), high.max(place)) }
+  Area {
+    left: low.x.floor().to_int_clamped(@left, @right),
+    top: low.y.floor().to_int_clamped(@top, @bottom),
+    right: high.x.ceil().to_int_clamped(@left, @right),
+    bottom: high.y.ceil().to_int_clamped(@top, @bottom),
+  }
+}
 
 // A point is on the inner side of an edge by `normal.dot(point) + offset` pixels.
 data Edge { normal: Point, offset: F64 }
@@ -65,14 +77,7 @@ pub fn Patch.new(quad: Quad, sizes: Sizes, bounds: Area) -> Patch? {
   from sizes
 
   [a, b, c, d] = quad.places
-  (low, high) = (a.min(b).min(c).min(d), a.max(b).max(c).max(d))
-  area = Area {
-    left: low.x.floor().to_int_clamped(bounds.left, bounds.right),
-    top: low.y.floor().to_int_clamped(bounds.top, bounds.bottom),
-    right: high.x.ceil().to_int_clamped(bounds.left, bounds.right),
-    bottom: high.y.ceil().to_int_clamped(bounds.top, bounds.bottom),
-  }
-
+  area = bounds.around(quad.places)
   if area.left == area.right or area.top == area.bottom or (c - a).cross(d - b) < negligible {
     return none
   }

@@ -103,7 +103,7 @@ fn reach_past_steps(guide: Guide, band: Band) -> F64? {
 }
 
 // The part of a line that the artist meant to draw.
-fn kept_line(drawn: Guide, band: Band) -> Guide {
+pub fn kept_line(drawn: Guide, band: Band) -> Guide {
   if drawn.is_closed { return drawn.without_overrun(band.width) }
   drawn.without_hooks(reach: reach_past_steps(drawn, band) else (band.width / 4.0))
 }

@@ -2,11 +2,13 @@
 import parallel
 import ./bitmap { Bitmap, Side }
 import ./canvas { Canvas }
+import ./fill { Fill }
 import ./patch { Area, Patch, Samples, tile_side }
 import ./pinches
 
-// A patch that reaches a tile. The tiles are numbered in rows from the top left.
-data Visit { tile: Int, patch: Int }
+// A patch that reaches a tile, or none for the fill. The tiles are numbered in rows from the top
+// left.
+data Visit { tile: Int, patch: Int? }
 
 pub const tile_area = tile_side * tile_side
 
@@ -26,14 +28,29 @@ pub fn Tile.filled_by(place: Place, pixel: fn(Int, Int) -> u8) -> Tile {
 // All of a band's patches go into the same samples before those are averaged. If each were averaged
 // alone, two that share a pixel would each half cover it, and leave a pale seam.
 // If `is_hard`, each sample is taken to be either solid or bare.
-pub fn render(patches: [Patch], width: Size, is_hard: Bool = false) -> List<Tile> {
+pub fn render(
+  patches: [Patch],
+  width: Size,
+  is_hard: Bool = false,
+  fill: Fill? = none,
+) -> List<Tile> {
   columns = width.ceil_div(tile_side)
-  visits = visits_by_tile(patches, columns)
+  var visits = List<Visit>()
+  for index, patch in patches { add_visits(edit visits, index, patch.area, columns) }
+
+  // The sort is stable, so the fill comes after each tile's patches.
+  if fill is some(inside) { add_visits(edit visits, none, inside.area, columns) }
+  visits.sort_by_int(visit => visit.tile)
   parallel.map(visits.chunks_by(visit => visit.tile).list(), group => {
     place = place_of(group[0].tile, columns)
     var samples = [[u8(0); 16]; tile_area]
     for visit in group {
-      patches[visit.patch].paint(edit samples, place.left, place.top)
+      if visit.patch is some(index) {
+        patches[index].paint(edit samples, place.left, place.top)
+      } else if fill is some(inside) {
+        inside.paint(edit samples, place.left, place.top)
+        if group.size > 1 { inside.seal(edit samples, place.left, place.top) }
+      }
     }
 
     if is_hard { harden(edit samples) }
@@ -45,19 +62,12 @@ fn place_of(tile: Int, columns: Int) -> Place {
   Place { left: tile % columns * tile_side, top: tile / columns * tile_side }
 }
 
-fn visits_by_tile(patches: [Patch], columns: Int) -> List<Visit> {
-  var visits = List<Visit>()
-  for index, patch in patches {
-    Area { left, top, right, bottom } = patch.area
-    for row in top / tile_side..bottom.ceil_div(tile_side) {
-      for column in left / tile_side..right.ceil_div(tile_side) {
-        visits.push(Visit { tile: row * columns + column, patch: index })
-      }
+fn add_visits(edit visits: List<Visit>, patch: Int?, area: Area, columns: Int) {
+  for row in area.top / tile_side..area.bottom.ceil_div(tile_side) {
+    for column in area.left / tile_side..area.right.ceil_div(tile_side) {
+      visits.push(Visit { tile: row * columns + column, patch })
     }
   }
-
-  visits.sort_by_int(visit => visit.tile)
-  visits
 }
 
 simd fn harden(edit pixels: [Samples]) {

@@ -1,6 +1,7 @@
 // Tucking one band behind another, through the calls that a user makes.
-import mehndi { Bitmap, Design, Guide, Layer, Ornament }
-import ../core/helpers { path }
+import mehndi { Bitmap, Design, Guide, Layer, Ornament, Point }
+import vectors { vec2 }
+import ../core/helpers { heading, path, ring }
 
 data Band { line: Guide, style: Ornament, layer: Layer }
 
@@ -166,4 +167,59 @@ test "a hairline in a large scan keeps its clearance" {
   middle = 80.0 + F64(line) * 0.04
   expect found.size == 4
   expect F64(found[1]).is_near(middle - 10.0, 1.0) and F64(found[2]).is_near(middle + 10.0, 1.0)
+}
+
+fn solid_band(line: Guide, layer: Layer) -> Band {
+  Band { line, style: Ornament.new(flat(255), flat(255), 10.0), layer }
+}
+
+test "a ring hides what's inside it only if it's filled, whichever way round it's drawn" {
+  clockwise = ring(vec2(100.0, 100.0), 50.0, 180)
+  circle = if each(true, false) { clockwise } else { clockwise.reversed() }
+  hollow = drawn([post(), solid_band(Guide.closed(circle), Layer(1, 6.0))])
+  expect cuts(column(hollow)) == [0, 39, 45, 55, 61, 139, 145, 155, 161, 200]
+  filled = drawn([post(), solid_band(Guide.filled(circle), Layer(1, 6.0))])
+  expect cuts(column(filled)) == [0, 39, 45, 55, 145, 155, 161, 200]
+}
+
+test "a filled ring may run off the picture, and paints nothing more" {
+  circle = ring(vec2(100.0, 200.0), 50.0, 180)
+  filled = solid_band(Guide.filled(circle), Layer(1, 6.0))
+  expect cuts(column(drawn([post(), filled]))) == [0, 139, 145, 155]
+  expect drawn([filled]).paste() == drawn([solid_band(Guide.closed(circle), Layer())]).paste()
+}
+
+// Covers all of the picture.
+fn backdrop(tone: u8 = 255) -> Band {
+  straight([-9.0, 100.0, 209.0, 100.0], flat(tone), 220.0, Layer())
+}
+
+fn bare_band(line: Guide, width: F64, layer: Layer) -> Band {
+  Band { line, style: Ornament.new(flat(0), flat(0), width), layer }
+}
+
+test "both loops of a figure of eight are filled" {
+  eight = Guide.filled(
+    path([20.0, 20.0, 180.0, 180.0, 20.0, 180.0, 180.0, 20.0]).map(point => point + vec2(0.4, 0.0))
+  )
+  design = drawn([backdrop(), bare_band(eight, 10.0, Layer(1))])
+  expect cuts(column(design, 60)) == [0, 20, 60, 140, 180, 200]
+}
+
+test "what's drawn past a filled ring's start isn't filled" {
+  circle = ring(vec2(100.0, 100.0), 50.0, 180)
+  (ended, past) = (circle + circle[..1], circle + circle[..1] + path([190.0, 110.0, 170.0, 140.0]))
+  expect drawn([backdrop(), bare_band(Guide.filled(past), 40.0, Layer(1))]).paste()
+    == drawn([backdrop(), bare_band(Guide.filled(ended), 40.0, Layer(1))]).paste()
+}
+
+test "there's no crack between a fill and a shape that only reaches its line" {
+  // The band is smoothed away from its line at the dent, which is too gentle to be a corner.
+  line = path([30.5, 40.5, 100.0, 65.0, 169.5, 40.5, 169.5, 169.5, 30.5, 169.5])
+  rows = each(40, 400)
+  outer_half = Bitmap.filled_by(1, rows, (_, y) => if y < rows / 2 { 130 } else { 0 })
+  style = Ornament.new(outer_half, flat(130), 40.0)
+  front = Band { line: Guide.filled(line), style, layer: Layer(1) }
+  (alone, both) = (drawn([front]).paste(), drawn([backdrop(), front]).paste())
+  for y in 55..180 { expect both.row(y)[20..180] == alone.row(y)[20..180] }
 }
