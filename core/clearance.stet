@@ -46,6 +46,13 @@ pub fn grow(shape: [Tile], clearance: F64, width: Size, height: Size) -> List<Ti
 
 // A solid pixel with solid ones on all four sides is never the nearest.
 fn edge_of(tile: Tile, by_place: Map<Place, [u8]>, clearance: F64, border: Size) -> List<Source> {
+  is_deep = [(0, 0), (-1, 0), (1, 0), (0, -1), (0, 1)].all(((right, down)) => {
+    levels =
+      tile_at(by_place, tile.place.left + right * tile_side, tile.place.top + down * tile_side)
+    levels is some(there) and there.count(level => level == 255) == tile_area
+  })
+
+  if is_deep { return [] }
   var found = List<Source>()
   for at, level in tile.levels {
     if level == 0 { continue }
@@ -67,9 +74,13 @@ fn edge_of(tile: Tile, by_place: Map<Place, [u8]>, clearance: F64, border: Size)
   found
 }
 
+fn tile_at(by_place: Map<Place, [u8]>, x: Int, y: Int) -> [u8]? {
+  if x < 0 or y < 0 { return none }
+  by_place.get(Place { left: x - x % tile_side, top: y - y % tile_side })
+}
+
 fn is_solid(by_place: Map<Place, [u8]>, x: Int, y: Int) -> Bool {
-  if x < 0 or y < 0 { return false }
-  levels = by_place.get(Place { left: x - x % tile_side, top: y - y % tile_side }) else return false
+  levels = tile_at(by_place, x, y) else return false
   levels[y % tile_side * tile_side + x % tile_side] == 255
 }
 

@@ -40,3 +40,15 @@ test "any shape grows as if each pixel were measured from all of it" (seed: u32)
     expect F64(found).is_near((covers.max() else 0.0).clamp(0.0, 255.0), 0.6)
   }
 }
+
+test "a large solid shape grows from its edges, and round a hole in it" {
+  // There are five tiles each way, of which the outer ones are the margin.
+  shape = List.filled_by(25, at => {
+    Tile.filled_by(Place { left: at % 5 * 32, top: at / 5 * 32 }, (x, y) => {
+      if x < 96 or y < 64 or y >= 96 { 255 } else { 0 }
+    })
+  })
+
+  there = grow(shape, 3.0, 96, 96).filter(tile => tile.place == Place { left: 64, top: 32 })
+  expect [2, 3].map(x => there.map(tile => tile.levels[16 * 32 + x]).max() else 0) == [255, 0]
+}

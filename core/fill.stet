@@ -18,10 +18,11 @@ pub fn Fill.new(outlines: [List<Point>], bounds: Area) -> Fill {
   var lines = List.filled(height * lines_per_row, List<Crossing>())
   for outline in outlines {
     for at, line in hand.crossings_by_line(outline.map(point => point - origin), width, height) {
-      lines[at] = ins_and_outs((lines[at] + ins_and_outs(line)).sorted_by(crossing => crossing.at))
+      lines[at].extend(ins_and_outs(line))
     }
   }
 
+  for edit line in lines { line = ins_and_outs(line.sorted_by(crossing => crossing.at)) }
   Fill { area, lines }
 }
 
@@ -35,6 +36,16 @@ fn ins_and_outs(line: [Crossing]) -> List<Crossing> {
   }
 
   kept
+}
+
+// Whether all of a tile is inside, as most of a large fill's are.
+pub fn Fill.holds(self, left: Int, top: Int) -> Bool {
+  if top < @area.top or top + tile_side > @area.bottom { return false }
+  start = (left - @area.left) * steps_per_pixel
+  @lines[(top - @area.top) * lines_per_row..][..tile_side * lines_per_row].all(line => {
+    next = line.partition_point(crossing => crossing.at <= start)
+    next % 2 == 1 and line[next].at >= start + tile_side * steps_per_pixel
+  })
 }
 
 // Makes each sample that's inside solid, in the tile whose top left pixel is at `left` and `top`.

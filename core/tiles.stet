@@ -43,6 +43,10 @@ pub fn render(
   visits.sort_by_int(visit => visit.tile)
   parallel.map(visits.chunks_by(visit => visit.tile).list(), group => {
     place = place_of(group[0].tile, columns)
+    if fill is some(inside) and inside.holds(place.left, place.top) {
+      return Tile { place, levels: List.filled(tile_area, u8(255)) }
+    }
+
     var samples = [[u8(0); 16]; tile_area]
     for visit in group {
       if visit.patch is some(index) {
