@@ -53,15 +53,15 @@ fn Shape.outline(self) -> List<Pixel> {
   }
 }
 
-// Takes the fade one pixel further, into paste that's darker than the last and is still darkening.
-// So an even tone doesn't fade, however pale it is.
+// Takes the fade one pixel further, into paste that's darker than the last and goes on darkening
+// the same way. So an even tone doesn't fade, however pale it is.
 fn Shape.fade_inward(edit self, edge: [Pixel]) -> List<Pixel> {
   var reached = List<Pixel>()
   for pixel in edge {
-    for next in @neighbors(pixel) {
+    for way, next in @neighbors(pixel) {
       tone = @paste(next)
       if @tones[@index(next)] < 255 or tone <= @paste(pixel) { continue }
-      if @neighbors(next).any(beyond => @paste(beyond) > tone) {
+      if @paste(@neighbors(next)[way]) > tone {
         @keep_tone(next)
         reached.push(next)
       }

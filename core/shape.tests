@@ -51,6 +51,11 @@ test "a soft edge fades as its paste does, but only so far in, and not on its sh
   expect column(soft, 9) == [0, 90, 150, 210, 255, 255, 255, 255]
 }
 
+test "pale paste doesn't fade for being beside darker paste" {
+  motif = Bitmap.new(2, 3, [0, 0, 128, 200, 128, 200])
+  expect of(motif, :border, fade: 1).pixels == [0, 0, 255, 255, 255, 255]
+}
+
 test "any motif's shape is what a plain search finds" (seed: u32, part: Part) {
   var rng = random.new(seed)
   motif = Bitmap.filled_by(rng.between(1, 9), rng.between(1, 9), (_, _) => u8(rng.below(256)))
