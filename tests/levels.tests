@@ -1,7 +1,8 @@
 // Tucking one band behind another, through the calls that a user makes.
 import mehndi { Bitmap, Design, Guide, Layer, Ornament, Point }
+import random
 import vectors { vec2 }
-import ../core/helpers { heading, path, ring }
+import ../core/helpers { heading, is_inside, nearest_share, path, plain_shape, ring, scattered }
 
 data Band { line: Guide, style: Ornament, layer: Layer }
 
@@ -222,4 +223,138 @@ test "there's no crack between a fill and a shape that only reaches its line" {
   front = Band { line: Guide.filled(line), style, layer: Layer(1) }
   (alone, both) = (drawn([front]).paste(), drawn([backdrop(), front]).paste())
   for y in 55..180 { expect both.row(y)[20..180] == alone.row(y)[20..180] }
+}
+
+fn bare_hand(side: Int) -> Bitmap { Bitmap.new(side, side, List.filled(side * side, u8(255))) }
+
+fn center_of(at: Int, side: Int) -> Point { vec2(F64(at % side), F64(at / side)) + 0.5 }
+
+fn any_line(edit rng: random.Rng) -> Guide {
+  line = path([-5.0, 3.0]) + scattered(edit rng, rng.between(1, 4), 40.0) + path([20.0, 45.0])
+  match rng.below(3) {
+    0 => Guide.open(line)
+    1 => Guide.closed(line)
+    else => Guide.filled(line)
+  }
+}
+
+fn any_clearance(edit rng: random.Rng) -> F64 {
+  if rng.chance(0.4) { 0.0 } else { 30.0 * rng.float().powi(3) }
+}
+
+fn any_band(edit rng: random.Rng) -> Band {
+  noise = Bitmap.filled_by(rng.between(1, 9), rng.between(1, 9), (_, _) => u8(rng.below(256)))
+  style = Ornament.new(noise, noise, 1.0 + 11.0 * rng.float(), noise, 180.0 * rng.float())
+  level = [-100, 0, 1, 100][rng.below(4)]
+  Band { line: any_line(edit rng), style, layer: Layer(level, any_clearance(edit rng)) }
+}
+
+test "any bands give one picture in any order, and no darker than the darkest alone" (seed: u32) {
+  var rng = random.new(seed)
+  skin = Bitmap.filled_by(37, 35, (_, _) => if rng.chance(0.7) {
+    255
+  } else {
+    u8(rng.below(2) * rng.below(256))
+  })
+
+  var bands = List.filled_by(rng.between(2, 4), _ => any_band(edit rng))
+  paste = drawn(bands, skin).paste()
+  rng.shuffle(edit bands)
+  expect drawn(bands, skin).paste() == paste
+
+  front = bands.map(band => Int(band.layer.level)).max()
+  alone = bands.map(band => (band.layer.level == front, drawn([band], skin).paste().pixels))
+  for at, tone in paste.pixels {
+    expect tone <= skin.pixels[at] and alone.any(((_, pixels)) => tone <= pixels[at])
+    expect alone.all(((is_in_front, pixels)) => not is_in_front or tone >= pixels[at])
+  }
+}
+
+// How far a point is from what some outlines wind round.
+fn distance_to(outlines: [List<Point>], point: Point) -> F64 {
+  var least = F64.infinity()
+  for outline in outlines {
+    for at, from in outline {
+      to = outline[(at + 1) % outline.size]
+      least = min(least, (from.mix(to, nearest_share(from, to, point)) - point).length())
+    }
+  }
+
+  if outlines.any(outline => is_inside(outline, point)) { 0.0 } else { least }
+}
+
+// Checks some pixels against a plain measure of their distance from the front band's shape.
+fn expect_hides(edit rng: random.Rng, front: Band, shape: [List<Point>]) {
+  behind = straight([-9.0, 20.0, 49.0, 20.0], flat(220), 50.0, Layer(-1))
+  (alone, both) =
+    (drawn([front], bare_hand(40)).paste(), drawn([front, behind], bare_hand(40)).paste())
+  clearance = front.layer.clearance
+  for _ in 0..40 {
+    at = rng.below(1600)
+    point = center_of(at, 40)
+    distance = distance_to(shape, point)
+
+    // A pixel reaches at least half a pixel from its center, so this lets a cut be 3/4 of one out.
+    if distance > clearance + 1.25 { expect both.pixels[at] == max(alone.pixels[at], 220) }
+    if distance <= clearance - 1.25 { expect both.pixels[at] == alone.pixels[at] }
+    if distance == 0.0 and both.pixels[at] != alone.pixels[at] { expect is_near_edge(shape, point) }
+  }
+}
+
+// Whether the shape ends within about a pixel of a pixel's center. It searches closely, since there
+// may be just a sliver of skin between two legs of a band.
+fn is_near_edge(shape: [List<Point>], center: Point) -> Bool {
+  var rng = random.new(0)
+  for _ in 0..20_000 {
+    place = center + heading(360.0 * rng.float()) * 1.25 * rng.float().sqrt()
+    if not shape.any(outline => is_inside(outline, place)) { return true }
+  }
+
+  false
+}
+
+test "any motif hides its shape and its clearance, and nothing else, at any slant" (seed: u32) {
+  var rng = random.new(seed)
+
+  // It's made of blocks of 4 pixels, and is laid at its own size.
+  blocks = Bitmap.filled_by(4, 5, (_, _) => [u8(0), 127, 128, 200][rng.below(4)])
+  border = Bitmap.filled_by(16, 20, (x, y) => blocks.at(x / 4, y / 4))
+  (middle, way) = (scattered(edit rng, 1, 40.0)[0], heading(360.0 * rng.float()))
+  (start, solid) = (middle - way * 16.0, plain_shape(blocks, :border))
+  var shape = List<List<Point>>()
+  for y in 0..5 {
+    for x in 0..8 {
+      if solid.at(x % 4, y) == 0 { continue }
+      shape.push(path([0.0, 0.0, 1.0, 0.0, 1.0, 1.0, 0.0, 1.0]).map(corner => {
+        start + (way * (F64(x) + corner.x) + way.perpendicular() * (F64(y) + corner.y - 2.5)) * 4.0
+      }))
+    }
+  }
+
+  line = Guide.open([start, start + way * 32.0])
+  style = Ornament.new(border, border, 20.0)
+  expect_hides(edit rng, Band { line, style, layer: Layer(0, any_clearance(edit rng)) }, shape)
+}
+
+test "a band of rails hides all of its pieces, however it bends, narrows or crosses" (seed: u32) {
+  var rng = random.new(seed)
+  corner = motif((x, y) => y < 4 or x >= 36 or (x < 4 and y >= 36))
+  end = motif((x, y) => y < 4 or y >= 36 or x >= 36)
+  style = Ornament.new(rails(), corner, 6.0 + 10.0 * rng.float(), end, 180.0 * rng.float())
+  line = Guide.open(path([-5.0, 3.0]) + scattered(edit rng, 2, 40.0))
+  shape = style.lay_out(line).flat_map(piece => piece.quads).map(quad => quad.places.list())
+  expect_hides(edit rng, Band { line, style, layer: Layer(0, any_clearance(edit rng)) }, shape)
+}
+
+test "the cut round a ring is as smooth as a painted edge, in a pale band too" {
+  (clearance, tone) = (each(0.3, 2.0, 7.6, 200.0), each(u8(255), 90))
+  center = vec2(5.3, 4.7) - heading(40.0) * (if clearance > 100.0 { clearance } else { 0.0 })
+  front = solid_band(Guide.filled(ring(center, 25.0, 200)), Layer(1, clearance))
+  behind = straight([-9.0, 20.0, 49.0, 20.0], flat(tone), 50.0, Layer())
+  for at, found in drawn([front, behind], bare_hand(40)).paste().pixels {
+    past_band = (center_of(at, 40) - center).length() - 30.0
+    if past_band < 0.8 { continue }
+    share = (past_band - clearance + 0.5).clamp(0.0, 1.0)
+    expect (F64(found) / F64(tone)).is_near(share, 0.2)
+  }
 }
