@@ -16,6 +16,9 @@ import ./core/ornament
 import ./core/points
 import ./core/problem
 import ./core/strip
+import ./core/stack
+
+pub type Coat = stack.Coat
 
 pub type Level = layer.Level
 

@@ -1,12 +1,14 @@
 // Rules about several calls, stated of the calls that users make. These are proved, and never run.
-import ./mehndi { Design, Guide, Layer, Ornament }
+import ./core/layer { most_level }
+import ./core/stack
+import ./mehndi { Bitmap, Design, Guide, Layer, Level, Ornament }
 
 pub data Stroke { line: Guide, style: Ornament, layer: Layer }
 
 // On one level, paste on paste is never darker than both, and never wipes anything away: each pixel
 // is the darker of what it was and what the same band gives on a bare hand.
 pub fn overlap_is_the_darker(take design: Design, band: Stroke) -> ProofOnly<Bool> {
-  require design.is_all_on(band.layer.level)
+  proved require design.is_all_on(band.layer.level)
 
   claim result
 
@@ -18,9 +20,8 @@ pub fn overlap_is_the_darker(take design: Design, band: Stroke) -> ProofOnly<Boo
   proof_only(every at, level in after.pixels { level == max(before.pixels[at], alone.pixels[at]) })
 }
 
+// That's at any levels, whatever has been drawn before.
 pub fn order_makes_no_difference(design: Design, first: Stroke, second: Stroke) -> Bool {
-  require design.is_all_on(first.layer.level), second.layer.level == first.layer.level
-
   claim result
 
   var forward = copy design, backward = copy design
@@ -28,5 +29,61 @@ pub fn order_makes_no_difference(design: Design, first: Stroke, second: Stroke) 
   forward.draw(second.line, second.style, second.layer)
   backward.draw(second.line, second.style, second.layer)
   backward.draw(first.line, first.style, first.layer)
+  prove every at in 0..design.skin().pixels.size { forward.coats(at) == backward.coats(at) } by {
+    prove forward.coats(at).size == backward.coats(at).size
+    prove every plane, coat in forward.coats(at) { coat == backward.coats(at)[plane] }
+  }
+
   forward.paste() == backward.paste()
+}
+
+// No pixel is darker than the darkest band there would make it on a bare hand.
+pub fn no_darker_than_the_darkest(skin: Bitmap, bands: [Stroke], at: Size) -> Bool {
+  require at < skin.pixels.size
+
+  claim result
+
+  var design = Design.new(skin), darkest: u8 = 0
+  for band in bands {
+    invariant design.skin() == skin
+    invariant every coat in design.coats(at) { coat.paste <= darkest }
+
+    var bare = Design.new(skin)
+    bare.draw(band.line, band.style)
+    darkest = max(darkest, bare.paste().pixels[at])
+    design.draw(band.line, band.style, band.layer)
+  }
+
+  proof stack.no_darker_than_the_darkest(design.coats(at), darkest)
+  design.paste().pixels[at] <= darkest
+}
+
+// Where a level covers all of a pixel, a band that's drawn behind it makes no difference.
+pub fn nothing_shows_through(take design: Design, front: Level, behind: Stroke, at: Size) -> Bool {
+  require at < design.skin().pixels.size, behind.layer.level < front
+  proved require design.coats(at)[front + most_level].cover == 255
+
+  claim result
+
+  spec coats = design.coats(at)
+  before = design.paste().pixels[at]
+  design.draw(behind.line, behind.style, behind.layer)
+  proof stack.nothing_shows_through(coats, design.coats(at), front + most_level)
+  design.paste().pixels[at] == before
+}
+
+// Where no higher level covers a pixel, a band loses none of its paste.
+pub fn the_uncovered_shows(take design: Design, band: Stroke, at: Size) -> Bool {
+  require at < design.skin().pixels.size
+  proved require every plane, coat in design.coats(at) {
+    plane <= band.layer.level + most_level or coat.cover == 0
+  }
+
+  claim result
+
+  var bare = Design.new(design.skin())
+  bare.draw(band.line, band.style)
+  design.draw(band.line, band.style, band.layer)
+  proof stack.the_uncovered_shows(design.coats(at), band.layer.level + most_level)
+  design.paste().pixels[at] >= bare.paste().pixels[at]
 }

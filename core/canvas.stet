@@ -45,6 +45,12 @@ pub fn Canvas.lay(edit self, start: Size, run: [u8]) {
 pub fn Canvas.repaint(edit self, start: Size, run: [u8]) {
   require start + run.size <= @paste.size
 
+  claim @hand == old @hand
+  claim every at, level in @paste {
+    is_in_run = start <= at < start + run.size
+    level == if is_in_run { min(run[at - start], @hand.pixels[at]) } else { (old @paste)[at] }
+  }
+
   for offset, level in run {
     @paste[start + offset] = min(level, @hand.pixels[start + offset])
   }

@@ -22,6 +22,23 @@ pub data Stroke { line: Guide, motifs: Frozen<Motifs>, layer: Layer }
 // clearance is measured from a hard edge, and from even the finest line.
 fn Stroke.has_clearance(self) -> Bool { @layer.clearance > 0.0 }
 
+// How much the band hides of the pixel whose index is `at`, from 0 to 255.
+pub spec fn Stroke.cover_at(self, width: Side, height: Side, at: Size) -> u8 {
+  cover = rendered(self, width, height) else return 0
+  tiles.tone(cover, tiles.cell_of(at, width))
+}
+
+// A claim takes this to be none if `render` would panic.
+fn rendered(stroke: Stroke, width: Side, height: Side) -> List<Tile>? {
+  render(stroke, width, height)
+}
+
+// The most that any of the bands hides of it.
+pub spec fn cover_at(strokes: [Stroke], width: Side, height: Side, at: Size) -> u8 {
+  last = strokes.last() else return 0
+  max(cover_at(strokes[..strokes.size - 1], width, height, at), last.cover_at(width, height, at))
+}
+
 // A place may have two tiles, and then the darker counts.
 pub fn render(stroke: Stroke, width: Side, height: Side) -> List<Tile> {
   // A shape that's off the picture may have its clearance on it. So it's moved into a larger one.

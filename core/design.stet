@@ -1,32 +1,44 @@
-import parallel
 import ./bitmap { Bitmap, Side }
 import ./canvas { Canvas }
 import ./cover { Stroke }
 import ./crowding { Crowding }
 import ./guide { Guide }
-import ./layer { Layer, default_layer }
+import ./layer { Layer, Level, default_layer, most_level }
 import ./ornament { Ornament }
 import ./patch { Area }
 import ./problem { Problem }
-import ./stack { Stack }
-import ./tiles { Tile }
+import ./stack { Coat, Stack }
+import ./tiles { Cell, Tile }
 
 // A hand, and what's been drawn on it. The canvas is what shows.
 //
 // While the bands are all on one level, nothing is hidden. So they go straight onto the canvas, and
 // their `strokes` are only kept for later. The first band on another level starts the `stack`.
 pub type Design { canvas: Canvas, strokes: List<Stroke> = [], stack: Stack? = none }
+  claim every at, level in @canvas.paste {
+    level == min(stack.showing(coats_of(@canvas, @strokes, @stack, at)), @canvas.hand.pixels[at])
+  }
+
+spec fn coats_of(canvas: Canvas, strokes: [Stroke], levels: Stack?, at: Size) -> [Coat] {
+  found = levels else return on_one_level(canvas, strokes, at)
+  found.coats(tiles.cell_of(at, canvas.hand.width))
+}
+
+// What each level paints on the pixel whose index is `at`, and hides of it, from back to front.
+pub spec fn Design.coats(self, at: Size) -> [Coat] { coats_of(@canvas, @strokes, @stack, at) }
 
 // In `skin`, 255 is the hand and 0 is outside it. The design has the same size.
 pub fn Design.new(take skin: Bitmap) -> Design {
   claim result.skin() == old skin
   claim every level in result.canvas.paste { level == 0 }
+  claim every level: Level { result.is_all_on(level) }
 
+  proof stack.one_level_shows(stack.no_coats(), 0)
   Design { canvas: Canvas.new(skin) }
 }
 
 // Whether no band has been drawn on any other level.
-pub fn Design.is_all_on(self, level: Int) -> Bool {
+pub spec fn Design.is_all_on(self, level: Int) -> Bool {
   @stack is none and (@strokes.is_empty() or @strokes[0].layer.level == level)
 }
 
@@ -39,6 +51,11 @@ pub fn Design.draw(edit self, line: Guide, style: Ornament, layer: Layer = defau
 
   claim @skin() == skin
   claim @is_all_on(layer.level) == is_one_level
+
+  // The band is added to its own level, whatever is on the others.
+  claim if render(line, style, skin.width, skin.height) returns band {
+    @is_after(old self, Stroke { line, motifs: style.motifs, layer }, band)
+  }
 
   // On one level, each pixel gets the darker of what it had and what the band puts on its skin.
   // proved.stet has what follows from that for several bands.
@@ -54,33 +71,81 @@ pub fn Design.draw(edit self, line: Guide, style: Ornament, layer: Layer = defau
   }
 
   stroke = Stroke { line, motifs: style.motifs, layer }
-  (width, height) = (@canvas.hand.width, @canvas.hand.height)
-  painted = render(line, style, width, height)
-  if @is_all_on(layer.level) {
-    tiles.lay(edit @canvas, painted)
-    @strokes.push(stroke)
-    return
+  painted = render(line, style, @canvas.hand.width, @canvas.hand.height)
+  if @stack is none and @strokes.first_items(1).all(first => first.layer.level == layer.level) {
+    @lay(stroke, painted)
+  } else {
+    @tuck(stroke, painted)
+  }
+}
+
+// Whether a band has been added to its own level of each pixel, and nothing else has changed.
+spec fn Design.is_after(self, before: Design, stroke: Stroke, painted: [Tile]) -> Bool {
+  skin = before.skin()
+  @skin() == skin and every at in 0..skin.pixels.size {
+    paste = u8(tiles.paste_at(painted, skin, at))
+    hidden = stroke.cover_at(skin.width, skin.height, at)
+    @coats(at) == stack.added(before.coats(at), stroke.layer.level, paste, hidden)
+  }
+}
+
+fn Design.lay(edit self, stroke: Stroke, painted: [Tile]) {
+  proved require @is_all_on(stroke.layer.level)
+
+  claim @is_after(old self, stroke, painted) and @is_all_on(stroke.layer.level)
+  claim every at, level in @canvas.paste {
+    level == max(Int((old @canvas.paste)[at]), tiles.paste_at(painted, @canvas.hand, at))
   }
 
-  var stack = @stack.take() else first_level(@canvas, replace(edit @strokes, []))
-  paste = parallel.map(painted, tile => tile.on_skin(@canvas.hand))
-  hidden = cover.render(stroke, width, height)
-  stack.add(layer.level, paste, hidden)
-  places = Set.of(paste.map(tile => tile.place) + hidden.map(tile => tile.place)).keys()
-  for tile in parallel.map(places, place => stack.shown(place)) { tile.repaint(edit @canvas) }
-  @stack = stack
+  proof stack.one_level_shows(stack.no_coats(), 0)
+  tiles.lay(edit @canvas, painted)
+  @strokes.push(stroke)
+  prove every at, level in @canvas.paste {
+    level == stack.showing(on_one_level(@canvas, @strokes, at))
+  } by {
+    stack.one_level_shows(on_one_level(@canvas, @strokes, at), stroke.layer.level + most_level)
+  }
+}
+
+fn Design.tuck(edit self, stroke: Stroke, painted: [Tile]) {
+  claim @is_after(old self, stroke, painted) and @stack is not none
+
+  paste = tiles.on_skin(painted, @canvas.hand)
+  hidden = cover.render(stroke, @canvas.hand.width, @canvas.hand.height)
+  var levels = @stack.take() else first_level(@canvas, replace(edit @strokes, []))
+  levels.draw(edit @canvas, stroke.layer.level, paste, hidden)
+  @stack = levels
+}
+
+// The coats of a pixel, if all the bands went straight onto the canvas.
+spec fn on_one_level(canvas: Canvas, strokes: [Stroke], at: Size) -> [Coat] {
+  first = strokes.first() else return stack.no_coats()
+  hidden = cover.cover_at(strokes, canvas.hand.width, canvas.hand.height, at)
+  stack.added(stack.no_coats(), first.layer.level, canvas.paste.get(at) else 0, hidden)
 }
 
 // Starts a stack with the bands that went straight onto the canvas.
 fn first_level(canvas: Canvas, strokes: [Stroke]) -> Stack {
-  level = strokes[0].layer.level
-  var stack = Stack.new()
-  stack.add(level, paste: tiles.of_canvas(canvas), cover: [])
-  for stroke in strokes {
-    stack.add(level, paste: [], cover: cover.render(stroke, canvas.hand.width, canvas.hand.height))
+  spec pixels = canvas.paste.size
+
+  claim every at in 0..pixels {
+    result.coats(tiles.cell_of(at, canvas.hand.width)) == on_one_level(canvas, strokes, at)
   }
 
-  stack
+  (level, width, height) = (strokes[0].layer.level, canvas.hand.width, canvas.hand.height)
+  var levels = Stack.new()
+  levels.add(level, paste: tiles.of_canvas(canvas), cover: [])
+  for done, stroke in strokes {
+    invariant every at in 0..pixels {
+      hidden = cover.cover_at(strokes[..done], width, height, at)
+      levels.coats(tiles.cell_of(at, width))
+        == stack.added(stack.no_coats(), level, canvas.paste[at], hidden)
+    }
+
+    levels.add(level, paste: [], cover: cover.render(stroke, width, height))
+  }
+
+  levels
 }
 
 // What a band covers of a picture. That can't depend on what's been drawn there.

@@ -18,6 +18,29 @@ pub data Place { left: Size, top: Size } where left % tile_side == 0, top % tile
 // How much a band covers each pixel of a square, in rows from the top left.
 pub data Tile { place: Place, levels: List<u8> } where levels.size == tile_area
 
+// One pixel of a tile, for claims.
+pub data Cell { place: Place, index: Size } where index < tile_area
+
+// Where the pixel whose index is `at` falls among a picture's tiles.
+pub spec fn cell_of(at: Size, width: Side) -> Cell {
+  (x, y) = (at % width, at / width)
+  place = Place { left: x - x % tile_side, top: y - y % tile_side }
+  Cell { place, index: y % tile_side * tile_side + x % tile_side }
+}
+
+pub spec fn Tile.tone(self, cell: Cell) -> u8 {
+  if cell.place == @place { @levels[cell.index] } else { 0 }
+}
+
+// The most that any of the tiles has there.
+pub spec fn tone(tiles: [Tile], cell: Cell) -> u8 {
+  claim every tile in tiles { tile.tone(cell) <= result }
+  claim result == 0 or any tile in tiles { tile.tone(cell) == result }
+
+  last = tiles.last() else return 0
+  max(tone(tiles[..tiles.size - 1], cell), last.tone(cell))
+}
+
 // Makes a tile by asking for the pixel at each x and y of the picture.
 pub fn Tile.filled_by(place: Place, pixel: fn(Int, Int) -> u8) -> Tile {
   levels =
@@ -99,7 +122,7 @@ spec fn Tile.paste_at(self, skin: Bitmap, at: Int) -> Int {
 
 // The most that any of the tiles puts there.
 pub spec fn paste_at(tiles: [Tile], skin: Bitmap, at: Int) -> Int {
-  claim result >= 0
+  claim 0 <= result <= 255
 
   last = tiles.last() else return 0
   max(paste_at(tiles[..tiles.size - 1], skin, at), last.paste_at(skin, at))
@@ -135,17 +158,42 @@ fn Tile.lay(self, edit canvas: Canvas) {
 }
 
 // What the tile puts on the skin.
-pub fn Tile.on_skin(self, skin: Bitmap) -> Tile {
-  var levels = cut(skin.pixels, skin.width, @place).levels
+fn Tile.on_skin(self, skin: Bitmap) -> Tile {
+  claim every at in 0..skin.pixels.size {
+    result.tone(cell_of(at, skin.width)) == @paste_at(skin, at)
+  }
+
+  var levels = cut(skin.pixels, skin.width, skin.height, @place).levels
   for at, edit level in levels { level = canvas.on_skin(@levels[at], level) }
   Tile { place: @place, levels }
 }
 
+pub fn on_skin(tiles: [Tile], skin: Bitmap) -> List<Tile> {
+  claim every at in 0..skin.pixels.size {
+    tone(result, cell_of(at, skin.width)) == paste_at(tiles, skin, at)
+  }
+
+  parallel.map(tiles, tile => tile.on_skin(skin))
+}
+
 // Copies a square of a picture. It's 0 past the picture's edges.
-fn cut(pixels: [u8], width: Side, place: Place) -> Tile {
+fn cut(pixels: [u8], width: Side, height: Side, place: Place) -> Tile {
+  require pixels.size == width * height
+
+  claim result.place == place
+  claim every at, level in pixels {
+    cell_of(at, width).place != place or result.tone(cell_of(at, width)) == level
+  }
+
   var levels = List.filled(tile_area, u8(0))
   run = min(tile_side, width - place.left)
-  for y in 0..min(tile_side, pixels.size / width - place.top) {
+  for y in 0..min(tile_side, height - place.top) {
+    invariant levels.size == tile_area
+    invariant every at, level in pixels {
+      cell = cell_of(at, width)
+      cell.place != place or at / width >= place.top + y or levels[cell.index] == level
+    }
+
     levels[y * tile_side..][..run].copy_from(pixels[(place.top + y) * width + place.left..][..run])
   }
 
@@ -154,17 +202,45 @@ fn cut(pixels: [u8], width: Side, place: Place) -> Tile {
 
 // Cuts all of the canvas into tiles.
 pub fn of_canvas(canvas: Canvas) -> List<Tile> {
-  columns = canvas.hand.width.ceil_div(tile_side)
-  parallel.filled_by(columns * canvas.hand.height.ceil_div(tile_side), at => {
-    cut(canvas.paste, canvas.hand.width, place_of(at, columns))
-  })
+  claim every at, level in canvas.paste { tone(result, cell_of(at, canvas.hand.width)) == level }
+
+  (width, height) = (canvas.hand.width, canvas.hand.height)
+  columns = width.ceil_div(tile_side)
+  rows = height.ceil_div(tile_side)
+  all = parallel.filled_by(
+    columns * rows,
+    at => cut(canvas.paste, width, height, place_of(at, columns)),
+  )
+  prove every at, level in canvas.paste { tone(all, cell_of(at, width)) == level } by {
+    number = at / width / tile_side * columns + at % width / tile_side
+    prove 0 <= number < all.size
+    prove place_of(number, columns) == cell_of(at, width).place
+    prove all[number].tone(cell_of(at, width)) == level
+  }
+
+  all
 }
 
 // Replaces a square of the canvas with the tile.
 pub fn Tile.repaint(self, edit canvas: Canvas) {
+  spec skin = old canvas.hand
+  spec before = old canvas.paste
+
+  claim canvas.hand == skin
+  claim every at, level in canvas.paste {
+    cell = cell_of(at, skin.width)
+    level == if cell.place == @place { min(@tone(cell), skin.pixels[at]) } else { before[at] }
+  }
+
   (width, height) = (canvas.hand.width, canvas.hand.height)
   run = min(tile_side, width - @place.left)
   for y in 0..min(tile_side, height - @place.top) {
+    invariant every at, level in canvas.paste {
+      cell = cell_of(at, width)
+      is_done = cell.place == @place and at / width < @place.top + y
+      level == if is_done { min(@tone(cell), skin.pixels[at]) } else { before[at] }
+    }
+
     canvas.repaint((@place.top + y) * width + @place.left, @levels[y * tile_side..][..run])
   }
 }
