@@ -45,7 +45,7 @@ pub fn no_darker_than_the_darkest(skin: Bitmap, bands: [Stroke], at: Size) -> Bo
 
   var design = Design.new(skin), darkest: u8 = 0
   for band in bands {
-    invariant design.skin() == skin
+    // No level has more paste than the darkest band so far.
     invariant every coat in design.coats(at) { coat.paste <= darkest }
 
     var bare = Design.new(skin)

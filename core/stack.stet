@@ -129,7 +129,6 @@ fn Stack.show(self, edit canvas: Canvas, places: [Place]) {
   }
 
   for done, tile in parallel.map(places, place => @shown(place)) {
-    invariant canvas.hand == skin
     invariant every at, level in canvas.paste {
       cell = tiles.cell_of(at, skin.width)
       is_done = places[..done].has(cell.place)
@@ -148,7 +147,6 @@ fn Stack.shown(self, place: Place) -> Tile {
 
   var levels = List.filled(tile_area, u8(0))
   for done, plane in @planes {
-    invariant levels.size == tile_area
     invariant every cell: Cell {
       cell.place != place or levels[cell.index] == showing(@coats(cell)[..done])
     }

@@ -188,7 +188,6 @@ fn cut(pixels: [u8], width: Side, height: Side, place: Place) -> Tile {
   var levels = List.filled(tile_area, u8(0))
   run = min(tile_side, width - place.left)
   for y in 0..min(tile_side, height - place.top) {
-    invariant levels.size == tile_area
     invariant every at, level in pixels {
       cell = cell_of(at, width)
       cell.place != place or at / width >= place.top + y or levels[cell.index] == level
@@ -213,8 +212,6 @@ pub fn of_canvas(canvas: Canvas) -> List<Tile> {
   )
   prove every at, level in canvas.paste { tone(all, cell_of(at, width)) == level } by {
     number = at / width / tile_side * columns + at % width / tile_side
-    prove 0 <= number < all.size
-    prove place_of(number, columns) == cell_of(at, width).place
     prove all[number].tone(cell_of(at, width)) == level
   }
 
