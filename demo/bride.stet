@@ -1,6 +1,6 @@
 // A design for the back of a hand. It's planned in millimeters, and `scale` is pixels to each.
 import math { tau }
-import mehndi { Design, Guide, Point }
+import mehndi { Design, Guide, Layer, Point }
 import vectors { vec2 }
 import ./motifs
 
@@ -84,7 +84,14 @@ pub fn design(scale: F64) -> Design {
   plan.draw(closed(ring(center, 5.6), scale), petals)
   plan.draw(closed(ring(center, 12.6), scale), beads)
   plan.draw(closed(ring(center, 19.0), scale), vine)
-  plan.draw(closed(ring(center, 27.0), scale), petals)
+
+  // Two chains run from the fingers to the wrist, behind all the rest. Filling the mandala's outer
+  // ring keeps them out of the rings within it.
+  (behind, with_room) = (Layer.new(level: -1), Layer.new(clearance: 0.7 * scale))
+  plan.draw(Guide.filled(ring(center, 27.0).map(point => point * scale)), petals, with_room)
+  for ends in [[55.8, 88.5, 88.0, 203.0], [98.5, 89.5, 52.0, 203.0]] {
+    plan.draw(open(line(ends), scale), motifs.beads(3.2 * scale), behind)
+  }
 
   for index, finger in fingers {
     for share in [0.1, 0.76] {
@@ -115,8 +122,9 @@ pub fn design(scale: F64) -> Design {
       scale,
     ),
     beads,
+    with_room,
   )
-  plan.draw(open(cuff(203.0), scale), petals)
+  plan.draw(open(cuff(203.0), scale), petals, with_room)
   plan.draw(open(cuff(210.0), scale), beads)
   plan.draw(open(cuff(217.0), scale), vine)
   plan.draw(open(cuff(223.0).reversed(), scale), scallops)

@@ -1,3 +1,5 @@
+import vectors { vec2 }
+
 test "the demo's design stays on the hand, and leaves most of it bare" {
   design = bride.design(1.0)
   paste = design.paste().pixels
@@ -11,4 +13,17 @@ test "a picture is saved as a PNG" {
   expect file[1..4] == "PNG".bytes and file.be32(16) == 2 and file.be32(20) == 1
   expect file.ends_with([0, 0, 0, 0, 'I', 'E', 'N', 'D', 0xae, 0x42, 0x60, 0x82])
   expect palette().size == 3 * 256
+}
+
+test "the demo's chains show above its mandala, and not between the rings within it" {
+  paste = bride.design(2.0).paste()
+  expect paste.row(208)[112..128].any(level => level >= 128)
+
+  // This is the gap between the vine and the beads.
+  for y in 250..314 {
+    for x in 110..174 {
+      radius = (vec2(F64(x), F64(y)) + 0.5 - vec2(142.0, 282.0)).length()
+      if 30.5 < radius < 31.3 { expect paste.at(x, y) == 0 }
+    }
+  }
 }

@@ -8,7 +8,7 @@ import ../demo/motifs
 // About 600 dots to the inch.
 const pixels_per_mm = 24.0
 
-fn timed<T>(job: Str, work: fn() -> T fails mehndi.Problem) -> T {
+fn timed<T, E>(job: Str, work: fn() -> T fails E) -> T fails E {
   start = Clock.monotonic()
   answer = work()
   Console.print("{job}: {(Clock.monotonic() - start).ms()} ms")
