@@ -778,6 +778,33 @@ test "an odd line is drawn or refused, and is never darker than its motifs" (
   expect drawn(blank(10), guide, style).pixels.all(level => level <= 100)
 }
 
+table Clearance | pixels: F64 {
+  no_room       | 0.0
+  least         | 1e-200
+  some_room     | 2.5
+  most          | 200.0
+}
+
+test "an odd line that's filled only ever hides what's behind it" (
+  places: Places,
+  width: Width,
+  angle: Angle,
+  clearance: Clearance,
+) {
+  guide = Guide.filled(places.map(((x, y)) => vec2(x.pixels, y.pixels))) catch :guide_too_short {
+    return
+  }
+
+  style = Ornament.new(flat(130), flat(130), width.pixels, flat(130), angle.degrees)
+  var design = blank(10)
+  design.draw(Guide.open(path([0.0, 5.0, 10.0, 5.0])), solid(200, 10.0))
+  design.draw(guide, style, Layer(1, clearance.pixels))
+  alone = drawn(blank(10), guide, style).pixels
+  for at, level in design.paste().pixels {
+    expect alone[at] <= level <= 200 and (alone[at] < 130 or level == 130)
+  }
+}
+
 test "the longest end motif on the widest band is squeezed into the longest line" {
   end = Bitmap.filled_by(32_768, 1, (_, _) => 255)
   pieces =

@@ -1,5 +1,5 @@
 // Runs full-sized work through the optimized package, checks it, and prints how long it took.
-import mehndi { Bitmap, Design, Guide, Ornament, Point }
+import mehndi { Bitmap, Design, Guide, Layer, Ornament, Point }
 import random
 import vectors { vec2 }
 import ../demo/bride
@@ -72,6 +72,47 @@ fn check_time_to_trim() {
   }
 }
 
+// Twenty filled rings of petals, 10 cm across, each of which lies partly over the others.
+fn draw_rings(skin: Bitmap, order: [Int], clearance: F64) -> Design {
+  var design = Design.new(skin)
+  petals = motifs.petals(7.5 * pixels_per_mm)
+  for level in order {
+    center = (vec2(75.0, 130.0) + heading(18.0 * F64(level)) * 30.0) * pixels_per_mm
+    ring = List.filled_by(720, k => center + heading(F64(k) / 2.0) * 50.0 * pixels_per_mm)
+    design.draw(Guide.filled(ring), petals, Layer.new(level, clearance))
+  }
+
+  design
+}
+
+fn check_twenty_levels(skin: Bitmap) {
+  order = List.filled_by(20, k => k * 7 % 20)
+  start = Clock.monotonic()
+  design = timed("draw twenty levels", () => draw_rings(skin, order, 17.0))
+  check(Clock.monotonic() - start < 20s, "twenty levels don't take long")
+  check_on_hand(design)
+  _ = timed("find their crowding", () => design.crowding(bride.cone_gap_mm * pixels_per_mm))
+  reversed = draw_rings(skin, order.reversed(), 17.0)
+  check(reversed.paste() == design.paste(), "order makes no difference")
+  check_on_hand(timed("draw them with the largest clearance", () => draw_rings(skin, order, 200.0)))
+}
+
+// The largest shape that's allowed hides everything, whether it's a band or a fill.
+fn check_largest_shapes(skin: Bitmap) {
+  (solid, bare) = (Bitmap.new(1, 1, [255]), Bitmap.new(1, 1, [0]))
+  rails = Bitmap.filled_by(1, 10, (_, y) => if y == 0 or y == 9 { 255 } else { 0 })
+  across = Guide.open([vec2(-1e6, -1e6), vec2(1e6, 1e6)])
+  around = Guide.filled([vec2(-1e6, -1e6), vec2(1e6, -1e6), vec2(1e6, 1e6), vec2(-1e6, 1e6)])
+  for (shape, line, border) in [("band", across, rails), ("fill", around, bare)] {
+    var design = Design.new(skin)
+    design.draw(across, Ornament.new(solid, solid, 500.0), Layer.new(-100))
+    check_on_hand(design)
+    widest = Ornament.new(border, border, 1e6)
+    timed("hide the hand behind a {shape}", () => design.draw(line, widest, Layer.new(100, 200.0)))
+    check(design.paste().pixels.all(level => level == 0), "nothing shows through")
+  }
+}
+
 fn main() {
   var design = timed("draw the demo's design", () => bride.design(pixels_per_mm))
   check_on_hand(design)
@@ -80,6 +121,11 @@ fn main() {
   check(few.spots.size < 30, "a roomy design has few spots")
   _ = timed("find its crowding for a 5 mm gap", () => design.crowding(5.0 * pixels_per_mm))
 
+  check_twenty_levels(design.skin())
+  check_largest_shapes(design.skin())
+
+  // The rest is on one level, which works out no shapes.
+  design = Design.new(design.skin())
   center = vec2(75.0, 130.0) * pixels_per_mm
   (line, vine) = (Guide.closed(scribble(200_000, center)), motifs.vine(3.0 * pixels_per_mm))
   timed("draw a scribble of 200,000 points", () => design.draw(line, vine))
