@@ -1,4 +1,5 @@
 import random
+import ./helpers { tile_by }
 
 test "any shape grows as if each pixel were measured from all of it" (seed: u32) {
   var rng = random.new(seed)
@@ -25,7 +26,7 @@ test "any shape grows as if each pixel were measured from all of it" (seed: u32)
   }))
 
   shape = places.keys().map(place => {
-    Tile.filled_by(place, (x, y) => pixels.get((x - border, y - border)) else 0)
+    tile_by(place, (x, y) => pixels.get((x - border, y - border)) else 0)
   })
 
   grown = grow(shape, clearance, width, height)
@@ -44,7 +45,7 @@ test "any shape grows as if each pixel were measured from all of it" (seed: u32)
 test "a large solid shape grows from its edges, and round a hole in it" {
   // There are five tiles each way, of which the outer ones are the margin.
   shape = List.filled_by(25, at => {
-    Tile.filled_by(Place { left: at % 5 * 32, top: at / 5 * 32 }, (x, y) => {
+    tile_by(Place { left: at % 5 * 32, top: at / 5 * 32 }, (x, y) => {
       if x < 96 or y < 64 or y >= 96 { 255 } else { 0 }
     })
   })

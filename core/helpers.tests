@@ -1,8 +1,10 @@
 import random
 import vectors { vec2 }
 import ./bitmap { Bitmap }
+import ./patch { tile_side }
 import ./points { Point }
 import ./strip { Part }
+import ./tiles { Place, Tile, tile_area }
 
 // Takes x and y in turn.
 pub fn path(numbers: [F64]) -> List<Point> { numbers.chunks(2).map(pair => vec2(pair[0], pair[1])) }
@@ -127,4 +129,11 @@ pub fn is_inside(outline: [Point], point: Point) -> Bool {
   }
 
   angle.abs() > 3.0
+}
+
+// Makes a tile by asking for the pixel at each x and y of the picture.
+pub fn tile_by(place: Place, pixel: fn(Int, Int) -> u8) -> Tile {
+  levels =
+    List.filled_by(tile_area, at => pixel(place.left + at % tile_side, place.top + at / tile_side))
+  Tile { place, levels }
 }

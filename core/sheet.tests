@@ -1,9 +1,10 @@
 import random
+import ./helpers { tile_by }
 
 test "an even tile is a few runs, and an empty one isn't kept" {
   var sheet = Sheet.new()
   for (left, tone) in [(0, u8(200)), (32, 0)] {
-    sheet.darken(Tile.filled_by(Place { left, top: 64 }, (_, _) => tone))
+    sheet.darken(tile_by(Place { left, top: 64 }, (_, _) => tone))
   }
 
   expect sheet.packed.values().map(runs => runs.size) == [5]
@@ -16,7 +17,7 @@ test "a sheet has the darkest of any tiles that were put in each place" (seed: u
   for _ in 0..3 {
     var tone: u8 = 0
     change = rng.float().powi(6)
-    added.push(Tile.filled_by(places[rng.below(2)], (_, _) => {
+    added.push(tile_by(places[rng.below(2)], (_, _) => {
       if rng.chance(change) { tone = u8(rng.below(256)) }
       tone
     }))

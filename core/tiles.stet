@@ -41,13 +41,6 @@ pub spec fn tone(tiles: [Tile], cell: Cell) -> u8 {
   max(tone(tiles[..tiles.size - 1], cell), last.tone(cell))
 }
 
-// Makes a tile by asking for the pixel at each x and y of the picture.
-pub fn Tile.filled_by(place: Place, pixel: fn(Int, Int) -> u8) -> Tile {
-  levels =
-    List.filled_by(tile_area, at => pixel(place.left + at % tile_side, place.top + at / tile_side))
-  Tile { place, levels }
-}
-
 // All of a band's patches go into the same samples before those are averaged. If each were averaged
 // alone, two that share a pixel would each half cover it, and leave a pale seam.
 // If `is_hard`, each sample is taken to be either solid or bare.
