@@ -37,7 +37,8 @@ pub fn at_every_size(picture: Bitmap, how: Shrinking = :mean) -> Sizes {
   Sizes { rows }
 }
 
-// Halves a picture both ways, until it's no higher than `most_rows`.
+// Halves a picture until it's no higher than `most_rows`. Its width is halved too while there's
+// plenty of that, since a corner is painted square whatever its picture's size.
 pub fn reduced(take picture: Bitmap, most_rows: Int, how: Shrinking) -> Bitmap {
   require most_rows >= 1
 
@@ -45,7 +46,8 @@ pub fn reduced(take picture: Bitmap, most_rows: Int, how: Shrinking) -> Bitmap {
   while current.height > most_rows {
     decreases current.height
 
-    current = halve_width(halve_height(current, how), how)
+    current = halve_height(current, how)
+    if current.width > most_rows { current = halve_width(current, how) }
   }
 
   current

@@ -358,3 +358,11 @@ test "the cut round a ring is as smooth as a painted edge, in a pale band too" {
     expect (F64(found) / F64(tone)).is_near(share, 0.2)
   }
 }
+
+test "a corner that's scanned far finer one way keeps its shape the other way" {
+  corner = Bitmap.filled_by(40, 4000, (x, _) => if x < 20 { 130 } else { 0 })
+  line = Guide.open(path([0.0, 100.0, 100.0, 100.0, 100.0, 200.0]))
+  front = Band { line, style: Ornament.new(flat(0), corner, 40.0), layer: Layer(1) }
+  tones = row(drawn([backdrop(), front]), 85)
+  expect tones[82..98] == List.filled(16, u8(130)) and tones[102..118] == List.filled(16, u8(255))
+}
