@@ -1,5 +1,5 @@
 # mehndi
-A Stet package for planning henna designs. Give it the outline of a hand, some guide lines and your own bitmap motifs. It fits whole repeats between each line's corners, bends them along it, narrows them where they would fold, and paints them with smooth edges. Then it marks where the painted lines are too close together for a paste cone.
+A Stet package for planning henna designs. Give it the outline of a hand, some guide lines and your own bitmap motifs. It fits whole repeats between each line's corners, bends them along it, narrows them where they would fold, and paints them with smooth edges. One band can be tucked behind another. Then it marks where the painted lines are too close together for a paste cone.
 
 ## Using it
 Add it with `stet add PATH/TO/THIS/FOLDER art/mehndi`. All lengths are in pixels, with y going down.
@@ -34,13 +34,15 @@ That prints `400 by 400, with 8 crowded places`, which are where a bead nearly t
 | `fill_outline(width, height, outline)` | Makes a bitmap of the skin inside an outline. |
 | `Design.new(skin)` | Starts a design on that bitmap, or on a mask of your own. |
 | `Guide.open(points)`, `Guide.closed(points)` | Takes a line, as a few vertices or as a pen's or a mouse's raw points. |
+| `Guide.filled(points)` | Takes a closed line whose inside hides lower levels too. |
+| `Layer.new(level, clearance)` | Says how far in front a band is, and how much room it keeps. Both are 0 by default. |
 | `Ornament.new(border, corner, width, end, corner_degrees)` | Prepares motifs for any number of lines. The last two are optional, and the angle is 50° by default. |
-| `design.draw(guide, ornament)` | Paints a band. |
-| `design.paste()` | Returns the design, as how much of each pixel is covered. |
+| `design.draw(guide, ornament, layer)` | Paints a band. The layer is optional. |
+| `design.paste()` | Returns what shows of the design, as how much of each pixel is covered. |
 | `design.crowding(least_gap)` | Returns a bitmap of `marks`, and a list of `spots` with each one's place and gap, narrowest first. |
 | `ornament.lay_out(guide)` | Returns the pieces and their textured quadrilaterals, without painting them. |
 
-Bad input fails with a `Problem`. A bitmap has 1 to 32,768 pixels on a side, coordinates are within a million pixels of 0, and a band is 1 to a million pixels wide. The package reads and writes no files.
+Bad input fails with a `Problem`, or from `Layer.new` with a `BadLayer`. A bitmap has 1 to 32,768 pixels on a side, coordinates are within a million pixels of 0, and a band is 1 to a million pixels wide. The package reads and writes no files.
 
 ### Drawing motifs
 A motif's height is scaled to the band's width. Its top is on the left of the line's direction, which is the outside of a clockwise ring.
@@ -50,7 +52,31 @@ A motif's height is scaled to the band's width. Its top is on the left of the li
 
 Use enough pixels that the thinnest line and the cone's gap are each at least three wide. The demo has ten to a millimeter. Where lines that are only a pixel wide cross or join, they're often marked as crowded when they aren't.
 
-An ornament takes about 16 bytes for each pixel of its motifs.
+An ornament takes about 17 bytes for each pixel of its motifs. A design that's all on one level keeps one of those bytes, and each guide line, in case another level is drawn later.
+
+### Tucking one band behind another
+Put this in place of the example's `draw`, and add `Layer` to its imports. It runs a chain behind the frame, which stops 4 pixels short of it and doesn't show inside.
+
+```stet
+design.draw(Guide.open([vec2(30.0, 60.0), vec2(350.0, 340.0)]), beads, Layer.new(level: -1))
+design.draw(Guide.filled(frame.points), beads, Layer.new(clearance: 4.0))
+```
+A level is from -100 to 100, and a higher one is in front. A band hides the paste of all lower levels within its *shape*, and within its clearance of that, which is from 0 to 200 pixels. That's so even where the band is hidden itself, or off the hand. On one level, bands overlap. You can draw in any order, and look at the design or its crowding at any time.
+
+A motif's shape is its paste, which is the pixels that are at least half covered, and the bare skin that the paste shuts in. Skin is open if a path of bare pixels, side to side, leads to it from the band's outline:
+
+| Motif | Its outline |
+|-|-|
+| Border | The top and bottom edges. A path may cross into the next repeat. |
+| End | The top, bottom and right edges. |
+| Corner | The top and right edges, and the bottom left pixel. |
+
+A filled band's shape also has all that its kept line winds round. These are the limits:
+- One bare pixel in a petal's outline opens the petal. And each motif is judged alone, so a corner or an end piece has to close its own rails.
+- A filled band's line runs along the middle of its motif. So a chain only gets that far between two petals. To let it go all the way, fill a thin ring at their base instead.
+- A fill follows the line's own points. So where no paste covers it, a mouse's line cuts with a mouse's steps.
+- A cut may be a pixel out, and a little more at a very sharp tip. A line that's thinner than a pixel keeps its clearance, but its cut may have steps, and a speck that's under half a pixel across may be missed.
+- With no clearance, a line from behind runs into a motif's soft edge to join it, by a pixel of the picture, or of the motif if that's larger. A scan that's blurred more widely keeps a pale rim. So does a filled band, slightly, where the outer edge of its paste is within a pixel of its line.
 
 ### A closed line that's drawn past its start
 The end of a closed line is its last three band widths, or its last quarter if that's less. If the end comes within half a width of the first point, the line closes where it's nearest, and the rest is dropped. In a tie, that's the later place. If that place is the last point, or the end doesn't come that close, the last point is joined straight back to the first. **So to keep a shape as it is, end it on its first point.**
@@ -72,21 +98,26 @@ A mouse's points are on whole pixels, so its lines have stair steps. On such a l
 A line counts as a mouse's if it turns anywhere between two moves of whole pixels, and one of them is shorter than 12. So pass a mouse's points as they came, without scaling or rotating them, or a thin band will get false corners and narrow. On any other line, a band looks a quarter of its own width each way, and a thin one can follow much smaller shapes.
 
 ## The demo
-`stet build demo/main.stet -o tmp/demo && tmp/demo` plans a bride's hand. It saves design.png, and crowded.png with the tight places in blue. demo/bride.stet has the guide lines, and demo/motifs.stet the motifs.
+`stet build demo/main.stet -o tmp/demo && tmp/demo` plans a bride's hand, with two chains tucked behind its mandala. It saves design.png, and crowded.png with the tight places in blue. demo/bride.stet has the guide lines, and demo/motifs.stet the motifs.
 
 ## Speed
-test/large.stet times these on 3,960 by 5,640 pixels, which is a hand at 600 dots to the inch. On four cores of a Xeon, in about 180 MB:
+test/large.stet times these on 3,960 by 5,640 pixels, which is a hand at 600 dots to the inch. On four cores of a Xeon, in about 240 MB:
 
 | Work | Drawing | Finding crowding |
 |-|-:|-:|
-| The demo's design | 0.2 s | 0.1 s |
+| The demo's design, on two levels | 0.4 s | 0.1 s |
+| Twenty filled rings, 10 cm across, on twenty levels with a clearance | 1.5 s | 0.1 s |
 | A scribble of 200,000 points, in a band 3 mm wide | 0.6 s | 0.3 s |
 | The same scribble on whole pixels, in a band 4 pixels wide | 0.2 s | not timed |
 
+A design on one level works out no shapes. With a second level, each band takes two to five times as long, and those that were drawn before catch up at once. A level's memory goes by how much detail it has, and twenty take about twice what one does. A motif's shape is found again for each band, which takes a tenth of a second for a scan of 2,000 by 2,000 pixels.
+
 ## What's proved
-Each of these holds for every call that returns.
+Each of these holds for every call that returns. Those about levels also suppose that working out each band's shape wouldn't panic.
 - Nothing is painted outside the hand: no pixel of a design has more paste than its bitmap of the skin has skin. Making that bitmap from an outline is only tested.
-- After `draw`, each pixel is the darker of what it was and what the same band gives on a bare hand. So nothing is wiped away, and the order of two bands makes no difference. proved.stet states that in the calls that you make. What a band gives on a bare hand is only tested, including where it crosses itself.
+- While the bands are all on one level, `draw` makes each pixel the darker of what it was and what the same band gives on a bare hand. So nothing is wiped away. What a band gives on a bare hand is only tested, including where it crosses itself.
+- At any levels, the order of two bands makes no difference, and no pixel is darker than the darkest band there would make it alone. proved.stet states these rules in the calls that you make.
+- Where a band hides all of a pixel, a band on a lower level makes no difference there. Where no higher level hides any of it, a band loses none of its paste. Which pixels a band's shape, fill and clearance hide is only tested.
 - Every repeat and end piece from `lay_out` shows all of its motif, once, though it may be narrowed, even to nothing. How wide a band is, and what a corner piece shows, are only tested.
 - In `lay_out`, a stretch has the number of repeats that's nearest to what would fit unstretched, with each length rounded up to 1/256 of a pixel. That's at least 1, unless its corner or end pieces leave next to no room. The cuts between repeats fill the room exactly, and are equal to within 1/256 of a pixel. Which part of a line is kept, finding the corners, measuring the stretch and its pieces, and putting the motifs at the cuts are only tested.
 - A band has no crack, and a closed one joins: each quadrilateral begins on exactly the edge where the last one ended. The exception is a hairpin's diamond, which lies over the ends of its two stretches.
@@ -101,6 +132,8 @@ Each of these holds for every call that returns.
 - Repeats are equal and of the right number, as measured on generated straight legs and ovals. On scribbles, that's measured along the package's own smoothed line.
 - Rounding a straight line or a wide curve to whole pixels makes no corner, and keeps a band's width and its number of repeats, on generated lines.
 - Quadrilaterals are finite and convex, on generated scribbles. A band keeps its width where a bend has room for it.
+- A band hides its shape and its clearance and nothing else, to within a pixel and a quarter of a pixel's center. That's on generated motifs at any slant, and on generated bands of rails with corners and ends. The cut round a ring is as smooth as a painted edge, and a line from behind joins hard and soft edges with no seam.
+- A motif's shape, a fill and the growing of a shape by a clearance agree with slow, plain versions.
 - A motif that's squeezed one way stays sharp the other way.
 - The painting of a quadrilateral and of a whole band, the outline filler and the search for narrow gaps agree with slow, plain versions.
 - Gaps are measured to within a pixel, between lines at any slant and between dots, down to a hairline of 1.35 pixels. Each patch of marks has one spot, where it's narrowest.

@@ -1,6 +1,7 @@
 // Bends bitmap ornaments along drawn lines, to plan a henna design.
 //
-// Make a Design on the hand, and `draw` each Guide with an Ornament. All lengths are in pixels.
+// Make a Design on the hand, and `draw` each Guide with an Ornament. A Layer tucks one band behind
+// another. All lengths are in pixels.
 
 pub module
 
