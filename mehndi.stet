@@ -16,19 +16,17 @@ import ./core/layer
 import ./core/ornament
 import ./core/points
 import ./core/problem
-import ./core/strip
 import ./core/stack
-
-pub type Coat = stack.Coat
-
-pub type Level = layer.Level
+import ./core/strip
 
 pub type BadLayer = layer.BadLayer
 pub type Bitmap = bitmap.Bitmap
+pub type Coat = stack.Coat  // Only claims use this.
 pub type Crowding = crowding.Crowding
 pub type Design = design.Design
 pub type Guide = guide.Guide
 pub type Layer = layer.Layer
+pub type Level = layer.Level
 pub type Ornament = ornament.Ornament
 pub type Part = strip.Part
 pub type Piece = strip.Piece

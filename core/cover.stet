@@ -1,5 +1,4 @@
 // Works out how much a band hides of each pixel behind it.
-import arrays
 import parallel
 import vectors { vec2 }
 import ./bitmap { Bitmap, Side }
@@ -48,7 +47,7 @@ pub fn render(stroke: Stroke, width: Side, height: Side) -> List<Tile> {
   var pieces = strip.lay_out(stroke.line, stroke.motifs.band)
   for edit piece in pieces {
     for edit quad in piece.quads {
-      quad.places = arrays.map(quad.places, place => place + shift)
+      for edit place in quad.places { place += shift }
     }
   }
 

@@ -1,4 +1,3 @@
-import arrays
 import random
 import ./helpers { is_inside, path, scattered }
 
@@ -25,11 +24,12 @@ test "a sample is filled just if one of any two outlines winds round it" (seed: 
 
 test "a fill holds a tile only if it reaches all four of its sides" {
   short = each(0..=4)
-  [left, top, right, bottom] = arrays.map([0, 1, 2, 3], side => {
+  sides = List.filled_by(4, side => {
     half = if side == short { 15.9 } else { 16.0 }
     if side < 2 { 48.0 - half } else { 48.0 + half }
   })
 
+  (left, top, right, bottom) = (sides[0], sides[1], sides[2], sides[3])
   square = path([left, top, right, top, right, bottom, left, bottom])
   expect Fill.new([square], Area { left: 0, top: 0, right: 96, bottom: 96 }).holds(32, 32)
     == (short == 4)
