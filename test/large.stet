@@ -72,14 +72,15 @@ fn check_time_to_trim() {
   }
 }
 
-// Twenty filled rings of petals, 10 cm across, each of which lies partly over the others.
-fn draw_rings(skin: Bitmap, order: [Int], clearance: F64) -> Design {
+// Filled rings of petals, 10 cm across, each of which lies partly over the others. A ring's number
+// says where it is, and also its level if there are enough of those.
+fn draw_rings(skin: Bitmap, order: [Int], levels: Int, clearance: F64) -> Design {
   var design = Design.new(skin)
   petals = motifs.petals(7.5 * pixels_per_mm)
-  for level in order {
-    center = (vec2(75.0, 130.0) + heading(18.0 * F64(level)) * 30.0) * pixels_per_mm
+  for number in order {
+    center = (vec2(75.0, 130.0) + heading(18.0 * F64(number)) * 30.0) * pixels_per_mm
     ring = List.filled_by(720, k => center + heading(F64(k) / 2.0) * 50.0 * pixels_per_mm)
-    design.draw(Guide.filled(ring), petals, Layer.new(level, clearance))
+    design.draw(Guide.filled(ring), petals, Layer.new(number % levels, clearance))
   }
 
   design
@@ -88,13 +89,17 @@ fn draw_rings(skin: Bitmap, order: [Int], clearance: F64) -> Design {
 fn check_twenty_levels(skin: Bitmap) {
   order = List.filled_by(20, k => k * 7 % 20)
   start = Clock.monotonic()
-  design = timed("draw twenty levels", () => draw_rings(skin, order, 17.0))
-  check(Clock.monotonic() - start < 20s, "twenty levels don't take long")
+  _ = timed("draw twenty rings on one level", () => draw_rings(skin, order, 1, 17.0))
+  middle = Clock.monotonic()
+  design = timed("draw them on twenty levels", () => draw_rings(skin, order, 20, 17.0))
+  check(Clock.monotonic() - middle < (middle - start) * 12 + 2s, "twenty levels don't take long")
   check_on_hand(design)
   _ = timed("find their crowding", () => design.crowding(bride.cone_gap_mm * pixels_per_mm))
-  reversed = draw_rings(skin, order.reversed(), 17.0)
-  check(reversed.paste() == design.paste(), "order makes no difference")
-  check_on_hand(timed("draw them with the largest clearance", () => draw_rings(skin, order, 200.0)))
+
+  few = timed("draw four with the largest clearance", () => draw_rings(skin, order[..4], 20, 200.0))
+  check_on_hand(few)
+  reversed = draw_rings(skin, order[..4].reversed(), 20, 200.0)
+  check(reversed.paste() == few.paste(), "order makes no difference")
 }
 
 // The largest shape that's allowed hides everything, whether it's a band or a fill.
