@@ -101,12 +101,12 @@ A line counts as a mouse's if it turns anywhere between two moves of whole pixel
 `stet build demo/main.stet -o tmp/demo && tmp/demo` plans a bride's hand, with two chains tucked behind its mandala. It saves design.png, and crowded.png with the tight places in blue. demo/bride.stet has the guide lines, and demo/motifs.stet the motifs.
 
 ## Speed
-test/large.stet times these on 3,960 by 5,640 pixels, which is a hand at 600 dots to the inch. On four cores of a Xeon, in about 240 MB:
+test/large.stet times these on 3,960 by 5,640 pixels, which is a hand at 600 dots to the inch. On four cores of a Xeon, in about 220 MB:
 
 | Work | Drawing | Finding crowding |
 |-|-:|-:|
 | The demo's design, on two levels | 0.4 s | 0.1 s |
-| Twenty filled rings, 10 cm across, on twenty levels with a clearance | 1.5 s | 0.1 s |
+| Twenty filled rings, 10 cm across, on twenty levels with a clearance | 1.7 s | 0.1 s |
 | A scribble of 200,000 points, in a band 3 mm wide | 0.6 s | 0.3 s |
 | The same scribble on whole pixels, in a band 4 pixels wide | 0.2 s | not timed |
 
