@@ -1,7 +1,8 @@
 # Notes
 
 ## Open questions
-- Where a motif's edge fades out, "no pale seam" and "nothing shows through" pull apart, since the inner half of the fade is in the shape and is pale. With no clearance, a line from behind now runs into the fade by a pixel of the picture, or of the motif if that's larger. Beyond that it's hidden, so a scan that's blurred more widely keeps a pale rim. Is that the right depth?
+- On a band with corners, "the repeats are all the same length" can clash with rules 3 and 4. A square frame with a count of 6 would need one and a half repeats on each side. The rules win: the band has exactly its count, each stretch has a whole number, and the repeats are equal within a stretch but may differ between stretches. Would you rather have such a count refused?
+- A count of 3 on that frame would leave a side with no repeat. That side would be a gap, against rule 3, or else its corner pieces would have to grow. So a count is refused if it's less than the number of stretches that need a repeat, though the ticket doesn't list that refusal. Is that right?
 
 ## Rules that must always hold
 1. Nothing is painted outside the hand.
@@ -11,6 +12,8 @@
 5. A motif never folds over itself. It narrows instead.
 6. Lines that are too close for my cone are marked, and lines with enough room aren't.
 7. Nothing shows through a band that's in front, within its shape or its clearance.
+8. A band that I give a count has exactly that many repeats, unless it's refused.
+9. A band with no count is just as it was before there were counts.
 
 ## Other rules
 - A bend's angle is how far the line turns (0° is straight on), measured over a *reach* on each side. That's a quarter of the band's width, and at least 6 pixels on a line with a mouse's steps. So a shaky pen makes no corners, and neither does a jog that's much smaller than that.
@@ -20,7 +23,10 @@
 - Between exact straight legs of 12 pixels or more, the allowance for a mouse changes no corner.
 - In a band under 24 pixels wide, a stroke with a mouse's steps that stays within 6 pixels of its start is laid straight, unless it comes at least half way back.
 - A band that's 24 pixels wide or more may narrow on a traced line that's shorter than about one and a half times its width. On a stroke of 10 pixels, it can keep as little as a tenth.
-- Each stretch takes the number of repeats that's nearest to what would fit, and they stretch or squeeze equally. Corner and end pieces keep their size, unless the room between them is at most half a repeat and at most half their own length. Then they share the stretch, with no repeat.
+- With no count, each stretch takes the number of repeats that's nearest to what would fit, and they stretch or squeeze equally. Corner and end pieces keep their size, unless the room between them is at most half a repeat and at most half their own length. Then they share the stretch, with no repeat.
+- A count is from 1 to 1,000. It's shared out as if the border motif had been redrawn to the length that gives that many, so each stretch takes the nearest number. Between stretches of the same length, rounding decides which gets a spare repeat.
+- With a count, a stretch needs a repeat if it has one with no count, and has a pixel of room. Any other gets one only if its share comes to that, and otherwise its corner and end pieces share it.
+- A count is refused unless every repeat can be a pixel long. Each stretch is judged by itself, and may be 1/16 of a pixel short in all, so that rounding doesn't refuse an exact fit.
 - A motif's natural length is at least a pixel, and is rounded up to 1/256 of one. So a long row of tiny motifs may have up to 0.4% fewer than a ruler says.
 - A hook's turn is between the straight way to the line's end and the way that the rest arrives, over the reach or over a quarter of the line if that's less. Its length is along the line, but cuts across a mouse's stair steps.
 - End pieces lie within the line's length. With no end motif, the repeats run to the line's ends.
