@@ -44,10 +44,16 @@ pub fn cuts(length: Size, natural: Lengths) -> List<Int> {
 
   caps = natural.head + natural.tail
   between = length - caps
-  if 2 * between <= min(natural.repeat, caps) { return [Int(i128(length) * natural.head / caps)] }
+  if is_cramped(length, natural) { return [Int(i128(length) * natural.head / caps)] }
 
   count = max(1, (2 * between + natural.repeat) / (2 * natural.repeat))
   even_cuts(natural.head, between, count)
+}
+
+// Whether the head and the tail leave next to no room for a repeat of its natural length.
+pub fn is_cramped(length: Size, natural: Lengths) -> Bool {
+  caps = natural.head + natural.tail
+  2 * (length - caps) <= min(natural.repeat, caps)
 }
 
 fn even_cuts(start: Size, length: Size, count: Size) -> List<Int> {
