@@ -16,9 +16,11 @@ import ./core/layer
 import ./core/ornament
 import ./core/points
 import ./core/problem
+import ./core/share
 import ./core/stack
 import ./core/strip
 
+pub type BadCount = share.BadCount
 pub type BadLayer = layer.BadLayer
 pub type Bitmap = bitmap.Bitmap
 pub type Coat = stack.Coat  // Only claims use this.

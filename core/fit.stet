@@ -42,12 +42,28 @@ pub fn cuts(length: Size, natural: Lengths) -> List<Int> {
   claim if repeats > 0 { 2 * (room - repeats * natural.repeat) < natural.repeat }
   claim if repeats > 1 { 2 * (repeats * natural.repeat - room) <= natural.repeat }
 
-  caps = natural.head + natural.tail
-  between = length - caps
-  if is_cramped(length, natural) { return [Int(i128(length) * natural.head / caps)] }
+  between = length - natural.head - natural.tail
+  if is_cramped(length, natural) { return [shared_cut(length, natural)] }
 
   count = max(1, (2 * between + natural.repeat) / (2 * natural.repeat))
   even_cuts(natural.head, between, count)
+}
+
+// The same, for a number of repeats that's been chosen. The number that would fit anyway is cut as
+// usual, so that asking for it changes nothing.
+pub fn cuts_for(repeats: Size, length: Size, natural: Lengths) -> List<Int> {
+  usual = cuts(length, natural)
+  if usual.size == repeats + 1 { return usual }
+  if repeats == 0 { return [shared_cut(length, natural)] }
+
+  // `even_cuts` puts all the spare ticks first, which would turn one ring against another.
+  between = length - natural.head - natural.tail
+  List.filled_by(repeats + 1, i => natural.head + i * between / repeats)
+}
+
+// Where the head and the tail meet, if there's no repeat between them.
+fn shared_cut(length: Size, natural: Lengths) -> Int {
+  Int(i128(length) * natural.head / (natural.head + natural.tail))
 }
 
 // Whether the head and the tail leave next to no room for a repeat of its natural length.

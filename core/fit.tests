@@ -20,3 +20,13 @@ test "the head and the tail share a stretch that has no room for a repeat" {
 test "a stretch with no head or tail has a repeat, however short it is" {
   expect cuts(1, bare) == [0, 1]
 }
+
+test "a chosen number of repeats fills the same room, with the spare ticks spread along it" {
+  expect cuts_for(4, 262, capped) == [30, 85, 141, 196, 252]
+  expect cuts_for(2, 60, capped) == [30, 40, 50]
+  expect cuts_for(0, 80, capped) == [60]
+}
+
+test "choosing the number that would fit anyway changes no cut" {
+  expect cuts_for(3, 250, bare) == cuts(250, bare)
+}

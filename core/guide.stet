@@ -3,9 +3,11 @@ import math { pi }
 import ./overrun { Miss }
 import ./points { Circle, Point, same_within }
 import ./problem { Problem }
+import ./share { Count }
 
 // A line through some points. No point is the same as the one before it, and the last point of a
 // closed line isn't its first. Only a line that's been cut by `without_overrun` has a `miss`.
+// A line has a `count` only within a call that's been given one, for a band that it fits.
 pub type Guide {
   pub readonly points: List<Point>,
   pub readonly is_closed: Bool,
@@ -13,6 +15,7 @@ pub type Guide {
   distances: List<F64>,
   was_ended_on_start: Bool = false,
   internal miss: Miss? = none,
+  internal count: Count? = none,
 } where points.size >= 2, distances.size == points.size
 
 pub fn Guide.open(drawn: [Point]) -> Guide fails Problem {
@@ -32,6 +35,8 @@ pub fn Guide.closed(drawn: [Point]) -> Guide fails Problem {
 pub fn Guide.filled(drawn: [Point]) -> Guide fails Problem {
   Guide { ..Guide.closed(drawn), is_filled: true }
 }
+
+internal fn Guide.with_count(self, count: Count) -> Guide { Guide { ..self, count } }
 
 fn Guide.through(take line: List<Point>, is_closed: Bool) -> Guide {
   distances = points.distances_along(line)

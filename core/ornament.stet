@@ -3,6 +3,7 @@ import ./bitmap { Bitmap }
 import ./guide { Guide }
 import ./patch { Area, Patch }
 import ./problem { Problem, max_distance }
+import ./share { BadCount }
 import ./strip { Band, Part, Piece, Plan }
 import ./texture { Sizes }
 
@@ -72,6 +73,11 @@ pub fn Ornament.lay_out(self, line: Guide) -> List<Piece> {
   }
 
   strip.lay_out(line, @motifs.band)
+}
+
+// The same for `Design.draw_counted`.
+pub fn Ornament.lay_out_counted(self, line: Guide, count: Int) -> List<Piece> fails BadCount {
+  @lay_out(strip.counted(line, @motifs.band, count))
 }
 
 // Lays the ornament out, and puts its motifs on the quadrilaterals.

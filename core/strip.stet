@@ -5,6 +5,7 @@ import ./guide { Guide }
 import ./joint { Joint }
 import ./points { Point }
 import ./ribs { Link, Rib }
+import ./share { BadCount, Count, Room }
 import ./spine { Spine }
 
 pub type Part = border | corner | end
@@ -149,7 +150,8 @@ pub fn Plan.along(guide: Guide, band: Band) -> Plan {
   plan
 }
 
-// The band between two corners or ends. `ticks` is its length, and `corner` comes after it.
+// The band between two corners or ends. `ticks` is its length, and `corner` comes after it. If
+// the band has a count, `share` is how many of its repeats are here.
 pub type Stretch {
   spine: Spine,
   ticks: Size,
@@ -157,14 +159,23 @@ pub type Stretch {
   head: Cap,
   tail: Cap,
   corner: Joint?,
+  share: Size? = none,
 }
   claim if @head is :nothing and @tail is :nothing { @natural.head + @natural.tail == 0 }
 
 // The motifs that are bent along a stretch, in order.
 spec fn Stretch.bent_parts(self) -> [Part] {
-  repeats = range_list(0, fit.repeat_count(@ticks, @natural)).map(_ => Part.border)
-  @head.parts() + repeats + @tail.parts()
+  @head.parts() + range_list(0, @repeats()).map(_ => Part.border) + @tail.parts()
 }
+
+spec fn Stretch.repeats(self) -> Int { @share else fit.repeat_count(@ticks, @natural) }
+
+fn Stretch.cuts(self) -> List<Int> {
+  repeats = @share else return fit.cuts(@ticks, @natural)
+  fit.cuts_for(repeats, @ticks, @natural)
+}
+
+fn Stretch.room(self) -> Room { Room.within(@ticks, @natural) }
 
 pub spec fn Stretch.parts(self) -> [Part] {
   if @corner is none { @bent_parts() } else { @bent_parts() + [Part.corner] }
@@ -176,8 +187,29 @@ spec fn Stretch.has_its_corner(self, index: Int, count: Int) -> Bool {
   @corner is not none or (index == count - 1 and not leaves_room)
 }
 
-// Cuts the line that's kept at its corners.
+// Gives a line a count, if the band can have that many repeats along it.
+pub fn counted(line: Guide, band: Band, wanted: Int) -> Guide fails BadCount {
+  count = Count.of(wanted) else fail BadCount.out_of_range
+  _ = share.among(cut_at_corners(line, band).map(stretch => stretch.room()), count)
+  line.with_count(count)
+}
+
+// Cuts the line that's kept at its corners, and shares out any count.
 pub fn measure(drawn: Guide, band: Band) -> List<Stretch> {
+  claim result.size > 0
+  claim every at, stretch in result { stretch.has_its_corner(at, result.size) }
+
+  var stretches = cut_at_corners(drawn, band)
+  count = drawn.count else return stretches
+  shares = share.among(stretches.map(stretch => stretch.room()), count) catch _ {
+    panic("a line only has a count that fits")
+  }
+
+  for at, edit stretch in stretches { stretch.share = shares[at] }
+  stretches
+}
+
+fn cut_at_corners(drawn: Guide, band: Band) -> List<Stretch> {
   claim result.size > 0
   claim every at, stretch in result { stretch.has_its_corner(at, result.size) }
 
@@ -287,8 +319,8 @@ fn Plan.add_stretch(edit self, stretch: Stretch) {
   claim @parts() == (old self).parts() + stretch.bent_parts()
   claim @runs.size > 0 or stretch.head is :half_corner(_) or stretch.tail is :half_corner(_)
 
-  Stretch { spine, ticks, natural, head, tail, .. } = stretch
-  cuts = fit.cuts(ticks, natural).map(cut => F64(cut) / F64(ticks) * spine.length())
+  Stretch { spine, ticks, head, tail, .. } = stretch
+  cuts = stretch.cuts().map(cut => F64(cut) / F64(ticks) * spine.length())
 
   @ribs.push(@rib_at(spine, if head is :half_corner(_) { cuts[0] } else { 0.0 }))
   if head is :end(_) { @add_bent(:end, spine, 0.0, cuts[0], is_mirrored: true) }

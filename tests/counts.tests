@@ -1,0 +1,193 @@
+// Choosing how many repeats a band has, through the calls that a user makes.
+import mehndi { Bitmap, Guide, Ornament, Piece, Point, Quad }
+import random
+import vectors { vec2 }
+import ../core/helpers { heading, path, scattered, traced }
+
+const center = vec2(100.0, 100.0)
+
+fn motif(is_paste: fn(Int, Int) -> Bool) -> Bitmap {
+  Bitmap.filled_by(40, 40, (x, y) => if is_paste(x, y) { 255 } else { 0 })
+}
+
+fn wedge() -> Bitmap { motif((x, y) => x <= y) }
+
+fn plain() -> Ornament { Ornament.new(wedge(), wedge(), 20.0) }
+
+fn tipped() -> Ornament {
+  Ornament.new(wedge(), wedge(), 20.0, end: Bitmap.filled_by(20, 40, (_, _) => 255))
+}
+
+// Angles go clockwise from the top.
+fn ring(radius: F64, start: F64 = 0.0) -> Guide {
+  Guide.closed(List.filled_by(360, at => center + heading(start + F64(at) - 90.0) * radius))
+}
+
+fn across(length: F64) -> Guide { Guide.open(path([0.0, 100.0, length, 100.0])) }
+
+fn frame(bottom: F64) -> Guide {
+  Guide.closed(path([20.0, 20.0, 180.0, 20.0, 180.0, bottom, 20.0, bottom]))
+}
+
+// Where the middle of the band enters and leaves a quadrilateral.
+fn entry(quad: Quad) -> Point { quad.places[0].mix(quad.places[3], 0.5) }
+fn exit(quad: Quad) -> Point { quad.places[1].mix(quad.places[2], 0.5) }
+
+fn length(piece: Piece) -> F64 { piece.quads.sum(quad => (exit(quad) - entry(quad)).length()) }
+
+fn repeats(pieces: [Piece]) -> List<Piece> { pieces.filter(piece => piece.part is :border) }
+fn others(pieces: [Piece]) -> List<Piece> { pieces.filter(piece => piece.part is not :border) }
+
+// The repeats before each corner piece, and then those after the last.
+fn stretches(pieces: [Piece]) -> List<List<Piece>> {
+  pieces.split_where(piece => piece.part is :corner).map(stretch => repeats(stretch))
+}
+
+fn expect_lengths(pieces: [Piece], lengths: [F64]) {
+  expect pieces.size == lengths.size
+  for at, piece in pieces { expect length(piece).is_near(lengths[at], 0.1) }
+}
+
+fn expect_in_place(pieces: [Piece], expected: [Piece]) {
+  expect pieces.map(piece => piece.quads.size) == expected.map(piece => piece.quads.size)
+  for at, piece in pieces {
+    for k, quad in piece.quads {
+      for corner, place in quad.places {
+        expect (place - expected[at].quads[k].places[corner]).length() < 1e-6
+      }
+    }
+  }
+}
+
+test "a ring's repeats begin at its first point, and at equal angles from there" {
+  (radius, fitting, start, count) =
+    each((60.0, 19, 0.0, 12), (85.0, 27, 0.0, 24), (85.0, 27, 15.0, 12), (60.0, 19, 7.0, 1))
+  expect plain().lay_out(ring(radius, start)).size == fitting
+  pieces = plain().lay_out_counted(ring(radius, start), count)
+  expect pieces.size == count and others(pieces).is_empty()
+  for at, piece in pieces {
+    way = (entry(piece.quads[0]) - center).normalize_or_zero()
+    expect (way - heading(start + 360.0 * F64(at) / F64(count) - 90.0)).length() < 0.5.to_radians()
+    expect piece.quads.all(quad => (quad.places[3] - quad.places[0]).length().is_near(20.0, 1e-6))
+  }
+}
+
+test "a ring starts where it does with no count, and a multiple of its count lines up with it" {
+  (radius, count, times) = each((60.0, 12, 2), (60.0, 12, 31), (160.2, 8, 125))
+  few = plain().lay_out_counted(ring(radius), count)
+  many = plain().lay_out_counted(ring(radius), count * times)
+  expect entry(few[0].quads[0]) == entry(plain().lay_out(ring(radius))[0].quads[0])
+  for at, piece in few {
+    expect (entry(piece.quads[0]) - entry(many[at * times].quads[0])).length() < 0.01
+  }
+}
+
+test "end pieces keep their size, and the repeats fill the rest" {
+  (count, each_length) = each((4, 45.0), (1, 180.0), (180, 1.0))
+  pieces = tipped().lay_out_counted(across(200.0), count)
+  expect pieces[0].part is :end and pieces[count + 1].part is :end
+  expect_lengths(pieces, [10.0] + List.filled(count, each_length) + [10.0])
+}
+
+test "a line that's just its two ends with no count has the repeats that it has pixels for" {
+  expect repeats(tipped().lay_out(across(24.0))).is_empty()
+  expect_lengths(tipped().lay_out_counted(across(24.0), 2), [10.0, 2.0, 2.0, 10.0])
+  expect tipped().lay_out_counted(across(each(12.0, 20.0, 20.9)), 1) fails :too_many(0)
+}
+
+test "a count is refused if it's out of range, or leaves less than a pixel for a repeat" {
+  for count in [0, -1, 1001, Int.max_value(), Int.min_value()] {
+    expect tipped().lay_out_counted(across(5000.0), count) fails :out_of_range
+  }
+
+  expect repeats(tipped().lay_out_counted(across(5000.0), 1000)).size == 1000
+  expect tipped().lay_out_counted(across(200.0), 181) fails :too_many(180)
+  expect repeats(plain().lay_out_counted(frame(180.0), 560)).size == 560
+  expect plain().lay_out_counted(frame(180.0), 561) fails :too_many(560)
+}
+
+test "a frame's sides share its count, and its corner pieces stay where they were" {
+  (bottom, count, sides) = each((180.0, 8, [2, 2, 2, 2]), (110.0, 6, [2, 1, 2, 1]))
+  pieces = plain().lay_out_counted(frame(bottom), count)
+  expect stretches(pieces).map(side => side.size) == sides.list() + [0]
+  expect_lengths(repeats(pieces), List.filled(count, 70.0))
+  expect others(pieces).size == 4
+  expect_in_place(others(pieces), others(plain().lay_out(frame(bottom))))
+  expect repeats(plain().lay_out(frame(180.0))).size == 28
+}
+
+test "a count that doesn't divide among the sides is still met, unless a side would have none" {
+  pieces = plain().lay_out_counted(frame(180.0), 6)
+  expect_lengths(repeats(pieces).sorted_by(length), [70.0, 70.0, 70.0, 70.0, 140.0, 140.0])
+  expect_in_place(others(pieces), others(plain().lay_out(frame(180.0))))
+  expect plain().lay_out_counted(frame(180.0), each(1, 3)) fails :too_few(4)
+}
+
+test "a side that's just its corner pieces with no count can stay so" {
+  pieces = plain().lay_out_counted(frame(45.0), 2)
+  expect_lengths(repeats(pieces), [140.0, 140.0])
+  expect_in_place(others(pieces), others(plain().lay_out(frame(45.0))))
+}
+
+fn any_line(edit rng: random.Rng) -> Guide {
+  var line = path([0.0, 0.0, 9.0, 0.0])
+  line.extend(scattered(edit rng, rng.between(1, 6), 3.0 + 150.0 * rng.float()))
+  if rng.chance(0.5) { line = traced(line) }
+  if rng.chance(0.5) { Guide.closed(line) } else { Guide.open(line) }
+}
+
+// Its repeats are at least 4 pixels long with no count.
+fn any_style(edit rng: random.Rng) -> Ornament {
+  border = Bitmap.filled_by(rng.between(2, 9), 2, (_, _) => 255)
+  end = if rng.chance(0.5) { Bitmap.new(1, 2, [255, 255]) } else { none }
+  Ornament.new(border, border, 4.0 + 20.0 * rng.float(), end, 180.0 * rng.float())
+}
+
+test "on any line, a band has just its count, or says the nearest that it could have" (seed: u32) {
+  var rng = random.new(seed)
+  (line, style) = (any_line(edit rng), any_style(edit rng))
+  wanted = rng.between(1, [6, 60, 1000][rng.below(3)])
+  var count = wanted
+  _ = style.lay_out_counted(line, wanted) catch e {
+    count = match e {
+      :too_few(least) => least
+      :too_many(most) => most
+      :out_of_range => panic("it's in range")
+    }
+  }
+
+  // A refusal is only for a band with a stretch that would have none, or with no pixel to spare.
+  uncounted = style.lay_out(line)
+  expect count <= max(wanted, stretches(uncounted).count(stretch => stretch.size > 0))
+  expect count >= min(wanted, repeats(uncounted).count(piece => length(piece) >= 1.0))
+  if count == 0 { return }
+
+  pieces = style.lay_out_counted(line, count)
+  expect repeats(pieces).size == count
+  expect others(pieces).map(piece => piece.part) == others(uncounted).map(piece => piece.part)
+}
+
+test "on any line, the count that fits anyway changes nothing" (seed: u32) {
+  var rng = random.new(seed)
+  (line, style) = (any_line(edit rng), any_style(edit rng))
+  pieces = style.lay_out(line)
+  if repeats(pieces).is_empty() or repeats(pieces).any(piece => length(piece) < 1.0) { return }
+  expect style.lay_out_counted(line, repeats(pieces).size) == pieces
+}
+
+test "on straight legs that a length divides, every repeat has that length" (seed: u32) {
+  var rng = random.new(seed)
+  (repeat, wanted) = (1.0 + 200.0 * rng.float().powi(3), List.filled_by(3, _ => rng.between(9, 40)))
+
+  // Each end piece takes 10 pixels, and so does each side of a right angle.
+  var line = path([0.0, 0.0]), way = 360.0 * rng.float()
+  for leg, count in wanted {
+    line.push(line[leg] + heading(way) * (20.02 + repeat * F64(count)))
+    way += if rng.chance(0.5) { 90.0 } else { -90.0 }
+  }
+
+  pieces = tipped().lay_out_counted(Guide.open(line), wanted.sum())
+  expect stretches(pieces).map(stretch => stretch.size) == wanted
+  expect repeats(pieces).all(piece => length(piece).is_near(repeat, 0.01))
+  expect_lengths(pieces.filter(piece => piece.part is :end), [10.0, 10.0])
+}
