@@ -7,7 +7,9 @@ import ./layer { Layer, Level, default_layer, most_level }
 import ./ornament { Ornament }
 import ./patch { Area }
 import ./problem { Problem }
+import ./share { BadCount }
 import ./stack { Coat, Stack }
+import ./strip
 import ./tiles { Cell, Tile }
 
 // A hand, and what's been drawn on it. The canvas is what shows.
@@ -77,6 +79,17 @@ pub fn Design.draw(edit self, line: Guide, style: Ornament, layer: Layer = defau
   } else {
     @tuck(stroke, painted)
   }
+}
+
+// Draws a band that has exactly `count` repeats of its border motif, stretched or squeezed to fit.
+pub fn Design.draw_counted(
+  edit self,
+  line: Guide,
+  style: Ornament,
+  count: Int,
+  layer: Layer = default_layer,
+) fails BadCount {
+  @draw(strip.counted(line, style.motifs.band, count), style, layer)
 }
 
 // Whether a band has been added to its own level of each pixel, and nothing else has changed.

@@ -84,6 +84,16 @@ pub fn plain_kept(line: [Point], width: F64) -> List<Point>? {
   if is_last or least > width / 2.0 { none } else { line[..at + 1] + [nearest] }
 }
 
+// Where the paste starts and stops, in turn.
+pub fn cuts(tones: [u8]) -> List<Int> {
+  var found = List<Int>()
+  for at, tone in tones + [u8(0)] {
+    if (tone >= 128) == (found.size % 2 == 0) { found.push(at) }
+  }
+
+  found
+}
+
 // Returns the paste and the skin. A # is paste, a dot is bare skin, and a space is outside the
 // hand.
 pub fn sketch(rows: [Str]) -> (Bitmap, Bitmap) {

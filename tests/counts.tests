@@ -1,8 +1,8 @@
 // Choosing how many repeats a band has, through the calls that a user makes.
-import mehndi { Bitmap, Guide, Ornament, Piece, Point, Quad }
+import mehndi { Bitmap, Design, Guide, Layer, Ornament, Piece, Point, Problem, Quad }
 import random
 import vectors { vec2 }
-import ../core/helpers { heading, path, scattered, traced }
+import ../core/helpers { cuts, heading, path, scattered, traced }
 
 const center = vec2(100.0, 100.0)
 
@@ -190,4 +190,104 @@ test "on straight legs that a length divides, every repeat has that length" (see
   expect stretches(pieces).map(stretch => stretch.size) == wanted
   expect repeats(pieces).all(piece => length(piece).is_near(repeat, 0.01))
   expect_lengths(pieces.filter(piece => piece.part is :end), [10.0, 10.0])
+}
+
+fn blank() -> Design {
+  Design.new(Bitmap.new(200, 200, List.filled(40_000, u8(255))))
+}
+
+fn solid(width: F64) -> Ornament {
+  Ornament.new(Bitmap.new(1, 1, [255]), Bitmap.new(1, 1, [255]), width)
+}
+
+fn column(design: Design, x: Int) -> List<u8> {
+  paste = design.paste()
+  List.filled_by(paste.height, y => paste.at(x, y))
+}
+
+// How many dashes there are round a circle, which mustn't start in one.
+fn dashes(paste: Bitmap, radius: F64) -> Int {
+  tones = ring(radius).points.map(at => paste.at(at.x.to_int_clamped(), at.y.to_int_clamped()))
+  cuts(tones).size / 2
+}
+
+test "one ornament is painted with a different count on each ring, and with none on another" {
+  dashed = Ornament.new(motif((x, _) => 10 <= x < 30), wedge(), 20.0)
+  var design = blank()
+  design.draw_counted(ring(60.0), dashed, 12)
+  design.draw_counted(ring(85.0), dashed, 24)
+  design.draw(ring(35.0), dashed)
+  expect [60.0, 85.0, 35.0].map(radius => dashes(design.paste(), radius)) == [12, 24, 11]
+}
+
+test "the count that fits anyway paints the same picture as none" {
+  var counted = blank(), uncounted = blank()
+  counted.draw_counted(ring(60.0), plain(), 19)
+  uncounted.draw(ring(60.0), plain())
+  expect counted.paste() == uncounted.paste()
+}
+
+test "a count that's refused leaves the design as it was" {
+  var design = blank()
+  design.draw_counted(ring(60.0), plain(), 12)
+  (before, layer) = (design.paste(), Layer(each(0, 1), 9.0))
+  for count in [0, -1, 1001] {
+    expect design.draw_counted(ring(85.0), plain(), count, layer) fails :out_of_range
+  }
+
+  expect design.draw_counted(ring(85.0), plain(), 1000, layer) fails :too_many(533)
+  expect design.draw_counted(frame(180.0), plain(), 3, layer) fails :too_few(4)
+  expect design.paste() == before
+
+  // Nor does a refused band hide anything later.
+  var fresh = blank()
+  fresh.draw_counted(ring(60.0), plain(), 12)
+  design.draw(across(200.0), plain(), Layer(-1))
+  fresh.draw(across(200.0), plain(), Layer(-1))
+  expect design.paste() == fresh.paste()
+}
+
+// This wouldn't build if drawing or laying out with no count could fail, or if Problem grew.
+fn draw_as_before(edit design: Design) -> Int fails Problem {
+  line = Guide.open(path([0.0, 100.0, 200.0, 100.0])) catch e {
+    match e {
+      :bad_size(_, _) | :wrong_pixel_count(_, _) | :bad_point(_) | :outline_too_short => fail e
+      :guide_too_short | :bad_width | :bad_angle | :bad_gap => fail e
+    }
+  }
+
+  design.draw(line, plain())
+  plain().lay_out(line).size
+}
+
+test "a program that gives no count has no new failure to handle" {
+  var design = blank()
+  expect draw_as_before(edit design) == 10
+}
+
+test "a motif's shape stretches with it, whichever band is drawn first" {
+  box = motif((x, y) => 10 <= x <= 29 and 10 <= y <= 29 and not (14 <= x <= 25 and 14 <= y <= 25))
+  (post, boxes) = (Guide.open(path([80.0, 0.0, 80.0, 200.0])), Ornament.new(box, box, 40.0))
+  (is_counted, is_post_first) = (each(false, true), each(false, true))
+  var design = blank()
+  if is_post_first { design.draw(post, solid(10.0)) }
+  if is_counted {
+    design.draw_counted(across(200.0), boxes, 1, Layer(1))
+  } else {
+    design.draw(across(200.0), boxes, Layer(1))
+  }
+
+  if not is_post_first { design.draw(post, solid(10.0)) }
+  expected: List<Int> = if is_counted { [0, 94, 106, 200] } else { [0, 200] }
+  expect cuts(column(design, 80)) == expected
+}
+
+test "a filled ring with a count hides its inside, and keeps its clearance from each dash" {
+  dashed = Ornament.new(motif((x, _) => x < 20), wedge(), 20.0)
+  var design = blank()
+  design.draw(Guide.open(path([100.0, 0.0, 100.0, 200.0])), solid(4.0))
+
+  // With three repeats, there's a dash across the top, and none at the bottom.
+  design.draw_counted(Guide.filled(ring(60.0, -30.0).points), dashed, 3, Layer(1, 6.0))
+  expect cuts(column(design, 100)) == [0, 24, 30, 50, 166, 200]
 }

@@ -2,7 +2,9 @@
 import mehndi { Bitmap, Design, Guide, Layer, Ornament, Point }
 import random
 import vectors { vec2 }
-import ../core/helpers { heading, is_inside, nearest_share, path, plain_shape, ring, scattered }
+import ../core/helpers {
+  cuts, heading, is_inside, nearest_share, path, plain_shape, ring, scattered,
+}
 
 data Band { line: Guide, style: Ornament, layer: Layer }
 
@@ -35,16 +37,6 @@ fn drawn(bands: [Band], skin: Bitmap? = none) -> Design {
 fn column(design: Design, x: Int = 100) -> List<u8> {
   paste = design.paste()
   List.filled_by(paste.height, y => paste.at(x, y))
-}
-
-// Where the paste starts and stops, in turn.
-fn cuts(tones: [u8]) -> List<Int> {
-  var found = List<Int>()
-  for at, tone in tones + [u8(0)] {
-    if (tone >= 128) == (found.size % 2 == 0) { found.push(at) }
-  }
-
-  found
 }
 
 test "bands on one level overlap, whichever level it is" {
