@@ -53,7 +53,7 @@ pub fn render(stroke: Stroke, width: Side, height: Side) -> List<Tile> {
 
   shapes = parallel.map(Part.all, part => {
     is_used = pieces.any(piece => piece.part == part)
-    if is_used { shape_sizes(stroke, part) } else { Sizes { rows: [] } }
+    if is_used { shape_sizes(stroke, part, pieces) } else { Sizes { rows: [] } }
   })
 
   patches = pieces.flat_map(piece => {
@@ -66,15 +66,33 @@ pub fn render(stroke: Stroke, width: Side, height: Side) -> List<Tile> {
   clearance.grow(own, stroke.layer.clearance, width, height)
 }
 
-fn shape_sizes(stroke: Stroke, part: Part) -> Sizes {
+fn shape_sizes(stroke: Stroke, part: Part, pieces: [Piece]) -> Sizes {
   (motif, band_width) = (stroke.motifs.of(part), stroke.motifs.band.width)
   texels_per_pixel = (F64(motif.height) / band_width).to_int_clamped(1)
 
   // A large scan's finest sizes would never be used, even where it's stretched to twice its length.
   most_rows = (2.0 * most_texels_per_pixel * band_width).to_int_clamped(1)
   how: Shrinking = if stroke.has_clearance() { :darkest } else { :mean }
-  full_size = shape.of(motif, part, fade: texels_per_pixel)
-  texture.at_every_size(texture.reduced(full_size, most_rows, how), how)
+
+  // A count may stretch it much further, or squeeze it, and then its length has a scale of its own.
+  length = if part is :border { forced_length(stroke, pieces) } else { none }
+  fade_along = length.map(pixels => (F64(motif.width) / pixels).to_int_clamped(1, motif.width))
+  columns = (2.0 * most_texels_per_pixel * max(band_width, length else 0.0)).to_int_clamped(1)
+  full_size = shape.of(motif, part, fade: texels_per_pixel, fade_along: fade_along)
+  texture.at_every_size(texture.reduced(full_size, most_rows, columns, how), how)
+}
+
+// The longest repeat, if a count has made it more than half as long again as its motif, or less
+// than half as long. Repeats come out anywhere between those with no count.
+fn forced_length(stroke: Stroke, pieces: [Piece]) -> F64? {
+  if stroke.line.count is none { return none }
+  repeats = pieces.filter_map(piece => if piece.part is :border { length_of(piece) } else { none })
+  longest = try repeats.max()
+  if 0.5 <= longest / stroke.motifs.band.repeat_length <= 1.5 { none } else { longest }
+}
+
+fn length_of(piece: Piece) -> F64 {
+  piece.quads.sum(quad => patch.midlines(quad.places).0.length())
 }
 
 // A band follows its kept line only once that's been smoothed. What's behind would show in the

@@ -120,7 +120,7 @@ fn best_size(quad: Quad, sizes: Sizes) -> read Texture {
 }
 
 // The lines through a quadrilateral's middle, along it and across it.
-fn midlines(corners: [Point; 4]) -> (Point, Point) {
+pub fn midlines(corners: [Point; 4]) -> (Point, Point) {
   [a, b, c, d] = corners
   ((b + c - a - d) / 2.0, (c + d - a - b) / 2.0)
 }

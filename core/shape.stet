@@ -6,12 +6,17 @@ import ./strip { Part }
 // Returns a picture of the shape, which is 255 within it and 0 outside.
 //
 // Where the paste fades out into open skin, the shape fades with it, for up to `fade` pixels inward
-// and one outward. Otherwise a line from behind would stop short of the solid paste.
-pub fn of(motif: Bitmap, part: Part, fade: Int) -> Bitmap {
+// and one outward. Otherwise a line from behind would stop short of the solid paste. If the motif
+// is stretched or squeezed, `fade_along` is how far that goes to the left and right.
+pub fn of(motif: Bitmap, part: Part, fade: Int, fade_along: Int? = none) -> Bitmap {
   var shape = Shape { motif, part, tones: List.filled(motif.pixels.size, u8(255)) }
   var edge = shape.clear_open_skin()
   for pixel in edge { shape.keep_tone(pixel) }
-  for _ in 0..fade { edge = shape.fade_inward(edge) }
+  along = fade_along else fade
+  for depth in 0..max(along, fade) {
+    edge = shape.fade_inward(edge, [depth < along, depth < along, depth < fade, depth < fade])
+  }
+
   bitmap.of_size(motif.width, motif.height, take shape.tones)
 }
 
@@ -54,13 +59,14 @@ fn Shape.outline(self) -> List<Pixel> {
 }
 
 // Takes the fade one pixel further, into paste that's darker than the last and goes on darkening
-// the same way. So an even tone doesn't fade, however pale it is.
-fn Shape.fade_inward(edit self, edge: [Pixel]) -> List<Pixel> {
+// the same way. So an even tone doesn't fade, however pale it is. `may_go` has an item for
+// each neighbor.
+fn Shape.fade_inward(edit self, edge: [Pixel], may_go: [Bool; 4]) -> List<Pixel> {
   var reached = List<Pixel>()
   for pixel in edge {
     for way, next in @neighbors(pixel) {
       tone = @paste(next)
-      if @tones[@index(next)] < 255 or tone <= @paste(pixel) { continue }
+      if not may_go[way] or @tones[@index(next)] < 255 or tone <= @paste(pixel) { continue }
       if @paste(@neighbors(next)[way]) > tone {
         @keep_tone(next)
         reached.push(next)

@@ -51,6 +51,15 @@ test "a soft edge fades as its paste does, but only so far in, and not on its sh
   expect column(soft, 9) == [0, 90, 150, 210, 255, 255, 255, 255]
 }
 
+test "a stretched or squeezed motif fades to its own depth along the band, and not across it" {
+  soft: [u8] = [30, 90, 150, 210, 240, 250, 250]
+  (shallow, deep): ([u8], [u8]) =
+    ([0, 90, 150, 255, 255, 255, 255], [0, 90, 150, 210, 240, 255, 255])
+  (fade, fade_along, across, along) = each((1, 9, shallow, deep), (9, 1, deep, shallow))
+  expect of(Bitmap.new(1, 7, soft), :border, fade, fade_along).pixels == across
+  expect of(Bitmap.new(7, 1, soft), :end, fade, fade_along).pixels == along
+}
+
 test "pale paste doesn't fade for being beside darker paste" {
   motif = Bitmap.new(2, 3, [0, 0, 128, 200, 128, 200])
   expect of(motif, :border, fade: 1).pixels == [0, 0, 255, 255, 255, 255]

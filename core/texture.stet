@@ -38,8 +38,13 @@ pub fn at_every_size(picture: Bitmap, how: Shrinking = :mean) -> Sizes {
 }
 
 // Halves a picture until it's no higher than `most_rows`. Its width is halved too while there's
-// plenty of that, since a corner is painted square whatever its picture's size.
-pub fn reduced(take picture: Bitmap, most_rows: Int, how: Shrinking) -> Bitmap {
+// more of that than `enough_columns`, since a corner is painted square whatever its picture's size.
+pub fn reduced(
+  take picture: Bitmap,
+  most_rows: Int,
+  enough_columns: Int,
+  how: Shrinking,
+) -> Bitmap {
   require most_rows >= 1
 
   var current = picture
@@ -47,7 +52,7 @@ pub fn reduced(take picture: Bitmap, most_rows: Int, how: Shrinking) -> Bitmap {
     decreases current.height
 
     current = halve_height(current, how)
-    if current.width > most_rows { current = halve_width(current, how) }
+    if current.width > enough_columns { current = halve_width(current, how) }
   }
 
   current

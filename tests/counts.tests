@@ -291,3 +291,57 @@ test "a filled ring with a count hides its inside, and keeps its clearance from 
   design.draw_counted(Guide.filled(ring(60.0, -30.0).points), dashed, 3, Layer(1, 6.0))
   expect cuts(column(design, 100)) == [0, 24, 30, 50, 166, 200]
 }
+
+// Draws a band that's 20 wide over a solid backdrop, and returns the row along its middle.
+fn over_backdrop(border: Bitmap, count: Int, clearance: F64) -> List<u8> {
+  var design = blank()
+  design.draw(across(200.0), solid(10.0))
+  design.draw_counted(
+    across(200.0),
+    Ornament.new(border, wedge(), 20.0),
+    count,
+    Layer(1, clearance),
+  )
+  design.paste().row(100).list()
+}
+
+test "a scan's shape is as sharp as its paste, however far it's stretched" {
+  (left, clearance) = (each(57, 60, 63), each(0.0, 5.0))
+
+  // It would be 2 pixels long, and now each of its columns is a pixel.
+  bar = Bitmap.filled_by(200, 2000, (x, _) => if left <= x < 141 { 130 } else { 0 })
+  tones = over_backdrop(bar, 1, clearance)
+  gap = clearance.to_int_clamped()
+  expect (tones[..left - gap - 1] + tones[142 + gap..]).all(tone => tone == 255)
+  expect tones[left + 1..140].all(tone => tone == 130)
+  for x in 1..gap - 1 { expect tones[left - 1 - x] == 0 and tones[141 + x] == 0 }
+}
+
+// A bar that fades in and out over `blur` columns. It's half covered at columns 100 and 300.
+fn blurred_bar(rows: Int, blur: F64) -> Bitmap {
+  Bitmap.filled_by(400, rows, (x, _) => {
+    depth = 100.0 - (F64(x) + 0.5 - 200.0).abs()
+    u8((127.5 + 255.0 * depth / blur).to_int_clamped(0, 255))
+  })
+}
+
+test "a line from behind runs only a pixel into a soft edge that's been stretched" {
+  bar = blurred_bar(400, 80.0)
+  tones = over_backdrop(bar, 1, 0.0)
+  for x in 52..148 { expect (Int(tones[x]) - bar.at(2 * x, 0)).abs() <= 3 }
+}
+
+test "and it runs that far into one that's been squeezed, so that there's no seam" {
+  // Each repeat is 20 pixels long, and fades over two of them.
+  expect over_backdrop(blurred_bar(20, 40.0), 10, 0.0).all(tone => tone >= 245)
+}
+
+test "the count that fits anyway hides the same as none, at a soft edge too" {
+  (style, layer) = (Ornament.new(blurred_bar(200, 80.0), wedge(), 22.0), Layer(1, each(0.0, 3.0)))
+  var counted = blank()
+  counted.draw(across(200.0), solid(10.0))
+  var uncounted = copy counted
+  counted.draw_counted(across(200.0), style, 5, layer)
+  uncounted.draw(across(200.0), style, layer)
+  expect counted.paste() == uncounted.paste()
+}
