@@ -80,15 +80,17 @@ pub fn design(scale: F64) -> Design {
   (beads, petals) = (motifs.beads(4.5 * scale), motifs.petals(7.5 * scale))
   (vine, scallops) = (motifs.vine(6.0 * scale), motifs.scallops(2.2 * scale))
 
+  // The mandala's rings line up, since they all start at the top and have a multiple of 6 repeats.
   center = vec2(71.0, 141.0)
-  plan.draw(closed(ring(center, 5.6), scale), petals)
-  plan.draw(closed(ring(center, 12.6), scale), beads)
-  plan.draw(closed(ring(center, 19.0), scale), vine)
+  plan.draw_counted(closed(ring(center, 5.6), scale), petals, 6)
+  plan.draw_counted(closed(ring(center, 12.6), scale), beads, 24)
+  plan.draw_counted(closed(ring(center, 19.0), scale), vine, 12)
 
   // Two chains run from the fingers to the wrist, behind all the rest. Filling the mandala's outer
   // ring keeps them out of the rings within it.
   (behind, with_room) = (Layer.new(level: -1), Layer.new(clearance: 0.7 * scale))
-  plan.draw(Guide.filled(ring(center, 27.0).map(point => point * scale)), petals, with_room)
+  outer = Guide.filled(ring(center, 27.0).map(point => point * scale))
+  plan.draw_counted(outer, petals, 24, with_room)
   for ends in [[55.8, 88.5, 88.0, 203.0], [98.5, 89.5, 52.0, 203.0]] {
     plan.draw(open(line(ends), scale), motifs.beads(3.2 * scale), behind)
   }

@@ -27,3 +27,20 @@ test "the demo's chains show above its mandala, and not between the rings within
     }
   }
 }
+
+test "the mandala's rings line up, so it looks the same after a sixth of a turn" {
+  (paste, center) = (bride.design(4.0).paste(), vec2(284.0, 564.0))
+
+  // These go through each ring's motifs, within the outer one's line, where no chain shows.
+  for mm in [6.5, 12.6, 20.5, 25.0] {
+    is_dark = List.filled_by(360, degrees => {
+      angle = F64(degrees).to_radians()
+      at = center + vec2(angle.cos(), angle.sin()) * mm * 4.0
+      paste.at(at.x.to_int_clamped(), at.y.to_int_clamped()) >= 128
+    })
+
+    dark = List.filled_by(360, degrees => degrees).filter(degrees => is_dark[degrees])
+    expect 60 < dark.size < 270
+    expect dark.count(degrees => is_dark[(degrees + 60) % 360]) > dark.size * 3 / 4
+  }
+}
