@@ -89,6 +89,18 @@ pub fn Design.draw_counted(
   count: Int,
   layer: Layer = default_layer,
 ) fails BadCount {
+  spec skin = (old self).skin()
+
+  claim succeeds
+    == (1 <= count <= 1000 and share.can_hold(strip.rooms(line, style.motifs.band), count))
+  claim if fails { identical(self, old self) }
+
+  // It's added as `draw` adds any band, so the rules in proved.stet hold of it too.
+  claim if succeeds
+      and render(line.with_count(count), style, skin.width, skin.height) returns band {
+    @is_after(old self, Stroke { line: line.with_count(count), motifs: style.motifs, layer }, band)
+  }
+
   @draw(strip.counted(line, style.motifs.band, count), style, layer)
 }
 

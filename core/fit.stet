@@ -52,12 +52,26 @@ pub fn cuts(length: Size, natural: Lengths) -> List<Int> {
 // The same, for a number of repeats that's been chosen. The number that would fit anyway is cut as
 // usual, so that asking for it changes nothing.
 pub fn cuts_for(repeats: Size, length: Size, natural: Lengths) -> List<Int> {
+  spec room = length - natural.head - natural.tail
+
+  claim result.size == repeats + 1
+  claim if repeats == 0 { natural.head + natural.tail > 0 }
+
+  // The head and the tail keep their lengths, and the repeats are all one length to within a tick.
+  claim if repeats > 0 {
+    result[0] == natural.head and result[repeats] == length - natural.tail
+  }
+
+  claim every i in 0..repeats {
+    room / repeats <= result[i + 1] - result[i] <= room / repeats + 1
+  }
+
   usual = cuts(length, natural)
   if usual.size == repeats + 1 { return usual }
   if repeats == 0 { return [shared_cut(length, natural)] }
 
   // `even_cuts` puts all the spare ticks first, which would turn one ring against another.
-  between = length - natural.head - natural.tail
+  between: Size = length - natural.head - natural.tail
   List.filled_by(repeats + 1, i => natural.head + i * between / repeats)
 }
 
@@ -68,6 +82,8 @@ fn shared_cut(length: Size, natural: Lengths) -> Int {
 
 // Whether the head and the tail leave next to no room for a repeat of its natural length.
 pub fn is_cramped(length: Size, natural: Lengths) -> Bool {
+  claim result == (repeat_count(length, natural) == 0)
+
   caps = natural.head + natural.tail
   2 * (length - caps) <= min(natural.repeat, caps)
 }

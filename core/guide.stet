@@ -19,12 +19,16 @@ pub type Guide {
 } where points.size >= 2, distances.size == points.size
 
 pub fn Guide.open(drawn: [Point]) -> Guide fails Problem {
+  claim if succeeds { result.count is none }
+
   Guide.through(without_repeats(drawn), is_closed: false)
 }
 
 // A line whose last point is joined to its first. If it's drawn past its start, a band closes where
 // it passes, so repeat the first point to keep all of it.
 pub fn Guide.closed(drawn: [Point]) -> Guide fails Problem {
+  claim if succeeds { result.count is none }
+
   var ring = without_repeats(drawn)
   was_ended_on_start = ring.last() == ring.first()
   if was_ended_on_start { _ = ring.pop() }
@@ -33,6 +37,8 @@ pub fn Guide.closed(drawn: [Point]) -> Guide fails Problem {
 
 // A closed line whose band also hides the lower levels in all that the line winds round.
 pub fn Guide.filled(drawn: [Point]) -> Guide fails Problem {
+  claim if succeeds { result.count is none }
+
   Guide { ..Guide.closed(drawn), is_filled: true }
 }
 

@@ -72,11 +72,19 @@ pub fn Ornament.lay_out(self, line: Guide) -> List<Piece> {
     result.map(piece => piece.part) == stretches.flat_map(stretch => stretch.parts())
   }
 
+  claim if line.count is some(count) { result.count(piece => piece.part is :border) == count }
+
   strip.lay_out(line, @motifs.band)
 }
 
 // The same for `Design.draw_counted`.
 pub fn Ornament.lay_out_counted(self, line: Guide, count: Int) -> List<Piece> fails BadCount {
+  claim succeeds == (1 <= count <= 1000 and share.can_hold(strip.rooms(line, @motifs.band), count))
+  claim if succeeds { result.count(piece => piece.part is :border) == count }
+  claim if succeeds {
+    strip.is_seamless(result, line.is_closed) and strip.are_whole(result)
+  }
+
   @lay_out(strip.counted(line, @motifs.band, count))
 }
 

@@ -118,7 +118,21 @@ pub fn lay_out(guide: Guide, band: Band) -> List<Piece> {
     result.map(piece => piece.part) == measured.flat_map(stretch => stretch.parts())
   }
 
-  Plan.along(guide, band).finish()
+  claim if guide.count is some(count) { result.count(piece => piece.part is :border) == count }
+
+  spec stretches = measure(guide, band)
+  proof repeats_add_up(stretches)
+  pieces = Plan.along(guide, band).finish()
+  prove pieces.count(piece => piece.part is :border)
+    == pieces.map(piece => piece.part).count(part => part is :border)
+  pieces
+}
+
+proof fn repeats_add_up(stretches: [Stretch]) {
+  claim stretches.flat_map(stretch => stretch.parts()).count(part => part is :border)
+    == stretches.sum(stretch => stretch.repeats())
+
+  if stretches.size > 0 { repeats_add_up(stretches[..stretches.size - 1]) }
 }
 
 pub fn Plan.along(guide: Guide, band: Band) -> Plan {
@@ -189,15 +203,29 @@ spec fn Stretch.has_its_corner(self, index: Int, count: Int) -> Bool {
 
 // Gives a line a count, if the band can have that many repeats along it.
 pub fn counted(line: Guide, band: Band, wanted: Int) -> Guide fails BadCount {
+  claim succeeds == (1 <= wanted <= 1000 and share.can_hold(rooms(line, band), wanted))
+  claim if succeeds { identical(result, line.with_count(wanted)) }
+
   count = Count.of(wanted) else fail BadCount.out_of_range
-  _ = share.among(cut_at_corners(line, band).map(stretch => stretch.room()), count)
+  _ = share.among(rooms(line, band), count)
   line.with_count(count)
+}
+
+pub fn rooms(line: Guide, band: Band) -> List<Room> {
+  cut_at_corners(line, band).map(stretch => stretch.room())
 }
 
 // Cuts the line that's kept at its corners, and shares out any count.
 pub fn measure(drawn: Guide, band: Band) -> List<Stretch> {
   claim result.size > 0
   claim every at, stretch in result { stretch.has_its_corner(at, result.size) }
+
+  // With no count, each stretch is left to take the nearest number.
+  claim if drawn.count is none {
+    every stretch in result { stretch.share is none }
+  }
+
+  claim if drawn.count is some(count) { result.sum(stretch => stretch.repeats()) == count }
 
   var stretches = cut_at_corners(drawn, band)
   count = drawn.count else return stretches
@@ -210,6 +238,7 @@ pub fn measure(drawn: Guide, band: Band) -> List<Stretch> {
 }
 
 fn cut_at_corners(drawn: Guide, band: Band) -> List<Stretch> {
+  claim every stretch in result { stretch.share is none }
   claim result.size > 0
   claim every at, stretch in result { stretch.has_its_corner(at, result.size) }
 
@@ -228,7 +257,7 @@ fn cut_at_corners(drawn: Guide, band: Band) -> List<Stretch> {
   spec count = spines.size
   var stretches = List<Stretch>()
   for at, spine in take spines {
-    invariant stretches.size == at
+    invariant stretches.size == at and every done in stretches { done.share is none }
     invariant every index, done in stretches { done.has_its_corner(index, count) }
 
     before = joints.get(if guide.is_closed and at == 0 { joints.size - 1 } else { at - 1 })
