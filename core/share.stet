@@ -89,8 +89,9 @@ pub fn among(rooms: [Room], count: Count) -> List<Int> fails BadCount {
 
   var shares = rooms.map(room => room.least())
   for given in least..count {
-    invariant shares.sum() == given
+    // At each step, the shares are the right ones for the count so far.
     invariant are_within_limits(rooms, shares) and are_nearest(rooms, shares)
+    invariant shares.sum() == given
 
     shares[next_to_gain(rooms, shares)] += 1
   }
@@ -111,7 +112,6 @@ fn next_to_gain(rooms: [Room], shares: [Int]) -> Int {
 
   var best: Int? = none
   for at, room in rooms {
-    invariant if best is some(found) { 0 <= found < at and shares[found] < rooms[found].most() }
     invariant every k, seen in rooms[..at] {
       if shares[k] < seen.most() {
         best is some(found)
