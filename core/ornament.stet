@@ -80,6 +80,7 @@ pub fn Ornament.lay_out(self, line: Guide) -> List<Piece> {
 // The same for `Design.draw_counted`.
 pub fn Ornament.lay_out_counted(self, line: Guide, count: Int) -> List<Piece> fails BadCount {
   claim succeeds == (1 <= count <= 1000 and share.can_hold(strip.rooms(line, @motifs.band), count))
+  claim if succeeds { identical(result, @lay_out(line.with_count(count))) }
   claim if succeeds { result.count(piece => piece.part is :border) == count }
   claim if succeeds {
     strip.is_seamless(result, line.is_closed) and strip.are_whole(result)
