@@ -118,6 +118,38 @@ fn check_largest_shapes(skin: Bitmap) {
   }
 }
 
+// The most and the fewest repeats, on the longest lines and on those with the most stretches.
+fn check_largest_counts(skin: Bitmap) {
+  solid = Bitmap.new(1, 1, [255])
+  across = Guide.open([vec2(-1e6, -1e6), vec2(1e6, 1e6)])
+  tangle = Guide.closed(scribble(200_000, vec2(75.0, 130.0) * pixels_per_mm))
+  zigzag = Guide.open(List.filled_by(50_000, k => vec2(F64(k), F64(k % 2)) * 15.0))
+  for (shape, line, width) in [
+    ("longest line", across, 300.0),
+    ("scribble", tangle, 16.0),
+    ("zigzag", zigzag, 16.0),
+  ] {
+    pieces = timed("lay out the {shape} with a count", () => {
+      Ornament.new(solid, solid, width).lay_out_counted(line, 1000)
+    })
+
+    check(pieces.count(piece => piece.part is :border) == 1000, "a band has its count")
+  }
+
+  scan = Bitmap.filled_by(2000, 2000, (_, y) => if y < 200 or y >= 1800 { 255 } else { 0 })
+  rails = Ornament.new(scan, solid, 300.0)
+  for count in [1, 1000] {
+    var design = Design.new(skin)
+    design.draw(across, Ornament.new(solid, solid, 100.0))
+    check_on_hand(design)
+    timed("stretch a scan to a count of {count}", () => {
+      design.draw_counted(across, rails, count, Layer.new(1, 200.0))
+    })
+
+    check(design.paste().at(2000, 2000) == 0, "nothing shows through")
+  }
+}
+
 fn main() {
   var design = timed("draw the demo's design", () => bride.design(pixels_per_mm))
   check_on_hand(design)
@@ -128,6 +160,7 @@ fn main() {
 
   check_twenty_levels(design.skin())
   check_largest_shapes(design.skin())
+  check_largest_counts(design.skin())
 
   // The rest is on one level, which works out no shapes.
   design = Design.new(design.skin())
