@@ -40,6 +40,7 @@
 - An outline's inside is whatever it winds round, in either direction.
 - A band hides only lower levels, and does so even where it's hidden itself or off the hand. What it doesn't hide is unchanged, and no repeat moves.
 - Paste that's less than half covered isn't part of a shape, so it hides nothing, and the darker of it and what's behind shows.
+- With a count, the depth that a line from behind runs into a soft edge is measured along the band on its longest repeat. If that's from half to one and a half times its natural length, it's measured as with no count.
 - Each motif's shape is found by itself. So a border's rails shut in the skin between them right up to an open end, or to a corner or end piece that doesn't close them.
 - A filled band takes in what its kept line winds round. Where smoothing moves the band off that line, it takes in the sliver between them too, so that nothing shows there.
 - Crowding is judged on what shows. It's between painted lines, whether they belong to one motif, one band or two bands. The distance between guide lines isn't checked as such.

@@ -1,5 +1,5 @@
 # mehndi
-A Stet package for planning henna designs. Give it the outline of a hand, some guide lines and your own bitmap motifs. It fits whole repeats between each line's corners, bends them along it, narrows them where they would fold, and paints them with smooth edges. One band can be tucked behind another. Then it marks where the painted lines are too close together for a paste cone.
+A Stet package for planning henna designs. Give it the outline of a hand, some guide lines and your own bitmap motifs. It fits whole repeats between each line's corners, bends them along it, narrows them where they would fold, and paints them with smooth edges. You can choose how many repeats a band has, and tuck one band behind another. Then it marks where the painted lines are too close together for a paste cone.
 
 ## Using it
 Add it with `stet add PATH/TO/THIS/FOLDER art/mehndi`. All lengths are in pixels, with y going down.
@@ -38,11 +38,13 @@ That prints `400 by 400, with 8 crowded places`, which are where a bead nearly t
 | `Layer.new(level, clearance)` | Says how far in front a band is, and how much room it keeps. Both are 0 by default. |
 | `Ornament.new(border, corner, width, end, corner_degrees)` | Prepares motifs for any number of lines. The last two are optional, and the angle is 50° by default. |
 | `design.draw(guide, ornament, layer)` | Paints a band. The layer is optional. |
+| `design.draw_counted(guide, ornament, count, layer)` | Paints a band that has just that many repeats. The layer is optional. |
 | `design.paste()` | Returns what shows of the design, as how much of each pixel is covered. |
 | `design.crowding(least_gap)` | Returns a bitmap of `marks`, and a list of `spots` with each one's place and gap, narrowest first. |
 | `ornament.lay_out(guide)` | Returns the pieces and their textured quadrilaterals, without painting them. |
+| `ornament.lay_out_counted(guide, count)` | Does the same for a band with a count. |
 
-Bad input fails with a `Problem`, or from `Layer.new` with a `BadLayer`. A bitmap has 1 to 32,768 pixels on a side, coordinates are within a million pixels of 0, and a band is 1 to a million pixels wide. The package reads and writes no files.
+Bad input fails with a `Problem`, a bad layer with a `BadLayer`, and a bad count with a `BadCount`. A bitmap has 1 to 32,768 pixels on a side, coordinates are within a million pixels of 0, and a band is 1 to a million pixels wide. The package reads and writes no files.
 
 ### Drawing motifs
 A motif's height is scaled to the band's width. Its top is on the left of the line's direction, which is the outside of a clockwise ring.
@@ -53,6 +55,26 @@ A motif's height is scaled to the band's width. Its top is on the left of the li
 Use enough pixels that the thinnest line and the cone's gap are each at least three wide. The demo has ten to a millimeter. Where lines that are only a pixel wide cross or join, they're often marked as crowded when they aren't.
 
 An ornament takes about 17 bytes for each pixel of its motifs. A design that's all on one level keeps one of those bytes, and each guide line, in case another level is drawn later.
+
+### Choosing how many repeats a band has
+Put this in place of the example's `draw`. It draws a ring of 12 beads, 24 round them that line up with those, and 12 more that are set between the first.
+
+```stet
+for (radius, count, start) in [(50.0, 12, 0.0), (85.0, 24, 0.0), (120.0, 12, 15.0)] {
+  ring = List.filled_by(360, at => {
+    angle = (start + F64(at)).to_radians()  // Clockwise from the top.
+    vec2(200.0, 200.0) + vec2(angle.sin(), -angle.cos()) * radius
+  })
+
+  design.draw_counted(Guide.closed(ring), beads, count)
+}
+```
+A count is from 1 to 1,000, and is the number of border motifs in the whole band. They're stretched or squeezed to fill it, and so are their shapes. Corner and end pieces aren't counted, and keep their size. On a ring, the first repeat begins at the first point. So rings line up if they start at the same angle, and one's count is a multiple of the other's. These are the limits:
+- **On a band with corners, the repeats are all one length only if the count divides among its stretches,** since each holds a whole number. Otherwise each takes the nearest number. So a square with a count of 8 has two on each side, but with 6, two of its sides have one that's twice as long.
+- A count is refused with `:too_few(least)` if it would leave a stretch bare, as 3 would on that square. But a stretch that has no repeat with no count, or has under a pixel of room, may go without. Its corner and end pieces then share it.
+- A count is refused with `:too_many(most)` if any repeat would be shorter than a pixel, and with `:out_of_range` if it isn't from 1 to 1,000. A refusal changes nothing.
+- A ring is smoothed, with or without a count, which can move its start by a fraction of a pixel, or 1/64 of a wide band's width. A closed line that has corners starts at the first of them.
+- The count that would fit anyway is laid out just as no count is. There, a ring's later repeats may begin late by 1/1,000 of a pixel for each that it has.
 
 ### Tucking one band behind another
 Put this in place of the example's `draw`, and add `Layer` to its imports. It runs a chain behind the frame, which stops 4 pixels short of it and doesn't show inside.
@@ -76,7 +98,7 @@ A filled band's shape also has all that its kept line winds round. These are the
 - A filled band's line runs along the middle of its motif. So a chain only gets that far between two petals. To let it go all the way, fill a thin ring at their base instead.
 - A fill follows the line's own points. So where no paste covers it, a mouse's line cuts with a mouse's steps.
 - A cut may be a pixel out, and a little more at a very sharp tip. A line that's thinner than a pixel keeps its clearance, but its cut may have steps, and a speck that's under half a pixel across may be missed.
-- With no clearance, a line from behind runs into a motif's soft edge to join it, by a pixel of the picture, or of the motif if that's larger. A scan that's blurred more widely keeps a pale rim. So does a filled band, slightly, where the outer edge of its paste is within a pixel of its line.
+- With no clearance, a line from behind runs into a motif's soft edge to join it, by a pixel of the picture, or of the motif if that's larger. So where a count stretches a motif a long way, the line runs further in along the band. A scan that's blurred more widely keeps a pale rim. So does a filled band, slightly, where the outer edge of its paste is within a pixel of its line.
 
 ### A closed line that's drawn past its start
 The end of a closed line is its last three band widths, or its last quarter if that's less. If the end comes within half a width of the first point, the line closes where it's nearest, and the rest is dropped. In a tie, that's the later place. If that place is the last point, or the end doesn't come that close, the last point is joined straight back to the first. **So to keep a shape as it is, end it on its first point.**
@@ -98,10 +120,10 @@ A mouse's points are on whole pixels, so its lines have stair steps. On such a l
 A line counts as a mouse's if it turns anywhere between two moves of whole pixels, and one of them is shorter than 12. So pass a mouse's points as they came, without scaling or rotating them, or a thin band will get false corners and narrow. On any other line, a band looks a quarter of its own width each way, and a thin one can follow much smaller shapes.
 
 ## The demo
-`stet build demo/main.stet -o tmp/demo && tmp/demo` plans a bride's hand, with two chains tucked behind its mandala. It saves design.png, and crowded.png with the tight places in blue. demo/bride.stet has the guide lines, and demo/motifs.stet the motifs.
+`stet build demo/main.stet -o tmp/demo && tmp/demo` plans a bride's hand. Its mandala has rings of 6, 24, 12 and 24 repeats, and two chains tucked behind it. It saves design.png, and crowded.png with the tight places in blue. demo/bride.stet has the guide lines, and demo/motifs.stet the motifs.
 
 ## Speed
-test/large.stet times these on 3,960 by 5,640 pixels, which is a hand at 600 dots to the inch. On four cores of a Xeon, in about 220 MB:
+test/large.stet times these on 3,960 by 5,640 pixels, which is a hand at 600 dots to the inch. On four cores of a Xeon, in under 300 MB:
 
 | Work | Drawing | Finding crowding |
 |-|-:|-:|
@@ -110,16 +132,18 @@ test/large.stet times these on 3,960 by 5,640 pixels, which is a hand at 600 dot
 | A scribble of 200,000 points, in a band 3 mm wide | 0.6 s | 0.3 s |
 | The same scribble on whole pixels, in a band 4 pixels wide | 0.2 s | not timed |
 
-A design on one level works out no shapes. With a second level, each band takes two to five times as long, and those that were drawn before catch up at once. A level's memory goes by how much detail it has, and twenty take about twice what one does. A motif's shape is found again for each band, which takes a tenth of a second for a scan of 2,000 by 2,000 pixels.
+A band with a count has its line measured twice. A design on one level works out no shapes. With a second level, each band takes two to five times as long, and those that were drawn before catch up at once. A level's memory goes by how much detail it has, and twenty take about twice what one does. A motif's shape is found again for each band, which takes a tenth of a second for a scan of 2,000 by 2,000 pixels.
 
 ## What's proved
 Each of these holds for every call that returns. Those about levels also suppose that working out each band's shape wouldn't panic.
 - Nothing is painted outside the hand: no pixel of a design has more paste than its bitmap of the skin has skin. Making that bitmap from an outline is only tested.
 - While the bands are all on one level, `draw` makes each pixel the darker of what it was and what the same band gives on a bare hand. So nothing is wiped away. What a band gives on a bare hand is only tested, including where it crosses itself.
-- At any levels, the order of two bands makes no difference, and no pixel is darker than the darkest band there would make it alone. proved.stet states these rules in the calls that you make.
+- At any levels, the order of two bands makes no difference, and no pixel is darker than the darkest band there would make it alone. proved.stet states these rules in the calls that you make, and `draw_counted` adds a band just as `draw` does.
 - Where a band hides all of a pixel, a band on a lower level makes no difference there. Where no higher level hides any of it, a band loses none of its paste. Which pixels a band's shape, fill and clearance hide is only tested.
-- Every repeat and end piece from `lay_out` shows all of its motif, once, though it may be narrowed, even to nothing. How wide a band is, and what a corner piece shows, are only tested.
+- Every repeat and end piece from `lay_out` or `lay_out_counted` shows all of its motif, once, though it may be narrowed, even to nothing. How wide a band is, and what a corner piece shows, are only tested.
 - In `lay_out`, a stretch has the number of repeats that's nearest to what would fit unstretched, with each length rounded up to 1/256 of a pixel. That's at least 1, unless its corner or end pieces leave next to no room. The cuts between repeats fill the room exactly, and are equal to within 1/256 of a pixel. Which part of a line is kept, finding the corners, measuring the stretch and its pieces, and putting the motifs at the cuts are only tested.
+- A band from `lay_out_counted` has exactly its count of repeats. That call and `draw_counted` refuse a count only if it's out of range, or is fewer or more than the stretches can hold, and a refusal leaves the design as it was.
+- A count is shared so that each stretch has the nearest number for one length of repeat, as far as its limits allow. None has more repeats than pixels, to within 1/16 of a pixel. None is left bare that has a pixel of room and would have a repeat with no count. The cuts between a stretch's repeats fill its room exactly, and are equal to within 1/256 of a pixel. Measuring the stretches, and putting the motifs at the cuts, are only tested.
 - A band has no crack, and a closed one joins: each quadrilateral begins on exactly the edge where the last one ended. The exception is a hairpin's diamond, which lies over the ends of its two stretches.
 - No quadrilateral folds: of its two edges across the band, neither reaches more than about a millionth of a pixel past the line of the other, unless both have shrunk to points. That supposes that the edges' places, directions and widths come out finite and in range, which is only tested.
 - `crowding` accepts just the gaps that are finite and not negative. Its marks are only on bare skin, each spot's gap is under the least gap, and the narrowest spot comes first. That it finds the crowded places, and measures them rightly, is only tested.
@@ -130,6 +154,7 @@ Each of these holds for every call that returns. Those about levels also suppose
 - A closed line is cut where a plain version of the rule says, on generated scribbles. Generated rings and frames that miss their start get just the corner pieces that they should, keep nine tenths of their width, and move only near the join.
 - A line with hooks is laid out exactly as it is without them, and a bit that's just too long or too gentle stays, on generated straight lines. A mouse's hook leaves nine tenths of the width, if it turns by 125° or more and is 2 pixels shorter than the reach.
 - Repeats are equal and of the right number, as measured on generated straight legs and ovals. On scribbles, that's measured along the package's own smoothed line.
+- With a count, every repeat has one length wherever the stretches allow it, on generated straight legs. The count that would fit anyway changes no piece, on generated scribbles whose repeats are a pixel long or more. Rings line up, corner and end pieces keep their size, and a stretched or squeezed shape follows its paste, on examples.
 - Rounding a straight line or a wide curve to whole pixels makes no corner, and keeps a band's width and its number of repeats, on generated lines.
 - Quadrilaterals are finite and convex, on generated scribbles. A band keeps its width where a bend has room for it.
 - A band hides its shape and its clearance and nothing else, to within a pixel and a quarter of a pixel's center. That's on generated motifs at any slant, and on generated bands of rails with corners and ends. The cut round a ring is as smooth as a painted edge, and a line from behind joins hard and soft edges with no seam.
