@@ -135,17 +135,26 @@ test/large.stet times these on 3,960 by 5,640 pixels, which is a hand at 600 dot
 A band with a count has its line measured twice. A design on one level works out no shapes. With a second level, each band takes two to five times as long, and those that were drawn before catch up at once. A level's memory goes by how much detail it has, and twenty take about twice what one does. A motif's shape is found again for each band, which takes a tenth of a second for a scan of 2,000 by 2,000 pixels.
 
 ## What's proved
-Each of these holds for every call that returns. Those about levels also suppose that working out each band's shape wouldn't panic.
+Each of these holds for every call that returns.
+
+**Painting.** What a band paints on a bare hand is only tested, including where it crosses itself. So is which pixels its shape, fill and clearance hide. The rules about levels suppose that working out a band's shape doesn't panic.
 - Nothing is painted outside the hand: no pixel of a design has more paste than its bitmap of the skin has skin. Making that bitmap from an outline is only tested.
-- While the bands are all on one level, `draw` makes each pixel the darker of what it was and what the same band gives on a bare hand. So nothing is wiped away. What a band gives on a bare hand is only tested, including where it crosses itself.
-- At any levels, the order of two bands makes no difference, and no pixel is darker than the darkest band there would make it alone. proved.stet states these rules in the calls that you make, and `draw_counted` adds a band just as `draw` does.
-- Where a band hides all of a pixel, a band on a lower level makes no difference there. Where no higher level hides any of it, a band loses none of its paste. Which pixels a band's shape, fill and clearance hide is only tested.
-- Every repeat and end piece from `lay_out` or `lay_out_counted` shows all of its motif, once, though it may be narrowed, even to nothing. How wide a band is, and what a corner piece shows, are only tested.
-- In `lay_out`, a stretch has the number of repeats that's nearest to what would fit unstretched, with each length rounded up to 1/256 of a pixel. That's at least 1, unless its corner or end pieces leave next to no room. The cuts between repeats fill the room exactly, and are equal to within 1/256 of a pixel. Which part of a line is kept, finding the corners, measuring the stretch and its pieces, and putting the motifs at the cuts are only tested.
-- A band from `lay_out_counted` has exactly its count of repeats. That call and `draw_counted` refuse a count only if it's out of range, or is fewer or more than the stretches can hold, and a refusal leaves the design as it was.
-- A count is shared so that each stretch has the nearest number for one length of repeat, as far as its limits allow. None has more repeats than pixels, to within 1/16 of a pixel. None is left bare that has a pixel of room and would have a repeat with no count. The cuts between a stretch's repeats fill its room exactly, and are equal to within 1/256 of a pixel. Measuring the stretches, and putting the motifs at the cuts, are only tested.
-- A band has no crack, and a closed one joins: each quadrilateral begins on exactly the edge where the last one ended. The exception is a hairpin's diamond, which lies over the ends of its two stretches.
-- No quadrilateral folds: of its two edges across the band, neither reaches more than about a millionth of a pixel past the line of the other, unless both have shrunk to points. That supposes that the edges' places, directions and widths come out finite and in range, which is only tested.
+- While the bands are all on one level, `draw` makes each pixel the darker of what it was and what the same band gives on a bare hand. So nothing is wiped away.
+- At any levels, the order of two bands makes no difference, and no pixel is darker than the darkest band there would make it alone.
+- Where a band hides all of a pixel, a band on a lower level makes no difference there. Where no higher level hides any of it, a band loses none of its paste.
+
+These hold of `draw_counted` too. proved.stet states the last three in the calls that you make.
+
+**Laying out.** These are about the pieces from `lay_out` and `lay_out_counted`. That a drawn band shows those pieces is only tested. So are which part of a line is kept, where its corners are, how long its stretches and pieces are, and how wide the band is.
+- Every repeat and end piece shows all of its motif, once, though it may be narrowed, even to nothing. What a corner piece shows is only tested.
+- With no count, a stretch has the number of repeats that's nearest to what would fit unstretched, with each length rounded up to 1/256 of a pixel. That's at least 1, unless its corner or end pieces leave next to no room.
+- A band with a count has exactly that many repeats, unless it's refused. A count that isn't from 1 to 1,000 is always refused, and a refusal by `draw_counted` leaves the design as it was. That a count is accepted whenever the band has room for it is only tested.
+- A count is divided into a share for each stretch, which is the nearest number for one length of repeat, as far as the stretch's limits allow. No share has more repeats than its stretch has pixels, to within 1/16 of a pixel. None is 0 if its stretch has a pixel of room and would have a repeat with no count. That each stretch is then given its own share is only tested.
+- With or without a count, the room that a stretch has for repeats is cut into parts that fill it exactly, and are equal to within 1/256 of a pixel. Putting the motifs on those parts is only tested.
+- A band has no crack, and a closed one joins: each quadrilateral begins on exactly the edge where the last one ended. The exception is a corner piece that's a diamond, which lies over the ends of its two stretches. That only a hairpin gets a diamond is only tested.
+- No quadrilateral folds: its two edges across the band don't cross, to within about a millionth of a pixel. That supposes that the band's places, directions and widths come out finite and in range, which is only tested.
+
+**The rest.**
 - `crowding` accepts just the gaps that are finite and not negative. Its marks are only on bare skin, each spot's gap is under the least gap, and the narrowest spot comes first. That it finds the crowded places, and measures them rightly, is only tested.
 - Every loop ends. For the one that paces along a line, that's checked on every call: it panics after twice the steps that it should need.
 
