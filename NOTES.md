@@ -1,8 +1,7 @@
 # Notes
 
 ## Open questions
-- On a band with corners, "the repeats are all the same length" can clash with rules 3 and 4. A square frame with a count of 6 would need one and a half repeats on each side. The rules win: the band has exactly its count, each stretch has a whole number, and the repeats are equal within a stretch but may differ between stretches. Would you rather have such a count refused?
-- A count of 3 on that frame would leave a side with no repeat. That side would be a gap, against rule 3, or else its corner pieces would have to grow. So a count is refused if it's less than the number of stretches that need a repeat, though the ticket doesn't list that refusal. Is that right?
+None.
 
 ## Rules that must always hold
 1. Nothing is painted outside the hand.
@@ -25,6 +24,8 @@
 - A band that's 24 pixels wide or more may narrow on a traced line that's shorter than about one and a half times its width. On a stroke of 10 pixels, it can keep as little as a tenth.
 - With no count, each stretch takes the number of repeats that's nearest to what would fit, and they stretch or squeeze equally. Corner and end pieces keep their size, unless the room between them is at most half a repeat and at most half their own length. Then they share the stretch, with no repeat.
 - A count is from 1 to 1,000. It's shared out as if the border motif had been redrawn to the length that gives that many, so each stretch takes the nearest number. Between stretches of the same length, rounding decides which gets a spare repeat.
+- A count that doesn't divide among a band's stretches is still met. Each stretch has a whole number of repeats, which are equal within it but may differ from another's.
+- A count that would leave a stretch bare is refused.
 - With a count, a stretch needs a repeat if it has one with no count, and has a pixel of room. Any other gets one only if its share comes to that, and otherwise its corner and end pieces share it.
 - A count is refused unless every repeat can be a pixel long. Each stretch is judged by itself, and may be 1/16 of a pixel short in all, so that rounding doesn't refuse an exact fit.
 - A motif's natural length is at least a pixel, and is rounded up to 1/256 of one. So a long row of tiny motifs may have up to 0.4% fewer than a ruler says.
