@@ -708,6 +708,30 @@ test "dots within one band are marked if they nearly touch" {
   expect design.crowding(5.0).spots.size == 3 and design.crowding(1.5).spots.is_empty()
 }
 
+// A band of twenty teeth, each with a slot after it. The last slot is open at the side.
+fn comb(slot_width: Int, slot_depth: Int) -> Design {
+  tooth =
+    Bitmap.filled_by(8, 20, (x, y) => if x >= 8 - slot_width and y < slot_depth { 0 } else { 255 })
+  var design = blank(200)
+  design.draw(Guide.open(path([20.0, 100.0, 180.0, 100.0])), Ornament.new(tooth, flat(255), 20.0))
+  design
+}
+
+test "each deep slot of a comb is marked, however coarse the cone" {
+  design = comb(2, 10)
+  expect design.crowding(2.0).spots.is_empty()
+  for least_gap in [3.0, 4.0, 5.0, 6.0, 12.0, 20.0] {
+    spots = design.crowding(least_gap).spots
+    expect spots.map(spot => spot.at.x).sorted() == List.filled_by(19, k => 27.0 + 8.0 * F64(k))
+    expect spots.all(spot => 90.0 < spot.at.y < 100.0)
+  }
+}
+
+test "a comb's shallow slots are notches" {
+  design = comb(4, 6)
+  for least_gap in [5.0, 6.0, 12.0, 20.0] { expect design.crowding(least_gap).spots.is_empty() }
+}
+
 test "marks are only on bare skin, and each spot is on one" (seed: u32) {
   var rng = random.new(seed)
   var design = Design.new(fill_outline(37, 41, scattered(edit rng, 7, 40.0)))
