@@ -128,6 +128,40 @@ test "a cell of any shape and length is marked if it's a pixel too narrow" (seed
   expect found.marks.at(side / 2, side / 2) == 255 and found.spots[0].gap < width + 1.0
 }
 
+test "a deep slot is marked for every cone that it's a pixel too narrow for" (seed: u32) {
+  var rng = random.new(seed)
+  width = 2.0 + 10.0 * rng.float().powi(4)
+  depth = width * (5.0 + 4.0 * rng.float().powi(4))
+  side = (depth + width).to_int_clamped() + 12
+
+  // Its mouth is on open skin, or another line shuts it.
+  is_open = rng.chance(0.7)
+  paste = cell(edit rng, side, at => {
+    (walls, mouth) = (max(at.y.abs() - width / 2.0, -at.x - depth / 2.0), at.x - depth / 2.0)
+    if is_open { min(walls, -mouth) } else { max(walls, mouth) }
+  })
+
+  for more in [0.0, depth * rng.float(), depth, 1e300] {
+    found = find(paste.pixels, all_skin(side), width + 1.0 + more)
+    expect found.marks.at(side / 2, side / 2) == 255
+  }
+}
+
+test "a deep slot is marked at the bottom of a wide notch too" {
+  paste = Bitmap.filled_by(40, 40, (x, y) => {
+    if y < 5 or (y < 15 and 12 <= x < 28) or (y < 25 and 19 <= x < 21) { 0 } else { 255 }
+  })
+
+  expect find(paste.pixels, all_skin(40), each(3.0, 6.0, 17.0, 1e300)).marks.at(19, 20) == 255
+}
+
+test "a notch of 30° or more isn't marked for a cone that's wider than its mouth" (seed: u32) {
+  var rng = random.new(seed)
+  (length, wall) = (4.0 + 26.0 * rng.float(), heading(105.0 + 30.0 * rng.float().powi(4)))
+  paste = cell(edit rng, 80, at => min(vec2(at.x, at.y.abs()).dot(wall), length - at.x))
+  expect find(paste.pixels, all_skin(80), each(3.0 * length, 1e300)).spots.is_empty()
+}
+
 test "a neck is marked if it leads to a pocket that's 5 pixels wider" (seed: u32) {
   var rng = random.new(seed)
   neck = 1.5 + 4.0 * rng.float()
