@@ -9,7 +9,7 @@ None.
 3. Every stretch holds a whole number of motifs, and a closed band joins with no partial motif and no seam.
 4. On the line that's kept, a bend that's sharper than my angle gets a corner piece, and a gentler one doesn't. Nor do a mouse's steps.
 5. A motif never folds over itself. It narrows instead.
-6. Lines that are too close for my cone are marked, and lines with enough room aren't.
+6. Lines that are too close for my cone are marked, and lines with enough room aren't. A deep slot that's too narrow for one cone is marked for every coarser cone.
 7. Nothing shows through a band that's in front, within its shape or its clearance.
 8. A band that I give a count has exactly that many repeats, unless it's refused.
 9. A band with no count is just as it was before there were counts.
@@ -45,8 +45,8 @@ None.
 - Each motif's shape is found by itself. So a border's rails shut in the skin between them right up to an open end, or to a corner or end piece that doesn't close them.
 - A filled band takes in what its kept line winds round. Where smoothing moves the band off that line, it takes in the sliver between them too, so that nothing shows there.
 - Crowding is judged on what shows. It's between painted lines, whether they belong to one motif, one band or two bands. The distance between guide lines isn't checked as such.
-- Lines that join are meant to touch. So the notch between them is marked only if it stays too narrow for more than twice the least gap, which is when they meet at less than 28°.
-- Pixels decide whether a notch between 14° and 28° is marked, or from 8° if the least gap is under 6 pixels. At 20°, from a fifth to five sixths are, depending on the gap. A least gap of more than 20 pixels misses more: at 50, a 14° notch is missed one time in ten and otherwise only half marked, and at 120 it's missed one time in four.
+- Lines that join are meant to touch. So the notch between them is marked only if it's too deep, as README.md says, which it can be when they meet at less than 28°.
+- Pixels decide whether a notch between 14° and 28° is marked, or from 8° if the least gap is under 6 pixels. At 20°, from a fifth to five sixths are, depending on the gap. With a least gap of more than 20 pixels, fewer are, and a notch may be marked only in part.
 - A gap that leads to a pocket is no notch, though it may pass for one if the pocket is less than 3 pixels wider than its neck.
 - A wedge's spot is listed by its narrowest gap, which is about a pixel, near its tip. So it comes ahead of parallel lines that are 2 pixels apart.
 - For crowding, a pixel is paste, or skin, if it's at least half covered. So a motif that's paler than that is never crowded, and lines that are under 1.35 pixels apart may be taken to touch, all along or here and there. So the tip of a very thin wedge may get spots of its own.

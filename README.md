@@ -119,6 +119,12 @@ A mouse's points are on whole pixels, so its lines have stair steps. On such a l
 
 A line counts as a mouse's if it turns anywhere between two moves of whole pixels, and one of them is shorter than 12. So pass a mouse's points as they came, without scaling or rotating them, or a thin band will get false corners and narrow. On any other line, a band looks a quarter of its own width each way, and a thin one can follow much smaller shapes.
 
+### Slots and notches
+Lines that join are meant to touch, so the notch where they meet at 30° or more is never crowded. But **a slot that's at least 2 pixels wide and five times as deep is marked by every least gap that's a pixel or more above its width.** Between those, a narrow gap that closes is marked if it goes on for more than twice the least gap, or three times its own width and at least 6 pixels. These are the limits:
+- Pixels can take one or two off a slot's depth. So one that's from three to five times as deep as it's wide may be missed by a coarse cone, though it seldom is at four times, unless it's under 3 pixels wide.
+- A slot that's shallower than that is marked by a fine cone, if it's over twice as deep as the least gap, and passes for a notch with a coarser one. At a slant it may be marked anyway, and usually is if it's more than 6 pixels wide.
+- A wedge of 12° or less is marked by a coarse cone too, if it's 20 pixels long or more. A shorter wedge may pass for a notch, and so may a wider one, unless it's over twice as long as the least gap.
+
 ## The demo
 `stet build demo/main.stet -o tmp/demo && tmp/demo` plans a bride's hand. Its mandala has rings of 6, 24, 12 and 24 repeats, and two chains tucked behind it. It saves design.png, and crowded.png with the tight places in blue. demo/bride.stet has the guide lines, and demo/motifs.stet the motifs.
 
@@ -173,5 +179,6 @@ These hold of `draw_counted` too. proved.stet states the last three in the calls
 - Gaps are measured to within a pixel, between lines at any slant and between dots, down to a hairline of 1.35 pixels. Each patch of marks has one spot, where it's narrowest.
 - A closed cell is marked if it's a pixel too narrow, on generated triangles, parallelograms and lenses. A triangle or a parallelogram with a pixel to spare isn't, if its corners are 30° or more. The neck of a pocket is marked, if the pocket is 5 pixels wider.
 - The notch where two lines join isn't marked at 30° or more. It's marked at 14° or less for a least gap of 6 to 20 pixels, and at 8° or less for one of 3 to 6. That's on generated wedges at any slant.
+- A deep slot is marked by fine and coarse cones alike, on generated slots at any slant, whether its mouth is open or shut.
 
 Indexes and integer arithmetic are checked at run time, where they aren't proved, so it isn't proved that no call panics.

@@ -16,8 +16,12 @@ pub data Spot { at: Point, gap: F64 }
 const mark_margin = 0.9
 
 // Lines that join are meant to touch. So the notch between them is only crowded if it's too narrow
-// for longer than this many times the least gap, which it is if they meet at less than about 20°.
-const notch_depth = 2.0
+// for longer than twice the least gap, which it is if they meet at less than about 20°. That alone
+// would let a coarse cone pass any slot, so a notch can't be much deeper than its own gap either.
+//
+// Pixels can take nearly 4 off the depth of a slot that's 2 by 10, which has to be crowded. They
+// also add to that of a wedge's tip, so no gap counts as less than 2.
+fn deepest_notch(gap: F64, least_gap: F64) -> F64 { min(2.0 * least_gap, 3.0 * max(gap, 2.0)) }
 
 // A mark starts as a candidate. It's kept once its patch is known to be more than a notch, and
 // finished once that patch has its spot.
@@ -47,10 +51,8 @@ pub fn find(paste: [u8], skin: Bitmap, least_gap: F64) -> Crowding {
   // A patch's widest pinch is the least likely to be a notch.
   for finding in reverse findings {
     if marks[finding.pixel.y * skin.width + finding.pixel.x] != candidate { continue }
-    if finding.pair is some(pair) and pockets.is_notch(pair, paste, skin, notch_depth * least_gap) {
-      continue
-    }
-
+    depth = deepest_notch(finding.spot.gap, least_gap)
+    if finding.pair is some(pair) and pockets.is_notch(pair, paste, skin, depth) { continue }
     change_patch(edit marks, skin, finding.pixel, from: candidate, to: kept)
   }
 

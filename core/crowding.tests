@@ -64,12 +64,12 @@ test "it's marked at 8° or less, for a least gap of 3 to 6 pixels" (seed: u32) 
   expect not wedge_spots(edit rng, 8.0 - 3.0 * rng.float(), 3.0 + 3.0 * rng.float()).is_empty()
 }
 
-test "a slot is marked once it's deeper than twice the least gap, whichever way it opens" {
+test "a slot is marked once it's too deep for the cone or for its width, whichever way it opens" {
   (least_gap, width, is_deep) = (each(4, 7), each(1, 3), each(false, true))
   (is_upright, is_flipped) = (each(false, true), each(false, true))
 
   // Its depth is between the middles of its first and last pixels.
-  depth = 2 * least_gap + Int(is_deep)
+  depth = min(2 * least_gap, 3 * max(width, 2)) + Int(is_deep)
   paste = Bitmap.filled_by(30, 30, (x, y) => {
     (along, across) = if is_upright { (y, x) } else { (x, y) }
     inward = (if is_flipped { 29 - along } else { along }) - 10
