@@ -336,6 +336,21 @@ test "a traced bend has one corner piece if it's clearly sharp, and none if it's
   expect found.all(corner => (corner - vertex).length() < 5.0)
 }
 
+// Whether there's one corner piece within `slack` of each vertex, and no other.
+fn has_corners_at(pieces: [Piece], vertices: [Point], slack: F64) -> Bool {
+  found = corners(pieces)
+  found.size == vertices.size
+    and vertices.all(vertex => found.any(corner => (corner - vertex).length() <= slack))
+}
+
+test "a slip of the pen before the tip of a V adds no corner piece" {
+  slip = each(path([190.05, 100.0, 189.95, 100.0]), path([191.0, 100.0, 190.0, 100.0]))
+  line = path([20.0, 100.0]) + slip + path([200.0, 100.0, 60.0, 220.0])
+  pieces = solid(255, 40.0).lay_out(Guide.open(each(line, line.reversed())))
+  expect has_corners_at(pieces, path([200.0, 100.0]), 1e-6)
+  expect is_as_wide_as(pieces.filter(piece => piece.part is :border), 36.0)
+}
+
 // A point at each degree, on a radius of 130 that grows by `growth` for each.
 fn spiral(degrees: Size, growth: F64 = 0.0) -> List<Point> {
   List.filled_by(degrees + 1, k => heading(F64(k)) * (130.0 + growth * F64(k)) + 200.0)
