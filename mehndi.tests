@@ -351,6 +351,70 @@ test "a slip of the pen before the tip of a V adds no corner piece" {
   expect is_as_wide_as(pieces.filter(piece => piece.part is :border), 36.0)
 }
 
+// A line that turns by each of some angles, with legs of these lengths between them. Its first and
+// last legs are `outer` long.
+fn bent_line(edit rng: random.Rng, turns: [F64], inner: [F64], outer: F64) -> List<Point> {
+  var way = any_degrees(edit rng), line: List<Point> = [vec2(rng.float(), rng.float())]
+  for at, turn in turns + [0.0] {
+    line.push(line[at] + heading(way) * (inner.get(at - 1) else outer))
+    way += turn
+  }
+
+  line
+}
+
+// A turn to either side that's at least 25° sharper than an angle.
+fn any_sharp_turn(edit rng: random.Rng, degrees: F64) -> F64 {
+  (degrees + 25.0 + (155.0 - degrees) * rng.float()) * if rng.chance(0.5) { 1.0 } else { -1.0 }
+}
+
+test "a sharp bend has just its own corner piece, wherever the pen slips" (seed: u32) {
+  var rng = random.new(seed)
+  (width, degrees) = (4.0 + 60.0 * rng.float(), 30.0 + 100.0 * rng.float().powi(2))
+  [start, vertex, end] = bent_line(edit rng, [any_sharp_turn(edit rng, degrees)], [], width)
+    else panic("it has one bend")
+
+  // The slip is from half a reach to one and a half before the bend, and up to a tenth of one long.
+  back = (start - vertex) / 4.0
+  slip = 0.1 * rng.float()
+  for step in 10..=30 {
+    share = F64(step) / 20.0
+    line = [
+      start,
+      vertex + back * (share - slip / 2.0),
+      vertex + back * (share + slip / 2.0),
+      vertex,
+      end,
+    ]
+    pieces =
+      piped(Guide.open(if step % 2 == 0 { line[..] } else { line.reversed() }), width, degrees)
+    expect has_corners_at(pieces, [vertex], 1e-6)
+  }
+}
+
+test "a sharp bend has just its own corner piece, though the pen shakes all along" (seed: u32) {
+  var rng = random.new(seed)
+  width = 20.0 + 40.0 * rng.float()
+  vertices = bent_line(edit rng, [any_sharp_turn(edit rng, 50.0)], [], width)
+  is_mouse = rng.chance(0.3)
+  line = penned(vertices, 0.5).map(point => {
+    shake = vec2(rng.float(), rng.float()) - 0.5
+    if is_mouse { (point + shake * 0.6).map(x => x.round()) } else { point + shake }
+  })
+
+  expect has_corners_at(piped(Guide.open(line), width, 50.0), vertices[1..2], 3.5)
+}
+
+test "a bend that's too near an end to be a corner doesn't make one of the leg before it" (
+  seed: u32,
+) {
+  var rng = random.new(seed)
+  width = 8.0 + 50.0 * rng.float()
+  last_leg = heading(55.0 + 35.0 * rng.float()) * width / 4.0 * (0.99 - 0.2 * rng.float())
+  line = penned([vec2(-2.0 * width, 0.0), Point.zero(), last_leg], 0.1 + rng.float())
+  expect corners(piped(Guide.open(line), width, 50.0)).is_empty()
+}
+
 // A point at each degree, on a radius of 130 that grows by `growth` for each.
 fn spiral(degrees: Size, growth: F64 = 0.0) -> List<Point> {
   List.filled_by(degrees + 1, k => heading(F64(k)) * (130.0 + growth * F64(k)) + 200.0)
