@@ -15,7 +15,7 @@ None.
 9. A band with no count is just as it was before there were counts.
 
 ## Other rules
-- A bend's angle is how far the line turns (0° is straight on), measured over a *reach* on each side. That's a quarter of the band's width, and at least 6 pixels on a line with a mouse's steps. So a shaky pen makes no corners, and neither does a jog that's much smaller than that.
+- A bend's angle is how far the line turns (0° is straight on), measured over a *reach* on each side. That's a quarter of the band's width, and at least 6 pixels on a line with a mouse's steps. So a shaky pen makes no corners, and neither does a slip or a jog that's much smaller than that, even beside a real corner.
 - A traced bend that's within 25° of the angle may go either way. At 50°, a traced 60° bend is missed up to one time in fifty, and a 40° bend gets a corner piece about one time in twenty-five.
 - Rounding to whole pixels makes no corner on a straight line, or on a curve whose radius is 100 pixels or more, at any angle of 30° or more. There, a band 3 pixels wide or more keeps nine tenths of its width, and has as many repeats as on the exact line, to within 3% or one repeat. (Rounding also moves a line's ends, which on a short line can make two repeats' difference if each is under 1.5 pixels long.)
 - Where a mouse's line runs past its start, a bend within the reach of the join has to be up to 3° sharper to be a corner, since the miss is rounded too.
@@ -31,7 +31,7 @@ None.
 - A motif's natural length is at least a pixel, and is rounded up to 1/256 of one. So a long row of tiny motifs may have up to 0.4% fewer than a ruler says.
 - A hook's turn is between the straight way to the line's end and the way that the rest arrives, over the reach or over a quarter of the line if that's less. Its length is along the line, but cuts across a mouse's stair steps.
 - End pieces lie within the line's length. With no end motif, the repeats run to the line's ends.
-- A bend of exactly the chosen angle isn't a corner. Nor is one within the reach of an open line's end, or of a sharper corner.
+- A bend of exactly the chosen angle isn't a corner. Nor is one within the reach of an open line's end, or of a sharper corner. Such a bend gives no piece to the straight leg beside it either.
 - A corner piece is mitered up to a turn of 151°. Past that, it's the unbent motif as a diamond on the vertex, and the two stretches overlap as they run into it.
 - Between corners, a band follows its guide line smoothed over the reach on each side. So it cuts a bend by up to two thirds of the reach.
 - A band narrows equally on both sides, enough that the inside of a bend keeps about a fifth of its length, and tapers back to full width. Where a line doubles back with no corner piece, it narrows to nothing. So may a corner of nearly 151°, if the line bends on the same way within about a band's width.

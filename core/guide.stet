@@ -1,5 +1,6 @@
 // A drawn line, and where its corners are.
 import math { pi }
+import ./leg
 import ./overrun { Miss }
 import ./points { Circle, Point, same_within }
 import ./problem { Problem }
@@ -104,6 +105,9 @@ const angle_tolerance = 1e-6
 // true as one anywhere else.
 const step_at_join = 0.3
 
+// Rounding to whole pixels makes a straight line bulge by up to about this many.
+const step_height = 1.4
+
 // More, in pixels, than rounding adds to a distance along a line.
 const rounding_margin = 1e-3
 
@@ -113,13 +117,20 @@ data Bend { index: Int, turn: F64, outward: Point, first: Int, last: Int }
 
 fn Bend.is_sharper_than(self, angle: F64) -> Bool { @turn > angle + angle_tolerance }
 
+fn Bend.mark(self, edit is_taken: [Bool]) {
+  for index in @first..=@last { is_taken[index.floor_mod(is_taken.size)] = true }
+}
+
 // Returns, in order, the index of each point where the line turns by more than `angle` radians.
 //
 // A pen records a corner as many small turns, and shakes between corners. So a turn is measured
 // between the places where the line comes within `reach` of the point and leaves again, and of the
-// points that are that close together, only one is a corner.
+// points that are that close together, only one is a corner. A point on a straight leg never is,
+// though a bend within its reach makes it seem to turn.
 internal fn Guide.corners(self, angle: F64, reach: F64) -> List<Int> {
-  join_error = if @miss is not none and @has_mouse_steps() { step_at_join / reach } else { 0.0 }
+  has_steps = @has_mouse_steps()
+  join_error = if @miss is not none and has_steps { step_at_join / reach } else { 0.0 }
+  rounding = if has_steps { step_height } else { 0.0 }
   var sharp = List<Bend>()
   for index in 0..@points.size {
     if @bend_at(index, reach, join_error) is some(bend) and bend.is_sharper_than(angle) {
@@ -131,15 +142,19 @@ internal fn Guide.corners(self, angle: F64, reach: F64) -> List<Int> {
   var is_taken = List.filled(@points.size, false), found = List<Int>()
   for bend in sharp {
     if is_taken[bend.index] { continue }
-    at_tip = @bend_at(@tip(bend), reach, join_error) else bend
-    corner = if at_tip.is_sharper_than(angle) and not is_taken[at_tip.index] {
-      at_tip
+    at_tip = @bend_at(@tip(bend), reach, join_error)
+    corner = if at_tip is some(tip) and tip.is_sharper_than(angle) and not is_taken[tip.index] {
+      tip
+    } else if @is_on_leg(bend.index, reach, rounding) {
+      // On a dense line, trying all its closest neighbors too would take time by their square.
+      (@bend_at(bend.index, reach / 64.0) else bend).mark(edit is_taken)
+      continue
     } else {
       bend
     }
 
     found.push(corner.index)
-    for index in corner.first..=corner.last { is_taken[index.floor_mod(@points.size)] = true }
+    corner.mark(edit is_taken)
   }
 
   found.sorted()
@@ -147,7 +162,7 @@ internal fn Guide.corners(self, angle: F64, reach: F64) -> List<Int> {
 
 // There's no bend close to either end, where a pen hooks as it lands and lifts. One that
 // reaches across a closed line's join is taken to turn `join_error` radians less than it seems to.
-fn Guide.bend_at(self, index: Int, reach: F64, join_error: F64) -> Bend? {
+fn Guide.bend_at(self, index: Int, reach: F64, join_error: F64 = 0.0) -> Bend? {
   near = Circle { center: @points[index], radius: reach }
   (first, before) = try @leave(near, index, -1)
   (last, after) = try @leave(near, index, 1)
@@ -166,6 +181,26 @@ fn Guide.tip(self, bend: Bend) -> Int {
   }
 
   tip.floor_mod(@points.size)
+}
+
+// Among bends that are close together, a wide look can take a tip for part of a leg, or miss the
+// bend where a leg ends. So this looks from half as far too.
+fn Guide.is_on_leg(self, index: Int, reach: F64, rounding: F64) -> Bool {
+  close = @bend_at(index, reach / 2.0) else return false
+  if close.is_sharper_than(pi / 2.0) and @tip(close) == index { return false }
+  [reach / 2.0, reach].any(radius => @end_of_leg(index, radius, rounding) is not none)
+}
+
+// If a point is on a straight leg that ends within its reach, returns the index of the nearer end.
+fn Guide.end_of_leg(self, index: Int, reach: F64, rounding: F64) -> Int? {
+  (back, ahead) = (try @arm(index, -1, reach), try @arm(index, 1, reach))
+  (index + try leg.steps_to_end(back, ahead, rounding)).floor_mod(@points.size)
+}
+
+// The line from a point, forward or back, up to where it leaves the reach.
+fn Guide.arm(self, start: Int, step: Int, reach: F64) -> List<Point>? {
+  (last, exit) = try @leave(Circle { center: @points[start], radius: reach }, start, step)
+  List.filled_by((last - start).abs() + 1, taken => @point(start + taken * step)) + [exit]
 }
 
 // Follows the line forward or back, and returns its last index in the circle and where it leaves.

@@ -242,7 +242,7 @@ fn plain_exit(guide: Guide, start: Int, step: Int, reach: F64, edit passed: List
 }
 
 // `near` has the indexes that are within reach. Close to an open line's end, the turn is 0.
-data PlainBend { turn: F64, near: List<Int> }
+data PlainBend { turn: F64, near: List<Int>, outward: Point = Point.zero() }
 
 fn plain_bend(guide: Guide, index: Int, reach: F64) -> PlainBend {
   var near: List<Int> = [index]
@@ -250,7 +250,22 @@ fn plain_bend(guide: Guide, index: Int, reach: F64) -> PlainBend {
   ahead = plain_exit(guide, index, 1, reach, edit near) else return PlainBend { turn: 0.0, near }
   turn = 2.0 * (ahead + back).length().atan2((ahead - back).length())
   is_at_rounded_miss = guide.miss is not none and near.has(0) and plain_has_steps(guide)
-  PlainBend { turn: if is_at_rounded_miss { turn - 0.3 / reach } else { turn }, near }
+  PlainBend {
+    turn: if is_at_rounded_miss { turn - 0.3 / reach } else { turn },
+    near,
+    outward: -(ahead + back),
+  }
+}
+
+// Whether a point may only seem to turn, because of a real bend that's near it. That one sticks out
+// farther or, from half as far, turns more.
+fn is_beside_bend(guide: Guide, index: Int, reach: F64) -> Bool {
+  (bend, close) = (plain_bend(guide, index, reach), plain_bend(guide, index, reach / 2.0))
+  bend.near.any(other => {
+    offset = guide.points[other] - guide.points[index]
+    max(offset.dot(bend.outward), offset.dot(close.outward)) > 1e-6
+      or plain_bend(guide, other, reach / 2.0).turn > close.turn + 1e-6
+  })
 }
 
 // The middle of a corner piece's miter, or of its diamond.
@@ -282,7 +297,8 @@ test "on any line, each sharp bend has one corner piece, and nothing else has an
       expect bend.turn > band.corner_angle
       expect proposed.count(other => bend.near.has(other) and bends[other].near.has(index)) == 1
     } else if bend.turn > band.corner_angle + 2e-6 {
-      expect proposed.any(other => bend.near.has(other) or bends[other].near.has(index))
+      has_piece = proposed.any(other => bend.near.has(other) or bends[other].near.has(index))
+      expect has_piece or is_beside_bend(guide, index, reach)
     }
   }
 }
