@@ -415,6 +415,27 @@ test "a bend that's too near an end to be a corner doesn't make one of the leg b
   expect corners(piped(Guide.open(line), width, 50.0)).is_empty()
 }
 
+test "two traced corners each get a piece, and the short leg between them doesn't" {
+  vertices = path([20.0, 20.0, 100.0, 20.0, 100.0, 28.0, 20.0, 28.0])
+  expect has_corners_at(solid(255, 3.0).lay_out(Guide.open(traced(vertices))), vertices[1..3], 1e-6)
+  wide = path([20.0, 20.0, 100.0, 20.0, 100.0, 33.0, 20.0, 33.0])
+  for line in [wide, penned(wide, 0.5)] {
+    expect has_corners_at(solid(255, 40.0).lay_out(Guide.open(line)), wide[1..3], 1e-6)
+  }
+}
+
+test "a small square and a battlement have all their corners when they're traced" {
+  square = path([20.0, 20.0, 28.0, 20.0, 28.0, 28.0, 20.0, 28.0])
+  frame = traced(square + square[..1])
+  for line in [frame, frame[..frame.size - 1]] {
+    expect has_corners_at(solid(255, 3.0).lay_out(Guide.closed(line)), square, 1e-6)
+  }
+
+  teeth = List.filled_by(34, k => vec2(20.0 + 8.0 * F64((k + 1) / 2), 28.0 - 8.0 * F64(k / 2 % 2)))
+  expect teeth[33] == vec2(156.0, 28.0)
+  expect has_corners_at(solid(255, 3.0).lay_out(Guide.open(traced(teeth))), teeth[1..33], 1e-6)
+}
+
 // A point at each degree, on a radius of 130 that grows by `growth` for each.
 fn spiral(degrees: Size, growth: F64 = 0.0) -> List<Point> {
   List.filled_by(degrees + 1, k => heading(F64(k)) * (130.0 + growth * F64(k)) + 200.0)
