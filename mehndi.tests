@@ -436,6 +436,37 @@ test "a small square and a battlement have all their corners when they're traced
   expect has_corners_at(solid(255, 3.0).lay_out(Guide.open(traced(teeth))), teeth[1..33], 1e-6)
 }
 
+test "bends that are 2 pixels more than a reach apart each get a piece, however they're drawn" (
+  seed: u32,
+  tool: Tool,
+) {
+  var rng = random.new(seed)
+  (width, degrees) = (1.0 + 60.0 * rng.float().powi(2), 30.0 + 100.0 * rng.float().powi(2))
+  reach = if tool is :mouse { max(width / 4.0, 6.0) } else { width / 4.0 }
+  (count, turn, is_even) = (rng.between(2, 5), any_sharp_turn(edit rng, degrees), rng.chance(0.5))
+  turns = List.filled_by(count, _ => if is_even { turn } else { any_sharp_turn(edit rng, degrees) })
+  legs = List.filled_by(count - 1, _ => reach + 2.0 + reach * rng.float().powi(2))
+  vertices = bent_line(edit rng, turns, legs, 4.0 * reach)
+  (line, slack) = match tool {
+    :vertices => (copy vertices, 1e-6)
+    :pen => (penned(vertices, 0.1 + 2.0 * rng.float()), 1e-6)
+    :mouse => (rounded(penned(vertices, 0.5 + rng.float())), 3.0)
+  }
+
+  expect has_corners_at(piped(Guide.open(line), width, degrees), vertices[1..count + 1], slack)
+}
+
+test "any two bends get the same pieces from a pen's points as from their vertices" (seed: u32) {
+  var rng = random.new(seed)
+  (width, degrees) = (12.0 + 50.0 * rng.float(), 30.0 + 140.0 * rng.float())
+  first = 360.0 * rng.float() - 180.0
+  second = if rng.chance(0.5) { first } else { 360.0 * rng.float() - 180.0 }
+  vertices = bent_line(edit rng, [first, second], [1.0 + width * rng.float() / 2.0], width)
+  found = corners(piped(Guide.open(penned(vertices, 0.1 + rng.float())), width, degrees))
+  expect found.size == corners(piped(Guide.open(vertices), width, degrees)).size
+  expect found.all(corner => vertices.any(vertex => (corner - vertex).length() < 1e-6))
+}
+
 // A point at each degree, on a radius of 130 that grows by `growth` for each.
 fn spiral(degrees: Size, growth: F64 = 0.0) -> List<Point> {
   List.filled_by(degrees + 1, k => heading(F64(k)) * (130.0 + growth * F64(k)) + 200.0)
