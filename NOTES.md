@@ -7,7 +7,7 @@ None.
 1. Nothing is painted outside the hand.
 2. The order of drawing makes no difference, at any levels, and no pixel is darker than the darkest band there would make it alone.
 3. Every stretch holds a whole number of motifs, and a closed band joins with no partial motif and no seam.
-4. On the line that's kept, a bend that's sharper than my angle gets a corner piece, and a gentler one doesn't. Nor do a mouse's steps.
+4. On the line that's kept, a bend that's sharper than my angle gets a corner piece, and a gentler one doesn't. Nor do a mouse's steps. Corner pieces lie on the line's real bends, whether I give its vertices or trace it.
 5. A motif never folds over itself. It narrows instead.
 6. Lines that are too close for my cone are marked, and lines with enough room aren't. A deep slot that's too narrow for one cone is marked for every coarser cone.
 7. Nothing shows through a band that's in front, within its shape or its clearance.

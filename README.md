@@ -114,6 +114,12 @@ A pen flicks back as it lands and lifts. A first or last bit that turns away fro
 - A rounded hook is judged and cut where it sticks out farthest. So a wide curl has to come further round than a sharp flick does.
 - One hook is dropped from each end, even if what's left ends in another.
 
+### Bends that are close together
+Corner pieces lie on a line's real bends, whether you give its vertices or trace it. A bend is measured over the reach on each side, and a slip or a shake that's much smaller than that adds no piece, even beside a corner. **Two bends each get their own if they're 25° sharper than the angle, and 2 pixels further apart than the reach.** These are the limits:
+- Bends that are within the reach of each other are measured together, and share one piece at most. From a pen's exact points, that's at one of the bends, as it is from their vertices. From a mouse or a shaky pen, it may be a few pixels along the leg between them.
+- Between the reach and 2 pixels more, a mouse's rounding decides whether there's one piece or two. Even a little past that, it loses one about once in 20,000 pairs.
+- A mouse's corner piece is nearly always within a pixel and a half of its bend, and seldom 3 away.
+
 ### Lines drawn with a mouse
 A mouse's points are on whole pixels, so its lines have stair steps. On such a line, even the thinnest band looks 6 pixels each way, both to measure a bend and to smooth the line. That hides the steps, and sets a limit: **a zigzag whose legs are shorter than 6 pixels may lose its corners and be smoothed away.** A traced curl may also be taken for corners, if its radius is under about 12 pixels at 50°, or 30 pixels at 30°.
 
@@ -165,7 +171,8 @@ These hold of `draw_counted` too. proved.stet states the last three in the calls
 - Every loop ends. For the one that paces along a line, that's checked on every call: it panics after twice the steps that it should need.
 
 ## What's only tested
-- Bends that are sharper than the angle get a corner piece, at every whole degree. On generated scribbles, the corner pieces agree with a plain measure of each bend. On a line that's traced with a mouse, a bend gets one if it's 25° sharper than the angle, and none if it's 25° gentler. Between those, rounding may decide.
+- Bends that are sharper than the angle get a corner piece, at every whole degree. On generated scribbles, the corner pieces agree with a plain measure of each real bend. On a line that's traced with a mouse, a bend gets one if it's 25° sharper than the angle, and none if it's 25° gentler. Between those, rounding may decide.
+- A slip or a shake beside a corner adds no piece, and bends that are close together each get theirs, on generated lines of straight legs that are drawn as vertices, by a pen or with a mouse.
 - A closed line is cut where a plain version of the rule says, on generated scribbles. Generated rings and frames that miss their start get just the corner pieces that they should, keep nine tenths of their width, and move only near the join.
 - A line with hooks is laid out exactly as it is without them, and a bit that's just too long or too gentle stays, on generated straight lines. A mouse's hook leaves nine tenths of the width, if it turns by 125° or more and is 2 pixels shorter than the reach.
 - Repeats are equal and of the right number, as measured on generated straight legs and ovals. On scribbles, that's measured along the package's own smoothed line.

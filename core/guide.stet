@@ -142,8 +142,10 @@ internal fn Guide.corners(self, angle: F64, reach: F64) -> List<Int> {
   var is_taken = List.filled(@points.size, false), found = List<Int>()
   for bend in sharp {
     if is_taken[bend.index] { continue }
-    at_tip = @bend_at(@tip(bend), reach, join_error)
-    corner = if at_tip is some(tip) and tip.is_sharper_than(angle) and not is_taken[tip.index] {
+    corner = if @real_tip(bend, reach, rounding) is some(index)
+        and @bend_at(index, reach, join_error) is some(tip)
+        and tip.is_sharper_than(angle)
+        and not is_taken[tip.index] {
       tip
     } else if @is_on_leg(bend.index, reach, rounding) {
       // On a dense line, trying all its closest neighbors too would take time by their square.
@@ -181,6 +183,31 @@ fn Guide.tip(self, bend: Bend) -> Int {
   }
 
   tip.floor_mod(@points.size)
+}
+
+// The tip of the real bend that makes a point seem to turn, if that's within the point's reach.
+// Between two bends that turn the same way, all of the leg sticks out as far as they do, so this
+// goes on to its nearer end.
+fn Guide.real_tip(self, bend: Bend, reach: F64, rounding: F64) -> Int? {
+  var tip = @settled_tip(bend.index, reach)
+  if @end_of_leg(tip, reach, rounding) is some(end) { tip = @settled_tip(end, reach) }
+  is_near = (tip - bend.first).floor_mod(@points.size) <= bend.last - bend.first
+  if is_near { tip } else { none }
+}
+
+// A second bend skews the first look for a tip, but not a look from closer to it. A tightening curl
+// has no tip to settle on, so there are only this many looks.
+const looks_for_tip = 3
+
+fn Guide.settled_tip(self, start: Int, reach: F64) -> Int {
+  var index = start
+  for _ in 0..looks_for_tip {
+    tip = @tip(@bend_at(index, reach) else break)
+    if tip == index { break }
+    index = tip
+  }
+
+  index
 }
 
 // Among bends that are close together, a wide look can take a tip for part of a leg, or miss the

@@ -72,6 +72,24 @@ fn check_time_to_trim() {
   }
 }
 
+// Tens of thousands of points near these two bends seem to turn sharply, but neither is a corner.
+fn check_time_for_close_bends() {
+  solid = Bitmap.new(1, 1, [255])
+  var at = Point.zero()
+  line = List.filled_by(400_000, k => {
+    at += heading(if k < 150_000 { 0.0 } else if k < 210_000 { 120.0 } else { 240.0 }) * 0.002
+    at
+  })
+
+  start = Clock.monotonic()
+  pieces = timed("lay out a dense line with two close bends", () => {
+    Ornament.new(solid, solid, 440.0, corner_degrees: 130.0).lay_out(Guide.open(line))
+  })
+
+  check(pieces.all(piece => piece.part is :border), "a straight leg has no corner piece")
+  check(Clock.monotonic() - start < 5s, "finding corners is quick")
+}
+
 // Filled rings of petals, 10 cm across, each of which lies partly over the others. A ring's number
 // says where it is, and also its level if there are enough of those.
 fn draw_rings(skin: Bitmap, order: [Int], levels: Int, clearance: F64) -> Design {
@@ -184,6 +202,7 @@ fn main() {
   check(design.paste() == design.skin(), "a solid band has no cracks")
 
   check_time_to_trim()
+  check_time_for_close_bends()
 
   rings = List.filled_by(60, ring => {
     Guide.closed(List.filled_by(720, k => heading(F64(k) / 2.0) * 12.0 * F64(ring + 1) + 750.0))
