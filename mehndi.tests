@@ -696,6 +696,28 @@ test "any hook that's traced with a mouse leaves an even band, which ends at the
   for at, end in ends_of(pieces) { expect (end - body[at]).length() < 2.5 }
 }
 
+// A line whose pen then goes to one side of its last point and back, by turns.
+fn shaken(line: [Point], count: Size, side: Point) -> List<Point> {
+  line + List.filled_by(count, k => line[line.size - 1] + side * F64(1 - k % 2))
+}
+
+test "a hook is dropped though the pen rests at its end" {
+  line = shaken(path([20.0, 100.0, 180.0, 100.0, 177.5, 101.5]), each(12, 1000), vec2(0.2, 0.0))
+  (style, is_backward) = (solid(255, 20.0), each(false, true))
+  pieces = style.lay_out(Guide.open(if is_backward { line.reversed() } else { line }))
+  expect corners_and_repeats(pieces) == (0, 8) and is_as_wide_as(pieces, 20.0)
+  expect pieces
+    == style.lay_out(Guide.open(if is_backward { line[..2].reversed() } else { line[..2] }))
+}
+
+test "a ring closes where it passes its start, though the pen rests after that" {
+  line = List.filled_by(381, degrees => heading(F64(degrees) - 90.0) * 60.0 + 100.0)
+  style = solid(255, 20.0)
+  pieces = style.lay_out(Guide.closed(shaken(line, each(200, 1000), vec2(0.3, 0.0))))
+  expect corners_and_repeats(pieces) == (0, 19) and is_as_wide_as(pieces, 19.999)
+  expect pieces == style.lay_out(Guide.closed(line))
+}
+
 test "neither a hook nor what's drawn past a start is painted" {
   square = path([10.0, 20.0, 60.0, 20.0, 60.0, 60.0, 10.0, 60.0])
   (past, hooked) = (square + path([10.0, 5.0]), square + path([12.0, 62.0]))
