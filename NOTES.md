@@ -13,6 +13,7 @@ None.
 7. Nothing shows through a band that's in front, within its shape or its clearance.
 8. A band that I give a count has exactly that many repeats, unless it's refused.
 9. A band with no count is just as it was before there were counts.
+10. How long my pen rests at either end of a line makes no difference to which part of it is kept.
 
 ## Other rules
 - A bend's angle is how far the line turns (0° is straight on), measured over a *reach* on each side. That's a quarter of the band's width, and at least 6 pixels on a line with a mouse's steps. So a shaky pen makes no corners, and neither does a slip or a jog that's much smaller than that, even beside a real corner.
@@ -29,13 +30,14 @@ None.
 - With a count, a stretch needs a repeat if it has one with no count, and has a pixel of room. Any other gets one only if its share comes to that, and otherwise its corner and end pieces share it.
 - A count is refused unless every repeat can be a pixel long. Each stretch is judged by itself, and may be 1/16 of a pixel short in all, so that rounding doesn't refuse an exact fit.
 - A motif's natural length is at least a pixel, and is rounded up to 1/256 of one. So a long row of tiny motifs may have up to 0.4% fewer than a ruler says.
-- A hook's turn is between the straight way to the line's end and the way that the rest arrives, over the reach or over a quarter of the line if that's less. Its length is along the line, but cuts across a mouse's stair steps.
+- A hook's turn is between the straight way to the line's end and the way that the rest arrives, over the reach or over a quarter of the line if that's less. Its length is along the line, but cuts across a mouse's stair steps, and anything within a pixel.
 - End pieces lie within the line's length. With no end motif, the repeats run to the line's ends.
 - A bend of exactly the chosen angle isn't a corner. Nor is one within the reach of an open line's end, or of a sharper corner. Such a bend gives no piece to the straight leg beside it either.
 - A corner piece is mitered up to a turn of 151°. Past that, it's the unbent motif as a diamond on the vertex, and the two stretches overlap as they run into it.
 - Between corners, a band follows its guide line smoothed over the reach on each side. So it cuts a bend by up to two thirds of the reach.
 - A band narrows equally on both sides, enough that the inside of a bend keeps about a fifth of its length, and tapers back to full width. Where a line doubles back with no corner piece, it narrows to nothing. So may a corner of nearly 151°, if the line bends on the same way within about a band's width.
-- A pen that rests and shakes in one place takes time by the square of its points there: about half a second for 10,000, and 40 seconds for 100,000.
+- A pen's rest is dropped if it's within two reaches of an open line's end, or three band widths of either end of a closed one.
+- A pen that rests and shakes farther in takes time by the square of its points there: about half a second for 10,000, and 40 seconds for 100,000.
 - A guide line that never gets a pixel away from its first point is refused.
 - A band is laid out along all of its line, and then cut off at the hand's edge, so a motif there may show only in part. A pixel that's partly on the hand gets that share of its paste.
 - An outline's inside is whatever it winds round, in either direction.

@@ -114,6 +114,13 @@ A pen flicks back as it lands and lifts. A first or last bit that turns away fro
 - A rounded hook is judged and cut where it sticks out farthest. So a wide curl has to come further round than a sharp flick does.
 - One hook is dropped from each end, even if what's left ends in another.
 
+### A pen that rests
+**Shaking that stays within half a pixel of one place adds no length to a hook, or to the end of a closed line.** So however long your pen rests as it lands or before it lifts, the same part of the line is kept. A rest is where the line turns back more than once within a pixel. Near either end, it's cut down to the point where the pen came to it. These are the limits:
+- A shake that's more than a pixel across counts as line, and so do some of a mouse's among more than two pixels. Enough of those keep a hook or an overrun.
+- Where the points are under a pixel apart, the last few before a rest can't be told from its shakes. So the line may end up to a pixel sooner, and a bit that's that much too long for a hook may be dropped.
+- A zigzag whose legs are a pixel or less is a rest too, so it loses its teeth near the ends.
+- A closed line that rests near an end, and finishes within a pixel of its first point, counts as ended on that point.
+
 ### Bends that are close together
 Corner pieces lie on a line's real bends, whether you give its vertices or trace it. A bend is measured over the reach on each side, and a slip or a shake that's much smaller than that adds no piece, even beside a corner. **Two bends each get their own if they're 25° sharper than the angle, and 2 pixels further apart than the reach.** These are the limits:
 - Bends that are within the reach of each other are measured together, and share one piece at most. From a pen's exact points, that's at one of the bends, as it is from their vertices. From a mouse or a shaky pen, it may be a few pixels along the leg between them.
@@ -175,6 +182,7 @@ These hold of `draw_counted` too. proved.stet states the last three in the calls
 - A slip or a shake beside a corner adds no piece, and bends that are close together each get theirs, on generated lines of straight legs that are drawn as vertices, by a pen or with a mouse.
 - A closed line is cut where a plain version of the rule says, on generated scribbles. Generated rings and frames that miss their start get just the corner pieces that they should, keep nine tenths of their width, and move only near the join.
 - A line with hooks is laid out exactly as it is without them, and a bit that's just too long or too gentle stays, on generated straight lines. A mouse's hook leaves nine tenths of the width, if it turns by 125° or more and is 2 pixels shorter than the reach.
+- A line keeps the same part, to a pixel, with and without a pen's rests, on generated lines with hooks and on rings.
 - Repeats are equal and of the right number, as measured on generated straight legs and ovals. On scribbles, that's measured along the package's own smoothed line.
 - With a count, every repeat has one length wherever the stretches allow it, on generated straight legs. The count that would fit anyway changes no piece, on generated scribbles whose repeats are a pixel long or more. Rings line up, corner and end pieces keep their size, and a stretched or squeezed shape follows its paste, on examples.
 - Rounding a straight line or a wide curve to whole pixels makes no corner, and keeps a band's width and its number of repeats, on generated lines.

@@ -4,6 +4,7 @@ import ./leg
 import ./overrun { Miss }
 import ./points { Circle, Point, same_within }
 import ./problem { Problem }
+import ./rests
 import ./share { Count }
 
 // A line through some points. No point is the same as the one before it, and the last point of a
@@ -58,6 +59,20 @@ fn without_repeats(drawn: [Point]) -> List<Point> fails Problem {
   var distinct = copy drawn
   distinct.dedup()
   distinct
+}
+
+// Drops the shakes of a pen that has rested within `length` of an end.
+internal fn Guide.without_rests(self, length: F64) -> Guide {
+  drawn = @points + @points[..Int(@was_ended_on_start)]
+  var kept = rests.drop_near_ends(drawn, length)
+  if kept.size == drawn.size { return self }
+
+  // A line that comes to rest on its first point has been ended there.
+  is_at_start = @was_ended_on_start or not rests.is_beyond_shake(kept[kept.size - 1], kept[0])
+  if @is_closed and is_at_start { kept.push(copy kept[0]) }
+
+  // A line that's hardly more than a rest may be too short without it.
+  (if @is_closed { Guide.closed(kept) } else { Guide.open(kept) }) catch _ { self }
 }
 
 // Drops what a closed line has past its start.
@@ -324,6 +339,9 @@ fn Guide.most_steps_in_hook(self, end: Int, inward: Int, reach: F64, quarter: F6
     if (@distances[index] - @distances[end]).abs() > quarter - same_within { break }
     steps = taken
     if is_whole_pixels(stride) and stride.length() < mouse_stride { continue }
+
+    // A shake or two are too few to be dropped as a rest, but they add no length either.
+    if not rests.is_beyond_shake(@points[index], measured_to) { continue }
     (measured, measured_to) = (length, @points[index])
   }
 

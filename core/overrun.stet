@@ -3,7 +3,7 @@ import ./points { Point, same_within }
 
 // A line's end is searched for this many band widths, and a miss is spread over as many on each
 // side of the join.
-const widths_near_join = 3.0
+pub const widths_near_join = 3.0
 
 // A place on a line, and how far along the line that is.
 pub data Join { place: Point, along: F64 }

@@ -3,6 +3,7 @@ import vectors { vec2 }
 import ./fit
 import ./guide { Guide }
 import ./joint { Joint }
+import ./overrun
 import ./points { Point }
 import ./ribs { Link, Rib }
 import ./share { BadCount, Count, Room }
@@ -103,10 +104,19 @@ fn reach_past_steps(guide: Guide, band: Band) -> F64? {
   if band.width / 4.0 < mouse_reach and guide.has_mouse_steps() { mouse_reach } else { none }
 }
 
+fn reach_along(guide: Guide, band: Band) -> F64 {
+  reach_past_steps(guide, band) else (band.width / 4.0)
+}
+
 // The part of a line that the artist meant to draw.
 pub fn kept_line(drawn: Guide, band: Band) -> Guide {
-  if drawn.is_closed { return drawn.without_overrun(band.width) }
-  drawn.without_hooks(reach: reach_past_steps(drawn, band) else (band.width / 4.0))
+  if drawn.is_closed {
+    return drawn.without_rests(overrun.widths_near_join * band.width).without_overrun(band.width)
+  }
+
+  // Along a mouse's stair steps, a hook can be longer than the reach.
+  steady = drawn.without_rests(2.0 * reach_along(drawn, band))
+  steady.without_hooks(reach_along(steady, band))
 }
 
 // Returns the pieces in order along the line.
@@ -244,7 +254,7 @@ fn cut_at_corners(drawn: Guide, band: Band) -> List<Stretch> {
 
   guide = kept_line(drawn, band)
   step_reach = reach_past_steps(guide, band)
-  corners = guide.corners(band.corner_angle, reach: step_reach else (band.width / 4.0))
+  corners = guide.corners(band.corner_angle, reach_along(guide, band))
   is_loop = guide.is_closed and corners.is_empty()
   spines =
     guide.stretches(corners).map(stretch => Spine.new(stretch, is_loop, band.width, step_reach))
