@@ -467,6 +467,13 @@ test "any two bends get the same pieces from a pen's points as from their vertic
   expect found.all(corner => vertices.any(vertex => (corner - vertex).length() < 1e-6))
 }
 
+test "two close bends that aren't corners give no piece to the very middle of their leg" {
+  vertices = path([0.5, 0.5, 80.5, 0.5, 80.5, 7.5, 0.5, 7.5])
+  for line in [vertices, penned(vertices, 0.5)] {
+    expect corners(piped(Guide.open(line), 40.0, 137.0)).is_empty()
+  }
+}
+
 // A point at each degree, on a radius of 130 that grows by `growth` for each.
 fn spiral(degrees: Size, growth: F64 = 0.0) -> List<Point> {
   List.filled_by(degrees + 1, k => heading(F64(k)) * (130.0 + growth * F64(k)) + 200.0)

@@ -225,11 +225,17 @@ fn Guide.settled_tip(self, start: Int, reach: F64) -> Int {
   index
 }
 
-// Among bends that are close together, a wide look can take a tip for part of a leg, or miss the
-// bend where a leg ends. So this looks from half as far too.
 fn Guide.is_on_leg(self, index: Int, reach: F64, rounding: F64) -> Bool {
+  (arriving, leaving) = (@point(index) - @point(index - 1), @point(index + 1) - @point(index))
+
+  // A mouse's line may go straight through a pixel that's at a bend.
+  goes_straight = points.angle_between(arriving, leaving) < angle_tolerance
+  if goes_straight and rounding == 0.0 { return true }
+
+  // Among bends that are close together, a wide look can take a tip for part of a leg, or miss the
+  // bend where a leg ends. So this looks from half as far too.
   close = @bend_at(index, reach / 2.0) else return false
-  if close.is_sharper_than(pi / 2.0) and @tip(close) == index { return false }
+  if not goes_straight and close.is_sharper_than(pi / 2.0) and @tip(close) == index { return false }
   [reach / 2.0, reach].any(radius => @end_of_leg(index, radius, rounding) is not none)
 }
 
