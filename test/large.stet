@@ -56,6 +56,39 @@ fn check_time_for_any_gap(pattern: Str, lines: [Guide]) {
   )
 }
 
+// Ten bands of teeth on a picture that's all skin. Each tooth is as wide as the slot beside it.
+fn fringes(slot_width: Int, slot_depth: Int, band_width: Int, degrees: F64) -> Design {
+  tooth = Bitmap.filled_by(2 * slot_width, band_width, (x, y) => {
+    if x >= slot_width and y < slot_depth { 0 } else { 255 }
+  })
+
+  var design = Design.new(Bitmap.filled_by(3960, 5640, (_, _) => 255))
+  fringe = Ornament.new(tooth, tooth, F64(band_width))
+  for k in 0..10 {
+    middle = vec2(1780.0, 2525.0) + heading(degrees + 90.0) * (450.0 * F64(k) - 2025.0)
+    ends = [-1680.0, 1680.0].map(along => (middle + heading(degrees) * along).map(x => x.round()))
+    design.draw(Guide.open(ends), fringe)
+  }
+
+  design
+}
+
+// Returns how many spots there are. A least gap that the slots have room for has nothing to judge,
+// so that shows how fast this machine is.
+fn check_time_for_fringes(design: Design, slots: Str, least_gap: F64) -> Size {
+  start = Clock.monotonic()
+  _ = design.crowding(1.0)
+  middle = Clock.monotonic()
+  found = timed("find crowding in fringes with slots {slots}", () => design.crowding(least_gap))
+  check(Clock.monotonic() - middle < (middle - start) * 20 + 1s, "a fringe takes about a second")
+  found.spots.size
+}
+
+fn check_fringes() {
+  spots = check_time_for_fringes(fringes(40, 60, 120, 0.0), "40 by 60", 48.0)
+  check(spots == 0, "a shallow slot is a notch")
+}
+
 // In the widest band, a quarter of each line's 200,000 points have to be searched.
 fn check_time_to_trim() {
   solid = Bitmap.new(1, 1, [255])
@@ -218,4 +251,5 @@ fn main() {
   }
 
   check_time_for_any_gap("rings", rings)
+  check_fringes()
 }
