@@ -87,6 +87,21 @@ fn check_time_for_fringes(design: Design, slots: Str, least_gap: F64) -> Size {
 fn check_fringes() {
   spots = check_time_for_fringes(fringes(40, 60, 120, 0.0), "40 by 60", 48.0)
   check(spots == 0, "a shallow slot is a notch")
+
+  // From the finest slots to twice the scale, shallow and deep, and running every way.
+  for (width, depth, band_width, least_gap) in [
+    (2, 6, 120, 48.0),
+    (2, 60, 120, 48.0),
+    (8, 24, 120, 48.0),
+    (24, 48, 120, 48.0),
+    (40, 80, 120, 48.0),
+    (48, 96, 240, 60.0),
+  ] {
+    for degrees in [0.0, 2.0, 40.0, 90.0] {
+      design = fringes(width, depth, band_width, degrees)
+      _ = check_time_for_fringes(design, "{width} by {depth} at {degrees}°", least_gap)
+    }
+  }
 }
 
 // In the widest band, a quarter of each line's 200,000 points have to be searched.
