@@ -150,6 +150,7 @@ test/large.stet times these on 3,960 by 5,640 pixels, which is a hand at 600 dot
 | Twenty filled rings, 10 cm across, on twenty levels with a clearance | 1.7 s | 0.1 s |
 | A scribble of 200,000 points, in a band 3 mm wide | 0.6 s | 0.3 s |
 | The same scribble on whole pixels, in a band 4 pixels wide | 0.2 s | not timed |
+| Ten fringes 5 mm wide, with coarse or fine slots, running any way | not timed | 0.1 to 0.5 s |
 
 A band with a count has its line measured twice. A design on one level works out no shapes. With a second level, each band takes two to five times as long, and those that were drawn before catch up at once. A level's memory goes by how much detail it has, and twenty take about twice what one does. A motif's shape is found again for each band, which takes a tenth of a second for a scan of 2,000 by 2,000 pixels.
 
@@ -190,7 +191,7 @@ These hold of `draw_counted` too. proved.stet states the last three in the calls
 - A band hides its shape and its clearance and nothing else, to within a pixel and a quarter of a pixel's center. That's on generated motifs at any slant, and on generated bands of rails with corners and ends. The cut round a ring is as smooth as a painted edge, and a line from behind joins hard and soft edges with no seam.
 - A motif's shape, a fill and the growing of a shape by a clearance agree with slow, plain versions.
 - A motif that's squeezed one way stays sharp the other way.
-- The painting of a quadrilateral and of a whole band, the outline filler and the search for narrow gaps agree with slow, plain versions.
+- The painting of a quadrilateral and of a whole band, the outline filler, the search for narrow gaps and the telling of a notch agree with slow, plain versions.
 - Gaps are measured to within a pixel, between lines at any slant and between dots, down to a hairline of 1.35 pixels. Each patch of marks has one spot, where it's narrowest.
 - A closed cell is marked if it's a pixel too narrow, on generated triangles, parallelograms and lenses. A triangle or a parallelogram with a pixel to spare isn't, if its corners are 30° or more. The neck of a pocket is marked, if the pocket is 5 pixels wider.
 - The notch where two lines join isn't marked at 30° or more. It's marked at 14° or less for a least gap of 6 to 20 pixels, and at 8° or less for one of 3 to 6. That's on generated wedges at any slant.

@@ -1,5 +1,6 @@
 // Marks the places where lines are too close together to pipe.
 import ./bitmap { Bitmap }
+import ./notches { Notches }
 import ./pinches { Pair, Pixel }
 import ./pockets
 import ./points { Point }
@@ -48,11 +49,11 @@ pub fn find(paste: [u8], skin: Bitmap, least_gap: F64) -> Crowding {
   var marks = List.filled(paste.size, u8(0))
   findings = mark_candidates(edit marks, paste, skin, least_gap)
 
-  // A patch's widest pinch is the least likely to be a notch.
-  for finding in reverse findings {
+  var notches = Notches.new(paste, skin)
+  for finding in findings.sorted_by(finding => finding.pair?.span() else 0.0) {
     if marks[finding.pixel.y * skin.width + finding.pixel.x] != candidate { continue }
     depth = deepest_notch(finding.spot.gap, least_gap)
-    if finding.pair is some(pair) and pockets.is_notch(pair, paste, skin, depth) { continue }
+    if finding.pair is some(pair) and notches.has(pair, depth) { continue }
     change_patch(edit marks, skin, finding.pixel, from: candidate, to: kept)
   }
 

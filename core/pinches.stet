@@ -20,16 +20,18 @@ pub data Pixel { x: Int, y: Int }
 
 pub fn Pixel.center(self) -> Point { vec2(F64(@x), F64(@y)) + 0.5 }
 
+pub fn Pixel.distance_squared(self, other: Pixel) -> Int {
+  (dx, dy) = (other.x - @x, other.y - @y)
+  dx * dx + dy * dy
+}
+
 // `to` comes after `from` in reading order.
 pub data Pair { from: Pixel, to: Pixel }
 
 // A pair that face each other, and how many pixels of bare skin are between them.
 pub data Pinch { pair: Pair, gap: F64 }
 
-fn Pair.span_squared(self) -> Int {
-  (dx, dy) = (@to.x - @from.x, @to.y - @from.y)
-  dx * dx + dy * dy
-}
+fn Pair.span_squared(self) -> Int { @from.distance_squared(@to) }
 
 pub fn Pair.center(self) -> Point { @from.center().mix(@to.center(), 0.5) }
 

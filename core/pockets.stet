@@ -1,7 +1,7 @@
-// Bare skin that paste closes in, on all sides or on three.
+// Bare skin that paste closes in on all sides.
 import vectors { vec2 }
 import ./bitmap { Bitmap }
-import ./pinches { Pair, Pixel, is_covered }
+import ./pinches { Pixel, is_covered }
 import ./points { Point }
 
 // Bare skin with paste all round it, such as a cell of a net. No two of its sides need face each
@@ -156,74 +156,4 @@ fn neighbors(pixel: Pixel) -> [Pixel; 8] {
   }
 
   around
-}
-
-// How far a notch may spread past the sides of its pinch, in pixels, for the stair steps of its
-// walls.
-const notch_slack = 2.0
-
-// How much wider than its pinch a circle in a notch may be, for the same reason.
-const circle_slack = 1.0
-
-// Whether a pinch is only the tip of the notch where two lines join, as a leaf does its stem: the
-// gap closes within `depth` pixels on one side. If it closes on both, it's in a cell, and
-// `small_holes` says whether that's too narrow.
-pub fn is_notch(pair: Pair, paste: [u8], skin: Bitmap, depth: F64) -> Bool {
-  require paste.size == skin.pixels.size
-
-  is_dead_end(pair, 1.0, paste, skin, depth) or is_dead_end(pair, -1.0, paste, skin, depth)
-}
-
-// Spreads over the bare skin on one side of a pinch, to see if it ends without getting any wider.
-fn is_dead_end(pair: Pair, side: F64, paste: [u8], skin: Bitmap, depth: F64) -> Bool {
-  across = (pair.to.center() - pair.from.center()) / pair.span()
-  var reached = Set.of([pair.middle()]), waiting: List<Pixel> = [pair.middle()]
-  while waiting.pop() is some(pixel) {
-    invariant every seen in reached { seen == pair.middle() or is_in_picture(seen, skin) }
-    decreases waiting.size + skin.pixels.size + 1 - reached.size
-
-    proof pixels_run_out(reached, pair.middle(), skin)
-    if not is_inland(pixel, skin) { return false }
-    for neighbor in neighbors(pixel) {
-      offset = neighbor.center() - pair.center()
-      ahead = side * across.cross(offset)
-      if ahead < -0.5 or is_covered(paste[neighbor.y * skin.width + neighbor.x]) { continue }
-      if ahead > depth or across.dot(offset).abs() > pair.span() / 2.0 + notch_slack {
-        return false
-      }
-
-      if reached.add(neighbor) { waiting.push(neighbor) }
-    }
-  }
-
-  // A pinch that leads to a wider pocket is a neck.
-  not reached.any(pixel => has_room(pixel, pair.span() + circle_slack, paste, skin))
-}
-
-// Whether a circle round a pixel holds no paste.
-fn has_room(pixel: Pixel, diameter: F64, paste: [u8], skin: Bitmap) -> Bool {
-  var is_bare = true
-  center = Pair { from: pixel, to: pixel }
-  center.each_run((diameter * diameter).to_int_clamped(), skin, (start, end) => {
-    is_bare = is_bare and not paste[start..end].any(is_covered)
-  })
-
-  is_bare
-}
-
-spec fn is_in_picture(pixel: Pixel, picture: Bitmap) -> Bool {
-  0 <= pixel.x < picture.width and 0 <= pixel.y < picture.height
-}
-
-proof fn pixels_run_out(pixels: Set<Pixel>, start: Pixel, picture: Bitmap) {
-  require every pixel in pixels { pixel == start or is_in_picture(pixel, picture) }
-
-  claim pixels.size <= picture.pixels.size + 1
-
-  pigeonhole_in_range(
-    pixels.keys(),
-    pixel => if is_in_picture(pixel, picture) { pixel.y * picture.width + pixel.x } else { -1 },
-    -1,
-    picture.pixels.size,
-  )
 }

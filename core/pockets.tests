@@ -33,21 +33,3 @@ test "skin that reaches the edge of the hand or the picture isn't a hole" {
   expect hole_sizes(["####", "#..#", "#. #", "####"], 9.0) == []
   expect hole_sizes(["###", "#..", "#..", "###"], 9.0) == []
 }
-
-// The pinch is between the two pixels of paste that are at the ends of row 2.
-fn has_notch(rows: [Str], depth: F64) -> Bool {
-  (paste, skin) = sketch(rows)
-  is_notch(Pair { from: Pixel { x: 0, y: 2 }, to: Pixel { x: 4, y: 2 } }, paste.pixels, skin, depth)
-}
-
-test "a notch closes soon, on one side or both" {
-  wedge = [".....", "#...#", "#...#", "#...#", "##.##", "##.##", "#####"]
-  expect has_notch(wedge, 3.0) and not has_notch(wedge, 2.0)
-  expect not has_notch([".....", "#...#", "#...#", "#...#", "....."], 9.0)
-  expect has_notch(["#####", "#...#", "#...#", "#...#", "#####"], 9.0)
-}
-
-test "a narrow way into a roomy pocket isn't a notch" {
-  bottle = ["..........", "#...######", "#...######", "#........#", "#........#", "##########"]
-  expect not has_notch(bottle, 9.0)
-}
