@@ -157,6 +157,7 @@ pub fn Plan.along(guide: Guide, band: Band) -> Plan {
   is_loop = guide.is_closed and stretches[stretches.size - 1].corner is none
   var plan = Plan { band }
   for at, stretch in stretches {
+    // Each stretch and corner is added to a plan that has no crack and no partial motif so far.
     invariant plan.is_chain() and plan.is_whole()
     invariant plan.parts() == stretches[..at].flat_map(done => done.parts())
     invariant at == 0 or plan.runs.size > 0
