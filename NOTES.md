@@ -12,7 +12,7 @@ None.
 6. Lines that are too close for my cone are marked, and lines with enough room aren't. A deep slot that's too narrow for one cone is marked for every coarser cone.
 7. Nothing shows through a band that's in front, within its shape or its clearance.
 8. A band that I give a count has exactly that many repeats, unless it's refused.
-9. A band with no count is just as it was before there were counts.
+9. A band with no count is just as it was before there were counts, except where rule 4 or 10 asks otherwise.
 10. How long my pen rests at either end of a line makes no difference to which part of it is kept.
 
 ## Other rules
@@ -37,7 +37,7 @@ None.
 - Between corners, a band follows its guide line smoothed over the reach on each side. So it cuts a bend by up to two thirds of the reach.
 - A band narrows equally on both sides, enough that the inside of a bend keeps about a fifth of its length, and tapers back to full width. Where a line doubles back with no corner piece, it narrows to nothing. So may a corner of nearly 151°, if the line bends on the same way within about a band's width.
 - A pen's rest is dropped if it's within two reaches of an open line's end, or three band widths of either end of a closed one.
-- A pen that rests and shakes farther in takes time by the square of its points there: about half a second for 10,000, and 40 seconds for 100,000.
+- A rest that's farther from the ends stays, and takes time by the square of its points: about half a second for 10,000, and 40 seconds for 100,000.
 - A guide line that never gets a pixel away from its first point is refused.
 - A band is laid out along all of its line, and then cut off at the hand's edge, so a motif there may show only in part. A pixel that's partly on the hand gets that share of its paste.
 - An outline's inside is whatever it winds round, in either direction.

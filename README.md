@@ -134,9 +134,9 @@ A line counts as a mouse's if it turns anywhere between two moves of whole pixel
 
 ### Slots and notches
 Lines that join are meant to touch, so the notch where they meet at 30° or more is never crowded. But **a slot that's at least 2 pixels wide and five times as deep is marked by every least gap that's a pixel or more above its width.** Between those, a narrow gap that closes is marked if it goes on for more than twice the least gap, or three times its own width and at least 6 pixels. These are the limits:
-- Pixels can take one or two off a slot's depth. So one that's from three to five times as deep as it's wide may be missed by a coarse cone, though it seldom is at four times, unless it's under 3 pixels wide.
-- A slot that's shallower than that is marked by a fine cone, if it's over twice as deep as the least gap, and passes for a notch with a coarser one. At a slant it may be marked anyway, and usually is if it's more than 6 pixels wide.
-- A wedge of 12° or less is marked by a coarse cone too, if it's 20 pixels long or more. A shorter wedge may pass for a notch, and so may a wider one, unless it's over twice as long as the least gap.
+- Rounding can take a few pixels off a slot's depth. So one that's from three to five times as deep as it's wide may be missed by a coarse cone, though it seldom is at four times, unless it's under 3 pixels wide.
+- A slot that's shallower than that is marked by a fine cone, if it's over twice as deep as the least gap, and passes for a notch with a coarser one. At a slant it may be marked anyway, and often is if it's more than 6 pixels wide.
+- A wedge of 12° or less is marked by a coarse cone too, if it's 20 pixels long or more. A shorter one may pass for a notch, unless it's over twice as long as the least gap. From 14° to 28°, pixels decide.
 
 ## The demo
 `stet build demo/main.stet -o tmp/demo && tmp/demo` plans a bride's hand. Its mandala has rings of 6, 24, 12 and 24 repeats, and two chains tucked behind it. It saves design.png, and crowded.png with the tight places in blue. demo/bride.stet has the guide lines, and demo/motifs.stet the motifs.
