@@ -12,45 +12,43 @@ None.
 6. Lines that are too close for my cone are marked, and lines with enough room aren't. A deep slot that's too narrow for one cone is marked for every coarser cone.
 7. Nothing shows through a band that's in front, within its shape or its clearance.
 8. A band that I give a count has exactly that many repeats, unless it's refused.
-9. A band with no count is just as it was before there were counts, except where rule 4 or 10 asks otherwise.
-10. How long my pen rests at either end of a line makes no difference to which part of it is kept.
+9. How long my pen rests at either end of a line makes no difference to which part of it is kept.
 
 ## Other rules
-- A bend's angle is how far the line turns (0° is straight on), measured over a *reach* on each side. That's a quarter of the band's width, and at least 6 pixels on a line with a mouse's steps. So a shaky pen makes no corners, and neither does a slip or a jog that's much smaller than that, even beside a real corner.
-- A traced bend that's within 25° of the angle may go either way. At 50°, a traced 60° bend is missed up to one time in fifty, and a 40° bend gets a corner piece about one time in twenty-five.
-- Rounding to whole pixels makes no corner on a straight line, or on a curve whose radius is 100 pixels or more, at any angle of 30° or more. There, a band 3 pixels wide or more keeps nine tenths of its width, and has as many repeats as on the exact line, to within 3% or one repeat. (Rounding also moves a line's ends, which on a short line can make two repeats' difference if each is under 1.5 pixels long.)
-- Where a mouse's line runs past its start, a bend within the reach of the join has to be up to 3° sharper to be a corner, since the miss is rounded too.
-- Between exact straight legs of 12 pixels or more, the allowance for a mouse changes no corner.
-- In a band under 24 pixels wide, a stroke with a mouse's steps that stays within 6 pixels of its start is laid straight, unless it comes at least half way back.
-- A band that's 24 pixels wide or more may narrow on a traced line that's shorter than about one and a half times its width. On a stroke of 10 pixels, it can keep as little as a tenth.
-- With no count, each stretch takes the number of repeats that's nearest to what would fit, and they stretch or squeeze equally. Corner and end pieces keep their size, unless the room between them is at most half a repeat and at most half their own length. Then they share the stretch, with no repeat.
-- A count is from 1 to 1,000. It's shared out as if the border motif had been redrawn to the length that gives that many, so each stretch takes the nearest number. Between stretches of the same length, rounding decides which gets a spare repeat.
-- A count that doesn't divide among a band's stretches is still met. Each stretch has a whole number of repeats, which are equal within it but may differ from another's.
-- A count that would leave a stretch bare is refused.
-- With a count, a stretch needs a repeat if it has one with no count, and has a pixel of room. Any other gets one only if its share comes to that, and otherwise its corner and end pieces share it.
-- A count is refused unless every repeat can be a pixel long. Each stretch is judged by itself, and may be 1/16 of a pixel short in all, so that rounding doesn't refuse an exact fit.
-- A motif's natural length is at least a pixel, and is rounded up to 1/256 of one. So a long row of tiny motifs may have up to 0.4% fewer than a ruler says.
-- A hook's turn is between the straight way to the line's end and the way that the rest arrives, over the reach or over a quarter of the line if that's less. Its length is along the line, but cuts across a mouse's stair steps, and anything within a pixel.
-- End pieces lie within the line's length. With no end motif, the repeats run to the line's ends.
+### The line that's kept
+- A guide line that never gets a pixel away from its first point is refused.
+- A pen's rest is dropped if it's within two reaches of an open line's end, or three band widths of either end of a closed one. One that's farther from the ends stays, and takes time by the square of its points: about half a second for 10,000, and 40 seconds for 100,000.
+- A hook's turn is between the straight way to the line's end and the way that the line arrives, over the reach or over a quarter of the line if that's less. Its length is along the line, but cuts across a mouse's stair steps, and anything within a pixel.
+
+### Corners and bends
 - A bend of exactly the chosen angle isn't a corner. Nor is one within the reach of an open line's end, or of a sharper corner. Such a bend gives no piece to the straight leg beside it either.
 - A corner piece is mitered up to a turn of 151°. Past that, it's the unbent motif as a diamond on the vertex, and the two stretches overlap as they run into it.
 - Between corners, a band follows its guide line smoothed over the reach on each side. So it cuts a bend by up to two thirds of the reach.
 - A band narrows equally on both sides, enough that the inside of a bend keeps about a fifth of its length, and tapers back to full width. Where a line doubles back with no corner piece, it narrows to nothing. So may a corner of nearly 151°, if the line bends on the same way within about a band's width.
-- A pen's rest is dropped if it's within two reaches of an open line's end, or three band widths of either end of a closed one.
-- A rest that's farther from the ends stays, and takes time by the square of its points: about half a second for 10,000, and 40 seconds for 100,000.
-- A guide line that never gets a pixel away from its first point is refused.
+
+### A mouse's lines
+- At an angle of 50°, a traced 60° bend is missed up to one time in fifty, and a 40° bend gets a corner piece about one time in twenty-five. Where the line runs past its start, a bend within the reach of the join has to be up to 3° sharper to be a corner, since the miss is rounded too. Between exact straight legs of 12 pixels or more, the allowance for a mouse changes no corner.
+- Rounding to whole pixels makes no corner on a straight line, or on a curve whose radius is 100 pixels or more, at any angle of 30° or more. There, a band 3 pixels wide or more keeps nine tenths of its width, and has as many repeats as on the exact line, to within 3% or one repeat. (Rounding also moves a line's ends, which on a short line can make two repeats' difference if each is under 1.5 pixels long.)
+- In a band under 24 pixels wide, a stroke that stays within 6 pixels of its start is laid straight, unless it comes at least half way back. A wider band may narrow on a line that's shorter than about one and a half times its width. On a stroke of 10 pixels, it can keep as little as a tenth.
+
+### Repeats
+- End pieces lie within the line's length. With no end motif, the repeats run to the line's ends.
+- With no count, a stretch has no repeat if the room between its corner or end pieces is at most half a repeat, and at most half their own length. Then they share the stretch. Otherwise they keep their size.
+- A motif's natural length is at least a pixel, and is rounded up to 1/256 of one. So a long row of tiny motifs may have up to 0.4% fewer than a ruler says.
+- A count is shared out as if the border motif had been redrawn to the length that gives that many. Between stretches of the same length, rounding decides which gets a spare repeat, and a stretch that may go without gets one only if its share comes to that. Each stretch is judged by itself for whether its repeats can be a pixel long, and may be 1/16 of a pixel short in all, so that rounding doesn't refuse an exact fit.
+
+### Painting and hiding
 - A band is laid out along all of its line, and then cut off at the hand's edge, so a motif there may show only in part. A pixel that's partly on the hand gets that share of its paste.
 - An outline's inside is whatever it winds round, in either direction.
-- A band hides only lower levels, and does so even where it's hidden itself or off the hand. What it doesn't hide is unchanged, and no repeat moves.
-- Paste that's less than half covered isn't part of a shape, so it hides nothing, and the darker of it and what's behind shows.
+- What a band doesn't hide is unchanged, and no repeat moves. Where its paste is too pale to be part of its shape, the darker of that and what's behind shows.
 - With a count, the depth that a line from behind runs into a soft edge is measured along the band on its longest repeat. If that's from half to one and a half times its natural length, it's measured as with no count.
-- Each motif's shape is found by itself. So a border's rails shut in the skin between them right up to an open end, or to a corner or end piece that doesn't close them.
-- A filled band takes in what its kept line winds round. Where smoothing moves the band off that line, it takes in the sliver between them too, so that nothing shows there.
+- A border's rails shut in the skin between them right up to an open end, or to a corner or end piece that doesn't close them.
+- Where smoothing moves a filled band off its kept line, the fill takes in the sliver between them too, so that nothing shows there.
+
+### Crowding
 - Crowding is judged on what shows. It's between painted lines, whether they belong to one motif, one band or two bands. The distance between guide lines isn't checked as such.
-- Lines that join are meant to touch. So the notch between them is marked only if it's too deep, as README.md says, which it can be when they meet at less than 28°.
-- Pixels decide whether a notch between 14° and 28° is marked, or from 8° if the least gap is under 6 pixels. At 20°, from a fifth to five sixths are, depending on the gap. With a least gap of more than 20 pixels, fewer are, and a notch may be marked only in part.
-- A gap that leads to a pocket is no notch, though it may pass for one if the pocket is less than 3 pixels wider than its neck.
-- A wedge's spot is listed by its narrowest gap, which is about a pixel, near its tip. So it comes ahead of parallel lines that are 2 pixels apart.
-- For crowding, a pixel is paste, or skin, if it's at least half covered. So a motif that's paler than that is never crowded, and lines that are under 1.35 pixels apart may be taken to touch, all along or here and there. So the tip of a very thin wedge may get spots of its own.
-- A gap that's exactly the least gap isn't marked. Nor is one that leaves the skin, as between two fingers.
+- For crowding, a pixel is paste, or skin, if it's at least half covered. So a motif that's paler than that is never crowded, and lines that are under 1.35 pixels apart may be taken to touch, all along or here and there.
+- A gap that's exactly the least gap may go either way. One that leaves the skin, as between two fingers, isn't marked.
+- A notch can be too deep when its lines meet at less than 28°, since it's then too narrow for more than twice the least gap. Pixels blunt its tip, so they decide from there down to 14°, or to 8° if the least gap is under 6 pixels. At 20°, from a fifth to five sixths are marked, depending on the gap. With a least gap of more than 20 pixels, fewer are, and a notch may be marked only in part. A gap that leads to a pocket is no notch, though it may pass for one if the pocket is less than 3 pixels wider than its neck.
+- A wedge's spot is listed by its narrowest gap, which is about a pixel, near its tip. So it comes ahead of parallel lines that are 2 pixels apart. The tip of a very thin wedge may get spots of its own.
 - A cell with paste all round it, and at least three pixels, is marked if a circle of the least gap fits nowhere in it, or if it has less area than a square of the least gap. Its gap is the width of the widest circle that fits, or the side of a square of its own area if that's less.
