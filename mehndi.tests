@@ -1,7 +1,9 @@
 import math { tau }
 import random
 import vectors { vec2 }
-import ./core/helpers { elbow, heading, path, penned, ring, rounded, scattered, traced }
+import ./core/helpers {
+  elbow, heading, path, penned, ring, rounded, scattered, shaken, squares, traced,
+}
 
 fn flat(tone: u8) -> Bitmap { Bitmap.new(1, 1, [tone]) }
 
@@ -703,11 +705,6 @@ test "any hook that's traced with a mouse leaves an even band, which ends at the
   for at, end in ends_of(pieces) { expect (end - body[at]).length() < 2.5 }
 }
 
-// A line whose pen then goes to one side of its last point and back, by turns.
-fn shaken(line: [Point], count: Size, side: Point) -> List<Point> {
-  line + List.filled_by(count, k => line[line.size - 1] + side * F64(1 - k % 2))
-}
-
 test "a hook is dropped though the pen rests at its end" {
   line = shaken(path([20.0, 100.0, 180.0, 100.0, 177.5, 101.5]), each(12, 1000), vec2(0.2, 0.0))
   (style, is_backward) = (solid(255, 20.0), each(false, true))
@@ -950,6 +947,16 @@ test "dots within one band are marked if they nearly touch" {
   expect design.crowding(5.0).spots.size == 3 and design.crowding(1.5).spots.is_empty()
 }
 
+test "lines are only crowded if they're at least half covered, and never for a least gap of 0" {
+  (tone, expected) = each((u8(128), 1), (127, 0))
+  var design = blank(200)
+  for y in [94.0, 106.0] {
+    design.draw(Guide.open(path([20.0, y, 180.0, y])), solid(tone, 10.0))
+  }
+
+  expect design.crowding(6.0).spots.size == expected and design.crowding(0.0).spots.is_empty()
+}
+
 // A band of twenty teeth, each with a slot after it. The last slot is open at the side.
 fn comb(slot_width: Int, slot_depth: Int) -> Design {
   tooth =
@@ -997,6 +1004,18 @@ test "a width, an angle or a gap that makes no sense is refused" {
   expect Ornament.new(flat(0), flat(0), each(0.5, -3.0, 2e6, F64.nan())) fails :bad_width
   angle = each(-1.0, 181.0, F64.nan())
   expect Ornament.new(flat(0), flat(0), 9.0, corner_degrees: angle) fails :bad_angle
+}
+
+fn refusal<T, E: Shown>(call: fn() -> T fails E) -> Text {
+  _ = call() catch e { return "{e}" }
+  "accepted"
+}
+
+test "a refusal says what's allowed" {
+  expect refusal(() => squares(0.5)) == "a band's width has to be from 1 to 1000000 pixels"
+  expect refusal(() => Bitmap.new(2, 2, [255])) == "the bitmap needs 4 pixels, and has 1"
+  expect refusal(() => Layer(level: 101)) == "a level has to be from -100 to 100"
+  expect refusal(() => Layer(clearance: 201.0)) == "a clearance has to be from 0 to 200 pixels"
 }
 
 // Few choices of each, so that points repeat, lines double back exactly, and sizes are far apart.

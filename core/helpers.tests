@@ -1,6 +1,7 @@
 import random
 import vectors { vec2 }
 import ./bitmap { Bitmap }
+import ./ornament { Ornament }
 import ./patch { tile_side }
 import ./points { Point }
 import ./strip { Part }
@@ -55,6 +56,17 @@ pub fn penned(line: [Point], spacing: F64) -> List<Point> {
   }
 
   recorded
+}
+
+// A line whose pen then goes to one side of its last point and back, by turns.
+pub fn shaken(line: [Point], count: Size, side: Point) -> List<Point> {
+  line + List.filled_by(count, k => line[line.size - 1] + side * F64(1 - k % 2))
+}
+
+// An ornament whose motifs are solid and 40 by 40.
+pub fn squares(width: F64) -> Ornament {
+  square = Bitmap.filled_by(40, 40, (_, _) => 255)
+  Ornament.new(square, square, width)
 }
 
 // How far from `from` to `to` is nearest to a point, as a share of the way that's at least `least`.

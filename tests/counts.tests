@@ -2,7 +2,7 @@
 import mehndi { Bitmap, Design, Guide, Layer, Ornament, Piece, Point, Problem, Quad }
 import random
 import vectors { vec2 }
-import ../core/helpers { cuts, heading, path, scattered, traced }
+import ../core/helpers { cuts, heading, path, scattered, shaken, squares, traced }
 
 const center = vec2(100.0, 100.0)
 
@@ -290,6 +290,33 @@ test "a filled ring with a count hides its inside, and keeps its clearance from 
   // With three repeats, there's a dash across the top, and none at the bottom.
   design.draw_counted(Guide.filled(ring(60.0, -30.0).points), dashed, 3, Layer(1, 6.0))
   expect cuts(column(design, 100)) == [0, 24, 30, 50, 166, 200]
+}
+
+test "a line keeps its count when a rest and a hook are dropped from it" {
+  line = shaken(path([20.0, 100.0, 180.0, 100.0, 177.5, 101.5]), 12, vec2(0.2, 0.0))
+  pieces = squares(20.0).lay_out_counted(Guide.open(each(line, line.reversed())), 4)
+  expect others(pieces).is_empty()
+  expect_lengths(pieces, [40.0, 40.0, 40.0, 40.0])
+  for quad in pieces.flat_map(piece => piece.quads) {
+    [a, b, c, d] = quad.places
+    expect (d - a).length().is_near(20.0, 1e-9) and (c - b).length().is_near(20.0, 1e-9)
+  }
+}
+
+test "a ring keeps its count and its fill when a rest and an overrun are dropped from it" {
+  past = List.filled_by(381, degrees => center + heading(F64(degrees) - 90.0) * 60.0)
+  line = Guide.filled(shaken(past, 200, vec2(0.3, 0.0)))
+  pieces = squares(20.0).lay_out_counted(line, 12)
+  expect pieces.size == 12 and others(pieces).is_empty()
+  for at, piece in pieces {
+    way = (entry(piece.quads[0]) - center).normalize_or_zero()
+    expect (way - heading(30.0 * F64(at) - 90.0)).length() < 0.5.to_radians()
+  }
+
+  var design = blank()
+  design.draw(Guide.open(path([100.0, 0.0, 100.0, 200.0])), squares(10.0))
+  design.draw_counted(line, squares(20.0), 12, Layer(1, 6.0))
+  expect cuts(column(design, 100)) == [0, 24, 30, 50, 150, 170, 176, 200]
 }
 
 // Draws a band that's 20 wide over a solid backdrop, and returns the row along its middle.

@@ -3,7 +3,7 @@ import mehndi { Bitmap, Design, Guide, Layer, Ornament, Point }
 import random
 import vectors { vec2 }
 import ../core/helpers {
-  cuts, heading, is_inside, nearest_share, path, plain_shape, ring, scattered,
+  cuts, heading, is_inside, nearest_share, path, plain_shape, ring, scattered, squares,
 }
 
 data Band { line: Guide, style: Ornament, layer: Layer }
@@ -95,6 +95,14 @@ test "a clearance leaves a gap, which is judged like any other" {
   spots = design.crowding(8.0).spots.sorted_by(spot => spot.at.y)
   expect spots.size == 2 and spots.all(spot => spot.gap.is_near(6.0, 0.1))
   expect spots[0].at.y.is_near(77.0, 1.0) and spots[1].at.y.is_near(123.0, 1.0)
+}
+
+test "at a slant, a clearance needs a pixel more than the least gap not to be marked" {
+  (clearance, expected) = each((4.0, 2), (5.0, 0))
+  line = Guide.open(path([0.0, 60.0, 200.0, 140.0]))
+  front = Band { line, style: squares(10.0), layer: Layer(1, clearance) }
+  spots = drawn([post(), front]).crowding(4.0).spots
+  expect spots.size == expected and spots.all(spot => 3.8 < spot.gap < 4.0)
 }
 
 test "a clearance hides nothing on its own level or above" {
@@ -204,6 +212,27 @@ test "what's drawn past a filled ring's start isn't filled" {
   (ended, past) = (circle + circle[..1], circle + circle[..1] + path([190.0, 110.0, 170.0, 140.0]))
   expect drawn([backdrop(), bare_band(Guide.filled(past), 40.0, Layer(1))]).paste()
     == drawn([backdrop(), bare_band(Guide.filled(ended), 40.0, Layer(1))]).paste()
+}
+
+test "a filled band that has a diamond hides all of its inside, and nothing outside" {
+  line = Guide.filled(path([10.0, 60.0, 190.0, 100.0, 10.0, 140.0]))
+  corners = squares(4.0).lay_out(line).filter(piece => piece.part is :corner)
+  diamonds = corners.filter(piece => piece.quads.size == 1).map(piece => piece.quads[0].places)
+  expect corners.size == 3 and diamonds.size == 1
+  expect (diamonds[0][0].mix(diamonds[0][2], 0.5) - vec2(190.0, 100.0)).length() < 1e-6
+  front = Band { line, style: squares(4.0), layer: Layer(1) }
+  expect cuts(column(drawn([post(), front]))) == [0, 82, 118, 200]
+}
+
+test "a filled frame is kept whole if it's ended on its first point, as a closed one is" {
+  frame = path([50.0, 50.0, 250.0, 50.0, 250.0, 250.0, 50.0, 250.0, 50.0, 20.0, 50.0, 50.0])
+  (line, corners, top) = each((frame[..], 5, 0), (frame[..5], 4, 30))
+  filled = Band { line: Guide.filled(line), style: squares(40.0), layer: Layer() }
+  expect filled.style.lay_out(filled.line).count(piece => piece.part is :corner) == corners
+  design = drawn([filled], bare_hand(300))
+  expect cuts(column(design, 50)) == [top, 270]
+  closed = Band { ..filled, line: Guide.closed(line) }
+  expect design.paste() == drawn([closed], bare_hand(300)).paste()
 }
 
 test "there's no crack between a fill and a shape that only reaches its line" {
