@@ -1,9 +1,28 @@
 // Rules about several calls, stated of the calls that users make. These are proved, and never run.
-import ./core/layer { most_level }
+import ./core/design { coat_from }
+import ./core/layer { default_layer, most_level }
 import ./core/stack
 import ./mehndi { Bitmap, Design, Guide, Layer, Level, Ornament }
 
-pub data Stroke { line: Guide, style: Ornament, layer: Layer }
+pub data Stroke { line: Guide, style: Ornament, count: Int?, layer: Layer }
+
+// The rules below draw through this, so they hold with a count or without, and even if it's
+// refused.
+fn Stroke.draw(self, edit design: Design) {
+  spec skin = (old design).skin()
+
+  claim design.skin() == skin
+  claim every at in 0..skin.pixels.size {
+    coat = coat_from(@line, @count, @style, @layer, skin, at)
+    design.coats(at) == stack.added((old design).coats(at), @layer.level, coat.paste, coat.cover)
+  }
+
+  if @count is some(count) {
+    design.draw_counted(@line, @style, count, @layer) catch _ {}
+  } else {
+    design.draw(@line, @style, @layer)
+  }
+}
 
 // On one level, paste on paste is never darker than both, and never wipes anything away: each pixel
 // is the darker of what it was and what the same band gives on a bare hand.
@@ -14,8 +33,8 @@ pub fn overlap_is_the_darker(take design: Design, band: Stroke) -> ProofOnly<Boo
 
   before = design.paste()
   var bare = Design.new(design.skin())
-  bare.draw(band.line, band.style)
-  design.draw(band.line, band.style, band.layer)
+  Stroke { ..band, layer: default_layer }.draw(edit bare)
+  band.draw(edit design)
   (alone, after) = (bare.paste(), design.paste())
   proof_only(every at, level in after.pixels { level == max(before.pixels[at], alone.pixels[at]) })
 }
@@ -25,10 +44,10 @@ pub fn order_makes_no_difference(design: Design, first: Stroke, second: Stroke) 
   claim result
 
   var forward = copy design, backward = copy design
-  forward.draw(first.line, first.style, first.layer)
-  forward.draw(second.line, second.style, second.layer)
-  backward.draw(second.line, second.style, second.layer)
-  backward.draw(first.line, first.style, first.layer)
+  first.draw(edit forward)
+  second.draw(edit forward)
+  second.draw(edit backward)
+  first.draw(edit backward)
   prove every at in 0..design.skin().pixels.size { forward.coats(at) == backward.coats(at) } by {
     prove forward.coats(at).size == backward.coats(at).size
     prove every plane, coat in forward.coats(at) { coat == backward.coats(at)[plane] }
@@ -49,9 +68,9 @@ pub fn no_darker_than_the_darkest(skin: Bitmap, bands: [Stroke], at: Size) -> Bo
     invariant every coat in design.coats(at) { coat.paste <= darkest }
 
     var bare = Design.new(skin)
-    bare.draw(band.line, band.style)
+    Stroke { ..band, layer: default_layer }.draw(edit bare)
     darkest = max(darkest, bare.paste().pixels[at])
-    design.draw(band.line, band.style, band.layer)
+    band.draw(edit design)
   }
 
   proof stack.no_darker_than_the_darkest(design.coats(at), darkest)
@@ -67,7 +86,7 @@ pub fn nothing_shows_through(take design: Design, front: Level, behind: Stroke, 
 
   spec coats = design.coats(at)
   before = design.paste().pixels[at]
-  design.draw(behind.line, behind.style, behind.layer)
+  behind.draw(edit design)
   proof stack.nothing_shows_through(coats, design.coats(at), front + most_level)
   design.paste().pixels[at] == before
 }
@@ -82,8 +101,8 @@ pub fn the_uncovered_shows(take design: Design, band: Stroke, at: Size) -> Bool 
   claim result
 
   var bare = Design.new(design.skin())
-  bare.draw(band.line, band.style)
-  design.draw(band.line, band.style, band.layer)
+  Stroke { ..band, layer: default_layer }.draw(edit bare)
+  band.draw(edit design)
   proof stack.the_uncovered_shows(design.coats(at), band.layer.level + most_level)
   design.paste().pixels[at] >= bare.paste().pixels[at]
 }

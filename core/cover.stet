@@ -10,12 +10,13 @@ import ./ornament { Motifs }
 import ./patch { Area, Patch, most_texels_per_pixel }
 import ./points { Point }
 import ./shape
+import ./share { Count }
 import ./strip { Part, Piece, Quad }
 import ./texture { Shrinking, Sizes }
 import ./tiles { Tile }
 
 // All that's needed to work out a band's cover, at any time.
-pub data Stroke { line: Guide, motifs: Frozen<Motifs>, layer: Layer }
+pub data Stroke { line: Guide, count: Count?, motifs: Frozen<Motifs>, layer: Layer }
 
 // With no clearance, a shape has to be just as soft as its paste, for what's behind to join it. A
 // clearance is measured from a hard edge, and from even the finest line.
@@ -44,7 +45,7 @@ pub fn render(stroke: Stroke, width: Side, height: Side) -> List<Tile> {
   margin = clearance.margin(stroke.layer.clearance)
   bounds = Area { left: 0, top: 0, right: width + 2 * margin, bottom: height + 2 * margin }
   shift = vec2(F64(margin), F64(margin))
-  var pieces = strip.lay_out(stroke.line, stroke.motifs.band)
+  var pieces = strip.lay_out(stroke.line, stroke.motifs.band, stroke.count)
   for edit piece in pieces {
     for edit quad in piece.quads {
       for edit place in quad.places { place += shift }
@@ -85,7 +86,7 @@ fn shape_sizes(stroke: Stroke, part: Part, pieces: [Piece]) -> Sizes {
 // The longest repeat, if a count has made it more than half as long again as its motif, or less
 // than half as long. Repeats come out anywhere between those with no count.
 fn forced_length(stroke: Stroke, pieces: [Piece]) -> F64? {
-  if stroke.line.count is none { return none }
+  if stroke.count is none { return none }
   repeats = pieces.filter_map(piece => if piece.part is :border { length_of(piece) } else { none })
   longest = try repeats.max()
   if 0.5 <= longest / stroke.motifs.band.repeat_length <= 1.5 { none } else { longest }

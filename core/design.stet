@@ -7,7 +7,7 @@ import ./layer { Layer, Level, default_layer, most_level }
 import ./ornament { Ornament }
 import ./patch { Area }
 import ./problem { Problem }
-import ./share { BadCount }
+import ./share { BadCount, Count }
 import ./stack { Coat, Stack }
 import ./strip
 import ./tiles { Cell, Tile }
@@ -55,13 +55,13 @@ pub fn Design.draw(edit self, line: Guide, style: Ornament, layer: Layer = defau
   claim @is_all_on(layer.level) == is_one_level
 
   // The band is added to its own level, whatever is on the others.
-  claim if render(line, style, skin.width, skin.height) returns band {
-    @is_after(old self, Stroke { line, motifs: style.motifs, layer }, band)
+  claim if render(line, none, style, skin.width, skin.height) returns band {
+    @is_after(old self, Stroke { line, count: none, motifs: style.motifs, layer }, band)
   }
 
   // On one level, each pixel gets the darker of what it had and what the band puts on its skin.
   // proved.stet has what follows from that for several bands.
-  claim if is_one_level and render(line, style, skin.width, skin.height) returns band {
+  claim if is_one_level and render(line, none, style, skin.width, skin.height) returns band {
     every at, level in @canvas.paste {
       level == max(Int(before[at]), tiles.paste_at(band, skin, at))
     }
@@ -72,13 +72,7 @@ pub fn Design.draw(edit self, line: Guide, style: Ornament, layer: Layer = defau
     every at, level in @canvas.paste { level >= before[at] }
   }
 
-  stroke = Stroke { line, motifs: style.motifs, layer }
-  painted = render(line, style, @canvas.hand.width, @canvas.hand.height)
-  if @stack is none and @strokes.first_items(1).all(first => first.layer.level == layer.level) {
-    @lay(stroke, painted)
-  } else {
-    @tuck(stroke, painted)
-  }
+  @add(line, none, style, layer)
 }
 
 // Draws a band that has exactly `count` repeats of its border motif, stretched or squeezed to fit.
@@ -90,18 +84,43 @@ pub fn Design.draw_counted(
   layer: Layer = default_layer,
 ) fails BadCount {
   spec skin = (old self).skin()
+  spec before = old @canvas.paste
+  spec is_one_level = (old self).is_all_on(layer.level)
 
   claim succeeds
     == (1 <= count <= 1000 and share.can_hold(strip.rooms(line, style.motifs.band), count))
   claim if fails { identical(self, old self) }
 
-  // It's added as `draw` adds any band, so the rules in proved.stet hold of it too.
-  claim if succeeds
-      and render(line.with_count(count), style, skin.width, skin.height) returns band {
-    @is_after(old self, Stroke { line: line.with_count(count), motifs: style.motifs, layer }, band)
+  // Otherwise it's added just as `draw` adds a band.
+  claim @skin() == skin
+  claim if succeeds { @is_all_on(layer.level) == is_one_level }
+  claim if succeeds and render(line, count, style, skin.width, skin.height) returns band {
+    @is_after(old self, Stroke { line, count, motifs: style.motifs, layer }, band)
   }
 
-  @draw(strip.counted(line, style.motifs.band, count), style, layer)
+  claim if succeeds
+      and is_one_level
+      and render(line, count, style, skin.width, skin.height) returns band {
+    every at, level in @canvas.paste {
+      level == max(Int(before[at]), tiles.paste_at(band, skin, at))
+    }
+  }
+
+  claim if is_one_level {
+    every at, level in @canvas.paste { level >= before[at] }
+  }
+
+  @add(line, strip.checked_count(line, style.motifs.band, count), style, layer)
+}
+
+fn Design.add(edit self, line: Guide, count: Count?, style: Ornament, layer: Layer) {
+  stroke = Stroke { line, count, motifs: style.motifs, layer }
+  painted = render(line, count, style, @canvas.hand.width, @canvas.hand.height)
+  if @stack is none and @strokes.first_items(1).all(first => first.layer.level == layer.level) {
+    @lay(stroke, painted)
+  } else {
+    @tuck(stroke, painted)
+  }
 }
 
 // Whether a band has been added to its own level of each pixel, and nothing else has changed.
@@ -112,6 +131,34 @@ spec fn Design.is_after(self, before: Design, stroke: Stroke, painted: [Tile]) -
     hidden = stroke.cover_at(skin.width, skin.height, at)
     @coats(at) == stack.added(before.coats(at), stroke.layer.level, paste, hidden)
   }
+}
+
+// What a band paints on the pixel whose index is `at`, and hides of it, whatever else is drawn.
+// A count that's refused gives nothing.
+pub spec fn coat_from(
+  line: Guide,
+  count: Int?,
+  style: Ornament,
+  layer: Layer,
+  skin: Bitmap,
+  at: Size,
+) -> Coat {
+  painted = unless_refused(line, count, style, skin) else return Coat { paste: 0, cover: 0 }
+  Coat {
+    paste: u8(tiles.paste_at(painted, skin, at)),
+    cover: Stroke { line, count, motifs: style.motifs, layer }.cover_at(
+      skin.width, skin.height, at,
+    ),
+  }
+}
+
+// Only claims use this.
+fn unless_refused(line: Guide, count: Int?, style: Ornament, skin: Bitmap) -> List<Tile>? {
+  if count is some(wanted) {
+    _ = strip.checked_count(line, style.motifs.band, wanted) catch _ { return none }
+  }
+
+  render(line, count, style, skin.width, skin.height)
 }
 
 fn Design.lay(edit self, stroke: Stroke, painted: [Tile]) {
@@ -174,8 +221,9 @@ fn first_level(canvas: Canvas, strokes: [Stroke]) -> Stack {
 }
 
 // What a band covers of a picture. That can't depend on what's been drawn there.
-fn render(line: Guide, style: Ornament, width: Side, height: Side) -> List<Tile> {
-  tiles.render(style.patches(line, Area { left: 0, top: 0, right: width, bottom: height }), width)
+fn render(line: Guide, count: Count?, style: Ornament, width: Side, height: Side) -> List<Tile> {
+  picture = Area { left: 0, top: 0, right: width, bottom: height }
+  tiles.render(style.patches(line, count, picture), width)
 }
 
 pub fn Design.skin(self) -> read Bitmap { @canvas.hand }

@@ -5,11 +5,9 @@ import ./overrun { Miss }
 import ./points { Circle, Point, same_within }
 import ./problem { Problem }
 import ./rests
-import ./share { Count }
 
 // A line through some points. No point is the same as the one before it, and the last point of a
 // closed line isn't its first. Only a line that's been cut by `without_overrun` has a `miss`.
-// A line has a `count` only within a call that's been given one, for a band that it fits.
 pub type Guide {
   pub readonly points: List<Point>,
   pub readonly is_closed: Bool,
@@ -17,20 +15,15 @@ pub type Guide {
   distances: List<F64>,
   was_ended_on_start: Bool = false,
   internal miss: Miss? = none,
-  internal count: Count? = none,
 } where points.size >= 2, distances.size == points.size
 
 pub fn Guide.open(drawn: [Point]) -> Guide fails Problem {
-  claim if succeeds { result.count is none }
-
   Guide.through(without_repeats(drawn), is_closed: false)
 }
 
 // A line whose last point is joined to its first. If it's drawn past its start, a band closes where
 // it passes, so repeat the first point to keep all of it.
 pub fn Guide.closed(drawn: [Point]) -> Guide fails Problem {
-  claim if succeeds { result.count is none }
-
   var ring = without_repeats(drawn)
   was_ended_on_start = ring.last() == ring.first()
   if was_ended_on_start { _ = ring.pop() }
@@ -39,12 +32,8 @@ pub fn Guide.closed(drawn: [Point]) -> Guide fails Problem {
 
 // A closed line whose band also hides the lower levels in all that the line winds round.
 pub fn Guide.filled(drawn: [Point]) -> Guide fails Problem {
-  claim if succeeds { result.count is none }
-
   Guide { ..Guide.closed(drawn), is_filled: true }
 }
-
-internal fn Guide.with_count(self, count: Count) -> Guide { Guide { ..self, count } }
 
 fn Guide.through(take line: List<Point>, is_closed: Bool) -> Guide {
   distances = points.distances_along(line)

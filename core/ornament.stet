@@ -3,7 +3,7 @@ import ./bitmap { Bitmap }
 import ./guide { Guide }
 import ./patch { Area, Patch }
 import ./problem { Problem, max_distance }
-import ./share { BadCount }
+import ./share { BadCount, Count }
 import ./strip { Band, Part, Piece, Plan }
 import ./texture { Sizes }
 
@@ -64,15 +64,15 @@ fn natural_length(motif: Bitmap, band_width: F64) -> F64 {
 pub fn Ornament.lay_out(self, line: Guide) -> List<Piece> {
   claim strip.is_seamless(result, line.is_closed)
   claim strip.are_whole(result)
-  claim if Plan.along(line, @motifs.band) returns plan { strip.are_unfolded(result, plan.ribs) }
+  claim if Plan.along(line, @motifs.band, none) returns plan {
+    strip.are_unfolded(result, plan.ribs)
+  }
 
   // Each stretch has its ends, its number of repeats and its corner piece, and there's nothing
   // else.
-  claim if strip.measure(line, @motifs.band) returns stretches {
+  claim if strip.measure(line, @motifs.band, none) returns stretches {
     result.map(piece => piece.part) == stretches.flat_map(stretch => stretch.parts())
   }
-
-  claim if line.count is some(count) { result.count(piece => piece.part is :border) == count }
 
   strip.lay_out(line, @motifs.band)
 }
@@ -80,19 +80,27 @@ pub fn Ornament.lay_out(self, line: Guide) -> List<Piece> {
 // The same for `Design.draw_counted`.
 pub fn Ornament.lay_out_counted(self, line: Guide, count: Int) -> List<Piece> fails BadCount {
   claim succeeds == (1 <= count <= 1000 and share.can_hold(strip.rooms(line, @motifs.band), count))
-  claim if succeeds { identical(result, @lay_out(line.with_count(count))) }
+  claim if succeeds { identical(result, strip.lay_out(line, @motifs.band, count)) }
   claim if succeeds { result.count(piece => piece.part is :border) == count }
   claim if succeeds {
     strip.is_seamless(result, line.is_closed) and strip.are_whole(result)
   }
 
-  @lay_out(strip.counted(line, @motifs.band, count))
+  claim if succeeds and Plan.along(line, @motifs.band, count) returns plan {
+    strip.are_unfolded(result, plan.ribs)
+  }
+
+  claim if succeeds and strip.measure(line, @motifs.band, count) returns stretches {
+    result.map(piece => piece.part) == stretches.flat_map(stretch => stretch.parts())
+  }
+
+  strip.lay_out(line, @motifs.band, strip.checked_count(line, @motifs.band, count))
 }
 
 // Lays the ornament out, and puts its motifs on the quadrilaterals.
-internal fn Ornament.patches(self, line: Guide, bounds: Area) -> List<Patch> {
+internal fn Ornament.patches(self, line: Guide, count: Count?, bounds: Area) -> List<Patch> {
   var patches = List<Patch>()
-  for piece in @lay_out(line) {
+  for piece in strip.lay_out(line, @motifs.band, count) {
     for quad in piece.quads {
       if Patch.new(quad, @sizes(piece.part), bounds) is some(patch) { patches.push(patch) }
     }

@@ -119,20 +119,20 @@ pub fn kept_line(drawn: Guide, band: Band) -> Guide {
   steady.without_hooks(reach_along(steady, band))
 }
 
-// Returns the pieces in order along the line.
-pub fn lay_out(guide: Guide, band: Band) -> List<Piece> {
+// Returns the pieces in order along the line. Any count has to be from `checked_count`.
+pub fn lay_out(guide: Guide, band: Band, count: Count? = none) -> List<Piece> {
   claim is_seamless(result, guide.is_closed)
   claim are_whole(result)
-  claim if Plan.along(guide, band) returns plan { are_unfolded(result, plan.ribs) }
-  claim if measure(guide, band) returns measured {
+  claim if Plan.along(guide, band, count) returns plan { are_unfolded(result, plan.ribs) }
+  claim if measure(guide, band, count) returns measured {
     result.map(piece => piece.part) == measured.flat_map(stretch => stretch.parts())
   }
 
-  claim if guide.count is some(count) { result.count(piece => piece.part is :border) == count }
+  claim if count is some(wanted) { result.count(piece => piece.part is :border) == wanted }
 
-  spec stretches = measure(guide, band)
+  spec stretches = measure(guide, band, count)
   proof repeats_add_up(stretches)
-  pieces = Plan.along(guide, band).finish()
+  pieces = Plan.along(guide, band, count).finish()
   prove pieces.count(piece => piece.part is :border)
     == pieces.map(piece => piece.part).count(part => part is :border)
   pieces
@@ -145,15 +145,15 @@ proof fn repeats_add_up(stretches: [Stretch]) {
   if stretches.size > 0 { repeats_add_up(stretches[..stretches.size - 1]) }
 }
 
-pub fn Plan.along(guide: Guide, band: Band) -> Plan {
+pub fn Plan.along(guide: Guide, band: Band, count: Count?) -> Plan {
   claim result.is_chain() and result.is_whole() and result.runs.size > 0
   claim if guide.is_closed { result.ends_at(0) }
   claim every link in result.links { link.is_unfolded(result.ribs) }
-  claim if measure(guide, band) returns measured {
+  claim if measure(guide, band, count) returns measured {
     result.parts() == measured.flat_map(stretch => stretch.parts())
   }
 
-  stretches = measure(guide, band)
+  stretches = measure(guide, band, count)
   is_loop = guide.is_closed and stretches[stretches.size - 1].corner is none
   var plan = Plan { band }
   for at, stretch in stretches {
@@ -212,14 +212,14 @@ spec fn Stretch.has_its_corner(self, index: Int, count: Int) -> Bool {
   @corner is not none or (index == count - 1 and not leaves_room)
 }
 
-// Gives a line a count, if the band can have that many repeats along it.
-pub fn counted(line: Guide, band: Band, wanted: Int) -> Guide fails BadCount {
+// Refuses a count unless the band can have that many repeats along the line.
+pub fn checked_count(line: Guide, band: Band, wanted: Int) -> Count fails BadCount {
   claim succeeds == (1 <= wanted <= 1000 and share.can_hold(rooms(line, band), wanted))
-  claim if succeeds { identical(result, line.with_count(wanted)) }
+  claim if succeeds { result == wanted }
 
   count = Count.of(wanted) else fail BadCount.out_of_range
   _ = share.among(rooms(line, band), count)
-  line.with_count(count)
+  count
 }
 
 pub fn rooms(line: Guide, band: Band) -> List<Room> {
@@ -227,21 +227,21 @@ pub fn rooms(line: Guide, band: Band) -> List<Room> {
 }
 
 // Cuts the line that's kept at its corners, and shares out any count.
-pub fn measure(drawn: Guide, band: Band) -> List<Stretch> {
+pub fn measure(drawn: Guide, band: Band, count: Count?) -> List<Stretch> {
   claim result.size > 0
   claim every at, stretch in result { stretch.has_its_corner(at, result.size) }
 
   // With no count, each stretch is left to take the nearest number.
-  claim if drawn.count is none {
+  claim if count is none {
     every stretch in result { stretch.share is none }
   }
 
-  claim if drawn.count is some(count) { result.sum(stretch => stretch.repeats()) == count }
+  claim if count is some(wanted) { result.sum(stretch => stretch.repeats()) == wanted }
 
   var stretches = cut_at_corners(drawn, band)
-  count = drawn.count else return stretches
-  shares = share.among(stretches.map(stretch => stretch.room()), count) catch _ {
-    panic("a line only has a count that fits")
+  total = count else return stretches
+  shares = share.among(stretches.map(stretch => stretch.room()), total) catch _ {
+    panic("the count has been checked")
   }
 
   for at, edit stretch in stretches { stretch.share = shares[at] }

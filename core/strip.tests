@@ -191,9 +191,9 @@ test "on any line, however far out and however wide its band, every rib is in ra
     repeat_length: band.repeat_length * scale,
   }
 
-  plan = Plan.along(if guide.is_closed { Guide.closed(far) } else { Guide.open(far) }, wide)
+  plan = Plan.along(if guide.is_closed { Guide.closed(far) } else { Guide.open(far) }, wide, none)
   expect plan.ribs.all(rib => rib.is_in_range())
-  expect Plan.along(guide, band).ribs.all(rib => rib.is_in_range())
+  expect Plan.along(guide, band, none).ribs.all(rib => rib.is_in_range())
 }
 
 // What follows, down to the next test, is written from the rules and calls nothing of the package.
