@@ -1,40 +1,5 @@
 import random
-import vectors { vec2 }
-import ./helpers { elbow, path, ring, scattered, traced }
-
-fn corner_points(guide: Guide, degrees: F64) -> List<Point> {
-  guide.corners(degrees.to_radians(), 6.0).map(index => guide.points[index])
-}
-
-test "a bend is a corner exactly when it's sharper than the angle, to either side" {
-  angle = each(0, 30, 90, 135, 179, 180)
-  for turn in -180..=180 {
-    guide = Guide.open(elbow(vec2(7.0, 3.0), 50.0, F64(turn)))
-    expect corner_points(guide, F64(angle)).size == Int(turn.abs() > angle)
-  }
-}
-
-test "a corner that's traced with a mouse is found once, and its stair steps aren't corners" {
-  turn = each(70.0, 90.0, -117.0, 160.0, 180.0)
-  vertex = vec2(100.0, 100.0)
-  found = corner_points(Guide.open(traced(elbow(vertex, 60.0, turn))), 50.0)
-  expect found.size == 1 and (found[0] - vertex).length() <= 2.0
-}
-
-test "a resting pen, a hook at the end and a smooth curl make no corners" {
-  rest = List.filled_by(200, at => vec2(30.0 + F64(at % 2), F64(at % 3) - 1.0))
-  line = path([2.0, 3.0, 0.0, 0.0]) + rest + path([60.0, 0.0, 58.0, 3.0])
-  expect corner_points(Guide.open(line), 50.0).is_empty()
-  expect corner_points(Guide.closed(ring(vec2(0.0, 0.0), 8.0, 90)), 50.0).is_empty()
-}
-
-test "a closed line has the same corners wherever it starts" {
-  square = path([0.0, 0.0, 20.0, 0.0, 20.0, 20.0, 0.0, 20.0])
-  line = traced(square + square[..1])
-  start = each(0, 1, 10, 20, 82)
-  found = corner_points(Guide.closed(line[start..] + line[..start]), 50.0)
-  expect found.size == 4 and square.all(point => found.has(point))
-}
+import ./helpers { path, scattered, traced }
 
 test "a line has a mouse's steps if it turns between whole pixels that are close together" {
   stairs = traced(path([0.0, 0.0, 30.0, 7.0]))
@@ -127,23 +92,6 @@ test "a closed line is cut where the plain rule says, and moves only near there"
       place => (place - point).length() <= 1e-6 + if is_near_join { miss } else { 0.0 }
     )
   }
-}
-
-test "a hook that's rounded or bent is dropped where it sticks out farthest" {
-  body = path([-50.0, 0.0, 0.0, 0.0])
-  curl = path([1.1, 0.4, 1.5, 1.5, 1.1, 2.6, 0.0, 3.0, -2.0, 3.0])
-  expect Guide.open(body + curl).without_hooks(7.5) == Guide.open(body + curl[..2])
-  expect Guide.open(body + path([-3.5, 1.0, -2.5, 1.5])).without_hooks(7.5) == Guide.open(body)
-}
-
-test "a bit that's longer than the reach is no hook, even if it stays within it" {
-  line = Guide.open(path([-50.0, 0.0, 0.0, 0.0, -4.0, 2.0, -4.0, 6.0]))
-  expect line.without_hooks(7.5) == line
-}
-
-test "only one hook is dropped from each end, so a fine zigzag isn't eaten away" {
-  zigzag = List.filled_by(30, k => vec2(2.0 * F64(k), 7.0 * F64(k % 2)))
-  expect Guide.open(zigzag).without_hooks(7.5).points == zigzag[1..29]
 }
 
 test "a line that goes nowhere, or has a bad point, is refused" {

@@ -1,7 +1,9 @@
 // Lays a band along a guide line, as pieces that are each made of small quadrilaterals.
 import vectors { vec2 }
+import ./corners
 import ./fit
 import ./guide { Guide }
+import ./hooks
 import ./joint { Joint }
 import ./overrun
 import ./points { Point }
@@ -116,7 +118,7 @@ pub fn kept_line(drawn: Guide, band: Band) -> Guide {
 
   // Along a mouse's stair steps, a hook can be longer than the reach.
   steady = drawn.without_rests(2.0 * reach_along(drawn, band))
-  steady.without_hooks(reach_along(steady, band))
+  hooks.drop(steady, reach_along(steady, band))
 }
 
 // Returns the pieces in order along the line. Any count has to be from `checked_count`.
@@ -255,7 +257,7 @@ fn cut_at_corners(drawn: Guide, band: Band) -> List<Stretch> {
 
   guide = kept_line(drawn, band)
   step_reach = reach_past_steps(guide, band)
-  corners = guide.corners(band.corner_angle, reach_along(guide, band))
+  corners = corners.find(guide, band.corner_angle, reach_along(guide, band))
   is_loop = guide.is_closed and corners.is_empty()
   spines =
     guide.stretches(corners).map(stretch => Spine.new(stretch, is_loop, band.width, step_reach))

@@ -282,7 +282,7 @@ test "on any line, each sharp bend has one corner piece, and nothing else has an
 
   // A line may pass a place twice, so a piece doesn't say which of its points it's at. `corners`
   // proposes those, and they're checked against both the pieces and the rules.
-  proposed = guide.corners(band.corner_angle, reach)
+  proposed = corners.find(guide, band.corner_angle, reach)
   pieces = lay_out(drawn, band).filter(piece => piece.part is :corner)
   expect pieces.size == proposed.size
   for at, piece in pieces {
@@ -335,7 +335,7 @@ test "on any line, each stretch is cut equally into the nearest number of repeat
   (drawn, band) = (any_guide(edit rng), any_band(edit rng))
   guide = kept_line(drawn, band)
   reach = plain_reach(guide, band)
-  corners = guide.corners(band.corner_angle, reach)
+  corners = corners.find(guide, band.corner_angle, reach)
   is_loop = guide.is_closed and corners.is_empty()
   step_reach = if reach > band.width / 4.0 { reach } else { none }
   spines = guide.stretches(corners).map(line => Spine.new(line, is_loop, band.width, step_reach))
