@@ -14,12 +14,12 @@
 // A corner takes all the points within its reach, and none of those is tried again.
 import math { pi }
 import ./bend { Bend, angle_tolerance }
-import ./guide { Guide }
 import ./leg
 import ./points { Circle, Point }
+import ./track { Track }
 
 // Returns, in order, the index of each point where the line turns by more than `angle` radians.
-pub fn find(line: Guide, angle: F64, reach: F64) -> List<Int> {
+pub fn find(line: Track, angle: F64, reach: F64) -> List<Int> {
   finder = Finder { line, angle, reach, has_mouse_steps: line.has_mouse_steps() }
   var sharp = List<Bend>()
   for index in 0..line.points.size {
@@ -54,7 +54,7 @@ fn mark(edit is_taken: [Bool], taken: Bend) {
   for index in taken.first..=taken.last { is_taken[index.floor_mod(is_taken.size)] = true }
 }
 
-type Finder { line: read Guide, angle: F64, reach: F64, has_mouse_steps: Bool }
+type Finder { line: read Track, angle: F64, reach: F64, has_mouse_steps: Bool }
 
 // There's no bend close to either end, where a pen hooks as it lands and lifts.
 fn Finder.bend_at(self, index: Int, radius: F64) -> Bend? {

@@ -1,8 +1,9 @@
 import vectors { vec2 }
-import ./helpers { elbow, path, ring, traced }
+import ./guide { Guide }
+import ./helpers { elbow, path, ring, traced, whole_track }
 
 fn corner_points(guide: Guide, degrees: F64) -> List<Point> {
-  find(guide, degrees.to_radians(), 6.0).map(index => guide.points[index])
+  find(whole_track(guide), degrees.to_radians(), 6.0).map(index => guide.points[index])
 }
 
 test "a bend is a corner exactly when it's sharper than the angle, to either side" {

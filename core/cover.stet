@@ -5,6 +5,7 @@ import ./bitmap { Bitmap, Side }
 import ./clearance
 import ./fill { Fill }
 import ./guide { Guide }
+import ./kept
 import ./layer { Layer }
 import ./ornament { Motifs }
 import ./patch { Area, Patch, most_texels_per_pixel }
@@ -99,11 +100,11 @@ fn length_of(piece: Piece) -> F64 {
 // A band follows its kept line only once that's been smoothed. What's behind would show in the
 // slivers between the two, so the band's own middle line is filled as well.
 fn inside(stroke: Stroke, shifted: [Piece], shift: Point, bounds: Area) -> Fill {
-  kept = strip.kept_line(stroke.line, stroke.motifs.band).stretches(corners: [])[0]
+  outline = kept.part_of(stroke.line, stroke.motifs.band.width).stretches(corners: [])[0]
   middle = shifted.flat_map(piece => {
     is_diamond = piece.part is :corner and piece.quads.size == 1
     piece.quads.map(quad => quad.places[0].mix(quad.places[if is_diamond { 2 } else { 3 }], 0.5))
   })
 
-  Fill.new([kept.map(point => point + shift), middle], bounds)
+  Fill.new([outline.map(point => point + shift), middle], bounds)
 }

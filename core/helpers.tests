@@ -1,11 +1,13 @@
 import random
 import vectors { vec2 }
 import ./bitmap { Bitmap }
+import ./guide { Guide }
 import ./ornament { Ornament }
 import ./patch { tile_side }
 import ./points { Point }
 import ./strip { Part }
 import ./tiles { Place, Tile, tile_area }
+import ./track { Track }
 
 // Takes x and y in turn.
 pub fn path(numbers: [F64]) -> List<Point> { numbers.chunks(2).map(pair => vec2(pair[0], pair[1])) }
@@ -158,4 +160,9 @@ pub fn tile_by(place: Place, pixel: fn(Int, Int) -> u8) -> Tile {
   levels =
     List.filled_by(tile_area, at => pixel(place.left + at % tile_side, place.top + at / tile_side))
   Tile { place, levels }
+}
+
+// All of a line, with nothing dropped but its repeated points.
+pub fn whole_track(line: Guide) -> Track {
+  if line.is_closed { Track.closed(line.points) } else { Track.open(line.points) }
 }

@@ -1,20 +1,21 @@
 // A pen flicks back as it lands and lifts, which leaves a hook at each end of an open line.
 import math { pi }
 import ./bend { Bend }
-import ./guide { Guide, is_whole_pixels }
+import ./mouse
 import ./points { Circle, same_within }
 import ./rests
+import ./track { Track }
 
 // Returns an open line without the hook that each end may have.
-pub fn drop(line: Guide, reach: F64) -> Guide {
+pub fn drop(line: Track, reach: F64) -> Track {
   last = line.points.size - 1
   (from, to) =
     (turn_of_hook(line, 0, 1, reach) else 0, turn_of_hook(line, last, -1, reach) else last)
-  Guide.through(line.points[from..to + 1], is_closed: false)
+  Track.open(line.points[from..to + 1])
 }
 
 // Returns the index where the longest hook at one end turns. `inward` is the step from that end.
-fn turn_of_hook(line: Guide, end: Int, inward: Int, reach: F64) -> Int? {
+fn turn_of_hook(line: Track, end: Int, inward: Int, reach: F64) -> Int? {
   quarter = line.distances[line.points.size - 1] / 4.0
   for taken in reverse 1..=most_steps_in_hook(line, end, inward, reach, quarter) {
     index = end + taken * inward
@@ -38,7 +39,7 @@ fn turn_of_hook(line: Guide, end: Int, inward: Int, reach: F64) -> Int? {
 const mouse_stride = 3.0
 
 // How many steps from an end are together shorter than both the reach and a quarter of the line.
-fn most_steps_in_hook(line: Guide, end: Int, inward: Int, reach: F64, quarter: F64) -> Int {
+fn most_steps_in_hook(line: Track, end: Int, inward: Int, reach: F64, quarter: F64) -> Int {
   var steps = 0, measured = 0.0, measured_to = line.points[end]
   for taken in 1..line.points.size {
     index = end + taken * inward
@@ -47,7 +48,7 @@ fn most_steps_in_hook(line: Guide, end: Int, inward: Int, reach: F64, quarter: F
     if length > reach - same_within { break }
     if (line.distances[index] - line.distances[end]).abs() > quarter - same_within { break }
     steps = taken
-    if is_whole_pixels(stride) and stride.length() < mouse_stride { continue }
+    if mouse.is_whole_pixels(stride) and stride.length() < mouse_stride { continue }
 
     // A shake or two are too few to be dropped as a rest, but they add no length either.
     if not rests.is_beyond_shake(line.points[index], measured_to) { continue }
@@ -59,7 +60,7 @@ fn most_steps_in_hook(line: Guide, end: Int, inward: Int, reach: F64, quarter: F
 
 // Whether no point of a bend sticks out farther than its own. Trying the nearest first rules most
 // bends out at once, where finding each one's `tip` would take time by the square of the points.
-fn is_at_tip(line: Guide, bend: Bend) -> Bool {
+fn is_at_tip(line: Track, bend: Bend) -> Bool {
   for offset in 1..=bend.last - bend.first {
     for index in [max(bend.index - offset, bend.first), min(bend.index + offset, bend.last)] {
       if (line.points[index] - line.points[bend.index]).dot(bend.outward) > 0.0 { return false }

@@ -1,5 +1,6 @@
 // The smooth middle line of one stretch of a band.
 import ./points { Circle, Point }
+import ./reach { Reach }
 
 // `distances` says how far along the spine each point is. A loop ends where it began, and is as
 // smooth there as anywhere else.
@@ -7,35 +8,28 @@ pub type Spine { points: List<Point>, distances: List<F64>, is_loop: Bool, headi
   where points.size >= 2, distances.size == points.size
 
 // Follows a stretch of a guide line, without the wobbles that are small beside the band's width.
-// Unless it's a loop, it keeps the stretch's two ends exactly. If a mouse's steps are too big for
-// the band to hide, `step_reach` says how far each side of a point to smooth them over.
-pub fn Spine.new(
-  stretch: [Point],
-  is_loop: Bool,
-  band_width: F64,
-  step_reach: F64? = none,
-) -> Spine {
-  reach = step_reach else (band_width / 4.0)
+// Unless it's a loop, it keeps the stretch's two ends exactly.
+pub fn Spine.new(stretch: [Point], is_loop: Bool, band_width: F64, reach: Reach) -> Spine {
   extent = points.extent(stretch)
-  step = min(max(reach / 4.0, 0.5), extent / 4.0)
+  step = min(max(reach.pixels / 4.0, 0.5), extent / 4.0)
 
   // A stroke that's shorter than the reach has no shape but its steps, which may even hook it. So
   // it's laid straight, unless it comes most of the way back to its start.
   ends = [stretch[0], stretch[stretch.size - 1]]
-  is_dash = step_reach is not none and extent < min(reach, 2.0 * points.extent(ends))
+  is_dash = reach.is_widened and extent < min(reach.pixels, 2.0 * points.extent(ends))
   paced = if is_dash { pace(ends, step) } else { pace(stretch, step) }
 
   // Averaging over much of a short stretch would shrink its curls. But steps need the whole reach
   // however short it is, so they get that unless it's curled.
-  needs_whole_reach = step_reach is not none and not is_curled(paced, step)
+  needs_whole_reach = reach.is_widened and not is_curled(paced, step)
   most = if needs_whole_reach { paced.size } else { paced.size / 12 }
-  radius = (reach / step).round().to_int_clamped(0, most)
+  radius = (reach.pixels / step).round().to_int_clamped(0, most)
   smooth = if is_loop { smooth_loop(paced, radius) } else { smooth_line(paced, radius) }
   distances = points.distances_along(smooth)
 
   // A heading is taken over a band's width, so that it swings round a gentle bend and doesn't
   // crease at it.
-  wanted = max(band_width / 2.0, reach)
+  wanted = max(band_width / 2.0, reach.pixels)
   length = distances[distances.size - 1]
   heading_reach = if needs_whole_reach { wanted } else { min(wanted, length / 6.0) }
   Spine { points: smooth, distances, is_loop, heading_reach }
@@ -79,8 +73,8 @@ fn pace(line: [Point], step: F64) -> List<Point> {
 
 fn smooth_line(line: [Point], radius: Int) -> List<Point> {
   List.filled_by(line.size, at => {
-    reach = min(radius, min(at, line.size - 1 - at))
-    mean(line[at - reach..at + reach + 1])
+    each_way = min(radius, min(at, line.size - 1 - at))
+    mean(line[at - each_way..at + each_way + 1])
   })
 }
 

@@ -3,10 +3,10 @@ import vectors { vec2 }
 import ./corners
 import ./fit
 import ./guide { Guide }
-import ./hooks
 import ./joint { Joint }
-import ./overrun
+import ./kept
 import ./points { Point }
+import ./reach { Reach }
 import ./ribs { Link, Rib }
 import ./share { BadCount, Count, Room }
 import ./spine { Spine }
@@ -95,31 +95,6 @@ pub spec fn is_seamless(pieces: [Piece], is_closed: Bool) -> Bool {
 // An ornament's sizes in pixels, before anything is stretched or narrowed, and its angle in
 // radians.
 pub data Band { width: F64, repeat_length: F64, end_length: F64?, corner_angle: F64 }
-
-// Over this many pixels each side, rounding to whole pixels turns a line by less than 28°, even on
-// a radius of 100. Any farther, and a point on a leg of 12 pixels would see the bends at both ends.
-const mouse_reach = 6.0
-
-// How far each side of a point a band has to look along a line, if that's farther than the usual
-// quarter of its width. A line with no steps to hide keeps its finest curls.
-fn reach_past_steps(guide: Guide, band: Band) -> F64? {
-  if band.width / 4.0 < mouse_reach and guide.has_mouse_steps() { mouse_reach } else { none }
-}
-
-fn reach_along(guide: Guide, band: Band) -> F64 {
-  reach_past_steps(guide, band) else (band.width / 4.0)
-}
-
-// The part of a line that the artist meant to draw.
-pub fn kept_line(drawn: Guide, band: Band) -> Guide {
-  if drawn.is_closed {
-    return drawn.without_rests(overrun.widths_near_join * band.width).without_overrun(band.width)
-  }
-
-  // Along a mouse's stair steps, a hook can be longer than the reach.
-  steady = drawn.without_rests(2.0 * reach_along(drawn, band))
-  hooks.drop(steady, reach_along(steady, band))
-}
 
 // Returns the pieces in order along the line. Any count has to be from `checked_count`.
 pub fn lay_out(guide: Guide, band: Band, count: Count? = none) -> List<Piece> {
@@ -255,15 +230,15 @@ fn cut_at_corners(drawn: Guide, band: Band) -> List<Stretch> {
   claim result.size > 0
   claim every at, stretch in result { stretch.has_its_corner(at, result.size) }
 
-  guide = kept_line(drawn, band)
-  step_reach = reach_past_steps(guide, band)
-  corners = corners.find(guide, band.corner_angle, reach_along(guide, band))
-  is_loop = guide.is_closed and corners.is_empty()
+  track = kept.part_of(drawn, band.width)
+  reach = Reach.new(band.width, () => track.has_mouse_steps())
+  at_corners = corners.find(track, band.corner_angle, reach.pixels)
+  is_loop = track.is_closed and at_corners.is_empty()
   spines =
-    guide.stretches(corners).map(stretch => Spine.new(stretch, is_loop, band.width, step_reach))
+    track.stretches(at_corners).map(stretch => Spine.new(stretch, is_loop, band.width, reach))
 
   // Each joint comes after the spine that has the same index.
-  joints = List.filled_by(corners.size, at => {
+  joints = List.filled_by(at_corners.size, at => {
     Joint.between(spines[at], spines[(at + 1) % spines.size], band.width)
   })
 
@@ -273,7 +248,7 @@ fn cut_at_corners(drawn: Guide, band: Band) -> List<Stretch> {
     invariant stretches.size == at and every done in stretches { done.share is none }
     invariant every index, done in stretches { done.has_its_corner(index, count) }
 
-    before = joints.get(if guide.is_closed and at == 0 { joints.size - 1 } else { at - 1 })
+    before = joints.get(if track.is_closed and at == 0 { joints.size - 1 } else { at - 1 })
     corner = joints.get(at)
     (head, tail) = (cap_at(before, is_loop, band), cap_at(corner, is_loop, band))
     ticks = max(1, fit.to_ticks(spine.length()))

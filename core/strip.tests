@@ -1,6 +1,7 @@
 import math { pi }
 import random
 import ./helpers { elbow, heading, path, ring, scattered, traced }
+import ./track { Track }
 
 const plain = Band { width: 20.0, repeat_length: 30.0, end_length: none, corner_angle: pi }
 const tipped = Band { ..plain, end_length: 10.0 }
@@ -197,11 +198,11 @@ test "on any line, however far out and however wide its band, every rib is in ra
 }
 
 // What follows, down to the next test, is written from the rules and calls nothing of the package.
-fn plain_miss(guide: Guide) -> Point { guide.miss?.offset else Point.zero() }
+fn plain_miss(track: Track) -> Point { track.miss?.offset else Point.zero() }
 
-fn plain_has_steps(guide: Guide) -> Bool {
-  again = guide.points[..if guide.is_closed { 2 } else { 0 }]
-  line = guide.points + again.map(point => point + plain_miss(guide))
+fn plain_has_steps(track: Track) -> Bool {
+  again = track.points[..if track.is_closed { 2 } else { 0 }]
+  line = track.points + again.map(point => point + plain_miss(track))
   for at in 2..line.size {
     (a, b) = (line[at - 1] - line[at - 2], line[at] - line[at - 1])
     are_whole = [a.x, a.y, b.x, b.y].all(x => x == x.floor())
@@ -212,19 +213,19 @@ fn plain_has_steps(guide: Guide) -> Bool {
   false
 }
 
-fn plain_reach(guide: Guide, band: Band) -> F64 {
-  if plain_has_steps(guide) { max(band.width / 4.0, 6.0) } else { band.width / 4.0 }
+fn plain_reach(track: Track, band: Band) -> F64 {
+  if plain_has_steps(track) { max(band.width / 4.0, 6.0) } else { band.width / 4.0 }
 }
 
 // Goes along the line from a point until it's `reach` away, and returns the direction to there.
 // Adds the index of each point that it passes to `passed`.
-fn plain_exit(guide: Guide, start: Int, step: Int, reach: F64, edit passed: List<Int>) -> Point? {
+fn plain_exit(track: Track, start: Int, step: Int, reach: F64, edit passed: List<Int>) -> Point? {
   var inside = Point.zero()
-  for taken in 1..guide.points.size {
-    index = (start + taken * step).floor_mod(guide.points.size)
-    if not guide.is_closed and index != start + taken * step { return none }
-    var next = guide.points[index] - guide.points[start]
-    if index != start + taken * step { next += plain_miss(guide) * F64(step) }
+  for taken in 1..track.points.size {
+    index = (start + taken * step).floor_mod(track.points.size)
+    if not track.is_closed and index != start + taken * step { return none }
+    var next = track.points[index] - track.points[start]
+    if index != start + taken * step { next += plain_miss(track) * F64(step) }
     if next.dot(next) >= reach * reach {
       for _ in 0..40 {
         middle = inside.mix(next, 0.5)
@@ -244,12 +245,12 @@ fn plain_exit(guide: Guide, start: Int, step: Int, reach: F64, edit passed: List
 // `near` has the indexes that are within reach. Close to an open line's end, the turn is 0.
 data PlainBend { turn: F64, near: List<Int>, outward: Point = Point.zero() }
 
-fn plain_bend(guide: Guide, index: Int, reach: F64) -> PlainBend {
+fn plain_bend(track: Track, index: Int, reach: F64) -> PlainBend {
   var near: List<Int> = [index]
-  back = plain_exit(guide, index, -1, reach, edit near) else return PlainBend { turn: 0.0, near }
-  ahead = plain_exit(guide, index, 1, reach, edit near) else return PlainBend { turn: 0.0, near }
+  back = plain_exit(track, index, -1, reach, edit near) else return PlainBend { turn: 0.0, near }
+  ahead = plain_exit(track, index, 1, reach, edit near) else return PlainBend { turn: 0.0, near }
   turn = 2.0 * (ahead + back).length().atan2((ahead - back).length())
-  is_at_rounded_miss = guide.miss is not none and near.has(0) and plain_has_steps(guide)
+  is_at_rounded_miss = track.miss is not none and near.has(0) and plain_has_steps(track)
   PlainBend {
     turn: if is_at_rounded_miss { turn - 0.3 / reach } else { turn },
     near,
@@ -259,12 +260,12 @@ fn plain_bend(guide: Guide, index: Int, reach: F64) -> PlainBend {
 
 // Whether a point may only seem to turn, because of a real bend that's near it. That one sticks out
 // farther or, from half as far, turns more.
-fn is_beside_bend(guide: Guide, index: Int, reach: F64) -> Bool {
-  (bend, close) = (plain_bend(guide, index, reach), plain_bend(guide, index, reach / 2.0))
+fn is_beside_bend(track: Track, index: Int, reach: F64) -> Bool {
+  (bend, close) = (plain_bend(track, index, reach), plain_bend(track, index, reach / 2.0))
   bend.near.any(other => {
-    offset = guide.points[other] - guide.points[index]
+    offset = track.points[other] - track.points[index]
     max(offset.dot(bend.outward), offset.dot(close.outward)) > 1e-6
-      or plain_bend(guide, other, reach / 2.0).turn > close.turn + 1e-6
+      or plain_bend(track, other, reach / 2.0).turn > close.turn + 1e-6
   })
 }
 
@@ -277,28 +278,28 @@ fn Piece.vertex(self) -> Point {
 test "on any line, each sharp bend has one corner piece, and nothing else has any" (seed: u32) {
   var rng = random.new(seed)
   (drawn, band) = (any_guide(edit rng), any_band(edit rng))
-  guide = kept_line(drawn, band)
-  reach = plain_reach(guide, band)
+  track = kept.part_of(drawn, band.width)
+  reach = plain_reach(track, band)
 
   // A line may pass a place twice, so a piece doesn't say which of its points it's at. `corners`
   // proposes those, and they're checked against both the pieces and the rules.
-  proposed = corners.find(guide, band.corner_angle, reach)
+  proposed = corners.find(track, band.corner_angle, reach)
   pieces = lay_out(drawn, band).filter(piece => piece.part is :corner)
   expect pieces.size == proposed.size
   for at, piece in pieces {
     // A closed band starts just after its first corner.
-    index = proposed[(at + Int(guide.is_closed)) % proposed.size]
-    expect (piece.vertex() - guide.points[index]).length() < 1e-9 + plain_miss(guide).length()
+    index = proposed[(at + Int(track.is_closed)) % proposed.size]
+    expect (piece.vertex() - track.points[index]).length() < 1e-9 + plain_miss(track).length()
   }
 
-  bends = List.filled_by(guide.points.size, index => plain_bend(guide, index, reach))
+  bends = List.filled_by(track.points.size, index => plain_bend(track, index, reach))
   for index, bend in bends {
     if proposed.has(index) {
       expect bend.turn > band.corner_angle
       expect proposed.count(other => bend.near.has(other) and bends[other].near.has(index)) == 1
     } else if bend.turn > band.corner_angle + 2e-6 {
       has_piece = proposed.any(other => bend.near.has(other) or bends[other].near.has(index))
-      expect has_piece or is_beside_bend(guide, index, reach)
+      expect has_piece or is_beside_bend(track, index, reach)
     }
   }
 }
@@ -333,15 +334,16 @@ fn is_right_count(count: Int, room: F64, caps: F64, band: Band, slack: F64) -> B
 test "on any line, each stretch is cut equally into the nearest number of repeats" (seed: u32) {
   var rng = random.new(seed)
   (drawn, band) = (any_guide(edit rng), any_band(edit rng))
-  guide = kept_line(drawn, band)
-  reach = plain_reach(guide, band)
-  corners = corners.find(guide, band.corner_angle, reach)
-  is_loop = guide.is_closed and corners.is_empty()
-  step_reach = if reach > band.width / 4.0 { reach } else { none }
-  spines = guide.stretches(corners).map(line => Spine.new(line, is_loop, band.width, step_reach))
+  track = kept.part_of(drawn, band.width)
+  reach = plain_reach(track, band)
+  corners = corners.find(track, band.corner_angle, reach)
+  is_loop = track.is_closed and corners.is_empty()
+  smoothing = Reach.new(band.width, () => plain_has_steps(track))
+  expect smoothing.pixels == reach and smoothing.is_widened == (reach > band.width / 4.0)
+  spines = track.stretches(corners).map(line => Spine.new(line, is_loop, band.width, smoothing))
   caps = List.filled_by(spines.size + 1, at => {
     if is_loop { return 0.0 }
-    if not guide.is_closed and at % spines.size == 0 { return band.end_length else 0.0 }
+    if not track.is_closed and at % spines.size == 0 { return band.end_length else 0.0 }
     (before, after) = (spines[(at - 1).floor_mod(spines.size)], spines[at % spines.size])
     Joint.between(before, after, band.width).setback()
   })
