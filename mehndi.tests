@@ -93,8 +93,8 @@ test "any two bands come out as the darker of them, and only on the hand" (seed:
   design.draw(first.0, first.1)
   (one, other) = (design.paste(), drawn(Design.new(skin), second.0, second.1))
   both = drawn(design, second.0, second.1)
-  for at, level in both.pixels {
-    expect level == max(one.pixels[at], other.pixels[at]) and level <= skin.pixels[at]
+  for at, tone in both.pixels {
+    expect tone == max(one.pixels[at], other.pixels[at]) and tone <= skin.pixels[at]
   }
 }
 
@@ -149,8 +149,8 @@ test "a band is painted just where it's laid out, and no darker where it crosses
 
   // A point that's on an edge may be painted or not.
   (least, most) = (plain_paste(pieces, skin, -1e-4), plain_paste(pieces, skin, 1e-4))
-  for at, level in drawn(Design.new(skin), line, style).pixels {
-    expect least[at] <= level <= most[at]
+  for at, tone in drawn(Design.new(skin), line, style).pixels {
+    expect least[at] <= tone <= most[at]
   }
 }
 
@@ -830,7 +830,7 @@ test "parallel lines are marked all along if they're a pixel too close, and not 
   }
 
   roomy = design.crowding(gap - 1.0)
-  expect roomy.spots.is_empty() and roomy.marks.pixels.all(level => level == 0)
+  expect roomy.spots.is_empty() and roomy.marks.pixels.all(tone => tone == 0)
   crowded = design.crowding(gap + 1.0)
   expect crowded.spots.size == 1 and crowded.spots[0].gap.is_near(gap, 1.0)
   for along in -20..=20 {
@@ -988,9 +988,8 @@ test "marks are only on bare skin, and each spot is on one" (seed: u32) {
   design.draw(line, style)
   least_gap = 12.0 * rng.float()
   (found, paste) = (design.crowding(least_gap), design.paste())
-  for at, level in found.marks.pixels {
-    expect level == 0
-      or (level == 255 and paste.pixels[at] < 128 and design.skin().pixels[at] >= 128)
+  for at, tone in found.marks.pixels {
+    expect tone == 0 or (tone == 255 and paste.pixels[at] < 128 and design.skin().pixels[at] >= 128)
   }
 
   for spot in found.spots {
@@ -1060,7 +1059,7 @@ test "an odd line is drawn or refused, and is never darker than its motifs" (
   pieces = style.lay_out(guide)
   expect pieces.size > 0
   expect pieces.all(piece => piece.quads.all(quad => quad.places.all(place => place.is_finite())))
-  expect drawn(blank(10), guide, style).pixels.all(level => level <= 100)
+  expect drawn(blank(10), guide, style).pixels.all(tone => tone <= 100)
 }
 
 table Clearance | pixels: F64 {
@@ -1085,8 +1084,8 @@ test "an odd line that's filled only ever hides what's behind it" (
   design.draw(Guide.open(path([0.0, 5.0, 10.0, 5.0])), solid(200, 10.0))
   design.draw(guide, style, Layer(1, clearance.pixels))
   alone = drawn(blank(10), guide, style).pixels
-  for at, level in design.paste().pixels {
-    expect alone[at] <= level <= 200 and (alone[at] < 130 or level == 130)
+  for at, tone in design.paste().pixels {
+    expect alone[at] <= tone <= 200 and (alone[at] < 130 or tone == 130)
   }
 }
 

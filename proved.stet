@@ -36,7 +36,7 @@ pub fn overlap_is_the_darker(take design: Design, band: Stroke) -> ProofOnly<Boo
   Stroke { ..band, layer: default_layer }.draw(edit bare)
   band.draw(edit design)
   (alone, after) = (bare.paste(), design.paste())
-  proof_only(every at, level in after.pixels { level == max(before.pixels[at], alone.pixels[at]) })
+  proof_only(every at, tone in after.pixels { tone == max(before.pixels[at], alone.pixels[at]) })
 }
 
 // That's at any levels, whatever has been drawn before.

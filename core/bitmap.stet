@@ -2,8 +2,8 @@ import ./problem { Problem, max_side }
 
 pub type Side = Int where 1 <= it <= max_side
 
-// A picture with one byte for each pixel, in rows from the top left. The byte is how much of the
-// pixel is covered, from 0 for none to 255 for all.
+// A picture with one byte for each pixel, in rows from the top left. The byte is its tone,
+// which is how much of the pixel is covered, from 0 for none to 255 for all.
 pub type Bitmap {
   pub readonly width: Side,
   pub readonly height: Side,

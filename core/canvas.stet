@@ -9,7 +9,7 @@ pub type Canvas { pub readonly hand: Bitmap, pub readonly paste: List<u8> }
 
 pub fn Canvas.new(take hand: Bitmap) -> Canvas {
   claim result.hand == old hand
-  claim every level in result.paste { level == 0 }
+  claim every tone in result.paste { tone == 0 }
 
   paste = List.filled(hand.pixels.size, u8(0))
   Canvas { hand, paste }
@@ -35,9 +35,9 @@ pub fn Canvas.lay(edit self, start: Size, run: [u8]) {
     start <= at < start + run.size or @paste[at] == (old @paste)[at]
   }
 
-  for offset, level in run {
+  for offset, tone in run {
     at = start + offset
-    @paste[at] = max(@paste[at], on_skin(level, @hand.pixels[at]))
+    @paste[at] = max(@paste[at], on_skin(tone, @hand.pixels[at]))
   }
 }
 
@@ -46,21 +46,21 @@ pub fn Canvas.repaint(edit self, start: Size, run: [u8]) {
   require start + run.size <= @paste.size
 
   claim @hand == old @hand
-  claim every at, level in @paste {
+  claim every at, tone in @paste {
     is_in_run = start <= at < start + run.size
-    level == if is_in_run { min(run[at - start], @hand.pixels[at]) } else { (old @paste)[at] }
+    tone == if is_in_run { min(run[at - start], @hand.pixels[at]) } else { (old @paste)[at] }
   }
 
-  for offset, level in run {
-    @paste[start + offset] = min(level, @hand.pixels[start + offset])
+  for offset, tone in run {
+    @paste[start + offset] = min(tone, @hand.pixels[start + offset])
   }
 }
 
-pub fn on_skin(level: u8, skin: u8) -> u8 {
-  claim result == Int(level) * Int(skin) / 255
-  claim result <= level and result <= skin
+pub fn on_skin(tone: u8, skin: u8) -> u8 {
+  claim result == Int(tone) * Int(skin) / 255
+  claim result <= tone and result <= skin
 
-  u8(u16(level) * u16(skin) / 255)
+  u8(u16(tone) * u16(skin) / 255)
 }
 
 pub fn Canvas.picture(self) -> Bitmap {

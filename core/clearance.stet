@@ -29,10 +29,10 @@ pub fn grow(shape: [Tile], clearance: F64, width: Size, height: Size) -> List<Ti
   own = shape.filter_map(tile => {
     (left, top) = (tile.place.left - border, tile.place.top - border)
     if not (0 <= left < width and 0 <= top < height) { return none }
-    Tile { place: Place { left, top }, levels: tile.levels }
+    Tile { place: Place { left, top }, tones: tile.tones }
   })
 
-  by_place = Map.of(shape, tile => (tile.place, tile.levels[..]))
+  by_place = Map.of(shape, tile => (tile.place, tile.tones[..]))
   sources = parallel.map(shape, tile => edge_of(tile, by_place, clearance, border)).flatten()
   var side = tile_side
   while side < max(width, height) {
@@ -47,27 +47,27 @@ pub fn grow(shape: [Tile], clearance: F64, width: Size, height: Size) -> List<Ti
 // A solid pixel with solid ones on all four sides is never the nearest.
 fn edge_of(tile: Tile, by_place: Map<Place, [u8]>, clearance: F64, border: Size) -> List<Source> {
   is_deep = [(0, 0), (-1, 0), (1, 0), (0, -1), (0, 1)].all(((right, down)) => {
-    levels =
+    tones =
       tile_at(by_place, tile.place.left + right * tile_side, tile.place.top + down * tile_side)
-    levels is some(there) and there.count(level => level == 255) == tile_area
+    tones is some(there) and there.count(tone => tone == 255) == tile_area
   })
 
   if is_deep { return [] }
   var found = List<Source>()
-  for at, level in tile.levels {
-    if level == 0 { continue }
+  for at, tone in tile.tones {
+    if tone == 0 { continue }
     (column, row) = (at % tile_side, at / tile_side)
     (x, y) = (tile.place.left + column, tile.place.top + row)
     is_inside = if 0 < column < tile_side - 1 and 0 < row < tile_side - 1 {
-      [-1, 1, -tile_side, tile_side].all(step => tile.levels[at + step] == 255)
+      [-1, 1, -tile_side, tile_side].all(step => tile.tones[at + step] == 255)
     } else {
       [(-1, 0), (1, 0), (0, -1), (0, 1)].all(
         ((right, down)) => is_solid(by_place, x + right, y + down)
       )
     }
 
-    if is_inside and level == 255 { continue }
-    reach = F32(clearance) + F32(level) / 255.0
+    if is_inside and tone == 255 { continue }
+    reach = F32(clearance) + F32(tone) / 255.0
     found.push(Source { at: vec2(F32(x - border), F32(y - border)), reach })
   }
 
@@ -80,8 +80,8 @@ fn tile_at(by_place: Map<Place, [u8]>, x: Int, y: Int) -> [u8]? {
 }
 
 fn is_solid(by_place: Map<Place, [u8]>, x: Int, y: Int) -> Bool {
-  levels = tile_at(by_place, x, y) else return false
-  levels[y % tile_side * tile_side + x % tile_side] == 255
+  tones = tile_at(by_place, x, y) else return false
+  tones[y % tile_side * tile_side + x % tile_side] == 255
 }
 
 // The picture is quartered again and again, and each square keeps only the sources that matter in
@@ -127,29 +127,29 @@ fn spread(sources: [Source], square: Square, width: Size, height: Size) -> List<
       .flatten()
   }
 
-  var levels = List.filled(tile_area, u8(0))
-  paint(near, square, edit levels)
-  [Tile { place: Place { left: square.left, top: square.top }, levels }]
+  var tones = List.filled(tile_area, u8(0))
+  paint(near, square, edit tones)
+  [Tile { place: Place { left: square.left, top: square.top }, tones }]
 }
 
 // A square this small is quicker to measure pixel by pixel.
 const least_side = 4
 
 // Paints a square that's within a tile, given the sources that are relevant to it.
-fn paint(near: [Source], square: Square, edit levels: [u8]) {
+fn paint(near: [Source], square: Square, edit tones: [u8]) {
   decreases square.side
 
   if near.is_empty() { return }
   first = square.top % tile_side * tile_side + square.left % tile_side
   if square.is_covered_by(near[0]) {
-    for y in 0..square.side { levels[first + y * tile_side..][..square.side].fill(255) }
+    for y in 0..square.side { tones[first + y * tile_side..][..square.side].fill(255) }
   } else if square.side > least_side {
     for which in 0..4 {
-      paint(square.quarter(which).relevant(near), square.quarter(which), edit levels)
+      paint(square.quarter(which).relevant(near), square.quarter(which), edit tones)
     }
   } else {
     for at, cover in measure(near, vec2(F32(square.left), F32(square.top))) {
-      levels[first + at / least_side * tile_side + at % least_side] =
+      tones[first + at / least_side * tile_side + at % least_side] =
         u8((cover * 255.0 + 0.5).to_int_clamped(0, 255))
     }
   }

@@ -32,12 +32,12 @@ test "any shape grows as if each pixel were measured from all of it" (seed: u32)
   grown = grow(shape, clearance, width, height)
   for _ in 0..300 {
     (x, y) = (rng.below(width), rng.below(height))
-    covers = pixels.map(((from_x, from_y), level) => {
-      255.0 * (clearance - vec2(F64(x - from_x), F64(y - from_y)).length()) + F64(level)
+    covers = pixels.map(((from_x, from_y), tone) => {
+      255.0 * (clearance - vec2(F64(x - from_x), F64(y - from_y)).length()) + F64(tone)
     })
 
     there = grown.filter(tile => tile.place == Place { left: x / 32 * 32, top: y / 32 * 32 })
-    found = there.map(tile => tile.levels[y % 32 * 32 + x % 32]).max() else 0
+    found = there.map(tile => tile.tones[y % 32 * 32 + x % 32]).max() else 0
     expect F64(found).is_near((covers.max() else 0.0).clamp(0.0, 255.0), 0.6)
   }
 }
@@ -51,5 +51,5 @@ test "a large solid shape grows from its edges, and round a hole in it" {
   })
 
   there = grow(shape, 3.0, 96, 96).filter(tile => tile.place == Place { left: 64, top: 32 })
-  expect [2, 3].map(x => there.map(tile => tile.levels[16 * 32 + x]).max() else 0) == [255, 0]
+  expect [2, 3].map(x => there.map(tile => tile.tones[16 * 32 + x]).max() else 0) == [255, 0]
 }

@@ -17,12 +17,12 @@ import ./tiles { Cell, Tile }
 // While the bands are all on one level, nothing is hidden. So they go straight onto the canvas, and
 // their `strokes` are only kept for later. The first band on another level starts the `stack`.
 pub type Design { canvas: Canvas, strokes: List<Stroke> = [], stack: Stack? = none }
-  claim every at, level in @canvas.paste {
-    level == min(stack.showing(coats_of(@canvas, @strokes, @stack, at)), @canvas.hand.pixels[at])
+  claim every at, tone in @canvas.paste {
+    tone == min(stack.showing(coats_of(@canvas, @strokes, @stack, at)), @canvas.hand.pixels[at])
   }
 
-spec fn coats_of(canvas: Canvas, strokes: [Stroke], levels: Stack?, at: Size) -> [Coat] {
-  found = levels else return on_one_level(canvas, strokes, at)
+spec fn coats_of(canvas: Canvas, strokes: [Stroke], stacked: Stack?, at: Size) -> [Coat] {
+  found = stacked else return on_one_level(canvas, strokes, at)
   found.coats(tiles.cell_of(at, canvas.hand.width))
 }
 
@@ -32,7 +32,7 @@ pub spec fn Design.coats(self, at: Size) -> [Coat] { coats_of(@canvas, @strokes,
 // In `skin`, 255 is the hand and 0 is outside it. The design has the same size.
 pub fn Design.new(take skin: Bitmap) -> Design {
   claim result.skin() == old skin
-  claim every level in result.canvas.paste { level == 0 }
+  claim every tone in result.canvas.paste { tone == 0 }
   claim every level: Level { result.is_all_on(level) }
 
   proof stack.one_level_shows(stack.no_coats(), 0)
@@ -62,14 +62,12 @@ pub fn Design.draw(edit self, line: Guide, style: Ornament, layer: Layer = defau
   // On one level, each pixel gets the darker of what it had and what the band puts on its skin.
   // proved.stet has what follows from that for several bands.
   claim if is_one_level and render(line, none, style, skin.width, skin.height) returns band {
-    every at, level in @canvas.paste {
-      level == max(Int(before[at]), tiles.paste_at(band, skin, at))
-    }
+    every at, tone in @canvas.paste { tone == max(Int(before[at]), tiles.paste_at(band, skin, at)) }
   }
 
   // There, nothing is ever wiped away.
   claim if is_one_level {
-    every at, level in @canvas.paste { level >= before[at] }
+    every at, tone in @canvas.paste { tone >= before[at] }
   }
 
   @add(line, none, style, layer)
@@ -101,13 +99,11 @@ pub fn Design.draw_counted(
   claim if succeeds
       and is_one_level
       and render(line, count, style, skin.width, skin.height) returns band {
-    every at, level in @canvas.paste {
-      level == max(Int(before[at]), tiles.paste_at(band, skin, at))
-    }
+    every at, tone in @canvas.paste { tone == max(Int(before[at]), tiles.paste_at(band, skin, at)) }
   }
 
   claim if is_one_level {
-    every at, level in @canvas.paste { level >= before[at] }
+    every at, tone in @canvas.paste { tone >= before[at] }
   }
 
   @add(line, strip.checked_count(line, style.motifs.band, count), style, layer)
@@ -165,15 +161,15 @@ fn Design.lay(edit self, stroke: Stroke, painted: [Tile]) {
   proved require @is_all_on(stroke.layer.level)
 
   claim @is_after(old self, stroke, painted) and @is_all_on(stroke.layer.level)
-  claim every at, level in @canvas.paste {
-    level == max(Int((old @canvas.paste)[at]), tiles.paste_at(painted, @canvas.hand, at))
+  claim every at, tone in @canvas.paste {
+    tone == max(Int((old @canvas.paste)[at]), tiles.paste_at(painted, @canvas.hand, at))
   }
 
   proof stack.one_level_shows(stack.no_coats(), 0)
   tiles.lay(edit @canvas, painted)
   @strokes.push(stroke)
-  prove every at, level in @canvas.paste {
-    level == stack.showing(on_one_level(@canvas, @strokes, at))
+  prove every at, tone in @canvas.paste {
+    tone == stack.showing(on_one_level(@canvas, @strokes, at))
   } by {
     stack.one_level_shows(on_one_level(@canvas, @strokes, at), stroke.layer.level + most_level)
   }
@@ -184,9 +180,9 @@ fn Design.tuck(edit self, stroke: Stroke, painted: [Tile]) {
 
   paste = tiles.on_skin(painted, @canvas.hand)
   hidden = cover.render(stroke, @canvas.hand.width, @canvas.hand.height)
-  var levels = @stack.take() else first_level(@canvas, replace(edit @strokes, []))
-  levels.draw(edit @canvas, stroke.layer.level, paste, hidden)
-  @stack = levels
+  var stacked = @stack.take() else first_level(@canvas, replace(edit @strokes, []))
+  stacked.draw(edit @canvas, stroke.layer.level, paste, hidden)
+  @stack = stacked
 }
 
 // The coats of a pixel, if all the bands went straight onto the canvas.
@@ -205,19 +201,19 @@ fn first_level(canvas: Canvas, strokes: [Stroke]) -> Stack {
   }
 
   (level, width, height) = (strokes[0].layer.level, canvas.hand.width, canvas.hand.height)
-  var levels = Stack.new()
-  levels.add(level, paste: tiles.of_canvas(canvas), cover: [])
+  var stacked = Stack.new()
+  stacked.add(level, paste: tiles.of_canvas(canvas), cover: [])
   for done, stroke in strokes {
     invariant every at in 0..pixels {
       hidden = cover.cover_at(strokes[..done], width, height, at)
-      levels.coats(tiles.cell_of(at, width))
+      stacked.coats(tiles.cell_of(at, width))
         == stack.added(stack.no_coats(), level, canvas.paste[at], hidden)
     }
 
-    levels.add(level, paste: [], cover: cover.render(stroke, width, height))
+    stacked.add(level, paste: [], cover: cover.render(stroke, width, height))
   }
 
-  levels
+  stacked
 }
 
 // What a band covers of a picture. That can't depend on what's been drawn there.
@@ -234,7 +230,7 @@ pub fn Design.paste(self) -> Bitmap {
   claim result.pixels == @canvas.paste
 
   // Nothing is painted outside the hand.
-  claim every at, level in result.pixels { level <= @skin().pixels[at] }
+  claim every at, tone in result.pixels { tone <= @skin().pixels[at] }
 
   @canvas.picture()
 }

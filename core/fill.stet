@@ -5,7 +5,7 @@ import ./hand { Crossing, lines_per_row, steps_per_pixel }
 import ./patch { Area, Samples, sample_x, sample_y, tile_side }
 import ./points { Point }
 
-// Along each of the area's level lines, the crossings go in and out by turns. Each sample of a
+// Along each of the area's horizontal lines, the crossings go in and out by turns. Each sample of a
 // pixel is on one of those lines.
 pub type Fill { pub readonly area: Area, lines: List<List<Crossing>> }
 

@@ -3,7 +3,7 @@ import ./bitmap { Bitmap }
 import ./points { Point }
 import ./problem { Problem }
 
-// Each row of pixels is measured along this many level lines, in this many steps to a pixel.
+// Each row of pixels is measured along this many horizontal lines, in this many steps to a pixel.
 pub const lines_per_row = 16
 pub const steps_per_pixel = 256
 

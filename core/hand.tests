@@ -12,7 +12,7 @@ test "a pixel on the edge is covered in proportion" {
 test "an outline may go off the picture, either way round and more than once" {
   once = path([-1e6, -1e6, 1e6, -1e6, 1e6, 1e6, -1e6, 1e6])
   for outline in [once, once.reversed(), once + once] {
-    expect fill_outline(3, 2, outline).pixels.all(level => level == 255)
+    expect fill_outline(3, 2, outline).pixels.all(tone => tone == 255)
   }
 }
 

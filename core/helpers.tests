@@ -157,9 +157,9 @@ pub fn is_inside(outline: [Point], point: Point) -> Bool {
 
 // Makes a tile by asking for the pixel at each x and y of the picture.
 pub fn tile_by(place: Place, pixel: fn(Int, Int) -> u8) -> Tile {
-  levels =
+  tones =
     List.filled_by(tile_area, at => pixel(place.left + at % tile_side, place.top + at / tile_side))
-  Tile { place, levels }
+  Tile { place, tones }
 }
 
 // All of a line, with nothing dropped but its repeated points.

@@ -14,11 +14,16 @@ const notch_slack = 2.0
 const circle_slack = 1.0
 
 // Pixels in one row that have no paste, from `start` up to `end`.
-data Run { y: Int, start: Int, end: Int }
+data BareRun { y: Int, start: Int, end: Int }
 
 // `runs` has the longest runs in each row, from left to right. A pixel that's 1 in `cramped` has no
 // room for a pinch as long as `span`, and so none for a longer one.
-pub type Notches { skin: read Bitmap, runs: List<List<Run>>, cramped: List<u8>, span: F64 = 0.0 }
+pub type Notches {
+  skin: read Bitmap,
+  runs: List<List<BareRun>>,
+  cramped: List<u8>,
+  span: F64 = 0.0,
+}
 
 pub fn Notches.new(paste: [u8], skin: Bitmap) -> Notches {
   require paste.size == skin.pixels.size
@@ -27,15 +32,15 @@ pub fn Notches.new(paste: [u8], skin: Bitmap) -> Notches {
   Notches { skin, runs, cramped: List.filled(paste.size, u8(0)) }
 }
 
-fn runs_in(row: [u8], y: Int) -> List<Run> {
-  var runs = List<Run>(), start = 0
-  for x, level in row {
-    if not is_covered(level) { continue }
-    if start < x { runs.push(Run { y, start, end: x }) }
+fn runs_in(row: [u8], y: Int) -> List<BareRun> {
+  var runs = List<BareRun>(), start = 0
+  for x, tone in row {
+    if not is_covered(tone) { continue }
+    if start < x { runs.push(BareRun { y, start, end: x }) }
     start = x + 1
   }
 
-  if start < row.size { runs.push(Run { y, start, end: row.size }) }
+  if start < row.size { runs.push(BareRun { y, start, end: row.size }) }
   runs
 }
 
@@ -57,10 +62,10 @@ pub fn Notches.has(edit self, pair: Pair, depth: F64) -> Bool {
 
 // Spreads over the bare skin on one side of a pinch, and returns that if it ends within `depth`,
 // and within the pinch's sides.
-fn Notches.dead_end(self, pair: Pair, side: Int, depth: F64) -> List<Run>? {
+fn Notches.dead_end(self, pair: Pair, side: Int, depth: F64) -> List<BareRun>? {
   across = (pair.to.center() - pair.from.center()) / pair.span()
   middle = pair.middle()
-  var reached: List<Run> = [Run { y: middle.y, start: middle.x, end: middle.x + 1 }]
+  var reached: List<BareRun> = [BareRun { y: middle.y, start: middle.x, end: middle.x + 1 }]
   if not @is_inland(reached[0]) { return none }
   var starts = Set<Pixel>(), done = 0
   while done < reached.size {
@@ -95,29 +100,29 @@ fn Notches.dead_end(self, pair: Pair, side: Int, depth: F64) -> List<Run>? {
 }
 
 // The runs of a row, but for those that end before `x`.
-fn Notches.runs_from(self, x: Int, y: Int) -> [Run] {
+fn Notches.runs_from(self, x: Int, y: Int) -> [BareRun] {
   @runs[y][@runs[y].partition_point(run => run.end <= x)..]
 }
 
 // The part of a run that's on one side of a pinch, or within half a pixel of that.
-fn Run.part_beside(self, pair: Pair, side: Int) -> Run {
+fn BareRun.part_beside(self, pair: Pair, side: Int) -> BareRun {
   (dx, dy) = (side * (pair.to.x - pair.from.x), side * (pair.to.y - pair.from.y))
 
   // Those pixels are the ones whose x * dy is at most this.
   most = dx * (@y - pair.from.y) + dy * pair.from.x + (dx * dx + dy * dy).isqrt() / 2
   if dy > 0 {
-    return Run { ..self, end: min(@end, most.floor_div(dy) + 1) }
+    return BareRun { ..self, end: min(@end, most.floor_div(dy) + 1) }
   }
 
   if dy < 0 {
-    return Run { ..self, start: max(@start, -most.floor_div(-dy)) }
+    return BareRun { ..self, start: max(@start, -most.floor_div(-dy)) }
   }
 
-  if most >= 0 { self } else { Run { ..self, end: @start } }
+  if most >= 0 { self } else { BareRun { ..self, end: @start } }
 }
 
 // Whether a run is on the skin, with all its neighbors in the picture.
-fn Notches.is_inland(self, run: Run) -> Bool {
+fn Notches.is_inland(self, run: BareRun) -> Bool {
   0 < run.start
     and run.end < @skin.width
     and 0 < run.y < @skin.height - 1
@@ -125,7 +130,7 @@ fn Notches.is_inland(self, run: Run) -> Bool {
 }
 
 // Whether a circle that's wider than the last pinch holds no paste, round any of these pixels.
-fn Notches.has_room(edit self, runs: [Run]) -> Bool {
+fn Notches.has_room(edit self, runs: [BareRun]) -> Bool {
   diameter = @span + circle_slack
   radius_squared = (diameter * diameter).to_int_clamped() / 4
   var blocker: Pixel? = none

@@ -39,10 +39,10 @@ fn plain_is_dead_end(pair: Pair, side: F64, paste: Bitmap, skin: Bitmap, depth: 
   }
 
   reached.all(pixel => {
-    for at, level in paste.pixels {
+    for at, tone in paste.pixels {
       other = Pixel { x: at % paste.width, y: at / paste.width }
       distance = (other.center() - pixel.center()).length()
-      if level >= 128 and 2.0 * distance <= pair.span() + 1.0 + 1e-9 { return true }
+      if tone >= 128 and 2.0 * distance <= pair.span() + 1.0 + 1e-9 { return true }
     }
 
     false

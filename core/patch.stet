@@ -11,7 +11,7 @@ pub const tile_side = 32
 // A pixel is looked at in sixteen places, which are worked on side by side as one vector.
 pub type Samples = [u8; 16]
 
-// No two of the places share a row or a column, so level and upright edges get every shade too.
+// No two of the places share a row or a column, so flat and upright edges get every shade too.
 pub const sample_x: [F32; 16] = [
   0.5, 1.5, 2.5, 3.5, 4.5, 5.5, 6.5, 7.5, 8.5, 9.5, 10.5, 11.5, 12.5, 13.5, 14.5, 15.5,
 ]

@@ -10,7 +10,7 @@ import ./bitmap { Bitmap }
 import ./points { Point }
 
 // Whether a pixel counts as paste, or as skin: it does if it's at least half covered.
-pub fn is_covered(level: u8) -> Bool { level >= 128 }
+pub fn is_covered(tone: u8) -> Bool { tone >= 128 }
 
 pub spec fn is_bare_skin(paste: [u8], skin: Bitmap, at: Int) -> Bool {
   paste.get(at) is some(0..=127) and skin.pixels.get(at) is some(128..=255)
@@ -82,8 +82,8 @@ fn Search.row(self, y: Int) -> List<Pinch> {
   claim every pinch in result { pinch.gap < @least_gap }
 
   var found = List<Pinch>(), blockers = List<Pixel>()
-  for x, level in @paste.chunk(y, @skin.width) {
-    if not is_covered(level) { continue }
+  for x, tone in @paste.chunk(y, @skin.width) {
+    if not is_covered(tone) { continue }
 
     // Every circle that goes on from here would hold one of these.
     if @has_paste(x - 1, y) and @has_paste(x + 1, y) and @has_paste(x, y + 1) { continue }
@@ -198,7 +198,7 @@ fn Search.gap(self, pair: Pair) -> F64 {
 }
 
 // How far it is from a pixel of paste toward its bare neighbor before the cover falls to a half.
-pub fn edge_from(level: u8, toward: u8) -> F64 { (F64(level) - 127.5) / F64(level - toward) }
+pub fn edge_from(tone: u8, toward: u8) -> F64 { (F64(tone) - 127.5) / F64(tone - toward) }
 
 // Lines on neighboring fingers are close in the picture, but the cone has room for both.
 fn Search.is_on_skin(self, pair: Pair) -> Bool {

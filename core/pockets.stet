@@ -61,9 +61,9 @@ fn Hole.shore(self, paste: [u8], skin: Bitmap) -> List<Point> {
   for pixel in @pixels {
     at = pixel.y * skin.width + pixel.x
     for (x, y) in [(-1, 0), (1, 0), (0, -1), (0, 1)] {
-      level = paste[at + y * skin.width + x]
-      if not is_covered(level) { continue }
-      distance = 1.0 - pinches.edge_from(level, toward: paste[at])
+      tone = paste[at + y * skin.width + x]
+      if not is_covered(tone) { continue }
+      distance = 1.0 - pinches.edge_from(tone, toward: paste[at])
       shore.push(pixel.center() + vec2(F64(x), F64(y)) * distance)
     }
   }

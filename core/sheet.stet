@@ -1,13 +1,13 @@
 // A picture that's kept as tiles of runs, so that it takes memory by its detail and not its size.
 import ./tiles { Cell, Place, Tile, tile_area }
 
-pub type Sheet { packed: Map<Place, List<Run>> = Map() }
+pub type Sheet { packed: Map<Place, List<ToneRun>> = Map() }
   claim every _, runs in @packed { expanded(runs).size == tile_area }
 
 // The pixels of a tile have this tone, from where the last run ended.
-data Run { tone: u8, count: u8 }
+data ToneRun { tone: u8, count: u8 }
 
-spec fn expanded(runs: [Run]) -> [u8] {
+spec fn expanded(runs: [ToneRun]) -> [u8] {
   last = runs.last() else return []
   expanded(runs[..runs.size - 1]) + range_list(0, last.count).map(_ => last.tone)
 }
@@ -41,9 +41,9 @@ pub fn Sheet.tones(self, place: Place) -> List<u8> {
 pub fn Sheet.darken(edit self, tile: Tile) {
   claim every cell: Cell { @tone(cell) == max((old self).tone(cell), tile.tone(cell)) }
 
-  if tile.levels.all(tone => tone == 0) { return }
+  if tile.tones.all(tone => tone == 0) { return }
   var tones = @tones(tile.place)
-  for at, edit tone in tones { tone = max(tone, tile.levels[at]) }
+  for at, edit tone in tones { tone = max(tone, tile.tones[at]) }
   @packed[tile.place] = pack(tones)
 }
 
@@ -55,10 +55,10 @@ pub fn Sheet.darken_all(edit self, added: [Tile]) {
   for tile in added { @darken(tile) }
 }
 
-fn pack(tones: [u8]) -> List<Run> {
+fn pack(tones: [u8]) -> List<ToneRun> {
   claim expanded(result) == tones
 
-  var runs = List<Run>(), start = 0
+  var runs = List<ToneRun>(), start = 0
   for at in 0..tones.size {
     invariant expanded(runs) == tones[..start]
       and start <= at
@@ -67,7 +67,7 @@ fn pack(tones: [u8]) -> List<Run> {
 
     end = at + 1
     if end == tones.size or tones[end] != tones[start] or end - start == 255 {
-      runs.push(Run { tone: tones[start], count: u8(end - start) })
+      runs.push(ToneRun { tone: tones[start], count: u8(end - start) })
       start = end
     }
   }
@@ -75,7 +75,7 @@ fn pack(tones: [u8]) -> List<Run> {
   runs
 }
 
-fn unpack(runs: [Run]) -> List<u8> {
+fn unpack(runs: [ToneRun]) -> List<u8> {
   claim result == expanded(runs)
 
   var tones = List<u8>()

@@ -27,6 +27,6 @@ test "a sheet has the darkest of any tiles that were put in each place" (seed: u
   for place in places {
     there = added.filter(tile => tile.place == place)
     expect sheet.tones(place)
-      == List.filled_by(tile_area, at => there.map(tile => tile.levels[at]).max() else 0)
+      == List.filled_by(tile_area, at => there.map(tile => tile.tones[at]).max() else 0)
   }
 }

@@ -40,12 +40,12 @@ pub spec fn showing(coats: [Coat]) -> Int {
 }
 
 // With nothing on any other level, all of a level's paste shows.
-pub proof fn one_level_shows(coats: [Coat], level: Int) {
-  require every at, coat in coats { at == level or coat == Coat { paste: 0, cover: 0 } }
+pub proof fn one_level_shows(coats: [Coat], plane: Int) {
+  require every at, coat in coats { at == plane or coat == Coat { paste: 0, cover: 0 } }
 
-  claim showing(coats) == if 0 <= level < coats.size { coats[level].paste } else { 0 }
+  claim showing(coats) == if 0 <= plane < coats.size { coats[plane].paste } else { 0 }
 
-  if coats.size > 0 { one_level_shows(coats[..coats.size - 1], level) }
+  if coats.size > 0 { one_level_shows(coats[..coats.size - 1], plane) }
 }
 
 pub proof fn no_darker_than_the_darkest(coats: [Coat], darkest: u8) {
@@ -67,12 +67,12 @@ pub proof fn nothing_shows_through(one: [Coat], other: [Coat], front: Size) {
   if front < last { nothing_shows_through(one[..last], other[..last], front) }
 }
 
-pub proof fn the_uncovered_shows(coats: [Coat], level: Size) {
-  require level < coats.size, every at in level + 1..coats.size { coats[at].cover == 0 }
+pub proof fn the_uncovered_shows(coats: [Coat], plane: Size) {
+  require plane < coats.size, every at in plane + 1..coats.size { coats[at].cover == 0 }
 
-  claim showing(coats) >= coats[level].paste
+  claim showing(coats) >= coats[plane].paste
 
-  if level < coats.size - 1 { the_uncovered_shows(coats[..coats.size - 1], level) }
+  if plane < coats.size - 1 { the_uncovered_shows(coats[..coats.size - 1], plane) }
 }
 
 pub fn Stack.new() -> Stack {
@@ -94,8 +94,8 @@ pub fn Stack.add(edit self, level: Level, paste: [Tile], cover: [Tile]) {
 
 // Whether a canvas has just what shows of the stack.
 pub spec fn Stack.is_on(self, canvas: Canvas) -> Bool {
-  every at, level in canvas.paste {
-    level == min(showing(@coats(tiles.cell_of(at, canvas.hand.width))), canvas.hand.pixels[at])
+  every at, tone in canvas.paste {
+    tone == min(showing(@coats(tiles.cell_of(at, canvas.hand.width))), canvas.hand.pixels[at])
   }
 }
 
@@ -118,9 +118,9 @@ fn Stack.show(self, edit canvas: Canvas, places: [Place]) {
   spec before = old canvas.paste
 
   claim canvas.hand == skin
-  claim every at, level in canvas.paste {
+  claim every at, tone in canvas.paste {
     cell = tiles.cell_of(at, skin.width)
-    level
+    tone
       == if places.has(cell.place) {
         min(showing(@coats(cell)), skin.pixels[at])
       } else {
@@ -129,10 +129,10 @@ fn Stack.show(self, edit canvas: Canvas, places: [Place]) {
   }
 
   for done, tile in parallel.map(places, place => @shown(place)) {
-    invariant every at, level in canvas.paste {
+    invariant every at, tone in canvas.paste {
       cell = tiles.cell_of(at, skin.width)
       is_done = places[..done].has(cell.place)
-      level == if is_done { min(showing(@coats(cell)), skin.pixels[at]) } else { before[at] }
+      tone == if is_done { min(showing(@coats(cell)), skin.pixels[at]) } else { before[at] }
     }
 
     tile.repaint(edit canvas)
@@ -145,18 +145,18 @@ fn Stack.shown(self, place: Place) -> Tile {
     cell.place != place or result.tone(cell) == showing(@coats(cell))
   }
 
-  var levels = List.filled(tile_area, u8(0))
+  var tones = List.filled(tile_area, u8(0))
   for done, plane in @planes {
     invariant every cell: Cell {
-      cell.place != place or levels[cell.index] == showing(@coats(cell)[..done])
+      cell.place != place or tones[cell.index] == showing(@coats(cell)[..done])
     }
 
     if not plane.paste.has(place) and not plane.cover.has(place) { continue }
     (paste, cover) = (plane.paste.tones(place), plane.cover.tones(place))
-    for at, edit tone in levels { tone = over(paste[at], cover[at], behind: tone) }
+    for at, edit tone in tones { tone = over(paste[at], cover[at], behind: tone) }
   }
 
-  Tile { place, levels }
+  Tile { place, tones }
 }
 
 // At the edge of a shape, what's behind fills the rest of the pixel. That's added to the paste in

@@ -123,7 +123,7 @@ proof fn repeats_add_up(stretches: [Stretch]) {
 }
 
 pub fn Plan.along(guide: Guide, band: Band, count: Count?) -> Plan {
-  claim result.is_chain() and result.is_whole() and result.runs.size > 0
+  claim result.is_chain() and result.is_whole() and result.pieces.size > 0
   claim if guide.is_closed { result.ends_at(0) }
   claim every link in result.links { link.is_unfolded(result.ribs) }
   claim if measure(guide, band, count) returns measured {
@@ -137,7 +137,7 @@ pub fn Plan.along(guide: Guide, band: Band, count: Count?) -> Plan {
     // Each stretch and corner is added to a plan that has no crack and no partial motif so far.
     invariant plan.is_chain() and plan.is_whole()
     invariant plan.parts() == stretches[..at].flat_map(done => done.parts())
-    invariant at == 0 or plan.runs.size > 0
+    invariant at == 0 or plan.pieces.size > 0
     invariant if at < stretches.size { plan.ends_at(plan.ribs.size) }
     invariant if at == stretches.size and guide.is_closed and not is_loop { plan.ends_at(0) }
 
@@ -284,49 +284,50 @@ fn Cap.ticks(self) -> Size {
 }
 
 // A strip that's being built. Neighboring pieces share a rib, so there's no crack between them.
-// There's an item of `in_motif` for each link, and each piece has a run of the links.
+// There's an item of `in_motif` for each link, and each piece has a range of the links.
 pub type Plan {
   band: Band,
   pub readonly ribs: List<Rib> = [],
   links: List<Link> = [],
   in_motif: List<[Point; 4]> = [],
-  runs: List<Run> = [],
+  pieces: List<PlannedPiece> = [],
 }
 
-data Run { part: Part, first_link: Int, end_link: Int }
+data PlannedPiece { part: Part, first_link: Int, end_link: Int }
 
-spec fn Plan.parts(self) -> [Part] { @runs.map(run => run.part) }
+spec fn Plan.parts(self) -> [Part] { @pieces.map(piece => piece.part) }
 
 spec fn Plan.is_whole(self) -> Bool {
-  @in_motif.size == @links.size and every run in @runs {
-    0 <= run.first_link <= run.end_link <= @in_motif.size
-      and (run.part is :corner
-        or show_whole_motif(run.part, @in_motif[run.first_link..run.end_link]))
+  @in_motif.size == @links.size and every piece in @pieces {
+    0 <= piece.first_link <= piece.end_link <= @in_motif.size
+      and (piece.part is :corner
+        or show_whole_motif(piece.part, @in_motif[piece.first_link..piece.end_link]))
   }
 }
 
-spec fn Run.is_loose(self) -> Bool { @part is :corner and @end_link == @first_link + 1 }
+spec fn PlannedPiece.is_loose(self) -> Bool { @part is :corner and @end_link == @first_link + 1 }
 
-// The runs share out the links in order, and each link starts at the rib where the last one ended.
+// The pieces share out the links in order, and each link starts at the rib where the last one
+// ended.
 spec fn Plan.is_chain(self) -> Bool {
-  every run in @runs {
-    0 <= run.first_link < run.end_link <= @links.size
-      and every at in run.first_link + 1..run.end_link { @links[at - 1].to == @links[at].from }
+  every piece in @pieces {
+    0 <= piece.first_link < piece.end_link <= @links.size
+      and every at in piece.first_link + 1..piece.end_link { @links[at - 1].to == @links[at].from }
   }
-    and every at in 1..@runs.size {
-      @runs[at - 1].end_link == @runs[at].first_link
-        and (@runs[at - 1].is_loose()
-          or @runs[at].is_loose()
-          or @links[@runs[at].first_link - 1].to == @links[@runs[at].first_link].from)
+    and every at in 1..@pieces.size {
+      @pieces[at - 1].end_link == @pieces[at].first_link
+        and (@pieces[at - 1].is_loose()
+          or @pieces[at].is_loose()
+          or @links[@pieces[at].first_link - 1].to == @links[@pieces[at].first_link].from)
     }
-    and (@runs.is_empty() or @runs[0].is_loose() or @links[@runs[0].first_link].from == 0)
-    and (@runs.is_empty() or @runs[@runs.size - 1].end_link == @links.size)
+    and (@pieces.is_empty() or @pieces[0].is_loose() or @links[@pieces[0].first_link].from == 0)
+    and (@pieces.is_empty() or @pieces[@pieces.size - 1].end_link == @links.size)
 }
 
 // Whether the next piece may start at a rib.
 spec fn Plan.ends_at(self, rib: Int) -> Bool {
-  run = @runs.last() else return rib == 0
-  run.is_loose() or (@links.last() is some(link) and link.to == rib)
+  piece = @pieces.last() else return rib == 0
+  piece.is_loose() or (@links.last() is some(link) and link.to == rib)
 }
 
 fn Plan.add_stretch(edit self, stretch: Stretch) {
@@ -334,7 +335,7 @@ fn Plan.add_stretch(edit self, stretch: Stretch) {
 
   claim @is_chain() and @is_whole() and @ends_at(@ribs.size - 1)
   claim @parts() == (old self).parts() + stretch.bent_parts()
-  claim @runs.size > 0 or stretch.head is :half_corner(_) or stretch.tail is :half_corner(_)
+  claim @pieces.size > 0 or stretch.head is :half_corner(_) or stretch.tail is :half_corner(_)
 
   Stretch { spine, ticks, head, tail, .. } = stretch
   cuts = stretch.cuts().map(cut => F64(cut) / F64(ticks) * spine.length())
@@ -376,7 +377,7 @@ fn Plan.add_bent(
   count = ((stop - start) / longest).ceil().to_int_clamped(1)
   first_link = @links.size
   for k in 0..count {
-    invariant @runs == old @runs and @ribs.size == (old @ribs).size + k
+    invariant @pieces == old @pieces and @ribs.size == (old @ribs).size + k
     invariant @links.size == first_link + k and @links[..first_link] == old @links
     invariant @in_motif.size == first_link + k and identical(@in_motif[..first_link], old @in_motif)
     invariant every done in 0..k {
@@ -396,7 +397,7 @@ fn Plan.add_bent(
     @link_to(@rib_at(spine, start + (stop - start) * to), shown)
   }
 
-  @runs.push(Run { part, first_link, end_link: @links.size })
+  @pieces.push(PlannedPiece { part, first_link, end_link: @links.size })
 }
 
 // The part of a motif that's between two upright lines.
@@ -432,21 +433,21 @@ fn Plan.add_corner(edit self, joint: Joint, is_closing: Bool) {
     @in_motif.extend([before, after])
   }
 
-  @runs.push(Run { part: :corner, first_link, end_link: @links.size })
+  @pieces.push(PlannedPiece { part: :corner, first_link, end_link: @links.size })
 }
 
 // The last rib of a loop is a copy of its first, and this makes them one.
 fn Plan.close_loop(edit self) {
   proved require @is_chain() and @is_whole()
 
-  claim @is_chain() and @is_whole() and @ends_at(0) and @runs == old @runs
+  claim @is_chain() and @is_whole() and @ends_at(0) and @pieces == old @pieces
 
   _ = @ribs.pop()
   @links[@links.size - 1].to = 0
 }
 
 fn Plan.finish(self) -> List<Piece> {
-  proved require @is_chain() and @is_whole() and @runs.size > 0
+  proved require @is_chain() and @is_whole() and @pieces.size > 0
   proved require every link in @links { link.is_unfolded(@ribs) }
 
   claim is_seamless(result, @ends_at(0))
@@ -454,9 +455,9 @@ fn Plan.finish(self) -> List<Piece> {
   claim are_unfolded(result, @ribs)
   claim result.map(piece => piece.part) == @parts()
 
-  @runs.map(run => {
-    quads = List.filled_by(run.end_link - run.first_link, k => @quad(run.first_link + k))
-    Piece { part: run.part, quads }
+  @pieces.map(piece => {
+    quads = List.filled_by(piece.end_link - piece.first_link, k => @quad(piece.first_link + k))
+    Piece { part: piece.part, quads }
   })
 }
 

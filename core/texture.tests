@@ -21,7 +21,7 @@ test "halving an odd size keeps a picture centered" {
 
 test "halving keeps a flat tone" {
   (width, height, tone) = (each(1..8), each(1..8), each(u8(0), 77, 255))
-  expect halve(Bitmap.filled_by(width, height, (_, _) => tone)).pixels.all(level => level == tone)
+  expect halve(Bitmap.filled_by(width, height, (_, _) => tone)).pixels.all(found => found == tone)
 }
 
 test "a copy that takes the darkest keeps a single texel, about where it was" {

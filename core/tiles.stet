@@ -16,7 +16,7 @@ pub const tile_area = tile_side * tile_side
 pub data Place { left: Size, top: Size } where left % tile_side == 0, top % tile_side == 0
 
 // How much a band covers each pixel of a square, in rows from the top left.
-pub data Tile { place: Place, levels: List<u8> } where levels.size == tile_area
+pub data Tile { place: Place, tones: List<u8> } where tones.size == tile_area
 
 // One pixel of a tile, for claims.
 pub data Cell { place: Place, index: Size } where index < tile_area
@@ -29,7 +29,7 @@ pub spec fn cell_of(at: Size, width: Side) -> Cell {
 }
 
 pub spec fn Tile.tone(self, cell: Cell) -> u8 {
-  if cell.place == @place { @levels[cell.index] } else { 0 }
+  if cell.place == @place { @tones[cell.index] } else { 0 }
 }
 
 // The most that any of the tiles has there.
@@ -60,7 +60,7 @@ pub fn render(
   parallel.map(visits.chunks_by(visit => visit.tile).list(), group => {
     place = place_of(group[0].tile, columns)
     if fill is some(inside) and inside.holds(place.left, place.top) {
-      return Tile { place, levels: List.filled(tile_area, u8(255)) }
+      return Tile { place, tones: List.filled(tile_area, u8(255)) }
     }
 
     var samples = [[u8(0); 16]; tile_area]
@@ -74,7 +74,7 @@ pub fn render(
     }
 
     if is_hard { harden(edit samples) }
-    Tile { place, levels: average(samples) }
+    Tile { place, tones: average(samples) }
   })
 }
 
@@ -110,7 +110,7 @@ simd fn average(pixels: [Samples]) -> List<u8> {
 spec fn Tile.paste_at(self, skin: Bitmap, at: Int) -> Int {
   (x, y) = (at % skin.width - @place.left, at / skin.width - @place.top)
   if not (0 <= x < tile_side and 0 <= y < tile_side) { return 0 }
-  Int(@levels[y * tile_side + x]) * (skin.pixels.get(at) else 0) / 255
+  Int(@tones[y * tile_side + x]) * (skin.pixels.get(at) else 0) / 255
 }
 
 // The most that any of the tiles puts there.
@@ -126,7 +126,7 @@ pub fn lay(edit canvas: Canvas, tiles: [Tile]) {
   spec before = old canvas.paste
 
   claim canvas.hand == skin
-  claim every at, level in canvas.paste { level == max(Int(before[at]), paste_at(tiles, skin, at)) }
+  claim every at, tone in canvas.paste { tone == max(Int(before[at]), paste_at(tiles, skin, at)) }
 
   for tile in tiles { tile.lay(edit canvas) }
 }
@@ -136,17 +136,17 @@ fn Tile.lay(self, edit canvas: Canvas) {
   spec before = old canvas.paste
 
   claim canvas.hand == skin
-  claim every at, level in canvas.paste { level == max(Int(before[at]), @paste_at(skin, at)) }
+  claim every at, tone in canvas.paste { tone == max(Int(before[at]), @paste_at(skin, at)) }
 
   (width, height) = (canvas.hand.width, canvas.hand.height)
   run = min(tile_side, width - @place.left)
   for y in 0..min(tile_side, height - @place.top) {
-    invariant every at, level in canvas.paste {
-      level
+    invariant every at, tone in canvas.paste {
+      tone
         == max(Int(before[at]), if at / width < @place.top + y { @paste_at(skin, at) } else { 0 })
     }
 
-    canvas.lay((@place.top + y) * width + @place.left, @levels[y * tile_side..][..run])
+    canvas.lay((@place.top + y) * width + @place.left, @tones[y * tile_side..][..run])
   }
 }
 
@@ -156,9 +156,9 @@ fn Tile.on_skin(self, skin: Bitmap) -> Tile {
     result.tone(cell_of(at, skin.width)) == @paste_at(skin, at)
   }
 
-  var levels = cut(skin.pixels, skin.width, skin.height, @place).levels
-  for at, edit level in levels { level = canvas.on_skin(@levels[at], level) }
-  Tile { place: @place, levels }
+  var tones = cut(skin.pixels, skin.width, skin.height, @place).tones
+  for at, edit tone in tones { tone = canvas.on_skin(@tones[at], tone) }
+  Tile { place: @place, tones }
 }
 
 pub fn on_skin(tiles: [Tile], skin: Bitmap) -> List<Tile> {
@@ -174,27 +174,27 @@ fn cut(pixels: [u8], width: Side, height: Side, place: Place) -> Tile {
   require pixels.size == width * height
 
   claim result.place == place
-  claim every at, level in pixels {
-    cell_of(at, width).place != place or result.tone(cell_of(at, width)) == level
+  claim every at, tone in pixels {
+    cell_of(at, width).place != place or result.tone(cell_of(at, width)) == tone
   }
 
-  var levels = List.filled(tile_area, u8(0))
+  var tones = List.filled(tile_area, u8(0))
   run = min(tile_side, width - place.left)
   for y in 0..min(tile_side, height - place.top) {
-    invariant every at, level in pixels {
+    invariant every at, tone in pixels {
       cell = cell_of(at, width)
-      cell.place != place or at / width >= place.top + y or levels[cell.index] == level
+      cell.place != place or at / width >= place.top + y or tones[cell.index] == tone
     }
 
-    levels[y * tile_side..][..run].copy_from(pixels[(place.top + y) * width + place.left..][..run])
+    tones[y * tile_side..][..run].copy_from(pixels[(place.top + y) * width + place.left..][..run])
   }
 
-  Tile { place, levels }
+  Tile { place, tones }
 }
 
 // Cuts all of the canvas into tiles.
 pub fn of_canvas(canvas: Canvas) -> List<Tile> {
-  claim every at, level in canvas.paste { tone(result, cell_of(at, canvas.hand.width)) == level }
+  claim every at, paste in canvas.paste { tone(result, cell_of(at, canvas.hand.width)) == paste }
 
   (width, height) = (canvas.hand.width, canvas.hand.height)
   columns = width.ceil_div(tile_side)
@@ -203,9 +203,9 @@ pub fn of_canvas(canvas: Canvas) -> List<Tile> {
     columns * rows,
     at => cut(canvas.paste, width, height, place_of(at, columns)),
   )
-  prove every at, level in canvas.paste { tone(all, cell_of(at, width)) == level } by {
+  prove every at, paste in canvas.paste { tone(all, cell_of(at, width)) == paste } by {
     number = at / width / tile_side * columns + at % width / tile_side
-    prove all[number].tone(cell_of(at, width)) == level
+    prove all[number].tone(cell_of(at, width)) == paste
   }
 
   all
@@ -217,20 +217,20 @@ pub fn Tile.repaint(self, edit canvas: Canvas) {
   spec before = old canvas.paste
 
   claim canvas.hand == skin
-  claim every at, level in canvas.paste {
+  claim every at, tone in canvas.paste {
     cell = cell_of(at, skin.width)
-    level == if cell.place == @place { min(@tone(cell), skin.pixels[at]) } else { before[at] }
+    tone == if cell.place == @place { min(@tone(cell), skin.pixels[at]) } else { before[at] }
   }
 
   (width, height) = (canvas.hand.width, canvas.hand.height)
   run = min(tile_side, width - @place.left)
   for y in 0..min(tile_side, height - @place.top) {
-    invariant every at, level in canvas.paste {
+    invariant every at, tone in canvas.paste {
       cell = cell_of(at, width)
       is_done = cell.place == @place and at / width < @place.top + y
-      level == if is_done { min(@tone(cell), skin.pixels[at]) } else { before[at] }
+      tone == if is_done { min(@tone(cell), skin.pixels[at]) } else { before[at] }
     }
 
-    canvas.repaint((@place.top + y) * width + @place.left, @levels[y * tile_side..][..run])
+    canvas.repaint((@place.top + y) * width + @place.left, @tones[y * tile_side..][..run])
   }
 }

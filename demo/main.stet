@@ -24,15 +24,15 @@ fn palette() -> List<u8> {
 
   colors.push(vec3(0.0, 130.0, 255.0))
   colors.flat_map(
-    color => [color.x, color.y, color.z].map(level => u8(level.to_int_clamped(0, 255)))
+    color => [color.x, color.y, color.z].map(channel => u8(channel.to_int_clamped(0, 255)))
   )
 }
 
 fn colored(design: Design) -> Bitmap {
   paste = design.paste()
   Bitmap.filled_by(paste.width, paste.height, (x, y) => {
-    (skin, level) = (Int(design.skin().at(x, y)), Int(paste.at(x, y)))
-    u8((skin * skin_color + level * (paste_color - skin_color)) / 255)
+    (skin, tone) = (Int(design.skin().at(x, y)), Int(paste.at(x, y)))
+    u8((skin * skin_color + tone * (paste_color - skin_color)) / 255)
   })
 }
 

@@ -4,8 +4,8 @@ test "the demo's design stays on the hand, and leaves most of it bare" {
   design = bride.design(1.0)
   paste = design.paste().pixels
   skin = design.skin().pixels
-  for at, level in paste { expect level <= skin[at] }
-  expect skin.sum(level => Int(level)) / paste.sum(level => Int(level)) is 5..=20
+  for at, tone in paste { expect tone <= skin[at] }
+  expect skin.sum(tone => Int(tone)) / paste.sum(tone => Int(tone)) is 5..=20
 }
 
 test "a picture is saved as a PNG" {
@@ -17,7 +17,7 @@ test "a picture is saved as a PNG" {
 
 test "the demo's chains show above its mandala, and not between the rings within it" {
   paste = bride.design(2.0).paste()
-  expect paste.row(208)[112..128].any(level => level >= 128)
+  expect paste.row(208)[112..128].any(tone => tone >= 128)
 
   // This is the gap between the vine and the beads.
   for y in 250..314 {

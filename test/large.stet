@@ -22,8 +22,8 @@ fn check(is_true: Bool, rule: Str) {
 fn check_on_hand(design: Design) {
   (paste, skin) = (design.paste().pixels, design.skin().pixels)
   check(paste.has(255), "something is painted")
-  for at, level in paste {
-    check(level <= skin[at], "nothing is painted outside the hand")
+  for at, tone in paste {
+    check(tone <= skin[at], "nothing is painted outside the hand")
   }
 }
 
@@ -180,7 +180,7 @@ fn check_largest_shapes(skin: Bitmap) {
     check_on_hand(design)
     widest = Ornament.new(border, border, 1e6)
     timed("hide the hand behind a {shape}", () => design.draw(line, widest, Layer.new(100, 200.0)))
-    check(design.paste().pixels.all(level => level == 0), "nothing shows through")
+    check(design.paste().pixels.all(tone => tone == 0), "nothing shows through")
   }
 }
 
