@@ -1,7 +1,8 @@
 // Marks the places where lines are too close together to pipe.
 import ./bitmap { Bitmap }
 import ./notches { Notches }
-import ./pinches { Pair, Pixel }
+import ./pinches { Pair }
+import ./pixels { Pixel, is_covered }
 import ./pockets
 import ./points { Point }
 
@@ -104,7 +105,7 @@ fn mark_circle(edit marks: [u8], pair: Pair, paste: [u8], skin: Bitmap) {
   diameter = pair.span() + 2.0 * mark_margin
   pair.each_run((diameter * diameter).to_int_clamped(), skin, (start, end) => {
     for at in start..end {
-      is_bare_skin = pinches.is_covered(skin.pixels[at]) & (not pinches.is_covered(paste[at]))
+      is_bare_skin = is_covered(skin.pixels[at]) & (not is_covered(paste[at]))
       marks[at] = if is_bare_skin { candidate } else { 0 }
     }
   })

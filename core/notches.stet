@@ -4,7 +4,8 @@
 // this goes through that skin a run of pixels at a time, and measures each pixel's room only once.
 import parallel
 import ./bitmap { Bitmap }
-import ./pinches { Pair, Pixel, is_covered }
+import ./pinches { Pair }
+import ./pixels { Pixel, is_covered }
 
 // How far a notch may spread past the sides of its pinch, in pixels, for the stair steps of its
 // walls.

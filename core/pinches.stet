@@ -5,24 +5,12 @@
 // pixels along one line, or on the arms of a square crossing, whose circle takes in the crossing.
 // They also face each other across a hairline, which at a slant has no room for any such circle.
 import parallel
-import vectors { vec2 }
 import ./bitmap { Bitmap }
+import ./pixels { Pixel, is_covered }
 import ./points { Point }
-
-// Whether a pixel counts as paste, or as skin: it does if it's at least half covered.
-pub fn is_covered(tone: u8) -> Bool { tone >= 128 }
 
 pub spec fn is_bare_skin(paste: [u8], skin: Bitmap, at: Int) -> Bool {
   paste.get(at) is some(0..=127) and skin.pixels.get(at) is some(128..=255)
-}
-
-pub data Pixel { x: Int, y: Int }
-
-pub fn Pixel.center(self) -> Point { vec2(F64(@x), F64(@y)) + 0.5 }
-
-pub fn Pixel.distance_squared(self, other: Pixel) -> Int {
-  (dx, dy) = (other.x - @x, other.y - @y)
-  dx * dx + dy * dy
 }
 
 // `to` comes after `from` in reading order.

@@ -1,7 +1,8 @@
 // Bare skin that paste closes in on all sides.
 import vectors { vec2 }
 import ./bitmap { Bitmap }
-import ./pinches { Pixel, is_covered }
+import ./pinches
+import ./pixels { Pixel, is_covered }
 import ./points { Point }
 
 // Bare skin with paste all round it, such as a cell of a net. No two of its sides need face each

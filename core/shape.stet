@@ -1,6 +1,6 @@
 // What a motif hides: its paste, and the bare skin that its paste shuts in.
 import ./bitmap { Bitmap }
-import ./pinches { Pixel, is_covered }
+import ./pixels { Pixel, is_covered }
 import ./strip { Part }
 
 // Returns a picture of the shape, which is 255 within it and 0 outside.

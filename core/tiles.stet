@@ -4,7 +4,7 @@ import ./bitmap { Bitmap, Side }
 import ./canvas { Canvas }
 import ./fill { Fill }
 import ./patch { Area, Patch, Samples, tile_side }
-import ./pinches
+import ./pixels { is_covered }
 
 // A patch that reaches a tile, or none for the fill. The tiles are numbered in rows from the top
 // left.
@@ -93,7 +93,7 @@ fn add_visits(edit visits: List<Visit>, patch: Int?, area: Area, columns: Int) {
 simd fn harden(edit pixels: [Samples]) {
   for edit samples in pixels {
     for edit tone in samples {
-      tone = if pinches.is_covered(tone) { 255 } else { 0 }
+      tone = if is_covered(tone) { 255 } else { 0 }
     }
   }
 }
