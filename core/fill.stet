@@ -1,7 +1,7 @@
 // The inside of a filled band. It goes into the same samples as the band's shape, so that there's
 // no crack between them.
 import vectors { vec2 }
-import ./hand { Crossing, lines_per_row, steps_per_pixel }
+import ./crossings { Crossing, lines_per_row, steps_per_pixel }
 import ./patch { Area, Samples, sample_x, sample_y, tile_side }
 import ./points { Point }
 
@@ -17,25 +17,13 @@ pub fn Fill.new(outlines: [List<Point>], bounds: Area) -> Fill {
   origin = vec2(F64(area.left), F64(area.top))
   var lines = List.filled(height * lines_per_row, List<Crossing>())
   for outline in outlines {
-    for at, line in hand.crossings_by_line(outline.map(point => point - origin), width, height) {
-      lines[at].extend(ins_and_outs(line))
+    for at, line in crossings.by_line(outline.map(point => point - origin), width, height) {
+      lines[at].extend(line)
     }
   }
 
-  for edit line in lines { line = ins_and_outs(line.sorted_by(crossing => crossing.at)) }
+  for edit line in lines { crossings.keep_ins_and_outs(edit line) }
   Fill { area, lines }
-}
-
-// Keeps the crossings where a line goes in (1) or comes out (-1).
-fn ins_and_outs(line: [Crossing]) -> List<Crossing> {
-  var kept = List<Crossing>(), winding = 0
-  for crossing in line {
-    entering = Int(winding + crossing.winding != 0) - Int(winding != 0)
-    winding += crossing.winding
-    if entering != 0 { kept.push(Crossing { at: crossing.at, winding: entering }) }
-  }
-
-  kept
 }
 
 // Whether all of a tile is inside, as most of a large fill's are.
