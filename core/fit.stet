@@ -1,7 +1,7 @@
 // Divides a stretch of a band into whole repeats. Lengths here are whole numbers of ticks, so that
 // the repeats add up exactly.
 
-pub const ticks_per_pixel = 256.0
+pub const ticks_per_pixel = 256
 
 // The lengths that the pieces would have if nothing were stretched. The head and the tail are what
 // the stretch begins and ends with: an end piece, half of a corner piece, or nothing.
@@ -103,5 +103,5 @@ fn even_cuts(start: Size, length: Size, count: Size) -> List<Int> {
 
 // Any length takes at least a tick.
 pub fn to_ticks(pixels: F64) -> Size {
-  (pixels * ticks_per_pixel).ceil().to_int(0, 1 << 56) else panic("a length is finite")
+  (pixels * F64(ticks_per_pixel)).ceil().to_int(0, 1 << 56) else panic("a length is finite")
 }

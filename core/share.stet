@@ -1,5 +1,5 @@
 // Shares a band's count of repeats among its stretches. Lengths here are in ticks.
-import ./fit { Lengths }
+import ./fit { Lengths, ticks_per_pixel }
 
 const most_count = 1000
 
@@ -18,11 +18,9 @@ pub BadCount is Shown {
   }
 }
 
-const pixel = 256
-
 // A miter reaches a little far, and lengths are rounded. Allowing a stretch this much keeps those
 // from refusing a count that fits exactly by a ruler.
-const slack = pixel / 16
+const slack = ticks_per_pixel / 16
 
 // What's between a stretch's head and its tail. If it's `is_cramped`, they share it when there's no
 // count.
@@ -36,7 +34,7 @@ pub fn Room.within(length: Size, natural: Lengths) -> Room {
 }
 
 // Each repeat needs a pixel.
-pub fn Room.most(self) -> Int { (@length + slack) / pixel }
+pub fn Room.most(self) -> Int { (@length + slack) / ticks_per_pixel }
 
 // With no repeat, the head and the tail would have to grow to meet.
 pub fn Room.least(self) -> Int {
