@@ -55,11 +55,12 @@ pub fn render(stroke: Stroke, width: Side, height: Side) -> List<Tile> {
 
   shapes = parallel.map(Part.all, part => {
     is_used = pieces.any(piece => piece.part == part)
-    if is_used { shape_sizes(stroke, part, pieces) } else { Sizes { rows: [] } }
+    if is_used { shape_sizes(stroke, part, pieces) } else { none }
   })
 
   patches = pieces.flat_map(piece => {
-    piece.quads.filter_map(quad => Patch.new(quad, shapes[Int(piece.part)], bounds))
+    sizes = shapes[Int(piece.part)] else panic("each part that's used has a shape")
+    piece.quads.filter_map(quad => Patch.new(quad, sizes, bounds))
   })
 
   fill = if stroke.line.is_filled { inside(stroke, pieces, shift, bounds) } else { none }

@@ -7,8 +7,7 @@ import ./share { BadCount, Count }
 import ./strip { Band, Part, Piece, Plan }
 import ./texture { Sizes }
 
-// `end` is empty if there's no end motif.
-pub type Ornament { internal motifs: Frozen<Motifs>, border: Sizes, corner: Sizes, end: Sizes }
+pub type Ornament { internal motifs: Frozen<Motifs>, border: Sizes, corner: Sizes, end: Sizes? }
 
 // The motifs as they were given. They take a sixteenth of the memory that their Sizes do, so a
 // design can keep them for each band.
@@ -49,7 +48,7 @@ pub fn Ornament.new(
     motifs: Frozen.of(Motifs { band, border, corner, end }),
     border: texture.at_every_size(border),
     corner: texture.at_every_size(corner),
-    end: end.map(motif => texture.at_every_size(motif)) else Sizes { rows: [] },
+    end: end.map(motif => texture.at_every_size(motif)),
   }
 }
 
@@ -113,6 +112,6 @@ fn Ornament.sizes(self, part: Part) -> read Sizes {
   match part {
     :border => @border
     :corner => @corner
-    :end => @end
+    :end => @end else panic("there's no end piece without an end motif")
   }
 }
