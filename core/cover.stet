@@ -102,10 +102,12 @@ fn length_of(piece: Piece) -> F64 {
 // slivers between the two, so the band's own middle line is filled as well.
 fn inside(stroke: Stroke, shifted: [Piece], shift: Point, bounds: Area) -> Fill {
   outline = kept.part_of(stroke.line, stroke.motifs.band.width).stretches(corners: [])[0]
-  middle = shifted.flat_map(piece => {
-    is_diamond = piece.part is :corner and piece.quads.size == 1
-    piece.quads.map(quad => quad.places[0].mix(quad.places[if is_diamond { 2 } else { 3 }], 0.5))
-  })
+  Fill.new([outline.map(point => point + shift), shifted.flat_map(middle_line)], bounds)
+}
 
-  Fill.new([outline.map(point => point + shift), middle], bounds)
+// Where the middle of the band enters each quadrilateral. A diamond is turned to point outward, so
+// the band doesn't enter it by an edge, but runs to its center.
+fn middle_line(piece: Piece) -> List<Point> {
+  opposite = if piece.is_diamond() { 2 } else { 3 }
+  piece.quads.map(quad => quad.places[0].mix(quad.places[opposite], 0.5))
 }

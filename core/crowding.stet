@@ -18,11 +18,12 @@ pub data Spot { at: Point, gap: F64 }
 const mark_margin = 0.9
 
 // Lines that join are meant to touch. So the notch between them is only crowded if it's too narrow
-// for longer than twice the least gap, which it is if they meet at less than about 20°. That alone
-// would let a coarse cone pass any slot, so a notch can't be much deeper than its own gap either.
+// for longer than twice the least gap. An exact wedge is, if they meet at less than 28°, where it
+// widens by one pixel in two. But pixels blunt its tip, so at 20° only some are found to be.
 //
-// Pixels can take nearly 4 off the depth of a slot that's 2 by 10, which has to be crowded. They
-// also add to that of a wedge's tip, so no gap counts as less than 2.
+// That alone would let a coarse cone pass any slot, so a notch can't be much deeper than its own
+// gap either. Pixels can take nearly 4 off the depth of a slot that's 2 by 10, which has to be
+// crowded. They also add to that of a wedge's tip, so no gap counts as less than 2.
 fn deepest_notch(gap: F64, least_gap: F64) -> F64 { min(2.0 * least_gap, 3.0 * max(gap, 2.0)) }
 
 // A mark starts as a candidate. It's kept once its patch is known to be more than a notch, and

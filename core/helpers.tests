@@ -5,7 +5,7 @@ import ./guide { Guide }
 import ./ornament { Ornament }
 import ./patch { tile_side }
 import ./points { Point }
-import ./strip { Part }
+import ./strip { Part, Piece }
 import ./tiles { Place, Tile, tile_area }
 import ./track { Track }
 
@@ -166,3 +166,5 @@ pub fn tile_by(place: Place, pixel: fn(Int, Int) -> u8) -> Tile {
 pub fn whole_track(line: Guide) -> Track {
   if line.is_closed { Track.closed(line.points) } else { Track.open(line.points) }
 }
+
+pub fn is_diamond(piece: Piece) -> Bool { piece.part is :corner and piece.quads.size == 1 }

@@ -16,6 +16,10 @@ pub type Part = border | corner | end
 // One whole motif, bent into place.
 pub data Piece { part: Part, quads: List<Quad> }
 
+// A mitered corner piece has a quadrilateral on each side of its miter. So one that has just one is
+// a hairpin's diamond.
+internal fn Piece.is_diamond(self) -> Bool { @part is :corner and @quads.size == 1 }
+
 // The four corners of a quadrilateral go clockwise, from the left end of the edge that the band
 // enters by. `in_motif` says what each shows, from (0, 0) at the motif's top left to (1, 1).
 pub data Quad { places: [Point; 4], in_motif: [Point; 4] }

@@ -1,6 +1,6 @@
 import math { pi }
 import random
-import ./helpers { elbow, heading, path, ring, scattered, traced }
+import ./helpers { elbow, heading, is_diamond, path, ring, scattered, traced }
 import ./track { Track }
 
 const plain = Band { width: 20.0, repeat_length: 30.0, end_length: none, corner_angle: pi }
@@ -90,8 +90,6 @@ test "a band tapers into a tight bend, and has its full width away from it" {
   }
 }
 
-fn Piece.is_diamond(self) -> Bool { @part is :corner and @quads.size == 1 }
-
 // Where a corner of the motif has gone.
 fn Piece.place_of(self, x: F64, y: F64) -> Point {
   for quad in @quads {
@@ -121,7 +119,7 @@ test "every bend that's sharper than the angle gets a corner piece, and the band
 test "a line that doubles back gets a diamond, and not a spike" {
   turn = each(160.0, 180.0, -170.0)
   pieces = lay_out(Guide.open(elbow(Point.zero(), 90.0, turn)), cornered)
-  diamond = pieces.first_where(piece => piece.is_diamond()) else panic("there's a diamond")
+  diamond = pieces.first_where(piece => is_diamond(piece)) else panic("there's a diamond")
   outward = (heading(0.0) - heading(turn)).normalize_or_zero()
   expect (diamond.place_of(1.0, 0.0) - outward * 14.142).length() < 0.01
 }
@@ -176,7 +174,7 @@ test "on any line, motifs are whole, join without a crack and never fold" (seed:
 
   for at in 1..pieces.size + Int(guide.is_closed) {
     (before, after) = (pieces[at - 1], pieces[at % pieces.size])
-    expect before.is_diamond() or after.is_diamond() or are_joined(before.last(), after.first())
+    expect is_diamond(before) or is_diamond(after) or are_joined(before.last(), after.first())
   }
 }
 
@@ -272,7 +270,7 @@ fn is_beside_bend(track: Track, index: Int, reach: F64) -> Bool {
 // The middle of a corner piece's miter, or of its diamond.
 fn Piece.vertex(self) -> Point {
   places = @first().places
-  places[2].mix(places[if @is_diamond() { 0 } else { 1 }], 0.5)
+  places[2].mix(places[if is_diamond(self) { 0 } else { 1 }], 0.5)
 }
 
 test "on any line, each sharp bend has one corner piece, and nothing else has any" (seed: u32) {
