@@ -2,14 +2,9 @@ import math { tau }
 import random
 import vectors { vec2 }
 import ./core/helpers {
-  elbow, heading, path, penned, ring, rounded, scattered, shaken, squares, traced,
+  elbow, entry, exit, heading, parts, path, penned, repeats, ring, rounded, scattered, traced,
 }
-
-fn flat(tone: u8) -> Bitmap { Bitmap.new(1, 1, [tone]) }
-
-fn solid(tone: u8, width: F64) -> Ornament { Ornament.new(flat(tone), flat(tone), width) }
-
-fn blank(side: Int) -> Design { Design.new(Bitmap.filled_by(side, side, (_, _) => 255)) }
+import ./tests/common { blank, corners, flat, shaken, solid, squares }
 
 fn drawn(take design: Design, line: Guide, style: Ornament) -> Bitmap {
   design.draw(line, style)
@@ -41,7 +36,7 @@ test "a ring shows a whole number of dashes, with the motif's top on the outside
 
 test "a solid ring has no seam, and each pixel of its edges is covered in proportion" {
   center = vec2(33.3, 34.7)
-  paste = drawn(blank(70), Guide.closed(ring(center, 25.0, 200)), solid(255, 9.0))
+  paste = drawn(blank(70), Guide.closed(ring(center, 25.0, 200)), solid(9.0))
   for y in 0..70 {
     for x in 0..70 {
       depth = 4.5 - ((vec2(F64(x), F64(y)) + 0.5 - center).length() - 25.0).abs()
@@ -56,7 +51,7 @@ test "a solid ring has no seam, and each pixel of its edges is covered in propor
 test "there's no crack at a corner" {
   turn = each(20.0, -60.0, 90.0, 135.0, -150.0, 175.0)
   vertex = vec2(35.2, 35.4)
-  paste = drawn(blank(70), Guide.open(elbow(vertex, 34.0, turn)), solid(255, 12.0))
+  paste = drawn(blank(70), Guide.open(elbow(vertex, 34.0, turn)), solid(12.0))
   for way in [heading(180.0), heading(turn)] {
     for distance in 0..30 {
       point = vertex + way * F64(distance)
@@ -74,7 +69,7 @@ test "the rails of a long border stay apart on a short line" {
 
 test "a band that crosses itself is no darker there" {
   loop_line = Guide.open(path([2.0, 20.0, 50.0, 20.0, 50.0, 50.0, 20.0, 50.0, 20.0, 2.0]))
-  paste = drawn(blank(60), loop_line, solid(100, 8.0))
+  paste = drawn(blank(60), loop_line, solid(8.0, tone: 100))
   expect paste.at(20, 20) == 100 and paste.pixels.max() == 100
 }
 
@@ -160,16 +155,6 @@ fn piped(line: Guide, width: F64, degrees: F64) -> List<Piece> {
   Ornament.new(border, flat(255), width, corner_degrees: degrees).lay_out(line)
 }
 
-fn repeats(pieces: [Piece]) -> Int { pieces.count(piece => piece.part is :border) }
-
-// The middle of each corner piece's miter, or of its diamond.
-fn corners(pieces: [Piece]) -> List<Point> {
-  pieces.filter(piece => piece.part is :corner).map(piece => {
-    places = piece.quads[0].places
-    places[2].mix(places[if piece.quads.size == 1 { 0 } else { 1 }], 0.5)
-  })
-}
-
 fn is_as_wide_as(pieces: [Piece], width: F64) -> Bool {
   pieces.all(piece => piece.quads.all(quad => {
     [a, b, c, d] = quad.places
@@ -181,7 +166,7 @@ test "a thin band is even along a straight line that's traced with a mouse" {
   line = rounded(List.filled_by(251, k => vec2(0.8, 0.6) * F64(k) + 20.0))
   pieces = piped(Guide.open(line), 4.0, 50.0)
   expect corners(pieces).size == 0
-  expect repeats(pieces) is 41..=43 and is_as_wide_as(pieces, 3.6)
+  expect repeats(pieces).size is 41..=43 and is_as_wide_as(pieces, 3.6)
 }
 
 test "a band is even round a ring that's traced with a mouse" {
@@ -189,7 +174,7 @@ test "a band is even round a ring that's traced with a mouse" {
     each((5.0, 50.0, 82, 86), (10.0, 30.0, 41, 43), (20.0, 50.0, 21, 21))
   pieces = piped(Guide.closed(rounded(ring(vec2(150.0, 150.0), 100.0, 720))), width, degrees)
   expect corners(pieces).size == 0
-  expect fewest <= repeats(pieces) <= most and is_as_wide_as(pieces, 0.9 * width)
+  expect fewest <= repeats(pieces).size <= most and is_as_wide_as(pieces, 0.9 * width)
 }
 
 test "a thin band has four corners on a square that's traced with a mouse" {
@@ -233,7 +218,7 @@ test "a thin band follows small shapes that have no mouse's steps" {
 
   // Whole pixels that are far apart are vertices, so the band stays close to this one.
   bend = piped(Guide.open(path([20.0, 20.0, 120.0, 20.0, 120.0, 120.0])), 4.0, 90.0)
-  middles = bend.flat_map(piece => piece.quads).map(quad => quad.places[0].mix(quad.places[3], 0.5))
+  middles = bend.flat_map(piece => piece.quads).map(entry)
   expect middles.any(middle => (middle - vec2(120.0, 20.0)).length() < 0.75)
 }
 
@@ -286,9 +271,9 @@ fn expect_rounding_is_hidden(edit rng: random.Rng, line: [Point], width: F64) {
   expect corners(pieces).size == 0
   if width < 3.0 { return }
 
-  exact = repeats(piped(Guide.open(line), width, degrees))
+  exact = repeats(piped(Guide.open(line), width, degrees)).size
   expect is_as_wide_as(pieces, 0.9 * width)
-  expect F64((repeats(pieces) - exact).abs()) <= max(0.03 * F64(exact), 1.0)
+  expect F64((repeats(pieces).size - exact).abs()) <= max(0.03 * F64(exact), 1.0)
 }
 
 test "rounding a gentle line makes no corner, and keeps a band's width and repeats" (seed: u32) {
@@ -348,9 +333,9 @@ fn has_corners_at(pieces: [Piece], vertices: [Point], slack: F64) -> Bool {
 test "a slip of the pen before the tip of a V adds no corner piece" {
   slip = each(path([190.05, 100.0, 189.95, 100.0]), path([191.0, 100.0, 190.0, 100.0]))
   line = path([20.0, 100.0]) + slip + path([200.0, 100.0, 60.0, 220.0])
-  pieces = solid(255, 40.0).lay_out(Guide.open(each(line, line.reversed())))
+  pieces = solid(40.0).lay_out(Guide.open(each(line, line.reversed())))
   expect has_corners_at(pieces, path([200.0, 100.0]), 1e-6)
-  expect is_as_wide_as(pieces.filter(piece => piece.part is :border), 36.0)
+  expect is_as_wide_as(repeats(pieces), 36.0)
 }
 
 // A line that turns by each of some angles, with legs of these lengths between them. Its first and
@@ -419,10 +404,10 @@ test "a bend that's too near an end to be a corner doesn't make one of the leg b
 
 test "two traced corners each get a piece, and the short leg between them doesn't" {
   vertices = path([20.0, 20.0, 100.0, 20.0, 100.0, 28.0, 20.0, 28.0])
-  expect has_corners_at(solid(255, 3.0).lay_out(Guide.open(traced(vertices))), vertices[1..3], 1e-6)
+  expect has_corners_at(solid(3.0).lay_out(Guide.open(traced(vertices))), vertices[1..3], 1e-6)
   wide = path([20.0, 20.0, 100.0, 20.0, 100.0, 33.0, 20.0, 33.0])
   for line in [wide, penned(wide, 0.5)] {
-    expect has_corners_at(solid(255, 40.0).lay_out(Guide.open(line)), wide[1..3], 1e-6)
+    expect has_corners_at(solid(40.0).lay_out(Guide.open(line)), wide[1..3], 1e-6)
   }
 }
 
@@ -430,12 +415,12 @@ test "a small square and a battlement have all their corners when they're traced
   square = path([20.0, 20.0, 28.0, 20.0, 28.0, 28.0, 20.0, 28.0])
   frame = traced(square + square[..1])
   for line in [frame, frame[..frame.size - 1]] {
-    expect has_corners_at(solid(255, 3.0).lay_out(Guide.closed(line)), square, 1e-6)
+    expect has_corners_at(solid(3.0).lay_out(Guide.closed(line)), square, 1e-6)
   }
 
   teeth = List.filled_by(34, k => vec2(20.0 + 8.0 * F64((k + 1) / 2), 28.0 - 8.0 * F64(k / 2 % 2)))
   expect teeth[33] == vec2(156.0, 28.0)
-  expect has_corners_at(solid(255, 3.0).lay_out(Guide.open(traced(teeth))), teeth[1..33], 1e-6)
+  expect has_corners_at(solid(3.0).lay_out(Guide.open(traced(teeth))), teeth[1..33], 1e-6)
 }
 
 test "bends that are 2 pixels more than a reach apart each get a piece, however they're drawn" (
@@ -483,7 +468,9 @@ fn spiral(degrees: Size, growth: F64 = 0.0) -> List<Point> {
 
 fn closed_band(line: [Point]) -> List<Piece> { piped(Guide.closed(line), 40.0, 50.0) }
 
-fn corners_and_repeats(pieces: [Piece]) -> (Int, Int) { (corners(pieces).size, repeats(pieces)) }
+fn corners_and_repeats(pieces: [Piece]) -> (Int, Int) {
+  (corners(pieces).size, repeats(pieces).size)
+}
 
 test "a ring that's drawn past its start is even, whether or not it misses it" {
   wide = spiral(375, growth: 1.0 / 30.0)
@@ -516,8 +503,8 @@ fn distance_to(line: [Point], point: Point) -> F64 {
 // Each repeat begins within `slack` of the line that's kept, but for the miss near the join.
 fn expect_band_follows(pieces: [Piece], kept: [Point], width: F64, slack: F64) {
   miss = (kept[kept.size - 1] - kept[0]).length()
-  for piece in pieces.filter(piece => piece.part is :border) {
-    middle = piece.quads[0].places[0].mix(piece.quads[0].places[3], 0.5)
+  for piece in repeats(pieces) {
+    middle = entry(piece.quads[0])
     is_near_join = (middle - kept[0]).length() < 3.0 * width + miss + slack
     expect distance_to(kept, middle) <= slack + if is_near_join { miss } else { 0.0 }
   }
@@ -566,7 +553,7 @@ test "any ring that's drawn past its start is even, and stays where it was drawn
   pieces = piped(Guide.closed(line), width, 30.0)
   expect corners(pieces).size == 0 and is_as_wide_as(pieces, 0.9 * width)
   natural = (radius + miss / 2.0) * tau / (1.5 * width)
-  expect F64(repeats(pieces)).is_near(natural, 0.5 + 0.02 * natural)
+  expect F64(repeats(pieces).size).is_near(natural, 0.5 + 0.02 * natural)
   expect_band_follows(pieces, kept, width, slack: if tool is :mouse { 1.5 } else { width / 40.0 })
 }
 
@@ -619,8 +606,6 @@ fn tipped(line: [Point], width: F64 = 30.0, degrees: F64 = 50.0) -> List<Piece> 
   Ornament.new(border, flat(255), width, flat(255), degrees).lay_out(Guide.open(line))
 }
 
-fn parts(pieces: [Piece]) -> Text { pieces.map(piece => piece.part.name).join(" ") }
-
 test "a hook at either end of a line is dropped" {
   hooked = path([50.0, 100.0, 350.0, 100.0, 346.0, 103.0])
   pieces = tipped(hooked)
@@ -643,8 +628,7 @@ test "a long last leg is no hook" {
 // Where the middle of a band begins and ends.
 fn ends_of(pieces: [Piece]) -> [Point; 2] {
   quads = pieces.flat_map(piece => piece.quads)
-  (first, last) = (quads[0].places, quads[quads.size - 1].places)
-  [first[0].mix(first[3], 0.5), last[1].mix(last[2], 0.5)]
+  [entry(quads[0]), exit(quads[quads.size - 1])]
 }
 
 // A place that's `length` from the end of a straight line, after turning to one side or the other.
@@ -707,7 +691,7 @@ test "any hook that's traced with a mouse leaves an even band, which ends at the
 
 test "a hook is dropped though the pen rests at its end" {
   line = shaken(path([20.0, 100.0, 180.0, 100.0, 177.5, 101.5]), each(12, 1000), vec2(0.2, 0.0))
-  (style, is_backward) = (solid(255, 20.0), each(false, true))
+  (style, is_backward) = (solid(20.0), each(false, true))
   pieces = style.lay_out(Guide.open(if is_backward { line.reversed() } else { line }))
   expect corners_and_repeats(pieces) == (0, 8) and is_as_wide_as(pieces, 20.0)
   expect pieces
@@ -716,7 +700,7 @@ test "a hook is dropped though the pen rests at its end" {
 
 test "a ring closes where it passes its start, though the pen rests after that" {
   line = List.filled_by(381, degrees => heading(F64(degrees) - 90.0) * 60.0 + 100.0)
-  style = solid(255, 20.0)
+  style = solid(20.0)
   pieces = style.lay_out(Guide.closed(shaken(line, each(200, 1000), vec2(0.3, 0.0))))
   expect corners_and_repeats(pieces) == (0, 19) and is_as_wide_as(pieces, 19.999)
   expect pieces == style.lay_out(Guide.closed(line))
@@ -807,7 +791,7 @@ test "a shape that's ended on its first point is kept whole, though the pen rest
 test "neither a hook nor what's drawn past a start is painted" {
   square = path([10.0, 20.0, 60.0, 20.0, 60.0, 60.0, 10.0, 60.0])
   (past, hooked) = (square + path([10.0, 5.0]), square + path([12.0, 62.0]))
-  style = solid(255, 12.0)
+  style = solid(12.0)
   expect drawn(blank(70), Guide.closed(past), style)
     == drawn(blank(70), Guide.closed(square), style)
   expect drawn(blank(70), Guide.open(hooked), style) == drawn(blank(70), Guide.open(square), style)
@@ -816,7 +800,7 @@ test "neither a hook nor what's drawn past a start is painted" {
 // Paints a line that's 4 pixels wide.
 fn draw_bar(edit design: Design, middle: Point, degrees: F64, length: F64 = 50.0) {
   half = heading(degrees) * length / 2.0
-  design.draw(Guide.open([middle - half, middle + half]), solid(255, 4.0))
+  design.draw(Guide.open([middle - half, middle + half]), solid(4.0))
 }
 
 test "parallel lines are marked all along if they're a pixel too close, and not with a pixel to spare" (
@@ -901,7 +885,7 @@ test "the cells of a net are marked if they're too small" {
 test "the ends of a small curl are marked if they nearly meet" {
   var design = blank(40)
   curl = List.filled_by(61, k => vec2(20.2, 20.4) + heading(15.0 + 5.5 * F64(k)) * 4.5)
-  design.draw(Guide.open(curl), solid(255, 3.0))
+  design.draw(Guide.open(curl), solid(3.0))
   expect design.crowding(4.0).spots.size == 1
 }
 
@@ -951,7 +935,7 @@ test "lines are only crowded if they're at least half covered, and never for a l
   (tone, expected) = each((u8(128), 1), (127, 0))
   var design = blank(200)
   for y in [94.0, 106.0] {
-    design.draw(Guide.open(path([20.0, y, 180.0, y])), solid(tone, 10.0))
+    design.draw(Guide.open(path([20.0, y, 180.0, y])), solid(10.0, tone: tone))
   }
 
   expect design.crowding(6.0).spots.size == expected and design.crowding(0.0).spots.is_empty()
@@ -1081,7 +1065,7 @@ test "an odd line that's filled only ever hides what's behind it" (
 
   style = Ornament.new(flat(130), flat(130), width.pixels, flat(130), angle.degrees)
   var design = blank(10)
-  design.draw(Guide.open(path([0.0, 5.0, 10.0, 5.0])), solid(200, 10.0))
+  design.draw(Guide.open(path([0.0, 5.0, 10.0, 5.0])), solid(10.0, tone: 200))
   design.draw(guide, style, Layer(1, clearance.pixels))
   alone = drawn(blank(10), guide, style).pixels
   for at, tone in design.paste().pixels {

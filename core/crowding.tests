@@ -1,6 +1,6 @@
 import random
 import vectors { vec2 }
-import ./helpers { heading, scattered }
+import ./helpers { all_skin, heading, scattered }
 
 test "two dots of any size are marked if they nearly touch, and only then" (seed: u32) {
   var rng = random.new(seed)
@@ -19,8 +19,6 @@ test "two dots of any size are marked if they nearly touch, and only then" (seed
   expect found.spots.size == 1 and found.spots[0].gap.is_near(gap, 1.0)
   expect found.marks.at(between.x.to_int_clamped(), between.y.to_int_clamped()) == 255
 }
-
-fn all_skin(side: Int) -> Bitmap { Bitmap.filled_by(side, side, (_, _) => 255) }
 
 // Paste everywhere but in a wedge of bare skin, which opens from its tip in the direction `way`.
 fn wedge(side: Int, tip: Point, way: F64, degrees: F64) -> Bitmap {

@@ -2,10 +2,9 @@ import random
 import vectors { vec2 }
 import ./bitmap { Bitmap }
 import ./guide { Guide }
-import ./ornament { Ornament }
 import ./patch { tile_side }
 import ./points { Point }
-import ./strip { Part, Piece }
+import ./strip { Part, Piece, Quad }
 import ./tiles { Place, Tile, tile_area }
 import ./track { Track }
 
@@ -60,17 +59,6 @@ pub fn penned(line: [Point], spacing: F64) -> List<Point> {
   recorded
 }
 
-// A line whose pen then goes to one side of its last point and back, by turns.
-pub fn shaken(line: [Point], count: Size, side: Point) -> List<Point> {
-  line + List.filled_by(count, k => line[line.size - 1] + side * F64(1 - k % 2))
-}
-
-// An ornament whose motifs are solid and 40 by 40.
-pub fn squares(width: F64) -> Ornament {
-  square = Bitmap.filled_by(40, 40, (_, _) => 255)
-  Ornament.new(square, square, width)
-}
-
 // How far from `from` to `to` is nearest to a point, as a share of the way that's at least `least`.
 pub fn nearest_share(from: Point, to: Point, point: Point, least: F64 = 0.0) -> F64 {
   if from == to { return 1.0 }
@@ -107,6 +95,8 @@ pub fn cuts(tones: [u8]) -> List<Int> {
 
   found
 }
+
+pub fn all_skin(side: Int) -> Bitmap { Bitmap.filled_by(side, side, (_, _) => 255) }
 
 // Returns the paste and the skin. A # is paste, a dot is bare skin, and a space is outside the
 // hand.
@@ -168,3 +158,26 @@ pub fn whole_track(line: Guide) -> Track {
 }
 
 pub fn is_diamond(piece: Piece) -> Bool { piece.part is :corner and piece.quads.size == 1 }
+
+pub fn parts(pieces: [Piece]) -> Text { pieces.map(piece => piece.part.name).join(" ") }
+
+pub fn repeats(pieces: [Piece]) -> List<Piece> { pieces.filter(piece => piece.part is :border) }
+
+// The repeats before each corner piece, and then those after the last.
+pub fn repeats_by_stretch(pieces: [Piece]) -> List<List<Piece>> {
+  pieces.split_where(piece => piece.part is :corner).map(stretch => repeats(stretch))
+}
+
+// Where the middle of the band enters and leaves a quadrilateral.
+pub fn entry(quad: Quad) -> Point { quad.places[0].mix(quad.places[3], 0.5) }
+pub fn exit(quad: Quad) -> Point { quad.places[1].mix(quad.places[2], 0.5) }
+
+pub fn length_of(piece: Piece) -> F64 {
+  piece.quads.sum(quad => (exit(quad) - entry(quad)).length())
+}
+
+// The middle of a corner piece's miter, or of its diamond.
+pub fn middle_of_corner(piece: Piece) -> Point {
+  places = piece.quads[0].places
+  places[2].mix(places[if is_diamond(piece) { 0 } else { 1 }], 0.5)
+}

@@ -1,13 +1,14 @@
 import math { pi }
 import random
-import ./helpers { elbow, heading, is_diamond, path, ring, scattered, traced }
+import ./helpers {
+  elbow, entry, exit, heading, is_diamond, length_of, middle_of_corner, parts, path,
+  repeats_by_stretch, ring, scattered, traced,
+}
 import ./track { Track }
 
 const plain = Band { width: 20.0, repeat_length: 30.0, end_length: none, corner_angle: pi }
 const tipped = Band { ..plain, end_length: 10.0 }
 const cornered = Band { ..tipped, corner_angle: pi / 4.0 }
-
-fn parts(pieces: [Piece]) -> Text { pieces.map(piece => piece.part.name).join(" ") }
 
 fn is_at(point: Point, x: F64, y: F64) -> Bool { (point - vec2(x, y)).length() < 0.01 }
 
@@ -267,12 +268,6 @@ fn is_beside_bend(track: Track, index: Int, reach: F64) -> Bool {
   })
 }
 
-// The middle of a corner piece's miter, or of its diamond.
-fn Piece.vertex(self) -> Point {
-  places = @first().places
-  places[2].mix(places[if is_diamond(self) { 0 } else { 1 }], 0.5)
-}
-
 test "on any line, each sharp bend has one corner piece, and nothing else has any" (seed: u32) {
   var rng = random.new(seed)
   (drawn, band) = (any_guide(edit rng), any_band(edit rng))
@@ -287,7 +282,8 @@ test "on any line, each sharp bend has one corner piece, and nothing else has an
   for at, piece in pieces {
     // A closed band starts just after its first corner.
     index = proposed[(at + Int(track.is_closed)) % proposed.size]
-    expect (piece.vertex() - track.points[index]).length() < 1e-9 + plain_miss(track).length()
+    expect (middle_of_corner(piece) - track.points[index]).length()
+      < 1e-9 + plain_miss(track).length()
   }
 
   bends = List.filled_by(track.points.size, index => plain_bend(track, index, reach))
@@ -300,17 +296,6 @@ test "on any line, each sharp bend has one corner piece, and nothing else has an
       expect has_piece or is_beside_bend(track, index, reach)
     }
   }
-}
-
-// Where the middle of the band enters and leaves a quadrilateral.
-fn Quad.entry(self) -> Point { @places[0].mix(@places[3], 0.5) }
-fn Quad.exit(self) -> Point { @places[1].mix(@places[2], 0.5) }
-
-// The repeats between one corner piece and the next, for each stretch.
-fn repeats_by_stretch(pieces: [Piece]) -> List<List<Piece>> {
-  pieces
-    .split_where(piece => piece.part is :corner)
-    .map(stretch => stretch.filter(piece => piece.part is :border))
 }
 
 // The rule for how many repeats fill the room between two caps, which together are `caps` long.
@@ -354,14 +339,12 @@ test "on any line, each stretch is cut equally into the nearest number of repeat
     // Repeats may differ by a tick, and the longer ones come first.
     slack = (3.0 + F64(count) / 4.0) * tick
     for k, piece in found[at] {
-      for (place, done) in [(piece.first().entry(), k), (piece.last().exit(), k + 1)] {
+      for (place, done) in [(entry(piece.first()), k), (exit(piece.last()), k + 1)] {
         expect (place - spine.point(caps[at] + room * F64(done) / F64(count))).length() < slack
       }
     }
   }
 }
-
-fn Piece.length(self) -> F64 { @quads.sum(quad => (quad.exit() - quad.entry()).length()) }
 
 test "each straight leg has the repeats that a ruler says, all of one length" (seed: u32) {
   var rng = random.new(seed)
@@ -380,10 +363,10 @@ test "each straight leg has the repeats that a ruler says, all of one length" (s
 
   found = repeats_by_stretch(lay_out(Guide.open(line), band))
   expect found.size == 4
-  for leg, repeats in found {
+  for leg, on_leg in found {
     room = (line[leg + 1] - line[leg]).length() - caps[leg] - caps[leg + 1]
-    expect is_right_count(repeats.size, room, caps[leg] + caps[leg + 1], band, 2.0 * tick)
-    expect repeats.all(piece => piece.length().is_near(room / F64(repeats.size), 3.0 * tick))
+    expect is_right_count(on_leg.size, room, caps[leg] + caps[leg + 1], band, 2.0 * tick)
+    expect on_leg.all(piece => length_of(piece).is_near(room / F64(on_leg.size), 3.0 * tick))
   }
 }
 
@@ -394,10 +377,10 @@ test "round any oval, the repeats are the nearest number, and each is evenly str
   band = Band { ..any_band(edit rng), corner_angle: pi }
   radii = vec2(rng.float(), rng.float()) * 40.0 + 40.0
   pieces = lay_out(Guide.closed(ring(Point.zero(), 1.0, 200).map(point => point * radii)), band)
-  length = pieces.sum(piece => piece.length())
+  length = pieces.sum(piece => length_of(piece))
   expect is_right_count(pieces.size, length, 0.0, band, 0.002 * length)
   for quad in all_quads(pieces) {
     share = (quad.in_motif[1].x - quad.in_motif[0].x) * length / F64(pieces.size)
-    expect (quad.exit() - quad.entry()).length().is_near(share, 0.005 * share + tick)
+    expect (exit(quad) - entry(quad)).length().is_near(share, 0.005 * share + tick)
   }
 }

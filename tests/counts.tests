@@ -1,14 +1,13 @@
 // Choosing how many repeats a band has, through the calls that a user makes.
-import mehndi { Bitmap, Design, Guide, Layer, Ornament, Piece, Point, Problem, Quad }
+import mehndi { Bitmap, Design, Guide, Layer, Ornament, Piece, Problem }
 import random
 import vectors { vec2 }
-import ../core/helpers { cuts, heading, path, scattered, shaken, squares, traced }
+import ../core/helpers {
+  cuts, entry, heading, length_of, path, repeats, repeats_by_stretch, scattered, traced,
+}
+import ./common { blank, column, motif, shaken, solid, squares }
 
 const center = vec2(100.0, 100.0)
-
-fn motif(is_paste: fn(Int, Int) -> Bool) -> Bitmap {
-  Bitmap.filled_by(40, 40, (x, y) => if is_paste(x, y) { 255 } else { 0 })
-}
 
 fn wedge() -> Bitmap { motif((x, y) => x <= y) }
 
@@ -29,23 +28,11 @@ fn frame(bottom: F64) -> Guide {
   Guide.closed(path([20.0, 20.0, 180.0, 20.0, 180.0, bottom, 20.0, bottom]))
 }
 
-// Where the middle of the band enters and leaves a quadrilateral.
-fn entry(quad: Quad) -> Point { quad.places[0].mix(quad.places[3], 0.5) }
-fn exit(quad: Quad) -> Point { quad.places[1].mix(quad.places[2], 0.5) }
-
-fn length(piece: Piece) -> F64 { piece.quads.sum(quad => (exit(quad) - entry(quad)).length()) }
-
-fn repeats(pieces: [Piece]) -> List<Piece> { pieces.filter(piece => piece.part is :border) }
 fn others(pieces: [Piece]) -> List<Piece> { pieces.filter(piece => piece.part is not :border) }
-
-// The repeats before each corner piece, and then those after the last.
-fn stretches(pieces: [Piece]) -> List<List<Piece>> {
-  pieces.split_where(piece => piece.part is :corner).map(stretch => repeats(stretch))
-}
 
 fn expect_lengths(pieces: [Piece], lengths: [F64]) {
   expect pieces.size == lengths.size
-  for at, piece in pieces { expect length(piece).is_near(lengths[at], 0.1) }
+  for at, piece in pieces { expect length_of(piece).is_near(lengths[at], 0.1) }
 }
 
 fn expect_in_place(pieces: [Piece], expected: [Piece]) {
@@ -109,7 +96,7 @@ test "a count is refused if it's out of range, or leaves less than a pixel for a
 test "a frame's sides share its count, and its corner pieces stay where they were" {
   (bottom, count, sides) = each((180.0, 8, [2, 2, 2, 2]), (110.0, 6, [2, 1, 2, 1]))
   pieces = plain().lay_out_counted(frame(bottom), count)
-  expect stretches(pieces).map(side => side.size) == sides.list() + [0]
+  expect repeats_by_stretch(pieces).map(side => side.size) == sides.list() + [0]
   expect_lengths(repeats(pieces), List.filled(count, 70.0))
   expect others(pieces).size == 4
   expect_in_place(others(pieces), others(plain().lay_out(frame(bottom))))
@@ -118,7 +105,7 @@ test "a frame's sides share its count, and its corner pieces stay where they wer
 
 test "a count that doesn't divide among the sides is still met, unless a side would have none" {
   pieces = plain().lay_out_counted(frame(180.0), 6)
-  expect_lengths(repeats(pieces).sorted_by(length), [70.0, 70.0, 70.0, 70.0, 140.0, 140.0])
+  expect_lengths(repeats(pieces).sorted_by(length_of), [70.0, 70.0, 70.0, 70.0, 140.0, 140.0])
   expect_in_place(others(pieces), others(plain().lay_out(frame(180.0))))
   expect plain().lay_out_counted(frame(180.0), each(1, 3)) fails :too_few(4)
 }
@@ -158,8 +145,8 @@ test "on any line, a band has just its count, or says the nearest that it could 
 
   // A refusal is only for a band with a stretch that would have none, or with no pixel to spare.
   uncounted = style.lay_out(line)
-  expect count <= max(wanted, stretches(uncounted).count(stretch => stretch.size > 0))
-  expect count >= min(wanted, repeats(uncounted).count(piece => length(piece) >= 1.0))
+  expect count <= max(wanted, repeats_by_stretch(uncounted).count(stretch => stretch.size > 0))
+  expect count >= min(wanted, repeats(uncounted).count(piece => length_of(piece) >= 1.0))
   if count == 0 { return }
 
   pieces = style.lay_out_counted(line, count)
@@ -171,7 +158,7 @@ test "on any line, the count that fits anyway changes nothing" (seed: u32) {
   var rng = random.new(seed)
   (line, style) = (any_line(edit rng), any_style(edit rng))
   pieces = style.lay_out(line)
-  if repeats(pieces).is_empty() or repeats(pieces).any(piece => length(piece) < 1.0) { return }
+  if repeats(pieces).is_empty() or repeats(pieces).any(piece => length_of(piece) < 1.0) { return }
   expect style.lay_out_counted(line, repeats(pieces).size) == pieces
 }
 
@@ -187,22 +174,9 @@ test "on straight legs that a length divides, every repeat has that length" (see
   }
 
   pieces = tipped().lay_out_counted(Guide.open(line), wanted.sum())
-  expect stretches(pieces).map(stretch => stretch.size) == wanted
-  expect repeats(pieces).all(piece => length(piece).is_near(repeat, 0.01))
+  expect repeats_by_stretch(pieces).map(stretch => stretch.size) == wanted
+  expect repeats(pieces).all(piece => length_of(piece).is_near(repeat, 0.01))
   expect_lengths(pieces.filter(piece => piece.part is :end), [10.0, 10.0])
-}
-
-fn blank() -> Design {
-  Design.new(Bitmap.new(200, 200, List.filled(40_000, u8(255))))
-}
-
-fn solid(width: F64) -> Ornament {
-  Ornament.new(Bitmap.new(1, 1, [255]), Bitmap.new(1, 1, [255]), width)
-}
-
-fn column(design: Design, x: Int) -> List<u8> {
-  paste = design.paste()
-  List.filled_by(paste.height, y => paste.at(x, y))
 }
 
 // How many dashes there are round a circle, which mustn't start in one.

@@ -3,16 +3,12 @@ import mehndi { Bitmap, Design, Guide, Layer, Ornament, Point }
 import random
 import vectors { vec2 }
 import ../core/helpers {
-  cuts, heading, is_inside, nearest_share, path, plain_shape, ring, scattered, squares,
+  all_skin, cuts, heading, is_diamond, is_inside, middle_of_corner, nearest_share, path,
+  plain_shape, ring, scattered,
 }
+import ./common { column, flat, motif, solid, squares }
 
 data Band { line: Guide, style: Ornament, layer: Layer }
-
-fn flat(tone: u8) -> Bitmap { Bitmap.new(1, 1, [tone]) }
-
-fn motif(is_paste: fn(Int, Int) -> Bool) -> Bitmap {
-  Bitmap.filled_by(40, 40, (x, y) => if is_paste(x, y) { 255 } else { 0 })
-}
 
 fn rails() -> Bitmap { motif((_, y) => y < 4 or y >= 36) }
 
@@ -29,14 +25,9 @@ fn bar(border: Bitmap, layer: Layer, y: F64 = 100.0) -> Band {
 }
 
 fn drawn(bands: [Band], skin: Bitmap? = none) -> Design {
-  var design = Design.new(skin else Bitmap.new(200, 200, List.filled(40_000, u8(255))))
+  var design = Design.new(skin else all_skin(200))
   for band in bands { design.draw(band.line, band.style, band.layer) }
   design
-}
-
-fn column(design: Design, x: Int = 100) -> List<u8> {
-  paste = design.paste()
-  List.filled_by(paste.height, y => paste.at(x, y))
 }
 
 test "bands on one level overlap, whichever level it is" {
@@ -217,9 +208,9 @@ test "what's drawn past a filled ring's start isn't filled" {
 test "a filled band that has a diamond hides all of its inside, and nothing outside" {
   line = Guide.filled(path([10.0, 60.0, 190.0, 100.0, 10.0, 140.0]))
   corners = squares(4.0).lay_out(line).filter(piece => piece.part is :corner)
-  diamonds = corners.filter(piece => piece.quads.size == 1).map(piece => piece.quads[0].places)
+  diamonds = corners.filter(is_diamond).map(middle_of_corner)
   expect corners.size == 3 and diamonds.size == 1
-  expect (diamonds[0][0].mix(diamonds[0][2], 0.5) - vec2(190.0, 100.0)).length() < 1e-6
+  expect (diamonds[0] - vec2(190.0, 100.0)).length() < 1e-6
   front = Band { line, style: squares(4.0), layer: Layer(1) }
   expect cuts(column(drawn([post(), front]))) == [0, 82, 118, 200]
 }
@@ -229,10 +220,10 @@ test "a filled frame is kept whole if it's ended on its first point, as a closed
   (line, corners, top) = each((frame[..], 5, 0), (frame[..5], 4, 30))
   filled = Band { line: Guide.filled(line), style: squares(40.0), layer: Layer() }
   expect filled.style.lay_out(filled.line).count(piece => piece.part is :corner) == corners
-  design = drawn([filled], bare_hand(300))
+  design = drawn([filled], all_skin(300))
   expect cuts(column(design, 50)) == [top, 270]
   closed = Band { ..filled, line: Guide.closed(line) }
-  expect design.paste() == drawn([closed], bare_hand(300)).paste()
+  expect design.paste() == drawn([closed], all_skin(300)).paste()
 }
 
 test "there's no crack between a fill and a shape that only reaches its line" {
@@ -245,8 +236,6 @@ test "there's no crack between a fill and a shape that only reaches its line" {
   (alone, both) = (drawn([front]).paste(), drawn([backdrop(), front]).paste())
   for y in 55..180 { expect both.row(y)[20..180] == alone.row(y)[20..180] }
 }
-
-fn bare_hand(side: Int) -> Bitmap { Bitmap.new(side, side, List.filled(side * side, u8(255))) }
 
 fn center_of(at: Int, side: Int) -> Point { vec2(F64(at % side), F64(at / side)) + 0.5 }
 
@@ -308,7 +297,7 @@ fn distance_to(outlines: [List<Point>], point: Point) -> F64 {
 fn expect_hides(edit rng: random.Rng, front: Band, shape: [List<Point>]) {
   behind = straight([-9.0, 20.0, 49.0, 20.0], flat(220), 50.0, Layer(-1))
   (alone, both) =
-    (drawn([front], bare_hand(40)).paste(), drawn([front, behind], bare_hand(40)).paste())
+    (drawn([front], all_skin(40)).paste(), drawn([front, behind], all_skin(40)).paste())
   clearance = front.layer.clearance
   for _ in 0..40 {
     at = rng.below(1600)
@@ -372,7 +361,7 @@ test "the cut round a ring is as smooth as a painted edge, in a pale band too" {
   center = vec2(5.3, 4.7) - heading(40.0) * (if clearance > 100.0 { clearance } else { 0.0 })
   front = solid_band(Guide.filled(ring(center, 25.0, 200)), Layer(1, clearance))
   behind = straight([-9.0, 20.0, 49.0, 20.0], flat(tone), 50.0, Layer())
-  for at, found in drawn([front, behind], bare_hand(40)).paste().pixels {
+  for at, found in drawn([front, behind], all_skin(40)).paste().pixels {
     past_band = (center_of(at, 40) - center).length() - 30.0
     if past_band < 0.8 { continue }
     share = (past_band - clearance + 0.5).clamp(0.0, 1.0)

@@ -1,0 +1,34 @@
+// What the tests of a user's calls share. core/helpers.tests has what all the tests do.
+import mehndi { Bitmap, Design, Ornament, Piece, Point }
+import ../core/helpers { all_skin, middle_of_corner }
+
+pub fn flat(tone: u8) -> Bitmap { Bitmap.new(1, 1, [tone]) }
+
+pub fn motif(is_paste: fn(Int, Int) -> Bool) -> Bitmap {
+  Bitmap.filled_by(40, 40, (x, y) => if is_paste(x, y) { 255 } else { 0 })
+}
+
+pub fn solid(width: F64, tone: u8 = 255) -> Ornament { Ornament.new(flat(tone), flat(tone), width) }
+
+// An ornament whose motifs are solid and 40 by 40.
+pub fn squares(width: F64) -> Ornament {
+  square = Bitmap.filled_by(40, 40, (_, _) => 255)
+  Ornament.new(square, square, width)
+}
+
+pub fn blank(side: Int = 200) -> Design { Design.new(all_skin(side)) }
+
+pub fn column(design: Design, x: Int = 100) -> List<u8> {
+  paste = design.paste()
+  List.filled_by(paste.height, y => paste.at(x, y))
+}
+
+// Where each corner piece is.
+pub fn corners(pieces: [Piece]) -> List<Point> {
+  pieces.filter(piece => piece.part is :corner).map(middle_of_corner)
+}
+
+// A line whose pen then goes to one side of its last point and back, by turns.
+pub fn shaken(line: [Point], count: Size, side: Point) -> List<Point> {
+  line + List.filled_by(count, k => line[line.size - 1] + side * F64(1 - k % 2))
+}
