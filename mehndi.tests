@@ -6,14 +6,14 @@ import ./core/helpers {
 }
 import ./tests/common { blank, corners, flat, shaken, solid, squares }
 
-fn drawn(take design: Design, line: Guide, style: Ornament) -> Bitmap {
+fn paste_after(take design: Design, line: Guide, style: Ornament) -> Bitmap {
   design.draw(line, style)
   design.paste()
 }
 
 test "each motif is painted where it belongs" {
   style = Ornament.new(flat(100), flat(200), 10.0, end: flat(50))
-  paste = drawn(blank(70), Guide.open(path([5.0, 10.0, 60.0, 10.0, 60.0, 65.0])), style)
+  paste = paste_after(blank(70), Guide.open(path([5.0, 10.0, 60.0, 10.0, 60.0, 65.0])), style)
   expect [4, 5, 14, 15, 54, 55, 64, 65].map(x => paste.at(x, 10))
     == [0, 50, 50, 100, 100, 200, 200, 0]
   expect [4, 5, 14, 15, 54, 55, 64, 65].map(y => paste.at(60, y))
@@ -23,7 +23,8 @@ test "each motif is painted where it belongs" {
 test "a ring shows a whole number of dashes, with the motif's top on the outside going clockwise" {
   dash = Bitmap.filled_by(16, 8, (x, y) => if 4 <= x < 12 and y < 4 { 255 } else { 0 })
   center = vec2(35.0, 35.0)
-  paste = drawn(blank(70), Guide.closed(ring(center, 28.0, 90)), Ornament.new(dash, dash, 8.0))
+  paste =
+    paste_after(blank(70), Guide.closed(ring(center, 28.0, 90)), Ornament.new(dash, dash, 8.0))
   for (radius, dashes) in [(30.0, 11), (26.0, 0)] {
     is_dark = ring(center, radius, 100)
       .map(point => paste.at(point.x.to_int_clamped(), point.y.to_int_clamped()) > 127)
@@ -36,7 +37,7 @@ test "a ring shows a whole number of dashes, with the motif's top on the outside
 
 test "a solid ring has no seam, and each pixel of its edges is covered in proportion" {
   center = vec2(33.3, 34.7)
-  paste = drawn(blank(70), Guide.closed(ring(center, 25.0, 200)), solid(9.0))
+  paste = paste_after(blank(70), Guide.closed(ring(center, 25.0, 200)), solid(9.0))
   for y in 0..70 {
     for x in 0..70 {
       depth = 4.5 - ((vec2(F64(x), F64(y)) + 0.5 - center).length() - 25.0).abs()
@@ -51,7 +52,7 @@ test "a solid ring has no seam, and each pixel of its edges is covered in propor
 test "there's no crack at a corner" {
   turn = each(20.0, -60.0, 90.0, 135.0, -150.0, 175.0)
   vertex = vec2(35.2, 35.4)
-  paste = drawn(blank(70), Guide.open(elbow(vertex, 34.0, turn)), solid(12.0))
+  paste = paste_after(blank(70), Guide.open(elbow(vertex, 34.0, turn)), solid(12.0))
   for way in [heading(180.0), heading(turn)] {
     for distance in 0..30 {
       point = vertex + way * F64(distance)
@@ -62,18 +63,21 @@ test "there's no crack at a corner" {
 
 test "the rails of a long border stay apart on a short line" {
   rails = Bitmap.filled_by(1500, 150, (_, y) => if y / 15 % 2 == 0 { 255 } else { 0 })
-  paste =
-    drawn(blank(40), Guide.open(path([5.0, 20.0, 20.0, 20.0])), Ornament.new(rails, rails, 30.0))
+  paste = paste_after(
+    blank(40),
+    Guide.open(path([5.0, 20.0, 20.0, 20.0])),
+    Ornament.new(rails, rails, 30.0),
+  )
   expect [6, 9, 12, 15].map(y => paste.at(12, y)) == [255, 0, 255, 0]
 }
 
 test "a band that crosses itself is no darker there" {
   loop_line = Guide.open(path([2.0, 20.0, 50.0, 20.0, 50.0, 50.0, 20.0, 50.0, 20.0, 2.0]))
-  paste = drawn(blank(60), loop_line, solid(8.0, tone: 100))
+  paste = paste_after(blank(60), loop_line, solid(8.0, tone: 100))
   expect paste.at(20, 20) == 100 and paste.pixels.max() == 100
 }
 
-fn any_band(edit rng: random.Rng) -> (Guide, Ornament) {
+fn any_line_and_style(edit rng: random.Rng) -> (Guide, Ornament) {
   motif = Bitmap.filled_by(rng.between(1, 9), rng.between(1, 9), (_, _) => u8(rng.below(256)))
   line = path([-5.0, 3.0]) + scattered(edit rng, rng.between(1, 4), 40.0) + path([20.0, 45.0])
   style = Ornament.new(motif, motif, 1.0 + 15.0 * rng.float(), motif, 180.0 * rng.float())
@@ -83,11 +87,11 @@ fn any_band(edit rng: random.Rng) -> (Guide, Ornament) {
 test "any two bands come out as the darker of them, and only on the hand" (seed: u32) {
   var rng = random.new(seed)
   skin = fill_outline(37, 41, scattered(edit rng, 7, 40.0))
-  (first, second) = (any_band(edit rng), any_band(edit rng))
+  (first, second) = (any_line_and_style(edit rng), any_line_and_style(edit rng))
   var design = Design.new(skin)
   design.draw(first.0, first.1)
-  (one, other) = (design.paste(), drawn(Design.new(skin), second.0, second.1))
-  both = drawn(design, second.0, second.1)
+  (one, other) = (design.paste(), paste_after(Design.new(skin), second.0, second.1))
+  both = paste_after(design, second.0, second.1)
   for at, tone in both.pixels {
     expect tone == max(one.pixels[at], other.pixels[at]) and tone <= skin.pixels[at]
   }
@@ -144,7 +148,7 @@ test "a band is painted just where it's laid out, and no darker where it crosses
 
   // A point that's on an edge may be painted or not.
   (least, most) = (plain_paste(pieces, skin, -1e-4), plain_paste(pieces, skin, 1e-4))
-  for at, tone in drawn(Design.new(skin), line, style).pixels {
+  for at, tone in paste_after(Design.new(skin), line, style).pixels {
     expect least[at] <= tone <= most[at]
   }
 }
@@ -230,9 +234,9 @@ test "a traced zigzag keeps all its corners down to legs of 6 pixels, and a tiny
   expect corners(piped(Guide.open(traced(stairs)), 2.0, 50.0)).size == 18
 }
 
-// Designs that have been drawn with wide bands mustn't shift. The sums are of what was laid out
-// before thin bands made any allowance for a mouse.
-test "a band that's 24 pixels wide is laid out as it always was on a traced line" {
+// Its own reach is enough to hide the steps. The sums are recorded from layouts that smooth these
+// lines as they would a pen's, so that a change for thin bands can't shift a wide one.
+test "a band that's 24 pixels wide is smoothed no further for a mouse's steps" {
   (line, total) = each(
     (path([0.0, 0.0, 17.0, 7.0]), 498.408),
     (path([0.0, 0.0, 80.0, 33.0, 150.0, 20.0, 110.0, 90.0, 95.0, 80.0]), 6012.367),
@@ -491,7 +495,7 @@ test "a square that's drawn past its start is the square, unless it's ended on i
   expect corners_and_repeats(closed_band(past + square[..1])) == (5, 12)
 }
 
-fn distance_to(line: [Point], point: Point) -> F64 {
+fn distance_to_line(line: [Point], point: Point) -> F64 {
   gaps = List.filled_by(line.size - 1, at => {
     (from, to) = (line[at], line[at + 1])
     (from.mix(to, helpers.nearest_share(from, to, point)) - point).length()
@@ -506,7 +510,7 @@ fn expect_band_follows(pieces: [Piece], kept: [Point], width: F64, slack: F64) {
   for piece in repeats(pieces) {
     middle = entry(piece.quads[0])
     is_near_join = (middle - kept[0]).length() < 3.0 * width + miss + slack
-    expect distance_to(kept, middle) <= slack + if is_near_join { miss } else { 0.0 }
+    expect distance_to_line(kept, middle) <= slack + if is_near_join { miss } else { 0.0 }
   }
 }
 
@@ -601,28 +605,28 @@ test "a frame that misses its start has a corner piece at just the bends that ar
 }
 
 // Lays out an open line as `piped` does, with a square at each end.
-fn tipped(line: [Point], width: F64 = 30.0, degrees: F64 = 50.0) -> List<Piece> {
+fn piped_with_ends(line: [Point], width: F64 = 30.0, degrees: F64 = 50.0) -> List<Piece> {
   border = Bitmap.filled_by(3, 2, (_, _) => 255)
   Ornament.new(border, flat(255), width, flat(255), degrees).lay_out(Guide.open(line))
 }
 
 test "a hook at either end of a line is dropped" {
   hooked = path([50.0, 100.0, 350.0, 100.0, 346.0, 103.0])
-  pieces = tipped(hooked)
+  pieces = piped_with_ends(hooked)
   expect parts(pieces) == "end border border border border border end"
-  expect is_as_wide_as(pieces, 30.0) and pieces == tipped(hooked[..2])
-  expect tipped(hooked.reversed()) == tipped(hooked[..2].reversed())
+  expect is_as_wide_as(pieces, 30.0) and pieces == piped_with_ends(hooked[..2])
+  expect piped_with_ends(hooked.reversed()) == piped_with_ends(hooked[..2].reversed())
 }
 
 test "a hook that's traced with a mouse is dropped" {
   hook = path([349.0, 101.0, 348.0, 101.0, 348.0, 102.0, 347.0, 102.0, 346.0, 103.0])
-  pieces = tipped(List.filled_by(301, k => vec2(50.0 + F64(k), 100.0)) + hook)
+  pieces = piped_with_ends(List.filled_by(301, k => vec2(50.0 + F64(k), 100.0)) + hook)
   expect parts(pieces) == "end border border border border border end"
   expect is_as_wide_as(pieces, 27.0)
 }
 
 test "a long last leg is no hook" {
-  expect corners(tipped(path([50.0, 100.0, 350.0, 100.0, 310.0, 130.0]))).size == 1
+  expect corners(piped_with_ends(path([50.0, 100.0, 350.0, 100.0, 310.0, 130.0]))).size == 1
 }
 
 // Where the middle of a band begins and ends.
@@ -658,8 +662,8 @@ test "any line is laid out as it is without its hooks, and keeps every other end
     (line, kept) = (line.reversed(), kept.reversed())
   }
 
-  pieces = tipped(penned(line, spacing), width, degrees)
-  expect pieces == tipped(penned(kept, spacing), width, degrees)
+  pieces = piped_with_ends(penned(line, spacing), width, degrees)
+  expect pieces == piped_with_ends(penned(kept, spacing), width, degrees)
   [first, last] = ends_of(pieces)
   expect (first - kept[0]).length() < 1e-6 and (last - kept[kept.size - 1]).length() < 1e-6
 }
@@ -668,7 +672,7 @@ test "a short line keeps a bit that's a quarter of it, however wide its band" {
   (width, spacing) = (each(30.0, 200.0, 1e6), each(0.1, 100.0))
   for (length, tip) in [(4.9, 15.5), (5.0, 10.5), (5.1, 10.4)] {
     line = penned(path([0.5, 0.0, 15.5, 0.0, 15.5 - length, 0.0]), spacing)
-    expect ends_of(tipped(line, width))[1].x.is_near(tip, 1e-6)
+    expect ends_of(piped_with_ends(line, width))[1].x.is_near(tip, 1e-6)
   }
 }
 
@@ -684,7 +688,7 @@ test "any hook that's traced with a mouse leaves an even band, which ends at the
     line.reverse()
   }
 
-  pieces = tipped(rounded(penned(line, any_spacing(edit rng))), width, degrees)
+  pieces = piped_with_ends(rounded(penned(line, any_spacing(edit rng))), width, degrees)
   expect corners(pieces).size == 0 and is_as_wide_as(pieces, 0.9 * width)
   for at, end in ends_of(pieces) { expect (end - body[at]).length() < 2.5 }
 }
@@ -747,15 +751,16 @@ test "the same part of any open line is kept, however its pen rests at the ends"
   (drawn, turn) = (penned(line, if rng.chance(0.5) { 1e3 } else { 0.1 + rng.float() }), line[1])
   at_turn = drawn.find(turn) else panic("the pen passes each vertex")
   pause = if line.size > 2 and rng.chance(0.3) { any_rest(edit rng, turn) } else { [] }
-  found = tipped(rested(edit rng, drawn[..at_turn + 1] + pause + drawn[at_turn + 1..]), width)
-  expected = tipped(drawn, width)
+  found =
+    piped_with_ends(rested(edit rng, drawn[..at_turn + 1] + pause + drawn[at_turn + 1..]), width)
+  expected = piped_with_ends(drawn, width)
   expect corners(found).size == corners(expected).size
   for at, end in ends_of(found) { expect (end - ends_of(expected)[at]).length() < 1.0 }
 }
 
 test "a shake or two add no length to a hook" {
   line = penned(path([0.0, 0.0, 60.0, 0.0, 56.4, 2.7]), each(0.1, 100.0))
-  pieces = tipped(shaken(line, each(2, 4), heading(45.0 * F64(each(0..8))) * 0.3), 20.0)
+  pieces = piped_with_ends(shaken(line, each(2, 4), heading(45.0 * F64(each(0..8))) * 0.3), 20.0)
   expect ends_of(pieces)[1].x.is_near(60.0, 1e-6)
 }
 
@@ -792,9 +797,10 @@ test "neither a hook nor what's drawn past a start is painted" {
   square = path([10.0, 20.0, 60.0, 20.0, 60.0, 60.0, 10.0, 60.0])
   (past, hooked) = (square + path([10.0, 5.0]), square + path([12.0, 62.0]))
   style = solid(12.0)
-  expect drawn(blank(70), Guide.closed(past), style)
-    == drawn(blank(70), Guide.closed(square), style)
-  expect drawn(blank(70), Guide.open(hooked), style) == drawn(blank(70), Guide.open(square), style)
+  expect paste_after(blank(70), Guide.closed(past), style)
+    == paste_after(blank(70), Guide.closed(square), style)
+  expect paste_after(blank(70), Guide.open(hooked), style)
+    == paste_after(blank(70), Guide.open(square), style)
 }
 
 // Paints a line that's 4 pixels wide.
@@ -968,7 +974,7 @@ test "a comb's shallow slots are notches" {
 test "marks are only on bare skin, and each spot is on one" (seed: u32) {
   var rng = random.new(seed)
   var design = Design.new(fill_outline(37, 41, scattered(edit rng, 7, 40.0)))
-  (line, style) = any_band(edit rng)
+  (line, style) = any_line_and_style(edit rng)
   design.draw(line, style)
   least_gap = 12.0 * rng.float()
   (found, paste) = (design.crowding(least_gap), design.paste())
@@ -1043,7 +1049,7 @@ test "an odd line is drawn or refused, and is never darker than its motifs" (
   pieces = style.lay_out(guide)
   expect pieces.size > 0
   expect pieces.all(piece => piece.quads.all(quad => quad.places.all(place => place.is_finite())))
-  expect drawn(blank(10), guide, style).pixels.all(tone => tone <= 100)
+  expect paste_after(blank(10), guide, style).pixels.all(tone => tone <= 100)
 }
 
 table Clearance | pixels: F64 {
@@ -1067,7 +1073,7 @@ test "an odd line that's filled only ever hides what's behind it" (
   var design = blank(10)
   design.draw(Guide.open(path([0.0, 5.0, 10.0, 5.0])), solid(10.0, tone: 200))
   design.draw(guide, style, Layer(1, clearance.pixels))
-  alone = drawn(blank(10), guide, style).pixels
+  alone = paste_after(blank(10), guide, style).pixels
   for at, tone in design.paste().pixels {
     expect alone[at] <= tone <= 200 and (alone[at] < 130 or tone == 130)
   }

@@ -36,19 +36,19 @@ test "a corner is open at its top, its right and its inner tip" {
   expect shut_in(["####", "...#", "...#", "...#"], :corner) == "#### ...# ...# ...#"
 }
 
-fn column(tones: [u8], fade: Int) -> List<u8> {
+fn shape_of_column(tones: [u8], fade: Int) -> List<u8> {
   of(Bitmap.new(1, tones.size, tones), :border, fade).pixels
 }
 
 test "paste that's half covered is solid, and anything paler is no shape" {
-  expect column([0, 128, 128, 60, 128, 0], 3) == [0, 255, 255, 255, 255, 0]
-  expect column([0, 127, 127, 60, 127, 0], 3) == [0, 0, 0, 0, 0, 0]
+  expect shape_of_column([0, 128, 128, 60, 128, 0], 3) == [0, 255, 255, 255, 255, 0]
+  expect shape_of_column([0, 127, 127, 60, 127, 0], 3) == [0, 0, 0, 0, 0, 0]
 }
 
 test "a soft edge fades as its paste does, but only so far in, and not on its shut side" {
   soft: [u8] = [30, 90, 150, 210, 240, 150, 0, 255]
-  expect column(soft, 1) == [0, 90, 150, 255, 255, 255, 255, 255]
-  expect column(soft, 9) == [0, 90, 150, 210, 255, 255, 255, 255]
+  expect shape_of_column(soft, 1) == [0, 90, 150, 255, 255, 255, 255, 255]
+  expect shape_of_column(soft, 9) == [0, 90, 150, 210, 255, 255, 255, 255]
 }
 
 test "a stretched or squeezed motif fades to its own depth along the band, and not across it" {

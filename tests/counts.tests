@@ -9,16 +9,16 @@ import ./common { blank, column, motif, shaken, solid, squares }
 
 const center = vec2(100.0, 100.0)
 
-fn wedge() -> Bitmap { motif((x, y) => x <= y) }
+fn triangle() -> Bitmap { motif((x, y) => x <= y) }
 
-fn plain() -> Ornament { Ornament.new(wedge(), wedge(), 20.0) }
+fn triangles() -> Ornament { Ornament.new(triangle(), triangle(), 20.0) }
 
-fn tipped() -> Ornament {
-  Ornament.new(wedge(), wedge(), 20.0, end: Bitmap.filled_by(20, 40, (_, _) => 255))
+fn triangles_with_ends() -> Ornament {
+  Ornament.new(triangle(), triangle(), 20.0, end: Bitmap.filled_by(20, 40, (_, _) => 255))
 }
 
 // Angles go clockwise from the top.
-fn ring(radius: F64, start: F64 = 0.0) -> Guide {
+fn ring_from_top(radius: F64, start: F64 = 0.0) -> Guide {
   Guide.closed(List.filled_by(360, at => center + heading(start + F64(at) - 90.0) * radius))
 }
 
@@ -49,8 +49,8 @@ fn expect_in_place(pieces: [Piece], expected: [Piece]) {
 test "a ring's repeats begin at its first point, and at equal angles from there" {
   (radius, fitting, start, count) =
     each((60.0, 19, 0.0, 12), (85.0, 27, 0.0, 24), (85.0, 27, 15.0, 12), (60.0, 19, 7.0, 1))
-  expect plain().lay_out(ring(radius, start)).size == fitting
-  pieces = plain().lay_out_counted(ring(radius, start), count)
+  expect triangles().lay_out(ring_from_top(radius, start)).size == fitting
+  pieces = triangles().lay_out_counted(ring_from_top(radius, start), count)
   expect pieces.size == count and others(pieces).is_empty()
   for at, piece in pieces {
     way = (entry(piece.quads[0]) - center).normalize_or_zero()
@@ -61,9 +61,9 @@ test "a ring's repeats begin at its first point, and at equal angles from there"
 
 test "a ring starts where it does with no count, and a multiple of its count lines up with it" {
   (radius, count, times) = each((60.0, 12, 2), (60.0, 12, 31), (160.2, 8, 125))
-  few = plain().lay_out_counted(ring(radius), count)
-  many = plain().lay_out_counted(ring(radius), count * times)
-  expect entry(few[0].quads[0]) == entry(plain().lay_out(ring(radius))[0].quads[0])
+  few = triangles().lay_out_counted(ring_from_top(radius), count)
+  many = triangles().lay_out_counted(ring_from_top(radius), count * times)
+  expect entry(few[0].quads[0]) == entry(triangles().lay_out(ring_from_top(radius))[0].quads[0])
   for at, piece in few {
     expect (entry(piece.quads[0]) - entry(many[at * times].quads[0])).length() < 0.01
   }
@@ -71,52 +71,52 @@ test "a ring starts where it does with no count, and a multiple of its count lin
 
 test "end pieces keep their size, and the repeats fill the rest" {
   (count, each_length) = each((4, 45.0), (1, 180.0), (180, 1.0))
-  pieces = tipped().lay_out_counted(across(200.0), count)
+  pieces = triangles_with_ends().lay_out_counted(across(200.0), count)
   expect pieces[0].part is :end and pieces[count + 1].part is :end
   expect_lengths(pieces, [10.0] + List.filled(count, each_length) + [10.0])
 }
 
 test "a line that's just its two ends with no count has the repeats that it has pixels for" {
-  expect repeats(tipped().lay_out(across(24.0))).is_empty()
-  expect_lengths(tipped().lay_out_counted(across(24.0), 2), [10.0, 2.0, 2.0, 10.0])
-  expect tipped().lay_out_counted(across(each(12.0, 20.0, 20.9)), 1) fails :too_many(0)
+  expect repeats(triangles_with_ends().lay_out(across(24.0))).is_empty()
+  expect_lengths(triangles_with_ends().lay_out_counted(across(24.0), 2), [10.0, 2.0, 2.0, 10.0])
+  expect triangles_with_ends().lay_out_counted(across(each(12.0, 20.0, 20.9)), 1) fails :too_many(0)
 }
 
 test "a count is refused if it's out of range, or leaves less than a pixel for a repeat" {
   for count in [0, -1, 1001, Int.max_value(), Int.min_value()] {
-    expect tipped().lay_out_counted(across(5000.0), count) fails :out_of_range
+    expect triangles_with_ends().lay_out_counted(across(5000.0), count) fails :out_of_range
   }
 
-  expect repeats(tipped().lay_out_counted(across(5000.0), 1000)).size == 1000
-  expect tipped().lay_out_counted(across(200.0), 181) fails :too_many(180)
-  expect repeats(plain().lay_out_counted(frame(180.0), 560)).size == 560
-  expect plain().lay_out_counted(frame(180.0), 561) fails :too_many(560)
+  expect repeats(triangles_with_ends().lay_out_counted(across(5000.0), 1000)).size == 1000
+  expect triangles_with_ends().lay_out_counted(across(200.0), 181) fails :too_many(180)
+  expect repeats(triangles().lay_out_counted(frame(180.0), 560)).size == 560
+  expect triangles().lay_out_counted(frame(180.0), 561) fails :too_many(560)
 }
 
 test "a frame's sides share its count, and its corner pieces stay where they were" {
   (bottom, count, sides) = each((180.0, 8, [2, 2, 2, 2]), (110.0, 6, [2, 1, 2, 1]))
-  pieces = plain().lay_out_counted(frame(bottom), count)
+  pieces = triangles().lay_out_counted(frame(bottom), count)
   expect repeats_by_stretch(pieces).map(side => side.size) == sides.list() + [0]
   expect_lengths(repeats(pieces), List.filled(count, 70.0))
   expect others(pieces).size == 4
-  expect_in_place(others(pieces), others(plain().lay_out(frame(bottom))))
-  expect repeats(plain().lay_out(frame(180.0))).size == 28
+  expect_in_place(others(pieces), others(triangles().lay_out(frame(bottom))))
+  expect repeats(triangles().lay_out(frame(180.0))).size == 28
 }
 
 test "a count that doesn't divide among the sides is still met, unless a side would have none" {
-  pieces = plain().lay_out_counted(frame(180.0), 6)
+  pieces = triangles().lay_out_counted(frame(180.0), 6)
   expect_lengths(repeats(pieces).sorted_by(length_of), [70.0, 70.0, 70.0, 70.0, 140.0, 140.0])
-  expect_in_place(others(pieces), others(plain().lay_out(frame(180.0))))
-  expect plain().lay_out_counted(frame(180.0), each(1, 3)) fails :too_few(4)
+  expect_in_place(others(pieces), others(triangles().lay_out(frame(180.0))))
+  expect triangles().lay_out_counted(frame(180.0), each(1, 3)) fails :too_few(4)
 }
 
 test "a side that's just its corner pieces with no count can stay so" {
-  pieces = plain().lay_out_counted(frame(45.0), 2)
+  pieces = triangles().lay_out_counted(frame(45.0), 2)
   expect_lengths(repeats(pieces), [140.0, 140.0])
-  expect_in_place(others(pieces), others(plain().lay_out(frame(45.0))))
+  expect_in_place(others(pieces), others(triangles().lay_out(frame(45.0))))
 }
 
-fn any_line(edit rng: random.Rng) -> Guide {
+fn any_scribble(edit rng: random.Rng) -> Guide {
   var line = path([0.0, 0.0, 9.0, 0.0])
   line.extend(scattered(edit rng, rng.between(1, 6), 3.0 + 150.0 * rng.float()))
   if rng.chance(0.5) { line = traced(line) }
@@ -132,7 +132,7 @@ fn any_style(edit rng: random.Rng) -> Ornament {
 
 test "on any line, a band has just its count, or says the nearest that it could have" (seed: u32) {
   var rng = random.new(seed)
-  (line, style) = (any_line(edit rng), any_style(edit rng))
+  (line, style) = (any_scribble(edit rng), any_style(edit rng))
   wanted = rng.between(1, [6, 60, 1000][rng.below(3)])
   var count = wanted
   _ = style.lay_out_counted(line, wanted) catch e {
@@ -156,7 +156,7 @@ test "on any line, a band has just its count, or says the nearest that it could 
 
 test "on any line, the count that fits anyway changes nothing" (seed: u32) {
   var rng = random.new(seed)
-  (line, style) = (any_line(edit rng), any_style(edit rng))
+  (line, style) = (any_scribble(edit rng), any_style(edit rng))
   pieces = style.lay_out(line)
   if repeats(pieces).is_empty() or repeats(pieces).any(piece => length_of(piece) < 1.0) { return }
   expect style.lay_out_counted(line, repeats(pieces).size) == pieces
@@ -173,7 +173,7 @@ test "on straight legs that a length divides, every repeat has that length" (see
     way += if rng.chance(0.5) { 90.0 } else { -90.0 }
   }
 
-  pieces = tipped().lay_out_counted(Guide.open(line), wanted.sum())
+  pieces = triangles_with_ends().lay_out_counted(Guide.open(line), wanted.sum())
   expect repeats_by_stretch(pieces).map(stretch => stretch.size) == wanted
   expect repeats(pieces).all(piece => length_of(piece).is_near(repeat, 0.01))
   expect_lengths(pieces.filter(piece => piece.part is :end), [10.0, 10.0])
@@ -181,48 +181,50 @@ test "on straight legs that a length divides, every repeat has that length" (see
 
 // How many dashes there are round a circle, which mustn't start in one.
 fn dashes(paste: Bitmap, radius: F64) -> Int {
-  tones = ring(radius).points.map(at => paste.at(at.x.to_int_clamped(), at.y.to_int_clamped()))
+  tones =
+    ring_from_top(radius).points.map(at => paste.at(at.x.to_int_clamped(), at.y.to_int_clamped()))
   cuts(tones).size / 2
 }
 
 test "one ornament is painted with a different count on each ring, and with none on another" {
-  dashed = Ornament.new(motif((x, _) => 10 <= x < 30), wedge(), 20.0)
+  dashed = Ornament.new(motif((x, _) => 10 <= x < 30), triangle(), 20.0)
   var design = blank()
-  design.draw_counted(ring(60.0), dashed, 12)
-  design.draw_counted(ring(85.0), dashed, 24)
-  design.draw(ring(35.0), dashed)
+  design.draw_counted(ring_from_top(60.0), dashed, 12)
+  design.draw_counted(ring_from_top(85.0), dashed, 24)
+  design.draw(ring_from_top(35.0), dashed)
   expect [60.0, 85.0, 35.0].map(radius => dashes(design.paste(), radius)) == [12, 24, 11]
 }
 
 test "the count that fits anyway paints the same picture as none" {
   var counted = blank(), uncounted = blank()
-  counted.draw_counted(ring(60.0), plain(), 19)
-  uncounted.draw(ring(60.0), plain())
+  counted.draw_counted(ring_from_top(60.0), triangles(), 19)
+  uncounted.draw(ring_from_top(60.0), triangles())
   expect counted.paste() == uncounted.paste()
 }
 
 test "a count that's refused leaves the design as it was" {
   var design = blank()
-  design.draw_counted(ring(60.0), plain(), 12)
+  design.draw_counted(ring_from_top(60.0), triangles(), 12)
   (before, layer) = (design.paste(), Layer(each(0, 1), 9.0))
   for count in [0, -1, 1001] {
-    expect design.draw_counted(ring(85.0), plain(), count, layer) fails :out_of_range
+    expect design.draw_counted(ring_from_top(85.0), triangles(), count, layer) fails :out_of_range
   }
 
-  expect design.draw_counted(ring(85.0), plain(), 1000, layer) fails :too_many(533)
-  expect design.draw_counted(frame(180.0), plain(), 3, layer) fails :too_few(4)
+  expect design.draw_counted(ring_from_top(85.0), triangles(), 1000, layer) fails :too_many(533)
+  expect design.draw_counted(frame(180.0), triangles(), 3, layer) fails :too_few(4)
   expect design.paste() == before
 
   // Nor does a refused band hide anything later.
   var fresh = blank()
-  fresh.draw_counted(ring(60.0), plain(), 12)
-  design.draw(across(200.0), plain(), Layer(-1))
-  fresh.draw(across(200.0), plain(), Layer(-1))
+  fresh.draw_counted(ring_from_top(60.0), triangles(), 12)
+  design.draw(across(200.0), triangles(), Layer(-1))
+  fresh.draw(across(200.0), triangles(), Layer(-1))
   expect design.paste() == fresh.paste()
 }
 
-// This wouldn't build if drawing or laying out with no count could fail, or if Problem grew.
-fn draw_as_before(edit design: Design) -> Int fails Problem {
+// This wouldn't build if drawing or laying out with no count could fail, or if Problem had another
+// case.
+fn draw_with_no_count(edit design: Design) -> Int fails Problem {
   line = Guide.open(path([0.0, 100.0, 200.0, 100.0])) catch e {
     match e {
       :bad_size(_, _) | :wrong_pixel_count(_, _) | :bad_point(_) | :outline_too_short => fail e
@@ -230,13 +232,13 @@ fn draw_as_before(edit design: Design) -> Int fails Problem {
     }
   }
 
-  design.draw(line, plain())
-  plain().lay_out(line).size
+  design.draw(line, triangles())
+  triangles().lay_out(line).size
 }
 
-test "a program that gives no count has no new failure to handle" {
+test "a program that gives no count has only a Problem to handle" {
   var design = blank()
-  expect draw_as_before(edit design) == 10
+  expect draw_with_no_count(edit design) == 10
 }
 
 test "a motif's shape stretches with it, whichever band is drawn first" {
@@ -257,12 +259,12 @@ test "a motif's shape stretches with it, whichever band is drawn first" {
 }
 
 test "a filled ring with a count hides its inside, and keeps its clearance from each dash" {
-  dashed = Ornament.new(motif((x, _) => x < 20), wedge(), 20.0)
+  dashed = Ornament.new(motif((x, _) => x < 20), triangle(), 20.0)
   var design = blank()
   design.draw(Guide.open(path([100.0, 0.0, 100.0, 200.0])), solid(4.0))
 
   // With three repeats, there's a dash across the top, and none at the bottom.
-  design.draw_counted(Guide.filled(ring(60.0, -30.0).points), dashed, 3, Layer(1, 6.0))
+  design.draw_counted(Guide.filled(ring_from_top(60.0, -30.0).points), dashed, 3, Layer(1, 6.0))
   expect cuts(column(design, 100)) == [0, 24, 30, 50, 166, 200]
 }
 
@@ -299,7 +301,7 @@ fn over_backdrop(border: Bitmap, count: Int, clearance: F64) -> List<u8> {
   design.draw(across(200.0), solid(10.0))
   design.draw_counted(
     across(200.0),
-    Ornament.new(border, wedge(), 20.0),
+    Ornament.new(border, triangle(), 20.0),
     count,
     Layer(1, clearance),
   )
@@ -338,7 +340,8 @@ test "and it runs that far into one that's been squeezed, so that there's no sea
 }
 
 test "the count that fits anyway hides the same as none, at a soft edge too" {
-  (style, layer) = (Ornament.new(blurred_bar(200, 80.0), wedge(), 22.0), Layer(1, each(0.0, 3.0)))
+  (style, layer) =
+    (Ornament.new(blurred_bar(200, 80.0), triangle(), 22.0), Layer(1, each(0.0, 3.0)))
   var counted = blank()
   counted.draw(across(200.0), solid(10.0))
   var uncounted = copy counted

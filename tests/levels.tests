@@ -8,23 +8,23 @@ import ../core/helpers {
 }
 import ./common { column, flat, motif, solid, squares }
 
-data Band { line: Guide, style: Ornament, layer: Layer }
+data Stroke { line: Guide, style: Ornament, layer: Layer }
 
 fn rails() -> Bitmap { motif((_, y) => y < 4 or y >= 36) }
 
-fn straight(ends: [F64], border: Bitmap, width: F64, layer: Layer) -> Band {
-  Band { line: Guide.open(path(ends)), style: Ornament.new(border, border, width), layer }
+fn straight(ends: [F64], border: Bitmap, width: F64, layer: Layer) -> Stroke {
+  Stroke { line: Guide.open(path(ends)), style: Ornament.new(border, border, width), layer }
 }
 
-fn post(layer: Layer = Layer()) -> Band {
+fn post(layer: Layer = Layer()) -> Stroke {
   straight([100.0, 0.0, 100.0, 200.0], flat(255), 10.0, layer)
 }
 
-fn bar(border: Bitmap, layer: Layer, y: F64 = 100.0) -> Band {
+fn bar(border: Bitmap, layer: Layer, y: F64 = 100.0) -> Stroke {
   straight([0.0, y, 200.0, y], border, 40.0, layer)
 }
 
-fn drawn(bands: [Band], skin: Bitmap? = none) -> Design {
+fn drawn(bands: [Stroke], skin: Bitmap? = none) -> Design {
   var design = Design.new(skin else all_skin(200))
   for band in bands { design.draw(band.line, band.style, band.layer) }
   design
@@ -91,7 +91,7 @@ test "a clearance leaves a gap, which is judged like any other" {
 test "at a slant, a clearance needs a pixel more than the least gap not to be marked" {
   (clearance, expected) = each((4.0, 2), (5.0, 0))
   line = Guide.open(path([0.0, 60.0, 200.0, 140.0]))
-  front = Band { line, style: squares(10.0), layer: Layer(1, clearance) }
+  front = Stroke { line, style: squares(10.0), layer: Layer(1, clearance) }
   spots = drawn([post(), front]).crowding(4.0).spots
   expect spots.size == expected and spots.all(spot => 3.8 < spot.gap < 4.0)
 }
@@ -125,7 +125,7 @@ test "lines that are hidden are never marked" {
   expect design.paste() == drawn([front]).paste() and design.crowding(4.0).spots.is_empty()
 }
 
-fn draw_bar(edit design: Design, level: Int, clearance: F64) {
+fn draw_on_layer(edit design: Design, level: Int, clearance: F64) {
   band = bar(flat(255), Layer(level, clearance), y: 30.0)
   design.draw(band.line, band.style, band.layer)
 }
@@ -137,11 +137,11 @@ test "a shape counts where it's off the hand, and a bad layer changes nothing" {
   expect cuts(column(design)) == [0, 74]
 
   for level in [-101, 101, Int.max_value()] {
-    expect draw_bar(edit design, level, 0.0) fails :bad_level
+    expect draw_on_layer(edit design, level, 0.0) fails :bad_level
   }
 
   for clearance in [-1.0, 201.0, F64.nan(), F64.infinity()] {
-    expect draw_bar(edit design, 1, clearance) fails :bad_clearance
+    expect draw_on_layer(edit design, 1, clearance) fails :bad_clearance
   }
 
   expect design.paste() == before
@@ -161,8 +161,8 @@ test "a hairline in a large scan keeps its clearance" {
   expect F64(found[1]).is_near(middle - 10.0, 1.0) and F64(found[2]).is_near(middle + 10.0, 1.0)
 }
 
-fn solid_band(line: Guide, layer: Layer) -> Band {
-  Band { line, style: Ornament.new(flat(255), flat(255), 10.0), layer }
+fn solid_band(line: Guide, layer: Layer) -> Stroke {
+  Stroke { line, style: Ornament.new(flat(255), flat(255), 10.0), layer }
 }
 
 test "a ring hides what's inside it only if it's filled, whichever way round it's drawn" {
@@ -182,12 +182,12 @@ test "a filled ring may run off the picture, and paints nothing more" {
 }
 
 // Covers all of the picture.
-fn backdrop(tone: u8 = 255) -> Band {
+fn backdrop(tone: u8 = 255) -> Stroke {
   straight([-9.0, 100.0, 209.0, 100.0], flat(tone), 220.0, Layer())
 }
 
-fn bare_band(line: Guide, width: F64, layer: Layer) -> Band {
-  Band { line, style: Ornament.new(flat(0), flat(0), width), layer }
+fn bare_band(line: Guide, width: F64, layer: Layer) -> Stroke {
+  Stroke { line, style: Ornament.new(flat(0), flat(0), width), layer }
 }
 
 test "both loops of a figure of eight are filled" {
@@ -211,18 +211,18 @@ test "a filled band that has a diamond hides all of its inside, and nothing outs
   diamonds = corners.filter(is_diamond).map(middle_of_corner)
   expect corners.size == 3 and diamonds.size == 1
   expect (diamonds[0] - vec2(190.0, 100.0)).length() < 1e-6
-  front = Band { line, style: squares(4.0), layer: Layer(1) }
+  front = Stroke { line, style: squares(4.0), layer: Layer(1) }
   expect cuts(column(drawn([post(), front]))) == [0, 82, 118, 200]
 }
 
 test "a filled frame is kept whole if it's ended on its first point, as a closed one is" {
   frame = path([50.0, 50.0, 250.0, 50.0, 250.0, 250.0, 50.0, 250.0, 50.0, 20.0, 50.0, 50.0])
   (line, corners, top) = each((frame[..], 5, 0), (frame[..5], 4, 30))
-  filled = Band { line: Guide.filled(line), style: squares(40.0), layer: Layer() }
+  filled = Stroke { line: Guide.filled(line), style: squares(40.0), layer: Layer() }
   expect filled.style.lay_out(filled.line).count(piece => piece.part is :corner) == corners
   design = drawn([filled], all_skin(300))
   expect cuts(column(design, 50)) == [top, 270]
-  closed = Band { ..filled, line: Guide.closed(line) }
+  closed = Stroke { ..filled, line: Guide.closed(line) }
   expect design.paste() == drawn([closed], all_skin(300)).paste()
 }
 
@@ -232,7 +232,7 @@ test "there's no crack between a fill and a shape that only reaches its line" {
   rows = each(40, 400)
   outer_half = Bitmap.filled_by(1, rows, (_, y) => if y < rows / 2 { 130 } else { 0 })
   style = Ornament.new(outer_half, flat(130), 40.0)
-  front = Band { line: Guide.filled(line), style, layer: Layer(1) }
+  front = Stroke { line: Guide.filled(line), style, layer: Layer(1) }
   (alone, both) = (drawn([front]).paste(), drawn([backdrop(), front]).paste())
   for y in 55..180 { expect both.row(y)[20..180] == alone.row(y)[20..180] }
 }
@@ -252,11 +252,11 @@ fn any_clearance(edit rng: random.Rng) -> F64 {
   if rng.chance(0.4) { 0.0 } else { 30.0 * rng.float().powi(3) }
 }
 
-fn any_band(edit rng: random.Rng) -> Band {
+fn any_stroke(edit rng: random.Rng) -> Stroke {
   noise = Bitmap.filled_by(rng.between(1, 9), rng.between(1, 9), (_, _) => u8(rng.below(256)))
   style = Ornament.new(noise, noise, 1.0 + 11.0 * rng.float(), noise, 180.0 * rng.float())
   level = [-100, 0, 1, 100][rng.below(4)]
-  Band { line: any_line(edit rng), style, layer: Layer(level, any_clearance(edit rng)) }
+  Stroke { line: any_line(edit rng), style, layer: Layer(level, any_clearance(edit rng)) }
 }
 
 test "any bands give one picture in any order, and no darker than the darkest alone" (seed: u32) {
@@ -267,7 +267,7 @@ test "any bands give one picture in any order, and no darker than the darkest al
     u8(rng.below(2) * rng.below(256))
   })
 
-  var bands = List.filled_by(rng.between(2, 4), _ => any_band(edit rng))
+  var bands = List.filled_by(rng.between(2, 4), _ => any_stroke(edit rng))
   paste = drawn(bands, skin).paste()
   rng.shuffle(edit bands)
   expect drawn(bands, skin).paste() == paste
@@ -281,7 +281,7 @@ test "any bands give one picture in any order, and no darker than the darkest al
 }
 
 // How far a point is from what some outlines wind round.
-fn distance_to(outlines: [List<Point>], point: Point) -> F64 {
+fn distance_to_shape(outlines: [List<Point>], point: Point) -> F64 {
   var least = F64.infinity()
   for outline in outlines {
     for at, from in outline {
@@ -294,7 +294,7 @@ fn distance_to(outlines: [List<Point>], point: Point) -> F64 {
 }
 
 // Checks some pixels against a plain measure of their distance from the front band's shape.
-fn expect_hides(edit rng: random.Rng, front: Band, shape: [List<Point>]) {
+fn expect_hides(edit rng: random.Rng, front: Stroke, shape: [List<Point>]) {
   behind = straight([-9.0, 20.0, 49.0, 20.0], flat(220), 50.0, Layer(-1))
   (alone, both) =
     (drawn([front], all_skin(40)).paste(), drawn([front, behind], all_skin(40)).paste())
@@ -302,7 +302,7 @@ fn expect_hides(edit rng: random.Rng, front: Band, shape: [List<Point>]) {
   for _ in 0..40 {
     at = rng.below(1600)
     point = center_of(at, 40)
-    distance = distance_to(shape, point)
+    distance = distance_to_shape(shape, point)
 
     // A pixel reaches at least half a pixel from its center, so this lets a cut be 3/4 of one out.
     if distance > clearance + 1.25 { expect both.pixels[at] == max(alone.pixels[at], 220) }
@@ -343,7 +343,7 @@ test "any motif hides its shape and its clearance, and nothing else, at any slan
 
   line = Guide.open([start, start + way * 32.0])
   style = Ornament.new(border, border, 20.0)
-  expect_hides(edit rng, Band { line, style, layer: Layer(0, any_clearance(edit rng)) }, shape)
+  expect_hides(edit rng, Stroke { line, style, layer: Layer(0, any_clearance(edit rng)) }, shape)
 }
 
 test "a band of rails hides all of its pieces, however it bends, narrows or crosses" (seed: u32) {
@@ -353,7 +353,7 @@ test "a band of rails hides all of its pieces, however it bends, narrows or cros
   style = Ornament.new(rails(), corner, 6.0 + 10.0 * rng.float(), end, 180.0 * rng.float())
   line = Guide.open(path([-5.0, 3.0]) + scattered(edit rng, 2, 40.0))
   shape = style.lay_out(line).flat_map(piece => piece.quads).map(quad => quad.places.list())
-  expect_hides(edit rng, Band { line, style, layer: Layer(0, any_clearance(edit rng)) }, shape)
+  expect_hides(edit rng, Stroke { line, style, layer: Layer(0, any_clearance(edit rng)) }, shape)
 }
 
 test "the cut round a ring is as smooth as a painted edge, in a pale band too" {
@@ -372,7 +372,7 @@ test "the cut round a ring is as smooth as a painted edge, in a pale band too" {
 test "a corner that's scanned far finer one way keeps its shape the other way" {
   corner = Bitmap.filled_by(40, 4000, (x, _) => if x < 20 { 130 } else { 0 })
   line = Guide.open(path([0.0, 100.0, 100.0, 100.0, 100.0, 200.0]))
-  front = Band { line, style: Ornament.new(flat(0), corner, 40.0), layer: Layer(1) }
+  front = Stroke { line, style: Ornament.new(flat(0), corner, 40.0), layer: Layer(1) }
   tones = row(drawn([backdrop(), front]), 85)
   expect tones[82..98] == List.filled(16, u8(130)) and tones[102..118] == List.filled(16, u8(255))
 }
