@@ -1,6 +1,7 @@
 // What the tests of a user's calls share. core/helpers.tests has what all the tests do.
-import mehndi { Bitmap, Design, Ornament, Piece, Point }
-import ../core/helpers { all_skin, middle_of_corner }
+import mehndi { Bitmap, Design, Guide, Ornament, Piece, Point }
+import random
+import ../core/helpers { all_skin, middle_of_corner, path, scattered }
 
 pub fn flat(tone: u8) -> Bitmap { Bitmap.new(1, 1, [tone]) }
 
@@ -31,4 +32,16 @@ pub fn corners(pieces: [Piece]) -> List<Point> {
 // A line whose pen then goes to one side of its last point and back, by turns.
 pub fn shaken(line: [Point], count: Size, side: Point) -> List<Point> {
   line + List.filled_by(count, k => line[line.size - 1] + side * F64(1 - k % 2))
+}
+
+pub fn paste_after(take design: Design, line: Guide, style: Ornament) -> Bitmap {
+  design.draw(line, style)
+  design.paste()
+}
+
+pub fn any_line_and_style(edit rng: random.Rng) -> (Guide, Ornament) {
+  motif = Bitmap.filled_by(rng.between(1, 9), rng.between(1, 9), (_, _) => u8(rng.below(256)))
+  line = path([-5.0, 3.0]) + scattered(edit rng, rng.between(1, 4), 40.0) + path([20.0, 45.0])
+  style = Ornament.new(motif, motif, 1.0 + 15.0 * rng.float(), motif, 180.0 * rng.float())
+  (if rng.chance(0.5) { Guide.open(line) } else { Guide.closed(line) }, style)
 }
