@@ -45,3 +45,8 @@ pub fn any_line_and_style(edit rng: random.Rng) -> (Guide, Ornament) {
   style = Ornament.new(motif, motif, 1.0 + 15.0 * rng.float(), motif, 180.0 * rng.float())
   (if rng.chance(0.5) { Guide.open(line) } else { Guide.closed(line) }, style)
 }
+
+// Rounding does its worst near the axes and the diagonals.
+pub fn any_degrees(edit rng: random.Rng) -> F64 {
+  if rng.chance(0.5) { 45.0 * F64(rng.below(8)) + 3.0 * rng.normal() } else { 360.0 * rng.float() }
+}
