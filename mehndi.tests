@@ -2,315 +2,11 @@ import math { tau }
 import random
 import vectors { vec2 }
 import ./core/helpers {
-  entry, exit, heading, parts, path, penned, repeats, ring, rounded, scattered, traced,
+  entry, exit, heading, parts, path, penned, repeats, rounded, scattered, traced,
 }
-import ./tests/common { any_degrees, blank, corners, flat, paste_after, shaken, solid, squares }
-
-// Lays out a solid band whose repeats are one and a half times as long as it's wide.
-fn piped(line: Guide, width: F64, degrees: F64) -> List<Piece> {
-  border = Bitmap.filled_by(3, 2, (_, _) => 255)
-  Ornament.new(border, flat(255), width, corner_degrees: degrees).lay_out(line)
-}
-
-fn is_as_wide_as(pieces: [Piece], width: F64) -> Bool {
-  pieces.all(piece => piece.quads.all(quad => {
-    [a, b, c, d] = quad.places
-    (d - a).length() >= width and (c - b).length() >= width
-  }))
-}
-
-test "a thin band is even along a straight line that's traced with a mouse" {
-  line = rounded(List.filled_by(251, k => vec2(0.8, 0.6) * F64(k) + 20.0))
-  pieces = piped(Guide.open(line), 4.0, 50.0)
-  expect corners(pieces).size == 0
-  expect repeats(pieces).size is 41..=43 and is_as_wide_as(pieces, 3.6)
-}
-
-test "a band is even round a ring that's traced with a mouse" {
-  (width, degrees, fewest, most) =
-    each((5.0, 50.0, 82, 86), (10.0, 30.0, 41, 43), (20.0, 50.0, 21, 21))
-  pieces = piped(Guide.closed(rounded(ring(vec2(150.0, 150.0), 100.0, 720))), width, degrees)
-  expect corners(pieces).size == 0
-  expect fewest <= repeats(pieces).size <= most and is_as_wide_as(pieces, 0.9 * width)
-}
-
-test "a thin band has four corners on a square that's traced with a mouse" {
-  square = path([100.0, 20.0, 180.0, 80.0, 120.0, 160.0, 40.0, 100.0])
-  found = corners(piped(Guide.closed(traced(square + square[..1])), 4.0, 50.0))
-  expect found.size == 4
-  expect square.all(vertex => found.any(corner => (corner - vertex).length() <= 2.0))
-}
-
-test "a thin band has a corner at an exact right angle, unless that's the chosen angle" {
-  line = Guide.open(path([20.0, 20.0, 120.0, 20.0, 120.0, 120.0]))
-  leg = List.filled(16, Part.border)
-  expect piped(line, 4.0, 50.0).map(piece => piece.part) == leg + [Part.corner] + leg
-  expect corners(piped(line, 4.0, 90.0)).size == 0
-}
-
-test "between exact legs of 12 pixels, a bend is a corner exactly when it's sharper than the angle" (
-  seed: u32,
-) {
-  var rng = random.new(seed), line = path([0.0, 0.0]), way = 0, sharp = List<Point>()
-  (degrees, is_on_pixels) = (15 * rng.below(13), rng.chance(0.5))
-  for leg in 0..5 {
-    turn = if is_on_pixels { 45 * rng.between(-4, 4) } else { rng.between(-180, 180) }
-    from = line[line.size - 1]
-    if leg > 0 and turn.abs() > degrees { sharp.push(from) }
-    way += turn
-    step = heading(F64(way)).map(x => if is_on_pixels { x.round() } else { x })
-    count = if rng.chance(0.5) { 1 } else { 12 }
-    for k in 1..=count { line.push(from + step * F64(12 * k / count)) }
-  }
-
-  found = corners(piped(Guide.open(line), 1.0 + 23.0 * rng.float(), F64(degrees)))
-  expect found.size == sharp.size
-  for at, vertex in sharp { expect (found[at] - vertex).length() < 1e-6 }
-}
-
-test "a thin band follows small shapes that have no mouse's steps" {
-  expect corners(piped(Guide.closed(ring(Point.zero(), 4.0, 60)), 2.0, 30.0)).size == 0
-  zigzag = List.filled_by(12, k => vec2(F64(k), F64(k % 2)) * 2.3)
-  expect corners(piped(Guide.open(zigzag), 1.0, 50.0)).size == 10
-
-  // Whole pixels that are far apart are vertices, so the band stays close to this one.
-  bend = piped(Guide.open(path([20.0, 20.0, 120.0, 20.0, 120.0, 120.0])), 4.0, 90.0)
-  middles = bend.flat_map(piece => piece.quads).map(entry)
-  expect middles.any(middle => (middle - vec2(120.0, 20.0)).length() < 0.75)
-}
-
-test "a traced zigzag keeps all its corners down to legs of 6 pixels, and a tiny one has none" {
-  (height, expected) = each((5.0, 18), (1.0, 0))
-  zigzag = List.filled_by(20, k => vec2(F64(k), F64(k % 2)) * height)
-  expect corners(piped(Guide.open(traced(zigzag)), each(1.0, 4.0, 12.0), 50.0)).size == expected
-  stairs = List.filled_by(20, k => vec2(F64(k / 2), F64((k + 1) / 2)) * 6.0)
-  expect corners(piped(Guide.open(traced(stairs)), 2.0, 50.0)).size == 18
-}
-
-// Its own reach is enough to hide the steps. The sums are recorded from layouts that smooth these
-// lines as they would a pen's, so that a change for thin bands can't shift a wide one.
-test "a band that's 24 pixels wide is smoothed no further for a mouse's steps" {
-  (line, total) = each(
-    (path([0.0, 0.0, 17.0, 7.0]), 498.408),
-    (path([0.0, 0.0, 80.0, 33.0, 150.0, 20.0, 110.0, 90.0, 95.0, 80.0]), 6012.367),
-  )
-
-  quads = piped(Guide.open(traced(line)), 24.0, 50.0).flat_map(piece => piece.quads)
-  expect quads.sum(quad => quad.places[0].length()).is_near(total, 0.001)
-}
-
-// How far apart a mouse's points are, from a crawl to a flick.
-fn any_spacing(edit rng: random.Rng) -> F64 {
-  if rng.chance(0.3) { 1.0 } else { 0.2 + 20.0 * rng.float().powi(3) }
-}
-
-// A straight line, or an arc whose radius is 100 pixels or more.
-fn any_gentle_line(edit rng: random.Rng, length: F64) -> List<Point> {
-  radius = if rng.chance(0.4) { 1e7 } else { 100.0 + 400.0 * rng.float().powi(4) }
-  (start, degrees) = (vec2(rng.float(), rng.float()), any_degrees(edit rng))
-  count = (length / any_spacing(edit rng)).ceil().to_int_clamped(1)
-  line = List.filled_by(count + 1, k => {
-    turned = (length * F64(k) / F64(count) / radius).to_degrees()
-    start + (heading(degrees + turned) - heading(degrees)) * radius
-  })
-
-  if rng.chance(0.5) { line.reversed() } else { line }
-}
-
-fn expect_rounding_is_hidden(edit rng: random.Rng, line: [Point], width: F64) {
-  degrees = if rng.chance(0.5) { 30.0 } else { 30.0 + 150.0 * rng.float() }
-  pieces = piped(Guide.open(rounded(line)), width, degrees)
-  expect corners(pieces).size == 0
-  if width < 3.0 { return }
-
-  exact = repeats(piped(Guide.open(line), width, degrees)).size
-  expect is_as_wide_as(pieces, 0.9 * width)
-  expect F64((repeats(pieces).size - exact).abs()) <= max(0.03 * F64(exact), 1.0)
-}
-
-test "rounding a gentle line makes no corner, and keeps a band's width and repeats" (seed: u32) {
-  var rng = random.new(seed)
-  line = any_gentle_line(edit rng, 60.0 + 200.0 * rng.float())
-  expect_rounding_is_hidden(edit rng, line, 1.0 + 35.0 * rng.float().powi(2))
-}
-
-test "nor does rounding show in a band under 24 pixels wide, however short the line" (seed: u32) {
-  var rng = random.new(seed)
-  line = any_gentle_line(edit rng, 2.0 + 58.0 * rng.float().powi(2))
-  expect_rounding_is_hidden(edit rng, line, 1.0 + 23.0 * rng.float())
-}
-
-test "a tiny stroke that rounding has hooked keeps its width" {
-  line = each(
-    path([0.0, 1.0, 1.0, 1.0, 0.0, 2.0, 0.0, 3.0]),
-    path([1.0, 0.0, 0.0, 1.0, -1.0, 1.0, -1.0, 0.0]),
-    path([1.0, -2.0, 0.0, -2.0, 0.0, -1.0, 0.0, 0.0, 1.0, 0.0]),
-  )
-
-  width = each(3.0, 16.0)
-  expect is_as_wide_as(piped(Guide.open(line), width, 50.0), 0.9 * width)
-}
-
-test "a traced bend has one corner piece if it's clearly sharp, and none if it's clearly not" (
-  seed: u32,
-) {
-  var rng = random.new(seed)
-  (degrees, is_sharp) = (30.0 + 120.0 * rng.float().powi(2), rng.chance(0.7))
-  turn = if is_sharp {
-    180.0 - (155.0 - degrees) * rng.float()
-  } else {
-    (degrees - 25.0) * rng.float()
-  }
-
-  (vertex, first) = (vec2(rng.float(), rng.float()), any_degrees(edit rng))
-  second = if rng.chance(0.5) { first + turn } else { first - turn }
-  spacing = any_spacing(edit rng)
-  count = (30.0 / spacing).ceil().to_int_clamped(1)
-  line = List.filled_by(2 * count + 1, k => {
-    vertex + heading(if k < count { first } else { second }) * F64(k - count) * spacing
-  })
-
-  found = corners(piped(Guide.open(rounded(line)), 1.0 + 30.0 * rng.float().powi(2), degrees))
-  expect found.size == Int(is_sharp)
-  expect found.all(corner => (corner - vertex).length() < 5.0)
-}
-
-// Whether there's one corner piece within `slack` of each vertex, and no other.
-fn has_corners_at(pieces: [Piece], vertices: [Point], slack: F64) -> Bool {
-  found = corners(pieces)
-  found.size == vertices.size
-    and vertices.all(vertex => found.any(corner => (corner - vertex).length() <= slack))
-}
-
-test "a slip of the pen before the tip of a V adds no corner piece" {
-  slip = each(path([190.05, 100.0, 189.95, 100.0]), path([191.0, 100.0, 190.0, 100.0]))
-  line = path([20.0, 100.0]) + slip + path([200.0, 100.0, 60.0, 220.0])
-  pieces = solid(40.0).lay_out(Guide.open(each(line, line.reversed())))
-  expect has_corners_at(pieces, path([200.0, 100.0]), 1e-6)
-  expect is_as_wide_as(repeats(pieces), 36.0)
-}
-
-// A line that turns by each of some angles, with legs of these lengths between them. Its first and
-// last legs are `outer` long.
-fn bent_line(edit rng: random.Rng, turns: [F64], inner: [F64], outer: F64) -> List<Point> {
-  var way = any_degrees(edit rng), line: List<Point> = [vec2(rng.float(), rng.float())]
-  for at, turn in turns + [0.0] {
-    line.push(line[at] + heading(way) * (inner.get(at - 1) else outer))
-    way += turn
-  }
-
-  line
-}
-
-// A turn to either side that's at least 25° sharper than an angle.
-fn any_sharp_turn(edit rng: random.Rng, degrees: F64) -> F64 {
-  (degrees + 25.0 + (155.0 - degrees) * rng.float()) * if rng.chance(0.5) { 1.0 } else { -1.0 }
-}
-
-test "a sharp bend has just its own corner piece, wherever the pen slips" (seed: u32) {
-  var rng = random.new(seed)
-  (width, degrees) = (4.0 + 60.0 * rng.float(), 30.0 + 100.0 * rng.float().powi(2))
-  [start, vertex, end] = bent_line(edit rng, [any_sharp_turn(edit rng, degrees)], [], width)
-    else panic("it has one bend")
-
-  // The slip is from half a reach to one and a half before the bend, and up to a tenth of one long.
-  back = (start - vertex) / 4.0
-  slip = 0.1 * rng.float()
-  for step in 10..=30 {
-    share = F64(step) / 20.0
-    line = [
-      start,
-      vertex + back * (share - slip / 2.0),
-      vertex + back * (share + slip / 2.0),
-      vertex,
-      end,
-    ]
-    pieces =
-      piped(Guide.open(if step % 2 == 0 { line[..] } else { line.reversed() }), width, degrees)
-    expect has_corners_at(pieces, [vertex], 1e-6)
-  }
-}
-
-test "a sharp bend has just its own corner piece, though the pen shakes all along" (seed: u32) {
-  var rng = random.new(seed)
-  width = 20.0 + 40.0 * rng.float()
-  vertices = bent_line(edit rng, [any_sharp_turn(edit rng, 50.0)], [], width)
-  is_mouse = rng.chance(0.3)
-  line = penned(vertices, 0.5).map(point => {
-    shake = vec2(rng.float(), rng.float()) - 0.5
-    if is_mouse { (point + shake * 0.6).map(x => x.round()) } else { point + shake }
-  })
-
-  expect has_corners_at(piped(Guide.open(line), width, 50.0), vertices[1..2], 3.5)
-}
-
-test "a bend that's too near an end to be a corner doesn't make one of the leg before it" (
-  seed: u32,
-) {
-  var rng = random.new(seed)
-  width = 8.0 + 50.0 * rng.float()
-  last_leg = heading(55.0 + 35.0 * rng.float()) * width / 4.0 * (0.99 - 0.2 * rng.float())
-  line = penned([vec2(-2.0 * width, 0.0), Point.zero(), last_leg], 0.1 + rng.float())
-  expect corners(piped(Guide.open(line), width, 50.0)).is_empty()
-}
-
-test "two traced corners each get a piece, and the short leg between them doesn't" {
-  vertices = path([20.0, 20.0, 100.0, 20.0, 100.0, 28.0, 20.0, 28.0])
-  expect has_corners_at(solid(3.0).lay_out(Guide.open(traced(vertices))), vertices[1..3], 1e-6)
-  wide = path([20.0, 20.0, 100.0, 20.0, 100.0, 33.0, 20.0, 33.0])
-  for line in [wide, penned(wide, 0.5)] {
-    expect has_corners_at(solid(40.0).lay_out(Guide.open(line)), wide[1..3], 1e-6)
-  }
-}
-
-test "a small square and a battlement have all their corners when they're traced" {
-  square = path([20.0, 20.0, 28.0, 20.0, 28.0, 28.0, 20.0, 28.0])
-  frame = traced(square + square[..1])
-  for line in [frame, frame[..frame.size - 1]] {
-    expect has_corners_at(solid(3.0).lay_out(Guide.closed(line)), square, 1e-6)
-  }
-
-  teeth = List.filled_by(34, k => vec2(20.0 + 8.0 * F64((k + 1) / 2), 28.0 - 8.0 * F64(k / 2 % 2)))
-  expect teeth[33] == vec2(156.0, 28.0)
-  expect has_corners_at(solid(3.0).lay_out(Guide.open(traced(teeth))), teeth[1..33], 1e-6)
-}
-
-test "bends that are 2 pixels more than a reach apart each get a piece, however they're drawn" (
-  seed: u32,
-  tool: Tool,
-) {
-  var rng = random.new(seed)
-  (width, degrees) = (1.0 + 60.0 * rng.float().powi(2), 30.0 + 100.0 * rng.float().powi(2))
-  reach = if tool is :mouse { max(width / 4.0, 6.0) } else { width / 4.0 }
-  (count, turn, is_even) = (rng.between(2, 5), any_sharp_turn(edit rng, degrees), rng.chance(0.5))
-  turns = List.filled_by(count, _ => if is_even { turn } else { any_sharp_turn(edit rng, degrees) })
-  legs = List.filled_by(count - 1, _ => reach + 2.0 + reach * rng.float().powi(2))
-  vertices = bent_line(edit rng, turns, legs, 4.0 * reach)
-  (line, slack) = match tool {
-    :vertices => (copy vertices, 1e-6)
-    :pen => (penned(vertices, 0.1 + 2.0 * rng.float()), 1e-6)
-    :mouse => (rounded(penned(vertices, 0.5 + rng.float())), 3.0)
-  }
-
-  expect has_corners_at(piped(Guide.open(line), width, degrees), vertices[1..count + 1], slack)
-}
-
-test "any two bends get the same pieces from a pen's points as from their vertices" (seed: u32) {
-  var rng = random.new(seed)
-  (width, degrees) = (12.0 + 50.0 * rng.float(), 30.0 + 140.0 * rng.float())
-  first = 360.0 * rng.float() - 180.0
-  second = if rng.chance(0.5) { first } else { 360.0 * rng.float() - 180.0 }
-  vertices = bent_line(edit rng, [first, second], [1.0 + width * rng.float() / 2.0], width)
-  found = corners(piped(Guide.open(penned(vertices, 0.1 + rng.float())), width, degrees))
-  expect found.size == corners(piped(Guide.open(vertices), width, degrees)).size
-  expect found.all(corner => vertices.any(vertex => (corner - vertex).length() < 1e-6))
-}
-
-test "two close bends that aren't corners give no piece to the very middle of their leg" {
-  vertices = path([0.5, 0.5, 80.5, 0.5, 80.5, 7.5, 0.5, 7.5])
-  for line in [vertices, penned(vertices, 0.5)] {
-    expect corners(piped(Guide.open(line), 40.0, 137.0)).is_empty()
-  }
+import ./tests/common {
+  Tool, any_degrees, any_spacing, bent_line, blank, corners, flat, is_as_wide_as, paste_after,
+  piped, shaken, solid, squares,
 }
 
 // A point at each degree, on a radius of 130 that grows by `growth` for each.
@@ -375,8 +71,6 @@ test "any closed line is cut where it passes its start, or else is laid out whol
     expect pieces == piped(Guide.closed(line + line[..1]), width, degrees)
   }
 }
-
-type Tool = vertices | pen | mouse
 
 test "any ring that's drawn past its start is even, and stays where it was drawn" (
   seed: u32,

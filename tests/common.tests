@@ -1,7 +1,8 @@
 // What the tests of a user's calls share. core/helpers.tests has what all the tests do.
 import mehndi { Bitmap, Design, Guide, Ornament, Piece, Point }
 import random
-import ../core/helpers { all_skin, middle_of_corner, path, scattered }
+import vectors { vec2 }
+import ../core/helpers { all_skin, heading, middle_of_corner, path, scattered }
 
 pub fn flat(tone: u8) -> Bitmap { Bitmap.new(1, 1, [tone]) }
 
@@ -50,3 +51,35 @@ pub fn any_line_and_style(edit rng: random.Rng) -> (Guide, Ornament) {
 pub fn any_degrees(edit rng: random.Rng) -> F64 {
   if rng.chance(0.5) { 45.0 * F64(rng.below(8)) + 3.0 * rng.normal() } else { 360.0 * rng.float() }
 }
+
+// Lays out a solid band whose repeats are one and a half times as long as it's wide.
+pub fn piped(line: Guide, width: F64, degrees: F64) -> List<Piece> {
+  border = Bitmap.filled_by(3, 2, (_, _) => 255)
+  Ornament.new(border, flat(255), width, corner_degrees: degrees).lay_out(line)
+}
+
+pub fn is_as_wide_as(pieces: [Piece], width: F64) -> Bool {
+  pieces.all(piece => piece.quads.all(quad => {
+    [a, b, c, d] = quad.places
+    (d - a).length() >= width and (c - b).length() >= width
+  }))
+}
+
+// How far apart a mouse's points are, from a crawl to a flick.
+pub fn any_spacing(edit rng: random.Rng) -> F64 {
+  if rng.chance(0.3) { 1.0 } else { 0.2 + 20.0 * rng.float().powi(3) }
+}
+
+// A line that turns by each of some angles, with legs of these lengths between them. Its first and
+// last legs are `outer` long.
+pub fn bent_line(edit rng: random.Rng, turns: [F64], inner: [F64], outer: F64) -> List<Point> {
+  var way = any_degrees(edit rng), line: List<Point> = [vec2(rng.float(), rng.float())]
+  for at, turn in turns + [0.0] {
+    line.push(line[at] + heading(way) * (inner.get(at - 1) else outer))
+    way += turn
+  }
+
+  line
+}
+
+pub type Tool = vertices | pen | mouse
