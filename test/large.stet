@@ -7,12 +7,17 @@ import ../demo/motifs
 
 // About 600 dots to the inch.
 const pixels_per_mm = 24.0
+const cone_gap = bride.cone_gap_mm * pixels_per_mm
 
-fn timed<T, E>(job: Str, work: fn() -> T fails E) -> T fails E {
+const solid = Bitmap.new(1, 1, [255])
+
+// Returns the work's answer, and how long it took.
+fn timed<T, E>(job: Str, work: fn() -> T fails E) -> (T, Duration) fails E {
   start = Clock.monotonic()
   answer = work()
-  Console.print("{job}: {(Clock.monotonic() - start).ms()} ms")
-  answer
+  took = Clock.monotonic() - start
+  Console.print("{job}: {took.ms()} ms")
+  (answer, took)
 }
 
 fn check(is_true: Bool, rule: Str) {
@@ -27,8 +32,9 @@ fn check_on_hand(design: Design) {
   }
 }
 
-// A pen that wanders over the picture for a long time, crossing its own line again and again.
-fn scribble(count: Size, center: Point) -> List<Point> {
+// A pen that wanders round the palm for a long time, crossing its own line again and again.
+fn scribble(count: Size) -> List<Point> {
+  center = vec2(75.0, 130.0) * pixels_per_mm
   var rng = random.new(1), at = center, angle = 0.0
   List.filled_by(count, _ => {
     angle += rng.normal() * if rng.chance(0.002) { 2.0 } else { 0.03 }
@@ -37,23 +43,38 @@ fn scribble(count: Size, center: Point) -> List<Point> {
   })
 }
 
+fn longest_line() -> Guide { Guide.open([vec2(-1e6, -1e6), vec2(1e6, 1e6)]) }
+
 fn heading(degrees: F64) -> Point { vec2(degrees.to_radians().cos(), degrees.to_radians().sin()) }
 
 // Every gap between these lines is under 20 pixels, so a larger least gap has no more to find.
 fn check_time_for_any_gap(pattern: Str, lines: [Guide]) {
-  solid = Bitmap.new(1, 1, [255])
   var design = Design.new(Bitmap.filled_by(1500, 1500, (_, _) => 255))
   for line in lines { design.draw(line, Ornament.new(solid, solid, 4.0)) }
 
-  start = Clock.monotonic()
-  narrow = design.crowding(20.0)
-  middle = Clock.monotonic()
-  widest = timed("find crowding in {pattern}, for the largest gap", () => design.crowding(1e300))
+  (narrow, usual) = timed("find crowding in {pattern}", () => design.crowding(20.0))
+  (widest, took) = timed("find it for the largest gap", () => design.crowding(1e300))
   check(widest.spots.size == narrow.spots.size, "each gap has a spot")
-  check(
-    Clock.monotonic() - middle < (middle - start) * 20 + 500ms,
-    "a large gap takes little longer",
-  )
+  check(took < usual * 20 + 500ms, "a large gap takes little longer")
+}
+
+fn check_hatching() {
+  for degrees in [0.0, 10.0, 45.0, 80.0, 90.0, 150.0] {
+    hatching = List.filled_by(81, k => {
+      middle = heading(degrees + 90.0) * 12.0 * F64(k - 40) + 750.0
+      Guide.open([middle - heading(degrees) * 500.0, middle + heading(degrees) * 500.0])
+    })
+
+    check_time_for_any_gap("hatching at {degrees}°", hatching)
+  }
+}
+
+fn check_nested_rings() {
+  rings = List.filled_by(60, ring => {
+    Guide.closed(List.filled_by(720, k => heading(F64(k) / 2.0) * 12.0 * F64(ring + 1) + 750.0))
+  })
+
+  check_time_for_any_gap("rings", rings)
 }
 
 // Ten bands of teeth on a picture that's all skin. Each tooth is as wide as the slot beside it.
@@ -76,11 +97,9 @@ fn fringes(slot_width: Int, slot_depth: Int, band_width: Int, degrees: F64) -> D
 // Returns how many spots there are. A least gap that the slots have room for has nothing to judge,
 // so that shows how fast this machine is.
 fn check_time_for_fringes(design: Design, slots: Str, least_gap: F64) -> Size {
-  start = Clock.monotonic()
-  _ = design.crowding(1.0)
-  middle = Clock.monotonic()
-  found = timed("find crowding in fringes with slots {slots}", () => design.crowding(least_gap))
-  check(Clock.monotonic() - middle < (middle - start) * 20 + 1s, "a fringe takes about a second")
+  (_, usual) = timed("find no crowding in fringes with slots {slots}", () => design.crowding(1.0))
+  (found, took) = timed("judge those slots", () => design.crowding(least_gap))
+  check(took < usual * 20 + 1s, "a fringe takes about a second")
   found.spots.size
 }
 
@@ -106,7 +125,6 @@ fn check_fringes() {
 
 // In the widest band, a quarter of each line's 200,000 points have to be searched.
 fn check_time_to_trim() {
-  solid = Bitmap.new(1, 1, [255])
   widest = Ornament.new(solid, solid, 1e6)
   past = List.filled_by(200_000, k => heading(F64(k) / 500.0) * (1500.0 + F64(k) / 1e4))
   back = List.filled_by(200_000, k => vec2(F64(min(k, 298_000 - k)) / 100.0, 0.0))
@@ -114,28 +132,25 @@ fn check_time_to_trim() {
     ("runs past its start", Guide.closed(past)),
     ("turns back", Guide.open(back)),
   ] {
-    start = Clock.monotonic()
-    _ = timed("lay out a dense line that {shape}", () => widest.lay_out(line))
-    check(Clock.monotonic() - start < 2s, "trimming a line is quick")
+    (_, took) = timed("lay out a dense line that {shape}", () => widest.lay_out(line))
+    check(took < 2s, "trimming a line is quick")
   }
 }
 
 // Tens of thousands of points near these two bends seem to turn sharply, but neither is a corner.
 fn check_time_for_close_bends() {
-  solid = Bitmap.new(1, 1, [255])
   var at = Point.zero()
   line = List.filled_by(400_000, k => {
     at += heading(if k < 150_000 { 0.0 } else if k < 210_000 { 120.0 } else { 240.0 }) * 0.002
     at
   })
 
-  start = Clock.monotonic()
-  pieces = timed("lay out a dense line with two close bends", () => {
+  (pieces, took) = timed("lay out a dense line with two close bends", () => {
     Ornament.new(solid, solid, 440.0, corner_degrees: 130.0).lay_out(Guide.open(line))
   })
 
   check(pieces.all(piece => piece.part is :border), "a straight leg has no corner piece")
-  check(Clock.monotonic() - start < 20s, "finding corners is quick")
+  check(took < 20s, "finding corners is quick")
 }
 
 // Filled rings of petals, 10 cm across, each of which lies partly over the others. A ring's number
@@ -154,15 +169,14 @@ fn draw_rings(skin: Bitmap, order: [Int], levels: Int, clearance: F64) -> Design
 
 fn check_twenty_levels(skin: Bitmap) {
   order = List.filled_by(20, k => k * 7 % 20)
-  start = Clock.monotonic()
-  _ = timed("draw twenty rings on one level", () => draw_rings(skin, order, 1, 17.0))
-  middle = Clock.monotonic()
-  design = timed("draw them on twenty levels", () => draw_rings(skin, order, 20, 17.0))
-  check(Clock.monotonic() - middle < (middle - start) * 12 + 2s, "twenty levels don't take long")
+  (_, usual) = timed("draw twenty rings on one level", () => draw_rings(skin, order, 1, 17.0))
+  (design, took) = timed("draw them on twenty levels", () => draw_rings(skin, order, 20, 17.0))
+  check(took < usual * 12 + 2s, "twenty levels don't take long")
   check_on_hand(design)
-  _ = timed("find their crowding", () => design.crowding(bride.cone_gap_mm * pixels_per_mm))
+  _ = timed("find their crowding", () => design.crowding(cone_gap))
 
-  few = timed("draw four with the largest clearance", () => draw_rings(skin, order[..4], 20, 200.0))
+  (few, _) =
+    timed("draw four with the largest clearance", () => draw_rings(skin, order[..4], 20, 200.0))
   check_on_hand(few)
   reversed = draw_rings(skin, order[..4].reversed(), 20, 200.0)
   check(reversed.paste() == few.paste(), "order makes no difference")
@@ -170,32 +184,34 @@ fn check_twenty_levels(skin: Bitmap) {
 
 // The largest shape that's allowed hides everything, whether it's a band or a fill.
 fn check_largest_shapes(skin: Bitmap) {
-  (solid, bare) = (Bitmap.new(1, 1, [255]), Bitmap.new(1, 1, [0]))
+  bare = Bitmap.new(1, 1, [0])
   rails = Bitmap.filled_by(1, 10, (_, y) => if y == 0 or y == 9 { 255 } else { 0 })
-  across = Guide.open([vec2(-1e6, -1e6), vec2(1e6, 1e6)])
+  across = longest_line()
   around = Guide.filled([vec2(-1e6, -1e6), vec2(1e6, -1e6), vec2(1e6, 1e6), vec2(-1e6, 1e6)])
   for (shape, line, border) in [("band", across, rails), ("fill", around, bare)] {
     var design = Design.new(skin)
     design.draw(across, Ornament.new(solid, solid, 500.0), Layer.new(-100))
     check_on_hand(design)
     widest = Ornament.new(border, border, 1e6)
-    timed("hide the hand behind a {shape}", () => design.draw(line, widest, Layer.new(100, 200.0)))
+    _ = timed(
+      "hide the hand behind a {shape}",
+      () => design.draw(line, widest, Layer.new(100, 200.0)),
+    )
     check(design.paste().pixels.all(tone => tone == 0), "nothing shows through")
   }
 }
 
 // The most and the fewest repeats, on the longest lines and on those with the most stretches.
 fn check_largest_counts(skin: Bitmap) {
-  solid = Bitmap.new(1, 1, [255])
-  across = Guide.open([vec2(-1e6, -1e6), vec2(1e6, 1e6)])
-  tangle = Guide.closed(scribble(200_000, vec2(75.0, 130.0) * pixels_per_mm))
+  across = longest_line()
+  tangle = Guide.closed(scribble(200_000))
   zigzag = Guide.open(List.filled_by(50_000, k => vec2(F64(k), F64(k % 2)) * 15.0))
   for (shape, line, width) in [
     ("longest line", across, 300.0),
     ("scribble", tangle, 16.0),
     ("zigzag", zigzag, 16.0),
   ] {
-    pieces = timed("lay out the {shape} with a count", () => {
+    (pieces, _) = timed("lay out the {shape} with a count", () => {
       Ornament.new(solid, solid, width).lay_out_counted(line, 1000)
     })
 
@@ -208,7 +224,7 @@ fn check_largest_counts(skin: Bitmap) {
     var design = Design.new(skin)
     design.draw(across, Ornament.new(solid, solid, 100.0))
     check_on_hand(design)
-    timed("stretch a scan to a count of {count}", () => {
+    _ = timed("stretch a scan to a count of {count}", () => {
       design.draw_counted(across, rails, count, Layer.new(1, 200.0))
     })
 
@@ -216,55 +232,49 @@ fn check_largest_counts(skin: Bitmap) {
   }
 }
 
-fn main() {
-  var design = timed("draw the demo's design", () => bride.design(pixels_per_mm))
+// Returns the skin of the demo's hand.
+fn check_demo() -> Bitmap {
+  (design, _) = timed("draw the demo's design", () => bride.design(pixels_per_mm))
   check_on_hand(design)
-  least_gap = bride.cone_gap_mm * pixels_per_mm
-  few = timed("find its crowding", () => design.crowding(least_gap))
+  (few, _) = timed("find its crowding", () => design.crowding(cone_gap))
   check(few.spots.size < 30, "a roomy design has few spots")
   _ = timed("find its crowding for a 5 mm gap", () => design.crowding(5.0 * pixels_per_mm))
+  design.skin()
+}
 
-  check_twenty_levels(design.skin())
-  check_largest_shapes(design.skin())
-  check_largest_counts(design.skin())
-
-  // The rest is on one level, which works out no shapes.
-  design = Design.new(design.skin())
-  center = vec2(75.0, 130.0) * pixels_per_mm
-  (line, vine) = (Guide.closed(scribble(200_000, center)), motifs.vine(3.0 * pixels_per_mm))
-  timed("draw a scribble of 200,000 points", () => design.draw(line, vine))
+// These are on one level, which works out no shapes.
+fn check_scribbles(skin: Bitmap) {
+  var design = Design.new(skin)
+  (line, vine) = (Guide.closed(scribble(200_000)), motifs.vine(3.0 * pixels_per_mm))
+  _ = timed("draw a scribble of 200,000 points", () => design.draw(line, vine))
   check_on_hand(design)
-  many = timed("find its crowding", () => design.crowding(least_gap))
+  (many, _) = timed("find its crowding", () => design.crowding(cone_gap))
   check(many.spots.size > 1000, "a tangle has many spots")
 
-  solid = Bitmap.new(1, 1, [255])
   stepped = Guide.closed(line.points.map(point => point.map(x => x.round())))
   piped = Ornament.new(solid, solid, 4.0)
-  timed("draw it on whole pixels, in a thin band", () => design.draw(stepped, piped))
+  _ = timed("draw it on whole pixels, in a thin band", () => design.draw(stepped, piped))
   check_on_hand(design)
+}
 
-  // The longest and widest band that's allowed covers the hand exactly.
-  (across, widest) =
-    (Guide.open([vec2(-1e6, -1e6), vec2(1e6, 1e6)]), Ornament.new(solid, solid, 1e6))
-  timed("cover the hand", () => design.draw(across, widest))
-  check(design.paste() == design.skin(), "a solid band has no cracks")
+// The longest and widest band that's allowed covers the hand exactly.
+fn check_largest_band(skin: Bitmap) {
+  var design = Design.new(skin)
+  (across, widest) = (longest_line(), Ornament.new(solid, solid, 1e6))
+  _ = timed("cover the hand", () => design.draw(across, widest))
+  check(design.paste() == skin, "a solid band has no cracks")
+}
 
+fn main() {
+  skin = check_demo()
+  check_twenty_levels(skin)
+  check_largest_shapes(skin)
+  check_largest_counts(skin)
+  check_scribbles(skin)
+  check_largest_band(skin)
   check_time_to_trim()
   check_time_for_close_bends()
-
-  rings = List.filled_by(60, ring => {
-    Guide.closed(List.filled_by(720, k => heading(F64(k) / 2.0) * 12.0 * F64(ring + 1) + 750.0))
-  })
-
-  for degrees in [0.0, 10.0, 45.0, 80.0, 90.0, 150.0] {
-    hatching = List.filled_by(81, k => {
-      middle = heading(degrees + 90.0) * 12.0 * F64(k - 40) + 750.0
-      Guide.open([middle - heading(degrees) * 500.0, middle + heading(degrees) * 500.0])
-    })
-
-    check_time_for_any_gap("hatching at {degrees}°", hatching)
-  }
-
-  check_time_for_any_gap("rings", rings)
+  check_hatching()
+  check_nested_rings()
   check_fringes()
 }
