@@ -49,6 +49,6 @@ None.
 - Crowding is judged on what shows. It's between painted lines, whether they belong to one motif, one band or two bands. The distance between guide lines isn't checked as such.
 - For crowding, a pixel is paste, or skin, if it's at least half covered. So a motif that's paler than that is never crowded, and lines that are under 1.35 pixels apart may be taken to touch, all along or here and there.
 - A gap that's exactly the least gap may go either way. One that leaves the skin, as between two fingers, isn't marked.
-- A notch can be too deep when its lines meet at less than 28°, since it's then too narrow for more than twice the least gap. Pixels blunt its tip, so they decide from there down to 14°, or to 8° if the least gap is under 6 pixels. At 20°, from a fifth to five sixths are marked, depending on the gap. With a least gap of more than 20 pixels, fewer are, and a notch may be marked only in part. A gap that leads to a pocket is no notch, though it may pass for one if the pocket is less than 3 pixels wider than its neck.
+- A notch can be too deep when its lines meet at less than 28°, since it's then too narrow for more than twice the least gap. But pixels blunt its tip, so at 20°, only from a fifth to five sixths are marked, depending on the gap. With a least gap of more than 20 pixels, fewer are, and a notch may be marked only in part. A gap that leads to a pocket is no notch, though it may pass for one if the pocket is less than 3 pixels wider than its neck.
 - A wedge's spot is listed by its narrowest gap, which is about a pixel, near its tip. So it comes ahead of parallel lines that are 2 pixels apart. The tip of a very thin wedge may get spots of its own.
 - A cell with paste all round it, and at least three pixels, is marked if a circle of the least gap fits nowhere in it, or if it has less area than a square of the least gap. Its gap is the width of the widest circle that fits, or the side of a square of its own area if that's less.
